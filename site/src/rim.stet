@@ -1,0 +1,50 @@
+// Which way water moves through the mouth of a dish. One rule covers a bowl that's swamped, a pot
+// that's poured out and a glass that burps: water runs from the higher level, if it's over the
+// lower lip, and if air can pass the upper lip to trade places with it.
+
+// The heights of a dish's two lips, and of the water on each side of them.
+pub data Rim {
+  lower_lip: F64,
+  upper_lip: F64,
+  inside: F64,
+  outside: F64,
+  // Whether the dish has more water than room, as when another dish has been pushed into it.
+  is_overfull: Bool = false,
+}
+
+pub type Flow = still | inward | outward
+
+// With water over the whole mouth on both sides, no air can get in or out.
+pub fn Rim.is_sealed(self) -> Bool {
+  @inside >= @upper_lip and @outside >= @upper_lip and not @is_overfull
+}
+
+pub fn Rim.flow(self) -> Flow {
+  claim (result == :inward) == (@outside > @inside and @outside > @lower_lip and not @is_sealed())
+  claim (result == :outward) == (@inside > @outside and @inside > @lower_lip and not @is_sealed())
+
+  if @is_sealed() { return :still }
+  if @outside > @inside and @outside > @lower_lip { return :inward }
+  if @inside > @outside and @inside > @lower_lip { return :outward }
+  :still
+}
+
+test "a floating bowl takes in water only once a lip is under" {
+  bowl = Rim { lower_lip: 10.0, upper_lip: 12.0, inside: 5.0, outside: 10.0 }
+  expect bowl.flow() == :still
+  expect Rim { ..bowl, outside: 10.1 }.flow() == :inward
+  expect Rim { ..bowl, inside: 11.0, outside: 11.0 }.flow() == :still
+  expect Rim { ..bowl, inside: 11.5, outside: 11.0 }.flow() == :outward
+}
+
+test "an overturned glass keeps its air until a lip rises above the water inside" {
+  glass = Rim { lower_lip: 4.0, upper_lip: 5.0, inside: 5.0, outside: 20.0 }
+  expect glass.flow() == :still
+  expect Rim { ..glass, upper_lip: 5.1 }.flow() == :inward
+}
+
+test "an overturned glass holds water up until a lip breaks the surface" {
+  glass = Rim { lower_lip: 18.0, upper_lip: 19.0, inside: 28.0, outside: 20.0 }
+  expect glass.flow() == :still
+  expect Rim { ..glass, upper_lip: 20.1 }.flow() == :outward
+}

@@ -1,0 +1,174 @@
+// Who has the water. It's counted in whole microliters, and only this file can move any, so however
+// the rest of the simulation rounds, none is lost, made up or held twice.
+import ./rim { Rim }
+import ./vector { Vector }
+
+pub type Microliters = Int where it >= 0
+
+// Standing water is in the sink or in a dish. Dishes are numbered from 0.
+pub type Pool = sink | dish(Int)
+
+// Where a falling drop is, how it's moving and how many seconds it has been in the air.
+pub data Flight { position: Vector, velocity: Vector = Vector {}, age: F64 = 0.0 }
+
+// A stream is a string of drops.
+pub data Drop { amount: Microliters, flight: Flight }
+
+pub type Water {
+  pub readonly from_tap: Microliters = 0,
+  pub readonly in_sink: Microliters = 0,
+  pub readonly in_dishes: List<Microliters> = [],
+  pub readonly falling: List<Drop> = [],
+  pub readonly drained: Microliters = 0,
+}
+  // All that the tap has given is in exactly one place.
+  claim @from_tap == @in_sink + @in_dishes.sum() + @falling.sum(drop => drop.amount) + @drained
+
+pub fn Water.new() -> Water { Water {} }
+
+pub fn Water.has(self, pool: Pool) -> Bool {
+  match pool {
+    :sink => true
+    :dish(index) => 0 <= index < @in_dishes.size
+  }
+}
+
+pub fn Water.held_by(self, pool: Pool) -> Microliters {
+  require @has(pool)
+
+  match pool {
+    :sink => @in_sink
+    :dish(index) => @in_dishes[index]
+  }
+}
+
+// Adds a dry dish, after the others.
+pub fn Water.add_dish(edit self) {
+  claim identical(self, Water { ..old self, in_dishes: @in_dishes })
+  claim @in_dishes == old @in_dishes + [0]
+
+  @in_dishes.push(0)
+}
+
+// Takes a dish away. What it held is left in the air, and falls.
+pub fn Water.remove_dish(edit self, index: Int, flight: Flight) {
+  require 0 <= index < @in_dishes.size
+  claim @in_dishes == old @in_dishes[..index] + old @in_dishes[index + 1..]
+  claim @from_tap == old @from_tap and @in_sink == old @in_sink and @drained == old @drained
+
+  amount = @in_dishes.remove(index)
+  if amount > 0 { @falling.push(Drop { amount, flight }) }
+}
+
+pub fn Water.run_tap(edit self, amount: Microliters, flight: Flight) {
+  claim @from_tap == old @from_tap + amount
+  claim @in_sink == old @in_sink and @in_dishes == old @in_dishes and @drained == old @drained
+
+  @from_tap += amount
+  if amount > 0 { @falling.push(Drop { amount, flight }) }
+}
+
+pub fn Water.move_drop(edit self, index: Int, flight: Flight) {
+  require 0 <= index < @falling.size
+
+  @falling[index].flight = flight
+}
+
+// A drop joins the pool that it has fallen into.
+pub fn Water.land(edit self, index: Int, pool: Pool) {
+  require 0 <= index < @falling.size, @has(pool)
+  claim @held_by(pool) == old @held_by(pool) + old @falling[index].amount
+  claim @from_tap == old @from_tap and @drained == old @drained
+
+  drop = @falling.remove(index)
+  match pool {
+    :sink => @in_sink += drop.amount
+    :dish(dish) => @in_dishes[dish] += drop.amount
+  }
+}
+
+// Only the sink empties into the drain.
+pub fn Water.drain(edit self, most: Microliters) {
+  claim @drained == old @drained + min(most, old @in_sink)
+  claim identical(self, Water { ..old self, in_sink: @in_sink, drained: @drained })
+
+  amount = min(most, @in_sink)
+  @in_sink -= amount
+  @drained += amount
+}
+
+// Lets up to `most` cross the rim of a dish that stands in the pool `around`. This is the only way
+// for water to leave a dish, or to go from one pool to another. If it comes out above the water
+// around, it falls from `spout`.
+pub fn Water.cross_rim(
+  edit self,
+  dish: Int,
+  around: Pool,
+  rim: Rim,
+  most: Microliters,
+  spout: Flight,
+) {
+  require 0 <= dish < @in_dishes.size, @has(around), around != :dish(dish)
+
+  // As much crosses as was asked for, if it's there.
+  claim @in_dishes[dish] - old @in_dishes[dish] == match rim.flow() {
+    :still => 0
+    :inward => min(most, old @held_by(around))
+    :outward => -min(most, old @in_dishes[dish])
+  }
+
+  claim if rim.flow() == :outward and rim.outside < rim.lower_lip {
+    @held_by(around) == old @held_by(around)
+  } else {
+    @held_by(around) + @in_dishes[dish] == old @held_by(around) + old @in_dishes[dish]
+  }
+
+  // Water never runs uphill, or through a wall.
+  claim if @in_dishes[dish] > old @in_dishes[dish] {
+    rim.outside > rim.inside and rim.outside > rim.lower_lip
+  }
+
+  claim if @in_dishes[dish] < old @in_dishes[dish] {
+    rim.inside > rim.outside and rim.inside > rim.lower_lip
+  }
+
+  // Trapped air stays trapped.
+  claim if rim.inside >= rim.upper_lip and not rim.is_overfull {
+    @in_dishes[dish] <= old @in_dishes[dish]
+  }
+
+  // Nothing else is touched.
+  claim @in_dishes.size == old @in_dishes.size
+  claim every other in 0..@in_dishes.size {
+    other == dish or around == :dish(other) or @in_dishes[other] == old @in_dishes[other]
+  }
+
+  claim around == :sink or @in_sink == old @in_sink
+  claim @from_tap == old @from_tap and @drained == old @drained
+
+  match rim.flow() {
+    :still => return
+    :inward => @transfer(around, :dish(dish), most)
+    :outward if rim.outside >= rim.lower_lip => @transfer(:dish(dish), around, most)
+    :outward => @spill(dish, most, spout)
+  }
+}
+
+fn Water.transfer(edit self, from: Pool, to: Pool, most: Microliters) {
+  amount = min(most, @held_by(from))
+  match from {
+    :sink => @in_sink -= amount
+    :dish(index) => @in_dishes[index] -= amount
+  }
+
+  match to {
+    :sink => @in_sink += amount
+    :dish(index) => @in_dishes[index] += amount
+  }
+}
+
+fn Water.spill(edit self, dish: Int, most: Microliters, flight: Flight) {
+  amount = min(most, @in_dishes[dish])
+  @in_dishes[dish] -= amount
+  if amount > 0 { @falling.push(Drop { amount, flight }) }
+}
