@@ -1,0 +1,90 @@
+// A dish as a rigid body.
+import ./polygon { contains }
+import ./shapes { Kind, Outline }
+import ./vector { Vector, vec }
+
+pub type Dish {
+  pub readonly kind: Kind,
+  // Where its center of mass is, and how far it has turned counterclockwise from upright.
+  pub readonly position: Vector,
+  pub readonly angle: F64,
+  // Its kind's outline, moved to that position and angle.
+  pub readonly outline: Outline,
+  pub velocity: Vector = Vector {},
+  pub spin: F64 = 0.0,
+  // These count the water that has to move when the dish does.
+  pub mass: F64,
+  pub inertia: F64,
+  // The slope of its puddle, and how fast that's changing.
+  pub slosh: F64 = 0.0,
+  pub slosh_rate: F64 = 0.0,
+}
+
+pub fn Dish.new(kind: Kind, position: Vector, angle: F64 = 0.0) -> Dish {
+  Dish {
+    kind,
+    position,
+    angle,
+    outline: kind.shape().outline.moved(position, angle),
+    mass: kind.mass,
+    inertia: kind.mass * kind.shape().gyration,
+  }
+}
+
+pub fn Dish.reach(self) -> F64 { @kind.shape().reach }
+
+pub fn Dish.is_near(self, other: Dish, margin: F64 = 0.0) -> Bool {
+  (@position - other.position).length() < @reach() + other.reach() + margin
+}
+
+// The way that its mouth faces.
+pub fn Dish.facing(self) -> Vector { vec(-@angle.sin(), @angle.cos()) }
+
+// The two ends of its mouth. The first is on the left when it's upright.
+pub fn Dish.lips(self) -> (Vector, Vector) {
+  (@outline.cavity[0], @outline.cavity[@outline.cavity.size - 1])
+}
+
+pub fn Dish.mouth_width(self) -> F64 {
+  (left, right) = @lips()
+  (right - left).length()
+}
+
+// How far another dish reaches in through this one's mouth, or 0 if it doesn't.
+fn Dish.entered_by(self, other: Dish) -> F64 {
+  (lip, facing) = (@outline.cavity[0], @facing())
+  var deepest = 0.0
+  for point in other.outline.hull {
+    if contains(@outline.cavity, point) { deepest = max(deepest, (lip - point).dot(facing)) }
+  }
+
+  deepest
+}
+
+// When two dishes each reach into the other, the one that reaches further is the guest.
+pub fn Dish.is_in(self, host: Dish) -> Bool {
+  if not @is_near(host) { return false }
+  depth = host.entered_by(self)
+  depth > 0.0 and depth > @entered_by(host)
+}
+
+pub fn Dish.velocity_at(self, point: Vector) -> Vector {
+  @velocity + (point - @position).left() * @spin
+}
+
+pub fn Dish.push(edit self, impulse: Vector, point: Vector) {
+  @velocity += impulse / @mass
+  @spin += (point - @position).cross(impulse) / @inertia
+}
+
+// How much speed a point gains along `direction`, for each unit of impulse there.
+pub fn Dish.give(self, point: Vector, direction: Vector) -> F64 {
+  leverage = (point - @position).cross(direction)
+  1.0 / @mass + leverage * leverage / @inertia
+}
+
+pub fn Dish.drift(edit self, seconds: F64) {
+  @position += @velocity * seconds
+  @angle += @spin * seconds
+  @outline = @kind.shape().outline.moved(@position, @angle)
+}

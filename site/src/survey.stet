@@ -1,0 +1,97 @@
+// Where everything stands at one instant: which dishes are in which, and how high each pool is.
+//
+// Each dish's hull is cut along the cavities of the dishes that it's in, and each piece becomes a
+// guest of the innermost pool round it. So a cup in a pot displaces the pot's water, and not the
+// sink's, and nothing jumps when it's halfway out.
+import ./basin { Basin, Guest }
+import ./dish { Dish }
+import ./polygon { Polygon, contains, cut_out }
+import ./room { area_of }
+import ./vector { Vector, vec }
+import ./water { Pool, Water }
+
+// It's taller than the sink, so that water always has a level, even on its way to the overflow.
+const sink_outline: Polygon = [
+  vec(-room.side, room.ceiling),
+  vec(-room.side, 0.0),
+  vec(room.side, 0.0),
+  vec(room.side, room.ceiling),
+]
+
+pub data Survey {
+  sink: Basin,
+  puddles: List<Basin>,
+  // For each dish, the dishes that it's in, with the innermost first.
+  hosts: List<List<Int>>,
+}
+
+pub fn Survey.new(dishes: [Dish], water: Water) -> Survey {
+  hosts = find_hosts(dishes)
+  var sink_guests = List<Guest>(), guests = List.filled(dishes.size, List<Guest>())
+  for index, dish in dishes {
+    var uncut: List<Polygon> = [dish.outline.hull]
+    for host in hosts[index] {
+      for piece in replace(edit uncut, []) {
+        hull = cut_out(piece, dishes[host].outline.cavity, edit uncut)
+        if not hull.is_empty() { guests[host].push(Guest { dish: index, hull }) }
+      }
+    }
+
+    for hull in take uncut { sink_guests.push(Guest { dish: index, hull }) }
+  }
+
+  puddles = List.filled_by(dishes.size, i => {
+    Basin(dishes[i].outline.cavity, guests[i], area_of(water.in_dishes[i]), dishes[i].slosh)
+  })
+
+  Survey { sink: Basin(sink_outline, sink_guests, area_of(water.in_sink), 0.0), puddles, hosts }
+}
+
+fn find_hosts(dishes: [Dish]) -> List<List<Int>> {
+  var hosts = List.filled(dishes.size, List<Int>())
+  for guest in 0..dishes.size {
+    for host in 0..dishes.size {
+      if host != guest and dishes[guest].is_in(dishes[host]) { hosts[guest].push(host) }
+    }
+  }
+
+  hosts.map(group => innermost_first(group, hosts))
+}
+
+// The innermost of a group of dishes is the one that's in most of the others.
+fn innermost_first(group: [Int], hosts: [List<Int>]) -> List<Int> {
+  group.sorted_by(dish => -group.count(other => hosts[dish].has(other)))
+}
+
+pub fn Survey.basin(self, pool: Pool) -> read Basin {
+  match pool {
+    :sink => @sink
+    :dish(index) => @puddles[index]
+  }
+}
+
+pub fn Survey.sink_level(self) -> F64 { @sink.surface.pivot.y }
+
+// The pool whose basin a point is in, whether or not it's under water there.
+pub fn Survey.pool_at(self, point: Vector) -> Pool {
+  var around = List<Int>()
+  for index, puddle in @puddles {
+    if contains(puddle.outline, point) { around.push(index) }
+  }
+
+  :dish(innermost_first(around, @hosts).first() else return :sink)
+}
+
+// The pool that's just outside a dish, at a point on its hull.
+pub fn Survey.pool_beside(self, dish: Int, point: Vector) -> Pool {
+  :dish(@hosts[dish].first_where(host => contains(@puddles[host].outline, point)) else return :sink)
+}
+
+// How many dishes deep a dish is nested.
+pub fn Survey.nesting(self, dish: Int) -> Int {
+  var inner = dish
+
+  // Three dishes that are hooked together could each be in the next, so the walk has a limit.
+  for depth in 0..@hosts.size { inner = @hosts[inner].first() else return depth }
+  @hosts.size
+}

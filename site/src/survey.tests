@@ -1,0 +1,49 @@
+import ./polygon { area }
+import ./shapes
+import ./water { Flight }
+
+fn survey_of(dishes: [Dish], in_sink: F64 = 0.0) -> Survey {
+  var water = Water()
+  for _ in dishes { water.add_dish() }
+  water.run_tap(room.amount_of(in_sink), Flight { position: Vector {} })
+  if in_sink > 0.0 { water.land(0, :sink) }
+  Survey(dishes, water)
+}
+
+fn area_in(basin: Basin, dish: Int) -> F64 {
+  basin.guests.filter(guest => guest.dish == dish).sum(guest => area(guest.hull))
+}
+
+test "a cup in a bowl in a pot is the bowl's guest, whatever order they're listed in" {
+  (cup, bowl, pot) =
+    (Dish(:cup, vec(0.0, 6.0)), Dish(:mixing_bowl, vec(0.0, 5.0)), Dish(:pot, vec(0.0, 4.2)))
+  expect survey_of([cup, bowl, pot]).hosts == [[1, 2], [2], []]
+
+  survey = survey_of([pot, bowl, cup])
+  expect survey.hosts == [[], [0], [1, 0]]
+  expect area_in(survey.puddles[1], 2).is_near(cup.kind.shape().hull_area, 1e-9)
+  expect area_in(survey.puddles[0], 2) == 0.0 and area_in(survey.sink, 2) == 0.0
+  expect (survey.nesting(0), survey.nesting(1), survey.nesting(2)) == (0, 1, 2)
+  expect survey.pool_at(vec(0.0, 7.0)) == :dish(2) and survey.pool_at(vec(8.0, 9.0)) == :dish(1)
+  expect survey.pool_at(vec(11.0, 3.0)) == :dish(0) and survey.pool_at(vec(20.0, 3.0)) == :sink
+}
+
+test "a mixing bowl can stand in a pan that holds less, and a bowl in its twin" {
+  expect survey_of([Dish(:pan, vec(0.6, 2.0)), Dish(:mixing_bowl, vec(0.0, 5.5))]).hosts
+    == [[], [0]]
+  expect survey_of([Dish(:bowl, vec(0.0, 6.0)), Dish(:bowl, vec(0.0, 3.0))]).hosts == [[1], []]
+}
+
+test "every bit of a dish is in exactly one basin" {
+  glass = Dish(:glass, vec(each(0.0, 9.0, 13.0), each(9.0, 15.0, 18.0)), each(0.0, 0.7, 3.0))
+  survey = survey_of([glass, Dish(:pot, vec(0.0, 4.2)), Dish(:bowl, vec(0.0, 8.0))])
+  total = area_in(survey.sink, 0) + survey.puddles.sum(puddle => area_in(puddle, 0))
+  expect total.is_near(glass.kind.shape().hull_area, 1e-9)
+}
+
+test "the sink's level counts what's under it, and not what's above it" {
+  expect survey_of([Dish(:pot, vec(0.0, 40.0))], in_sink: 760.0).sink_level().is_near(10.0, 1e-6)
+
+  sunk = survey_of([Dish(:cup, vec(0.0, 3.0))], in_sink: 760.0)
+  expect sunk.sink_level().is_near(10.0 + shapes.Kind.cup.shape().hull_area / 76.0, 1e-6)
+}
