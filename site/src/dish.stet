@@ -3,6 +3,11 @@ import ./polygon { contains }
 import ./shapes { Kind, Outline }
 import ./vector { Vector, vec }
 
+// Nothing moves faster than this, in centimeters or radians a second, so that walls don't pass
+// through each other.
+const top_speed = 130.0
+const top_spin = 8.0
+
 pub type Dish {
   pub readonly kind: Kind,
   // Where its center of mass is, and how far it has turned counterclockwise from upright.
@@ -81,6 +86,11 @@ pub fn Dish.push(edit self, impulse: Vector, point: Vector) {
 pub fn Dish.give(self, point: Vector, direction: Vector) -> F64 {
   leverage = (point - @position).cross(direction)
   1.0 / @mass + leverage * leverage / @inertia
+}
+
+pub fn Dish.limit_speed(edit self) {
+  @velocity = @velocity.limited_to(top_speed)
+  @spin = @spin.clamp(-top_spin, top_spin)
 }
 
 pub fn Dish.drift(edit self, seconds: F64) {

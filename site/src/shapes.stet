@@ -82,7 +82,7 @@ fn build(kind: Kind) -> Shape {
   }
 
   outline = drawn.moved(-balance(kind), 0.0)
-  points = outline.wall + outline.handles.flat_map(handle => handle)
+  points = outline.corners()
   Shape {
     outline,
     hull_area: area(outline.hull),
@@ -130,4 +130,13 @@ pub fn Outline.edges(self) -> List<Edge> {
 
 fn add_edges(edit edges: List<Edge>, line: [Vector]) {
   for i in 1..line.size { edges.push(Edge { from: line[i - 1], to: line[i] }) }
+}
+
+// The ends of those pieces.
+pub fn Outline.corners(self) -> List<Vector> { @wall + @handles.flat_map(handle => handle) }
+
+// A quick test, which is true of every point within `distance` and of a few that are further.
+pub fn Edge.is_near(self, point: Vector, distance: F64) -> Bool {
+  min(@from.x, @to.x) - distance < point.x < max(@from.x, @to.x) + distance
+    and min(@from.y, @to.y) - distance < point.y < max(@from.y, @to.y) + distance
 }

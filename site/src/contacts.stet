@@ -1,0 +1,135 @@
+// Keeps dishes out of each other and out of the sink's walls, by trading impulses where they touch.
+//
+// Walls are thin, so a contact is made while there's still a gap, and only lets that gap close. It
+// starts from the impulse that it needed a tick ago, which lets a cup bear a full pot.
+import ./dish { Dish }
+import ./polygon { nearest_on_edge }
+import ./room { tick }
+import ./shapes { Edge, wall_radius }
+import ./vector { Vector, vec }
+
+const friction = 0.35
+
+// Walls may overlap by this much, so that a dish at rest doesn't tremble.
+const slack = 0.02
+
+// A corner of one dish, and the edge of another that it's near. The sink is an `other` of none.
+data Touch { dish: Int, corner: Int, other: Int?, edge: Int }
+
+data Contact {
+  touch: Touch,
+  point: Vector,
+  // It points toward the dish that has the corner.
+  normal: Vector,
+  gap: F64,
+  pressure: F64 = 0.0,
+  rub: F64 = 0.0,
+}
+
+pub type Contacts { all: List<Contact> = [] }
+
+pub fn Contacts.new() -> Contacts { Contacts {} }
+
+// Finds the contacts for the next tick, and applies the impulses of those that have lasted.
+pub fn Contacts.renew(edit self, edit dishes: [Dish]) {
+  earlier = Map.of(@all.filter(it => it.pressure > 0.0), it => (it.touch, (it.pressure, it.rub)))
+  @all = find_contacts(dishes)
+  for edit contact in @all {
+    (pressure, rub) = earlier.get(contact.touch) else continue
+    contact.pressure = pressure
+    contact.rub = rub
+    contact.apply(edit dishes, contact.normal * pressure + contact.normal.left() * rub)
+  }
+}
+
+// Brings every contact closer to being met. It takes several rounds to meet them all.
+pub fn Contacts.relax(edit self, edit dishes: [Dish]) {
+  for edit contact in @all { contact.relax(edit dishes) }
+}
+
+fn find_contacts(dishes: [Dish]) -> List<Contact> {
+  // Any dish might be knocked to the speed of the fastest, in the course of the tick.
+  fastest = dishes.map(it => it.velocity.length() + it.spin.abs() * it.reach()).max() else 0.0
+  margin = 0.4 + 1.5 * fastest * tick
+  edges = dishes.map(dish => dish.outline.edges())
+  var found = List<Contact>()
+  for index, dish in dishes {
+    corners = dish.outline.corners()
+    find_with_sink(edit found, index, corners, margin)
+    for other in 0..dishes.size {
+      if other == index or not dish.is_near(dishes[other], margin) { continue }
+      find_between(edit found, index, corners, other, edges[other], margin)
+    }
+  }
+
+  found
+}
+
+// The floor and the two sides, each as its normal and its distance from the origin.
+const sink_walls = [(vec(0.0, 1.0), 0.0), (vec(1.0, 0.0), room.side), (vec(-1.0, 0.0), room.side)]
+
+fn find_with_sink(edit found: List<Contact>, dish: Int, corners: [Vector], margin: F64) {
+  for corner, point in corners {
+    for edge, (normal, distance) in sink_walls {
+      gap = point.dot(normal) + distance - wall_radius
+      if gap >= margin { continue }
+      found.push(Contact { touch: Touch { dish, corner, other: none, edge }, point, normal, gap })
+    }
+  }
+}
+
+fn find_between(
+  edit found: List<Contact>,
+  dish: Int,
+  corners: [Vector],
+  other: Int,
+  edges: [Edge],
+  margin: F64,
+) {
+  for edge, wall in edges {
+    for corner, point in corners {
+      if not wall.is_near(point, 2.0 * wall_radius + margin) { continue }
+      apart = point - nearest_on_edge(wall.from, wall.to, point)
+      gap = apart.length() - 2.0 * wall_radius
+      if gap >= margin { continue }
+      found.push(Contact {
+        touch: Touch { dish, corner, other, edge },
+        point,
+        normal: apart.unit(),
+        gap,
+      })
+    }
+  }
+}
+
+fn Contact.relax(edit self, edit dishes: [Dish]) {
+  // A gap may close within the tick, and an overlap is eased apart over several.
+  allowed = if @gap > 0.0 { @gap / tick } else { min(@gap + slack, 0.0) * 0.2 / tick }
+  closing = -@speed_along(dishes, @normal)
+  if @pressure == 0.0 and closing <= allowed { return }
+
+  pressure = max(@pressure + (closing - allowed) / @give(dishes, @normal), 0.0)
+  @apply(edit dishes, @normal * (pressure - @pressure))
+  @pressure = pressure
+
+  along = @normal.left()
+  to_stop = @rub - @speed_along(dishes, along) / @give(dishes, along)
+  rub = to_stop.clamp(-friction * pressure, friction * pressure)
+  @apply(edit dishes, along * (rub - @rub))
+  @rub = rub
+}
+
+fn Contact.speed_along(self, dishes: [Dish], direction: Vector) -> F64 {
+  own = dishes[@touch.dish].velocity_at(@point).dot(direction)
+  own - dishes[@touch.other else return own].velocity_at(@point).dot(direction)
+}
+
+fn Contact.give(self, dishes: [Dish], direction: Vector) -> F64 {
+  own = dishes[@touch.dish].give(@point, direction)
+  own + dishes[@touch.other else return own].give(@point, direction)
+}
+
+fn Contact.apply(self, edit dishes: [Dish], impulse: Vector) {
+  dishes[@touch.dish].push(impulse, @point)
+  if @touch.other is some(other) { dishes[other].push(-impulse, @point) }
+}

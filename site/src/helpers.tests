@@ -1,0 +1,41 @@
+import ./dish { Dish }
+import ./room { tick }
+import ./shapes { Edge }
+import ./sink { Sink }
+
+pub fn run(edit sink: Sink, seconds: F64) {
+  for _ in 0..ticks_in(seconds) { sink.step() }
+}
+
+pub fn ticks_in(seconds: F64) -> Int { (seconds / tick).round().to_int_clamped() }
+
+pub fn sink_with(dishes: [Dish]) -> Sink {
+  var sink = Sink()
+  for dish in dishes { sink.add(dish) }
+  sink
+}
+
+// The height of the lowest point of a dish's hull.
+pub fn keel(dish: Dish) -> F64 {
+  dish.outline.hull.map(point => point.y).min() else panic("a hull has corners")
+}
+
+// Whether the wall or handle of any dish has passed through another's.
+pub fn has_tangle(sink: Sink) -> Bool {
+  for index, dish in sink.dishes {
+    for other in sink.dishes[..index] {
+      if not dish.is_near(other) { continue }
+      theirs = other.outline.edges()
+      if dish.outline.edges().any(a => theirs.any(b => straddles(a, b) and straddles(b, a))) {
+        return true
+      }
+    }
+  }
+
+  false
+}
+
+fn straddles(a: Edge, b: Edge) -> Bool {
+  along = b.to - b.from
+  along.cross(a.from - b.from) * along.cross(a.to - b.from) < 0.0
+}
