@@ -9,9 +9,11 @@ pub fn run(edit sink: Sink, seconds: F64) {
 
 pub fn ticks_in(seconds: F64) -> Int { (seconds / tick).round().to_int_clamped() }
 
-pub fn sink_with(dishes: [Dish]) -> Sink {
+// `depth` is how deep the water would be without the dishes.
+pub fn sink_with(dishes: [Dish], depth: F64 = 0.0) -> Sink {
   var sink = Sink()
   for dish in dishes { sink.add(dish) }
+  if depth > 0.0 { sink.fill(:sink, depth * 2.0 * room.side) }
   sink
 }
 

@@ -1,14 +1,18 @@
 // The whole simulation: the dishes, the water, and what happens to them in each tick.
 import ./contacts { Contacts }
 import ./dish { Dish }
-import ./room { gravity, tick }
-import ./water { Water }
+import ./floating
+import ./room { amount_of, tick }
+import ./survey { Survey }
+import ./vector { Vector }
+import ./water { Flight, Pool, Water }
 
 const solver_rounds = 10
 
 pub type Sink {
   pub readonly dishes: List<Dish> = [],
   pub readonly water: Water = Water(),
+  pub readonly survey: Survey = Survey([], Water()),
   contacts: Contacts = Contacts(),
 }
   // Each dish has its own share of the water, and no share outlives its dish.
@@ -19,15 +23,22 @@ pub fn Sink.new() -> Sink { Sink {} }
 pub fn Sink.add(edit self, take dish: Dish) {
   @dishes.push(dish)
   @water.add_dish()
+  @survey = Survey(@dishes, @water)
+}
+
+// Puts an area of tap water straight into a pool, to set a scene.
+pub fn Sink.fill(edit self, pool: Pool, area: F64) {
+  require area > 0.0, @water.has(pool)
+
+  @water.run_tap(amount_of(area), Flight { position: Vector {} })
+  @water.land(@water.falling.size - 1, pool)
+  @survey = Survey(@dishes, @water)
 }
 
 pub fn Sink.step(edit self) {
-  for edit dish in @dishes {
-    dish.velocity.y -= gravity * tick
-    dish.limit_speed()
-  }
-
+  floating.apply_forces(edit @dishes, @survey, @water)
   @contacts.renew(edit @dishes)
   for _ in 0..solver_rounds { @contacts.relax(edit @dishes) }
   for edit dish in @dishes { dish.drift(tick) }
+  @survey = Survey(@dishes, @water)
 }
