@@ -69,6 +69,28 @@ pub fn contains(polygon: [Vector], point: Vector) -> Bool {
   true
 }
 
+// The edge by which a path came in, given that it ends inside. Edge i starts at corner i. If the
+// path starts inside too, it's the edge that's nearest to its start.
+pub fn entry_edge(polygon: [Vector], start: Vector, end: Vector) -> Int {
+  var entry = 0, latest = F64.min_value()
+  for i, corner in polygon {
+    edge = (polygon[(i + 1) % polygon.size] - corner).unit()
+    (start_depth, end_depth) = (edge.cross(start - corner), edge.cross(end - corner))
+    lateness = if start_depth < 0.0 {
+      start_depth / (start_depth - end_depth)
+    } else {
+      -start_depth
+    }
+
+    if lateness > latest {
+      entry = i
+      latest = lateness
+    }
+  }
+
+  entry
+}
+
 // The part of a polygon that's to the left of the line from `start` to `end`.
 fn left_of(polygon: [Vector], start: Vector, end: Vector) -> Polygon {
   line = end - start

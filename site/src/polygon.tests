@@ -33,3 +33,10 @@ expect contains(box(0.0, 0.0, 2.0, 2.0), vec(1.0, 1.9))
 expect not contains(box(0.0, 0.0, 2.0, 2.0), vec(1.0, 2.1))
 expect nearest_on_edge(vec(0.0, 0.0), vec(4.0, 0.0), vec(1.0, 3.0)) == vec(1.0, 0.0)
 expect nearest_on_edge(vec(0.0, 0.0), vec(4.0, 0.0), vec(9.0, 3.0)) == vec(4.0, 0.0)
+
+test "a path past a corner comes in by the edge that it crosses last" {
+  square = box(0.0, 0.0, 2.0, 2.0)
+  expect entry_edge(square, vec(-0.1, 4.0), vec(0.5, 1.9)) == 2
+  expect entry_edge(square, vec(-2.0, 2.1), vec(0.1, 1.5)) == 3
+  expect entry_edge(square, vec(1.9, 1.0), vec(1.0, 1.0)) == 1
+}

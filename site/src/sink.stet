@@ -2,7 +2,10 @@
 import ./contacts { Contacts }
 import ./dish { Dish }
 import ./floating
+import ./news { News }
+import ./plumbing { Plumbing }
 import ./room { amount_of, tick }
+import ./streams
 import ./survey { Survey }
 import ./vector { Vector }
 import ./water { Flight, Pool, Water }
@@ -13,6 +16,7 @@ pub type Sink {
   pub readonly dishes: List<Dish> = [],
   pub readonly water: Water = Water(),
   pub readonly survey: Survey = Survey([], Water()),
+  pub plumbing: Plumbing = Plumbing(),
   contacts: Contacts = Contacts(),
 }
   // Each dish has its own share of the water, and no share outlives its dish.
@@ -35,10 +39,13 @@ pub fn Sink.fill(edit self, pool: Pool, area: F64) {
   @survey = Survey(@dishes, @water)
 }
 
-pub fn Sink.step(edit self) {
+pub fn Sink.step(edit self) -> ignorable News {
+  @plumbing.step(edit @water, @survey.sink_level())
+  splashes = streams.fall(edit @water, @dishes, @survey)
   floating.apply_forces(edit @dishes, @survey, @water)
   @contacts.renew(edit @dishes)
   for _ in 0..solver_rounds { @contacts.relax(edit @dishes) }
   for edit dish in @dishes { dish.drift(tick) }
   @survey = Survey(@dishes, @water)
+  News { splashes }
 }

@@ -1,0 +1,40 @@
+// The tap, the plug and the overflow, which are the only ways in and out for water.
+import ./room { amount_of, faucet_reach, tick }
+import ./vector { Vector, vec }
+import ./water { Flight, Water }
+
+// How far the tap is open, in percent.
+pub type Opening = Int where 0 <= it <= 100
+
+// The area that a wide open tap fills in a second, which is 0.8 liters.
+const full_flow = 80.0
+
+const swing_speed = 110.0
+
+pub type Plumbing {
+  pub tap: Opening = 0,
+  pub is_plugged: Bool = true,
+  // Where the spout is, and where it's swinging to.
+  pub readonly spout_x: F64,
+  pub readonly aim: F64,
+}
+
+pub fn Plumbing.new(spout_x: F64 = 0.0) -> Plumbing { Plumbing { spout_x, aim: spout_x } }
+
+pub fn Plumbing.spout(self) -> Vector { vec(@spout_x, room.spout_height) }
+
+pub fn Plumbing.swing_to(edit self, x: F64) { @aim = x.clamp(-faucet_reach, faucet_reach) }
+
+pub fn Plumbing.step(edit self, edit water: Water, sink_level: F64) {
+  claim water.in_dishes == old water.in_dishes
+
+  swing = ((@aim - @spout_x) * 14.0).clamp(-swing_speed, swing_speed)
+  @spout_x += swing * tick
+
+  flight = Flight { position: @spout(), velocity: vec(0.25 * swing, -50.0) }
+  water.run_tap(amount_of(full_flow * tick * F64(@tap) / 100.0), flight)
+
+  through_plughole = if @is_plugged { 0.0 } else { 20.0 + 36.0 * max(sink_level, 0.0).sqrt() }
+  through_overflow = 160.0 * max(sink_level - room.overflow, 0.0)
+  water.drain(amount_of((through_plughole + through_overflow) * tick))
+}

@@ -1,0 +1,95 @@
+// How drops fall, run off the outsides of dishes, and land.
+import ./dish { Dish }
+import ./news { Splash }
+import ./polygon { contains, entry_edge }
+import ./room { area_of, gravity, tick }
+import ./survey { Survey }
+import ./vector { Vector, vec }
+import ./water { Flight, Pool, Water }
+
+// Water keeps at least this speed along a surface, so that it runs off a flat one.
+const runoff_speed = 30.0
+
+// A drop that's still on a dish after this many seconds is wedged, and trickles round it.
+const patience = 1.5
+
+pub fn fall(edit water: Water, dishes: [Dish], survey: Survey) -> List<Splash> {
+  claim water.in_dishes.size == old water.in_dishes.size
+
+  innermost_first = List.filled_by(dishes.size, i => i).sorted_by(i => -survey.nesting(i))
+  var splashes = List<Splash>()
+  for index in reverse 0..water.falling.size {
+    var flight = copy water.falling[index].flight
+    if fly(edit flight, dishes, innermost_first, survey) is some(pool) {
+      area = area_of(water.falling[index].amount)
+      splashes.push(Splash { pool, point: flight.position, area, speed: flight.velocity.length() })
+      water.land(index, pool)
+    } else {
+      water.move_drop(index, flight)
+    }
+  }
+
+  splashes
+}
+
+// Moves a drop on by a tick, and returns the pool that it has landed in, if any.
+fn fly(edit flight: Flight, dishes: [Dish], order: [Int], survey: Survey) -> Pool? {
+  start = flight.position
+  flight.age += tick
+  flight.velocity.y -= gravity * tick
+  flight.position += flight.velocity * tick
+  flight.position.x = flight.position.x.clamp(-room.side + 0.1, room.side - 0.1)
+
+  var has_bounced = false
+  for index in order {
+    match meet(flight.position, start, dishes[index]) {
+      :missed => continue
+      :caught => return :dish(index)
+      :struck(_, _) if has_bounced or flight.age > patience =>
+        return survey.pool_beside(index, start)
+      :struck(corner, normal) => run_off(edit flight, dishes[index], corner, normal)
+    }
+
+    has_bounced = true
+  }
+
+  pool = survey.pool_at(flight.position)
+  if survey.basin(pool).surface.depth_of(flight.position) >= 0.0 { pool } else { none }
+}
+
+// A drop is caught by the inside of a wall, and strikes an edge of the outside.
+type Meeting = missed | caught | struck(corner: Vector, normal: Vector)
+
+fn meet(end: Vector, start: Vector, dish: Dish) -> Meeting {
+  if (end - dish.position).length() > dish.reach() + 4.0 { return :missed }
+  (lip, _) = dish.lips()
+  if (end - lip).dot(dish.facing()) > 0.0 { return :missed }
+
+  // The dish has moved too, so this is where the drop came from as the dish sees it.
+  from = start + dish.velocity_at(start) * tick
+  if contains(dish.outline.cavity, from) {
+    return if contains(dish.outline.cavity, end) { :missed } else { :caught }
+  }
+
+  hull = dish.outline.hull
+  if not contains(hull, end) { return :missed }
+  edge = entry_edge(hull, from, end)
+  if edge == hull.size - 1 {
+    // That edge is the mouth.
+    return if contains(dish.outline.cavity, end) { :missed } else { :caught }
+  }
+
+  :struck(hull[edge], -(hull[edge + 1] - hull[edge]).unit().left())
+}
+
+fn run_off(edit flight: Flight, dish: Dish, corner: Vector, normal: Vector) {
+  flight.position += normal * ((corner - flight.position).dot(normal) + 0.1)
+  carried = dish.velocity_at(flight.position)
+  along = normal.left()
+  speed = (flight.velocity - carried).dot(along)
+
+  // It runs downhill, or away from the middle of a surface that's flat.
+  downhill = vec(0.02 * (flight.position.x - dish.position.x), -1.0).dot(along)
+  flight.velocity =
+    carried + along * (0.9 * speed.abs()).clamp(runoff_speed, 120.0).copysign(downhill)
+}

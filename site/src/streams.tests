@@ -1,0 +1,40 @@
+import math { pi }
+import ./helpers { run, sink_with }
+import ./plumbing { Plumbing }
+import ./shapes { Kind }
+import ./sink { Sink }
+
+// Runs the tap at a quarter, which gives 1,667 microliters a tick, and waits for it all to land.
+fn pour(edit sink: Sink, x: F64) {
+  sink.plumbing = Plumbing(x)
+  sink.plumbing.tap = 25
+  run(edit sink, 1.0)
+  sink.plumbing.tap = 0
+  run(edit sink, 2.0)
+  expect sink.water.falling.is_empty()
+}
+
+const poured = 120 * 1667
+
+test "water lands in the innermost dish that's under the spout" {
+  var sink = sink_with([Dish(:pot, vec(0.0, 4.2)), Dish(:bowl, vec(0.0, 3.3))])
+  pour(edit sink, 1.0)
+  expect sink.water.in_dishes == [0, poured] and sink.water.in_sink == 0
+  pour(edit sink, 10.0)
+  expect sink.water.in_dishes == [poured, poured] and sink.water.in_sink == 0
+  pour(edit sink, 20.0)
+  expect sink.water.in_dishes == [poured, poured] and sink.water.in_sink == poured
+}
+
+test "water runs off an overturned dish, and none gets through" {
+  var sink = sink_with([Dish(Kind.all[each(0..6)], vec(0.0, 10.5), pi)])
+  run(edit sink, 1.0)
+  pour(edit sink, each(0.0, -2.0))
+  expect sink.water.in_dishes == [0] and sink.water.in_sink == poured
+}
+
+test "water runs off a bowl that's overturned in a pot, into the pot" {
+  var sink = sink_with([Dish(:pot, vec(0.0, 4.2)), Dish(:bowl, vec(0.0, 5.1), pi)])
+  pour(edit sink, 0.5)
+  expect sink.water.in_dishes == [poured, 0]
+}
