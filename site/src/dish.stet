@@ -1,5 +1,6 @@
 // A dish as a rigid body.
 import ./polygon { contains }
+import ./room { gravity, tick }
 import ./shapes { Kind, Outline }
 import ./vector { Vector, vec }
 
@@ -7,6 +8,8 @@ import ./vector { Vector, vec }
 // through each other.
 const top_speed = 130.0
 const top_spin = 8.0
+
+const steepest_slosh = 0.45
 
 pub type Dish {
   pub readonly kind: Kind,
@@ -21,8 +24,10 @@ pub type Dish {
   pub mass: F64,
   pub inertia: F64,
   // The slope of its puddle, and how fast that's changing.
-  pub slosh: F64 = 0.0,
-  pub slosh_rate: F64 = 0.0,
+  pub readonly slosh: F64 = 0.0,
+  slosh_rate: F64 = 0.0,
+  // Its sideways speed a tick ago. A change in that is what sets the puddle sloshing.
+  earlier_speed: F64 = 0.0,
 }
 
 pub fn Dish.new(kind: Kind, position: Vector, angle: F64 = 0.0) -> Dish {
@@ -93,8 +98,26 @@ pub fn Dish.limit_speed(edit self) {
   @spin = @spin.clamp(-top_spin, top_spin)
 }
 
-pub fn Dish.drift(edit self, seconds: F64) {
-  @position += @velocity * seconds
-  @angle += @spin * seconds
+pub fn Dish.drift(edit self) {
+  @position += @velocity * tick
+  @angle += @spin * tick
   @outline = @kind.shape().outline.moved(@position, @angle)
+}
+
+// The puddle swings like a pendulum, which is slower in a wider dish. It piles up behind a dish
+// that speeds up, and is dragged round by one that turns.
+pub fn Dish.slosh_puddle(edit self) {
+  acceleration = (@velocity.x - @earlier_speed) / tick
+  resting_slope = (-acceleration / gravity).clamp(-steepest_slosh, steepest_slosh)
+  stiffness = 2.0 * gravity / @mouth_width()
+  @slosh_rate += (stiffness * (resting_slope - @slosh) + 2.2 * (@spin - @slosh_rate)) * tick
+  @slosh = (@slosh + @slosh_rate * tick).clamp(-steepest_slosh, steepest_slosh)
+  @earlier_speed = @velocity.x
+}
+
+// Once the water outside is over a lip, the puddle has no free surface of its own to slosh.
+pub fn Dish.calm_puddle(edit self) {
+  @slosh *= 0.85
+  @slosh_rate = 0.0
+  @earlier_speed = @velocity.x
 }

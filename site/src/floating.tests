@@ -11,7 +11,7 @@ fn under(sink: Sink, dish: Int, pool: Pool) -> F64 {
 
 test "an empty dish floats nearly level, and displaces its own weight" {
   kind: Kind = each(:cup, :bowl, :mixing_bowl, :pan, :pot)
-  var sink = sink_with([Dish(kind, vec(0.0, 21.0), 0.2)], depth: 18.0)
+  var sink = sink_with([Dish(kind, vec(0.0, 19.0), 0.1)], depth: 18.0)
   run(edit sink, 6.0)
   expect under(sink, 0, :sink).is_near(kind.mass, 0.01)
   expect sink.survey.sink_level().is_near(18.0 + kind.mass / 76.0, 0.001)
@@ -64,5 +64,8 @@ test "a dish that's full of water sinks" {
 test "an overturned glass floats on its air" {
   var sink = sink_with([Dish(:glass, vec(0.0, 15.0), pi + 0.02)], depth: 18.0)
   run(edit sink, 6.0)
-  expect under(sink, 0, :sink).is_near(56.0, 0.01) and sink.dishes[0].angle.is_near(pi, 0.01)
+
+  // It starts a little tilted, so it lets in a wedge of water, which it then has to carry.
+  expect under(sink, 0, :sink).is_near(56.0 + area_of(sink.water.in_dishes[0]), 0.01)
+  expect sink.dishes[0].angle.is_near(pi, 0.01)
 }

@@ -1,6 +1,6 @@
 import ./dish { Dish }
 import ./room { tick }
-import ./shapes { Edge }
+import ./shapes { Edge, wall_radius }
 import ./sink { Sink }
 
 pub fn run(edit sink: Sink, seconds: F64) {
@@ -17,9 +17,9 @@ pub fn sink_with(dishes: [Dish], depth: F64 = 0.0) -> Sink {
   sink
 }
 
-// The height of the lowest point of a dish's hull.
+// The height of the lowest point of a dish's wall.
 pub fn keel(dish: Dish) -> F64 {
-  dish.outline.hull.map(point => point.y).min() else panic("a hull has corners")
+  dish.outline.wall.map(point => point.y - wall_radius).min() else panic("a wall has corners")
 }
 
 // Whether the wall or handle of any dish has passed through another's.

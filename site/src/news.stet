@@ -5,4 +5,7 @@ import ./water { Pool }
 
 pub data Splash { pool: Pool, point: Vector, area: F64, speed: F64 }
 
-pub data News { splashes: List<Splash> = [] }
+// Some air has left a dish, under water.
+pub data Burp { dish: Int, point: Vector, area: F64 }
+
+pub data News { splashes: List<Splash> = [], burps: List<Burp> = [] }

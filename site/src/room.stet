@@ -21,7 +21,6 @@ const microliters_in_unit_area = 10_000.0
 
 pub fn area_of(amount: Microliters) -> F64 { F64(amount) / microliters_in_unit_area }
 
-// It's rounded up, so that the last drop can leave a dish.
 pub fn amount_of(area: F64) -> Microliters {
-  (area * microliters_in_unit_area).ceil().to_int_clamped(0, 1_000_000_000)
+  (area * microliters_in_unit_area).round().to_int_clamped(0, 1_000_000_000)
 }

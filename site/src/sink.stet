@@ -2,9 +2,10 @@
 import ./contacts { Contacts }
 import ./dish { Dish }
 import ./floating
-import ./news { News }
+import ./mouth { Mouth }
+import ./news { Burp, News }
 import ./plumbing { Plumbing }
-import ./room { amount_of, tick }
+import ./room { amount_of }
 import ./streams
 import ./survey { Survey }
 import ./vector { Vector }
@@ -39,13 +40,32 @@ pub fn Sink.fill(edit self, pool: Pool, area: F64) {
   @survey = Survey(@dishes, @water)
 }
 
+pub fn Sink.mouth(self, index: Int) -> Mouth { Mouth(index, @dishes[index], @survey) }
+
+// Advances by one tick.
 pub fn Sink.step(edit self) -> ignorable News {
+  burps = @cross_rims()
   @plumbing.step(edit @water, @survey.sink_level())
   splashes = streams.fall(edit @water, @dishes, @survey)
+  @move_dishes()
+  @survey = Survey(@dishes, @water)
+  News { splashes, burps }
+}
+
+fn Sink.cross_rims(edit self) -> List<Burp> {
+  var burps = List<Burp>()
+  for index in 0..@dishes.size {
+    mouth = Mouth(index, @dishes[index], @survey)
+    if mouth.pass_water(@dishes[index], @survey, edit @water) is some(burp) { burps.push(burp) }
+    if mouth.is_awash() { @dishes[index].calm_puddle() } else { @dishes[index].slosh_puddle() }
+  }
+
+  burps
+}
+
+fn Sink.move_dishes(edit self) {
   floating.apply_forces(edit @dishes, @survey, @water)
   @contacts.renew(edit @dishes)
   for _ in 0..solver_rounds { @contacts.relax(edit @dishes) }
-  for edit dish in @dishes { dish.drift(tick) }
-  @survey = Survey(@dishes, @water)
-  News { splashes }
+  for edit dish in @dishes { dish.drift() }
 }

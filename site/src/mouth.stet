@@ -1,0 +1,104 @@
+// Measures the mouth of a dish, and works out how fast water passes through. Whether it may, and
+// which way, is decided in rim.stet.
+import ./dish { Dish }
+import ./news { Burp }
+import ./rim { Rim }
+import ./room { amount_of, area_of, gravity, tick }
+import ./survey { Survey }
+import ./vector { Vector, vec }
+import ./water { Flight, Pool, Water }
+
+pub data Mouth { dish: Int, around: Pool, rim: Rim, lower_lip: Vector, upper_lip: Vector }
+
+pub fn Mouth.new(index: Int, dish: Dish, survey: Survey) -> Mouth {
+  puddle = survey.puddles[index]
+  (left, right) = dish.lips()
+  lean = puddle.surface.depth_of(left) - puddle.surface.depth_of(right)
+  (lower_lip, upper_lip) = if lean >= 0.0 { (left, right) } else { (right, left) }
+
+  // Both levels are read at the lower lip, and the upper one's height allows for any slosh.
+  around = pool_around(index, lower_lip, upper_lip, survey)
+  var rim = Rim {
+    lower_lip: lower_lip.y,
+    upper_lip: lower_lip.y + lean.abs(),
+    inside: puddle.surface.height_at(lower_lip.x),
+    outside: survey.basin(around).surface.height_at(lower_lip.x),
+    is_overfull: puddle.heaped > 0.0,
+  }
+
+  // A dish that's full and under water is part of the pool above, so its excess heaps on top of
+  // that.
+  if rim.is_overfull and rim.outside > rim.upper_lip { rim.inside = rim.outside + puddle.heaped }
+  Mouth { dish: index, around, rim, lower_lip, upper_lip }
+}
+
+// A mouth may be partly in another dish, so it opens on the highest water that touches it.
+fn pool_around(index: Int, lower_lip: Vector, upper_lip: Vector, survey: Survey) -> Pool {
+  for quarter in 0..4 {
+    point = upper_lip + (lower_lip - upper_lip) * (F64(quarter) / 4.0)
+    pool = survey.pool_beside(index, point)
+    if survey.basin(pool).surface.depth_of(point) > 0.0 { return pool }
+  }
+
+  survey.pool_beside(index, lower_lip)
+}
+
+pub fn Mouth.is_awash(self) -> Bool { @rim.outside > @rim.lower_lip }
+pub fn Mouth.is_under_water(self) -> Bool { @rim.outside > @rim.upper_lip }
+
+// Lets a tick's worth of water through. If that pushes air out under water, it returns the burp.
+pub fn Mouth.pass_water(self, dish: Dish, survey: Survey, edit water: Water) -> Burp? {
+  claim water.in_dishes.size == old water.in_dishes.size
+
+  before = water.in_dishes[@dish]
+  wanted = min(@flow_rate(dish) * tick, 0.5 * @evening_area(survey, water))
+  water.cross_rim(@dish, @around, @rim, amount_of(wanted), @spout(dish))
+
+  // The air in an upright dish is only a dent in the surface, so it makes no bubbles.
+  gained = water.in_dishes[@dish] - before
+  if gained <= 0 or not @is_under_water() or dish.facing().y > 0.7 { return none }
+  Burp { dish: @dish, point: @upper_lip, area: area_of(gained) }
+}
+
+// The area that passes in a second, as over a weir. A mouth that faces down is open all across.
+fn Mouth.flow_rate(self, dish: Dish) -> F64 {
+  (high, low) = (max(@rim.inside, @rim.outside), min(@rim.inside, @rim.outside))
+  head = max(high - max(low, @rim.lower_lip), 0.0)
+  depth = (high - @rim.lower_lip).clamp(0.0, dish.mouth_width())
+  opening = 0.3 + depth + 0.3 * dish.mouth_width() * max(-dish.facing().y, 0.0)
+  0.5 * opening * (2.0 * gravity * head).sqrt()
+}
+
+// The area that would bring either side to the other's level. Half of it can't make them swap over.
+fn Mouth.evening_area(self, survey: Survey, water: Water) -> F64 {
+  own = Pool.dish(@dish)
+  match @rim.flow() {
+    :still => 0.0
+    :inward => min(
+      @room_up_to(min(@rim.outside, @rim.upper_lip), own, survey, water),
+      -@room_up_to(max(@rim.inside, @rim.lower_lip), @around, survey, water),
+    )
+    :outward if @is_awash() => min(
+      -@room_up_to(@rim.outside, own, survey, water),
+      // A pool that's full to the brim has no room, but takes a little at a time and overflows.
+      max(@room_up_to(@rim.inside, @around, survey, water), @rim.inside - @rim.outside),
+    )
+    :outward => -@room_up_to(@rim.lower_lip, own, survey, water)
+  }
+}
+
+// The area that a pool lacks to stand at `level` by the lower lip. It's negative if it's higher.
+fn Mouth.room_up_to(self, level: F64, pool: Pool, survey: Survey, water: Water) -> F64 {
+  basin = survey.basin(pool)
+  basin.room_under(basin.surface.through(vec(@lower_lip.x, level))) - area_of(water.held_by(pool))
+}
+
+// Spilled water starts just clear of the wall, so that it doesn't fall back in.
+fn Mouth.spout(self, dish: Dish) -> Flight {
+  over_the_wall = (@lower_lip - @upper_lip).unit() * max(dish.facing().y, 0.0)
+  away = dish.facing() * 0.4 + over_the_wall * 1.1
+  Flight {
+    position: @lower_lip + away,
+    velocity: dish.velocity_at(@lower_lip) + vec(away.x, min(away.y, 0.0)) * 24.0,
+  }
+}
