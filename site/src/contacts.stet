@@ -13,6 +13,10 @@ const friction = 0.35
 // Walls may overlap by this much, so that a dish at rest doesn't tremble.
 const slack = 0.02
 
+// Walls yield a little under pressure. If they didn't, it would build without limit in a dish
+// that's wedged, and fling the dish across the sink when it came free.
+const softness = 0.0005
+
 // A corner of one dish, and the edge of another that it's near. The sink is an `other` of none.
 data Touch { dish: Int, corner: Int, other: Int?, edge: Int }
 
@@ -108,7 +112,8 @@ fn Contact.relax(edit self, edit dishes: [Dish]) {
   closing = -@speed_along(dishes, @normal)
   if @pressure == 0.0 and closing <= allowed { return }
 
-  pressure = max(@pressure + (closing - allowed) / @give(dishes, @normal), 0.0)
+  excess = closing - allowed - softness * @pressure
+  pressure = max(@pressure + excess / (@give(dishes, @normal) + softness), 0.0)
   @apply(edit dishes, @normal * (pressure - @pressure))
   @pressure = pressure
 

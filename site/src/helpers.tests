@@ -1,5 +1,6 @@
 import ./dish { Dish }
-import ./room { tick }
+import ./polygon { area }
+import ./room { area_of, tick }
 import ./shapes { Edge, wall_radius }
 import ./sink { Sink }
 
@@ -40,4 +41,9 @@ pub fn has_tangle(sink: Sink) -> Bool {
 fn straddles(a: Edge, b: Edge) -> Bool {
   along = b.to - b.from
   along.cross(a.from - b.from) * along.cross(a.to - b.from) < 0.0
+}
+
+// How much of a dish's cavity its own water fills, from 0 to 1.
+pub fn fullness(sink: Sink, index: Int) -> F64 {
+  area_of(sink.water.in_dishes[index]) / area(sink.dishes[index].outline.cavity)
 }

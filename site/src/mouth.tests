@@ -1,13 +1,7 @@
 import math { pi }
-import ./helpers { keel, run, sink_with, ticks_in }
-import ./plumbing { Plumbing }
+import ./helpers { fullness, keel, run, sink_with, ticks_in }
 import ./polygon { area }
 import ./shapes { Kind }
-import ./sink { Sink }
-
-fn fullness(sink: Sink, index: Int) -> F64 {
-  area_of(sink.water.in_dishes[index]) / area(sink.dishes[index].outline.cavity)
-}
 
 test "a dish that floats stays dry" {
   kind: Kind = each(:cup, :bowl, :mixing_bowl, :pan, :pot)

@@ -2,6 +2,7 @@
 import ./contacts { Contacts }
 import ./dish { Dish }
 import ./floating
+import ./hand { Grip, Hand }
 import ./mouth { Mouth }
 import ./news { Burp, News }
 import ./plumbing { Plumbing }
@@ -11,23 +12,36 @@ import ./survey { Survey }
 import ./vector { Vector }
 import ./water { Flight, Pool, Water }
 
-const solver_rounds = 10
+const solver_rounds = 12
 
 pub type Sink {
   pub readonly dishes: List<Dish> = [],
   pub readonly water: Water = Water(),
   pub readonly survey: Survey = Survey([], Water()),
   pub plumbing: Plumbing = Plumbing(),
+  pub readonly hand: Hand? = none,
   contacts: Contacts = Contacts(),
 }
   // Each dish has its own share of the water, and no share outlives its dish.
   claim @water.in_dishes.size == @dishes.size
+  claim if @hand is some(hand) { 0 <= hand.grip.dish < @dishes.size }
 
 pub fn Sink.new() -> Sink { Sink {} }
 
 pub fn Sink.add(edit self, take dish: Dish) {
   @dishes.push(dish)
   @water.add_dish()
+  @survey = Survey(@dishes, @water)
+}
+
+// Takes a dish out of the sink. Its water stays, and falls from where it was.
+pub fn Sink.remove(edit self, index: Int) {
+  require 0 <= index < @dishes.size
+
+  // The later dishes get new numbers, so whatever names a dish is dropped.
+  @hand = none
+  @contacts = Contacts()
+  @water.remove_dish(index, Flight { position: @dishes.remove(index).position })
   @survey = Survey(@dishes, @water)
 }
 
@@ -39,6 +53,22 @@ pub fn Sink.fill(edit self, pool: Pool, area: F64) {
   @water.land(@water.falling.size - 1, pool)
   @survey = Survey(@dishes, @water)
 }
+
+pub fn Sink.grab(edit self, grip: Grip) {
+  require 0 <= grip.dish < @dishes.size
+
+  @hand = Hand(grip, @dishes[grip.dish])
+}
+
+pub fn Sink.move_hand(edit self, target: Vector) {
+  if edit @hand is some(hand) { hand.move_to(target) }
+}
+
+pub fn Sink.turn_hand(edit self, angle: F64) {
+  if edit @hand is some(hand) { hand.turn(angle, @dishes[hand.grip.dish]) }
+}
+
+pub fn Sink.let_go(edit self) { @hand = none }
 
 pub fn Sink.mouth(self, index: Int) -> Mouth { Mouth(index, @dishes[index], @survey) }
 
@@ -66,6 +96,15 @@ fn Sink.cross_rims(edit self) -> List<Burp> {
 fn Sink.move_dishes(edit self) {
   floating.apply_forces(edit @dishes, @survey, @water)
   @contacts.renew(edit @dishes)
-  for _ in 0..solver_rounds { @contacts.relax(edit @dishes) }
+  if edit @hand is some(hand) { hand.begin_tick() }
+  for round in 0..solver_rounds {
+    // The last rounds are the contacts' alone, so that walls win over the hand.
+    if round < solver_rounds - 3 and edit @hand is some(hand) {
+      hand.relax(edit @dishes[hand.grip.dish])
+    }
+
+    @contacts.relax(edit @dishes)
+  }
+
   for edit dish in @dishes { dish.drift() }
 }

@@ -1,0 +1,84 @@
+// Rough play: whatever a player does, and in whatever order, the brief's rules hold in every tick.
+import random
+import ./helpers { has_tangle, sink_with, ticks_in }
+import ./hand { Hold }
+import ./shapes { Kind }
+import ./vector { vec }
+
+fn between(edit rng: random.Rng, low: F64, high: F64) -> F64 { low + (high - low) * rng.float() }
+
+fn act(edit sink: Sink, edit rng: random.Rng) {
+  point = vec(between(edit rng, -45.0, 45.0), between(edit rng, -5.0, 50.0))
+  match rng.below(12) {
+    0 | 1 | 2 if sink.dishes.size < 10 => {
+      dish = Dish(Kind.all[rng.below(6)], vec(0.4 * point.x, 50.0), between(edit rng, 0.0, 6.3))
+      if not sink.dishes.any(other => other.is_near(dish)) { sink.add(dish) }
+    }
+    3 => sink.plumbing.tap = rng.below(101)
+    4 => sink.plumbing.is_plugged = rng.chance(0.7)
+    5 => sink.plumbing.swing_to(point.x)
+    6 if rng.chance(0.3) and not sink.dishes.is_empty() => sink.remove(rng.below(sink.dishes.size))
+    7 => sink.let_go()
+    _ if not sink.dishes.is_empty() => {
+      sink.grab(Grip { dish: rng.below(sink.dishes.size), hold: Hold.all[rng.below(3)] })
+      sink.move_hand(point)
+      sink.turn_hand(between(edit rng, -3.0, 3.0))
+    }
+    else => return
+  }
+}
+
+// These read the levels afresh, and don't ask the Mouth whose answer they're checking.
+fn is_over_a_lip(sink: Sink, index: Int, pool: Pool) -> Bool {
+  (left, right) = sink.dishes[index].lips()
+  [left, right].any(lip => sink.survey.basin(pool).surface.depth_of(lip) > 0.0)
+}
+
+fn check_rims(before: Sink, after: Sink, news: News) {
+  for index in 0..before.dishes.size {
+    own = Pool.dish(index)
+
+    // A host also trades water with its guests, and a splash comes from above.
+    if before.survey.hosts.any(hosts => hosts.has(index)) { continue }
+    if news.splashes.any(splash => splash.pool == own) { continue }
+
+    gained = after.water.in_dishes[index] - before.water.in_dishes[index]
+    if gained < 0 { expect is_over_a_lip(before, index, own) }
+    if gained != 0 and before.survey.hosts[index].is_empty() {
+      puddle = before.survey.puddles[index]
+      (left, right) = before.dishes[index].lips()
+      levels =
+        [left, right].map(lip => puddle.surface.height_at(lip.x) - before.survey.sink_level())
+      if gained > 0 {
+        expect is_over_a_lip(before, index, :sink) and levels.any(it => it < 0.0)
+      }
+
+      if gained < 0 { expect puddle.heaped > 0.0 or levels.any(it => it > 0.0) }
+    }
+  }
+}
+
+fn check_dishes(sink: Sink) {
+  expect not has_tangle(sink)
+  for dish in sink.dishes {
+    expect dish.outline.corners().all(it => it.x.abs() < room.side + 0.5 and -0.5 < it.y < 150.0)
+  }
+}
+
+fn play(seed: Int, moves: Int) {
+  var rng = random.new(seed), sink = sink_with([], depth: F64(seed % 4) * 7.0)
+  for _ in 0..moves {
+    act(edit sink, edit rng)
+    for _ in 0..ticks_in(0.5) {
+      before = copy sink
+      news = sink.step()
+      check_rims(before, sink, news)
+      check_dishes(sink)
+    }
+  }
+}
+
+test "the rules hold through a minute of rough play" {
+  set_time_limit(300s)
+  play(each(0..16), 120)
+}
