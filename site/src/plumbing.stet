@@ -11,6 +11,9 @@ const full_flow = 80.0
 
 const swing_speed = 110.0
 
+pub const lever_pivot = vec(3.6, room.counter + 2.7)
+const lever_travel = 1.3
+
 pub type Plumbing {
   pub tap: Opening = 0,
   pub is_plugged: Bool = true,
@@ -22,6 +25,17 @@ pub type Plumbing {
 pub fn Plumbing.new(spout_x: F64 = 0.0) -> Plumbing { Plumbing { spout_x, aim: spout_x } }
 
 pub fn Plumbing.spout(self) -> Vector { vec(@spout_x, room.spout_height) }
+
+// The lever rises as the tap opens.
+pub fn Plumbing.lever_tip(self) -> Vector {
+  angle = F64(@tap) / 100.0 * lever_travel
+  lever_pivot + vec(angle.cos(), angle.sin()) * 6.0
+}
+
+// The plug hangs by its chain while it's out.
+pub fn Plumbing.plug(self) -> Vector {
+  if @is_plugged { vec(0.0, 0.0) } else { vec(-5.0, 21.0) }
+}
 
 pub fn Plumbing.swing_to(edit self, x: F64) { @aim = x.clamp(-faucet_reach, faucet_reach) }
 

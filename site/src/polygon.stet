@@ -105,6 +105,10 @@ fn left_of(polygon: [Vector], start: Vector, end: Vector) -> Polygon {
   kept
 }
 
+pub fn clip_under(polygon: [Vector], surface: Surface) -> Polygon {
+  left_of(polygon, surface.pivot, surface.pivot - vec(1.0, surface.slope))
+}
+
 // Cuts out the part of a polygon that's within `cutter`, and returns it. What's left over goes in
 // `offcuts`, as convex pieces.
 pub fn cut_out(take polygon: Polygon, cutter: [Vector], edit offcuts: List<Polygon>) -> Polygon {

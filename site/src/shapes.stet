@@ -31,16 +31,24 @@ pub data Outline {
 
 // The right half of the wall, from the base up to the lip.
 table profile(kind: Kind) -> List<Vector> {
-  :cup         => [vec(2.2, 0.0), vec(3.3, 1.0), vec(3.9, 2.8), vec(4.1, 5.8)]
+  :cup         => flare(2.0, 4.1, 5.8, 4)
   :glass       => [vec(3.0, 0.0), vec(3.6, 10.0)]
-  :bowl        => [vec(2.6, 0.0), vec(4.8, 1.0), vec(6.5, 3.2), vec(7.2, 6.2)]
-  :mixing_bowl => [vec(4.0, 0.0), vec(7.0, 1.2), vec(9.2, 3.5), vec(10.5, 6.6), vec(11.0, 10.0)]
-  :pan         => [vec(8.0, 0.0), vec(9.6, 1.2), vec(10.4, 4.2)]
+  :bowl        => flare(2.4, 7.2, 6.2, 5)
+  :mixing_bowl => flare(3.6, 11.0, 10.0, 6)
+  :pan         => flare(8.0, 10.4, 4.2, 3)
   :pot         => [vec(11.4, 0.0), vec(12.4, 1.0), vec(12.4, 13.5)]
 }
 
+// A side that curves up from the edge of a flat base to a lip, in a few straight steps.
+fn flare(base: F64, lip: F64, height: F64, steps: Int) -> List<Vector> {
+  List.filled_by(steps + 1, step => {
+    t = F64(step) / F64(steps)
+    vec(base + (lip - base) * t * (1.9 - 0.9 * t), height * t * (0.15 + 0.85 * t))
+  })
+}
+
 table handles(kind: Kind) -> List<List<Vector>> {
-  :cup => [[vec(4.05, 4.9), vec(5.6, 4.9), vec(6.1, 3.7), vec(5.3, 2.5), vec(3.7, 2.1)]]
+  :cup => [[vec(4.05, 4.8), vec(5.5, 4.9), vec(6.1, 3.8), vec(5.4, 2.5), vec(3.6, 1.9)]]
   :pan => [[vec(10.2, 3.3), vec(12.4, 4.7), vec(19.0, 5.8)]]
   :pot => [[vec(-12.4, 11.8), vec(-14.4, 12.1)], [vec(12.4, 11.8), vec(14.4, 12.1)]]
   else => []

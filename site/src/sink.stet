@@ -6,6 +6,7 @@ import ./hand { Grip, Hand }
 import ./mouth { Mouth }
 import ./news { Burp, News }
 import ./plumbing { Plumbing }
+import ./polygon { area, wet_part }
 import ./room { amount_of }
 import ./streams
 import ./survey { Survey }
@@ -46,10 +47,10 @@ pub fn Sink.remove(edit self, index: Int) {
 }
 
 // Puts an area of tap water straight into a pool, to set a scene.
-pub fn Sink.fill(edit self, pool: Pool, area: F64) {
-  require area > 0.0, @water.has(pool)
+pub fn Sink.fill(edit self, pool: Pool, size: F64) {
+  require size > 0.0, @water.has(pool)
 
-  @water.run_tap(amount_of(area), Flight { position: Vector {} })
+  @water.run_tap(amount_of(size), Flight { position: Vector {} })
   @water.land(@water.falling.size - 1, pool)
   @survey = Survey(@dishes, @water)
 }
@@ -71,6 +72,17 @@ pub fn Sink.turn_hand(edit self, angle: F64) {
 pub fn Sink.let_go(edit self) { @hand = none }
 
 pub fn Sink.mouth(self, index: Int) -> Mouth { Mouth(index, @dishes[index], @survey) }
+
+// Whether a dish is under water, with no air to speak of left in it.
+pub fn Sink.is_drowned(self, index: Int) -> Bool {
+  @mouth(index).is_under_water() and @air_in(index) < 0.5
+}
+
+// The area inside a dish that's above its water.
+pub fn Sink.air_in(self, index: Int) -> F64 {
+  puddle = @survey.puddles[index]
+  area(puddle.outline) - wet_part(puddle.outline, puddle.surface).area
+}
 
 // Advances by one tick.
 pub fn Sink.step(edit self) -> ignorable News {

@@ -16,7 +16,7 @@ const patience = 1.5
 pub fn fall(edit water: Water, dishes: [Dish], survey: Survey) -> List<Splash> {
   claim water.in_dishes.size == old water.in_dishes.size
 
-  innermost_first = List.filled_by(dishes.size, i => i).sorted_by(i => -survey.nesting(i))
+  innermost_first = survey.outermost_first().reversed()
   var splashes = List<Splash>()
   for index in reverse 0..water.falling.size {
     var flight = copy water.falling[index].flight

@@ -87,6 +87,11 @@ pub fn Survey.pool_beside(self, dish: Int, point: Vector) -> Pool {
   :dish(@hosts[dish].first_where(host => contains(@puddles[host].outline, point)) else return :sink)
 }
 
+// The dishes' numbers, in an order that has each host before its guests.
+pub fn Survey.outermost_first(self) -> List<Int> {
+  List.filled_by(@hosts.size, dish => dish).sorted_by(dish => @nesting(dish))
+}
+
 // How many dishes deep a dish is nested.
 pub fn Survey.nesting(self, dish: Int) -> Int {
   var inner = dish

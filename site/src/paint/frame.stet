@@ -1,0 +1,20 @@
+// Everything that moves, from back to front.
+import ../sink { Sink }
+import ./dishes
+import ./fittings
+import ./picture { Pen }
+import ./pools
+
+pub fn paint(pen: Pen, sink: Sink) {
+  picture.begin(pen)
+  fittings.paint_faucet(pen, sink.plumbing)
+  pools.paint_sink_water(pen, sink)
+  fittings.paint_plug(pen, sink.plumbing)
+  for index in sink.survey.outermost_first() {
+    dishes.paint_inside(pen, sink.dishes[index])
+    pools.paint_puddle(pen, sink, index)
+  }
+
+  for dish in sink.dishes { dishes.paint_walls(pen, dish) }
+  pools.paint_streams(pen, sink.water.falling)
+}

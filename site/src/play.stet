@@ -1,0 +1,16 @@
+// The state of the page's one sink, and the things that a player can do to it.
+import ./room { tick }
+import ./scenes { Scene }
+
+pub var sink = Scene.after_lunch.sink()
+
+// Time that has passed, but that doesn't yet add up to a tick.
+var spare_seconds = 0.0
+
+pub fn advance(seconds: F64) {
+  @spare_seconds += seconds
+  while @spare_seconds >= tick {
+    @spare_seconds -= tick
+    @sink.step()
+  }
+}
