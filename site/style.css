@@ -5,16 +5,58 @@
 :root {
   --font-heading: "Iowan Old Style", Palatino, Georgia, "Liberation Serif", serif;
   --radius: 10px;
+  --paper: light-dark(#faf5ea, #171d1f);
+  --panel: light-dark(#fffdf7, #212a2d);
+  --rule: light-dark(#e6dac2, #364347);
 }
 
+html,
 body {
-  background: light-dark(#faf5ea, #171d1f);
+  background: var(--paper);
 }
 
+/* The picture is as wide as it can be while everything above and below it still fits the window. */
 main {
-  max-width: 60rem;
-  margin: 0 auto;
+  display: grid;
+  grid-template-columns: minmax(0, max(36rem, (100dvh - 16rem) * 100 / 64)) 19rem;
+  justify-content: center;
+  gap: 0.75rem 1.25rem;
+  padding: 0.9rem 1.25rem;
 }
+
+main > header {
+  grid-column: 1 / -1;
+}
+
+main > header,
+hgroup,
+.scenes {
+  display: flex;
+  flex-wrap: wrap;
+  align-items: center;
+  gap: 0.4rem;
+}
+
+main > header hgroup {
+  align-items: baseline;
+  gap: 0 0.9rem;
+  margin-inline-end: auto;
+}
+
+main > header hgroup p {
+  margin: 0;
+  font-style: italic;
+}
+
+.counter,
+aside {
+  display: flex;
+  flex-direction: column;
+  gap: 0.6rem;
+  min-width: 0;
+}
+
+/* The picture */
 
 .stage {
   position: relative;
@@ -29,4 +71,101 @@ main {
   inset: 0;
   width: 100%;
   height: 100%;
+}
+
+.taps {
+  display: flex;
+  flex-wrap: wrap;
+  align-items: center;
+  gap: 0.5rem 1.5rem;
+}
+
+.taps label {
+  display: flex;
+  flex: 1 1 9rem;
+  align-items: center;
+  gap: 0.6rem;
+}
+
+.taps input {
+  flex: 1;
+  min-width: 0;
+}
+
+.taps button {
+  min-width: 8rem;
+}
+
+/* The panels */
+
+.panel {
+  padding: 0.7rem 0.9rem;
+  border: 1px solid var(--rule);
+  border-radius: 14px;
+  background: var(--panel);
+}
+
+.panel h2 {
+  display: flex;
+  align-items: baseline;
+  justify-content: space-between;
+  margin: 0 0 0.4rem;
+  font-size: 1.1rem;
+}
+
+.place-sink { --color: #2f9cc9 }
+.place-dishes { --color: #e8863f }
+.place-falling { --color: #8fd8c8 }
+.place-drain { --color: #71858b }
+
+.shares {
+  display: flex;
+  height: 0.6rem;
+  margin-bottom: 0.4rem;
+  overflow: hidden;
+  border-radius: 1rem;
+  background: var(--rule);
+}
+
+.shares div {
+  background: var(--color);
+}
+
+.ledger dl {
+  display: block;
+  margin: 0;
+}
+
+.ledger dl div {
+  display: flex;
+  justify-content: space-between;
+}
+
+.ledger dd {
+  margin: 0;
+  font-variant-numeric: tabular-nums;
+}
+
+.ledger dt::before {
+  content: "";
+  display: inline-block;
+  width: 0.6em;
+  height: 0.6em;
+  margin-inline-end: 0.5em;
+  border-radius: 50%;
+  background: var(--color, transparent);
+}
+
+.ledger .total {
+  margin-top: 0.2rem;
+  padding-top: 0.2rem;
+  border-top: 1px solid var(--rule);
+  font-weight: 600;
+}
+
+@media (max-width: 860px) {
+  main {
+    grid-template-columns: minmax(0, 1fr);
+    padding: 0.6rem;
+  }
 }

@@ -1,4 +1,9 @@
+// Dishes Afloat in the Sink. README.md says how the files fit together.
+import ./ledger { Ledger }
+import ./play
+import ./scenes { Scene }
 import ./stage { Stage }
+import ./taps { Taps }
 
 view Page() {
   <main>
@@ -7,7 +12,19 @@ view Page() {
         <h1>"Dishes Afloat"</h1>
         <p>"They'll get done. Just not yet."</p>
       </hgroup>
+      <div class="scenes" role="group" aria-label="Start over">
+        <span class="muted">"Start over:"</span>
+        for scene in Scene.all {
+          <button class="small" on.click={play.start(scene)}>{scene.label}</button>
+        }
+      </div>
     </header>
-    <Stage/>
+    <div class="counter">
+      <Stage/>
+      <Taps/>
+    </div>
+    <aside>
+      <Ledger/>
+    </aside>
   </main>
 }

@@ -1,26 +1,54 @@
-import test_tabs { BrowserTab, TestColor, css, open_tab, wait }
+import test_tabs { css, wait }
+import ./page_helpers { is_water_at, liters, open_page }
 
 with test_tabs
 
-const canvas = "#sink"
-
-// Where a point in the kitchen is on the canvas, in pixels. The picture is 100 cm across.
-fn pixels(tab: BrowserTab, x: F64, y: F64) -> (F64, F64) {
-  scale = tab.bounding_box(css(canvas)).width / 100.0
-  ((x + 50.0) * scale, (56.0 - y) * scale)
-}
-
-fn is_water_at(tab: BrowserTab, x: F64, y: F64) -> Bool {
-  (across, down) = pixels(tab, x, y)
-  color = tab.color_at(css(canvas), across, down)
-  color.a > 100 and color.b > color.r + 60
-}
-
 test "the first screen shows water in the sink and the pot, and air in the cup and the glass" {
-  tab = open_tab("/")
+  tab = open_page()
   wait(1s)
   expect is_water_at(tab, -20.0, 5.0) and not is_water_at(tab, -3.0, 22.0)
   expect is_water_at(tab, -14.0, 13.0) and not is_water_at(tab, -14.0, 17.5)
   expect not is_water_at(tab, -24.0, 16.0)
   expect is_water_at(tab, 24.0, 14.0) and not is_water_at(tab, 30.0, 14.0)
+  expect liters(tab).dishes == 1.32
+}
+
+test "the ledger follows the water from the tap to the drain" {
+  tab = open_page()
+  tab.click("Empty sink")
+  expect tab.texts(css(".ledger dt"))
+    == ["In the sink", "In dishes", "Falling", "Down the drain", "From the tap"]
+  expect tab.texts(css(".ledger dd")).all(figure => figure == "0.00 L")
+
+  // The tap gives 0.8 liters a second, and that takes 0.31 seconds to fall.
+  tab.type("Tap", "100")
+  wait(5s)
+  expect liters(tab).falling.is_near(0.24, 0.02) and is_water_at(tab, -14.0, 30.0)
+  tab.type("Tap", "0")
+  wait(1s)
+  filled = liters(tab)
+  expect filled.tap.is_near(4.0, 0.08) and filled.sink == filled.tap and filled.falling == 0.0
+
+  // Four liters stand 5.3 cm deep in a sink that's 76 cm by 10 cm.
+  expect is_water_at(tab, 20.0, 4.5) and not is_water_at(tab, 20.0, 7.5)
+  tab.click("Pull the plug")
+  wait(7s)
+  expect liters(tab).drain == filled.tap and liters(tab).sink == 0.0
+  expect tab.is_visible("Plug the sink") and not is_water_at(tab, 20.0, 1.0)
+}
+
+test "swinging the faucet over the bowl fills it" {
+  tab = open_page()
+  tab.type("Faucet", "5")
+  wait(2s)
+  expect liters(tab).dishes.is_near(1.32 + 0.12 * 1.6, 0.04)
+}
+
+test "starting over puts everything back" {
+  tab = open_page()
+  tab.click("Pull the plug")
+  tab.type("Tap", "100")
+  wait(1s)
+  tab.click("After lunch")
+  expect liters(tab).drain == 0.0 and tab.value("Tap") == "15" and tab.is_visible("Pull the plug")
 }

@@ -14,3 +14,9 @@ pub fn advance(seconds: F64) {
     @sink.step()
   }
 }
+
+pub fn start(scene: Scene) { @sink = scene.sink() }
+
+pub fn set_tap(percent: Int) { @sink.plumbing.tap = percent.clamp(0, 100) }
+pub fn swing_faucet(x: F64) { @sink.plumbing.swing_to(x) }
+pub fn toggle_plug() { @sink.plumbing.is_plugged = not @sink.plumbing.is_plugged }

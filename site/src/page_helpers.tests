@@ -1,0 +1,32 @@
+import test_tabs { BrowserTab, css, open_tab }
+
+// Frames are slow to draw in a test, and the simulation runs the same at any rate.
+pub fn open_page() -> BrowserTab {
+  tab = open_tab("/")
+  tab.resize(1280, 800)
+  tab.set_frame_rate(12)
+  tab
+}
+
+pub fn canvas() -> Text { css("#sink") }
+
+// Where a point in the kitchen is on the canvas, in pixels. The picture is 100 cm across.
+pub fn pixels(tab: BrowserTab, x: F64, y: F64) -> (F64, F64) {
+  scale = tab.bounding_box(canvas()).width / 100.0
+  ((x + 50.0) * scale, (56.0 - y) * scale)
+}
+
+pub fn is_water_at(tab: BrowserTab, x: F64, y: F64) -> Bool {
+  (across, down) = pixels(tab, x, y)
+  color = tab.color_at(canvas(), across, down)
+  color.a > 100 and color.b > color.r + 60
+}
+
+// The ledger's figures, in liters.
+pub data Liters { sink: F64, dishes: F64, falling: F64, drain: F64, tap: F64 }
+
+pub fn liters(tab: BrowserTab) -> Liters {
+  figures = tab.texts(css(".ledger dd")).filter_map(text => text.strip_suffix(" L")?.to_float())
+  [sink, dishes, falling, drain, tap] = figures else panic("the ledger has five figures")
+  Liters { sink, dishes, falling, drain, tap }
+}
