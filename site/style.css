@@ -73,6 +73,20 @@ aside {
   height: 100%;
 }
 
+#sink {
+  touch-action: none;
+  user-select: none;
+}
+
+#sink.can-grab { cursor: grab }
+#sink.is-grabbing { cursor: grabbing }
+
+.hint {
+  margin: 0;
+  color: var(--muted-foreground);
+  text-align: center;
+}
+
 .taps {
   display: flex;
   flex-wrap: wrap;

@@ -16,6 +16,16 @@ pub fn pixels(tab: BrowserTab, x: F64, y: F64) -> (F64, F64) {
   ((x + 50.0) * scale, (56.0 - y) * scale)
 }
 
+pub fn point_to(tab: BrowserTab, x: F64, y: F64) {
+  (across, down) = pixels(tab, x, y)
+  tab.point_at(canvas(), across, down)
+}
+
+pub fn press_at(tab: BrowserTab, x: F64, y: F64) {
+  point_to(tab, x, y)
+  tab.pointer_down()
+}
+
 pub fn is_water_at(tab: BrowserTab, x: F64, y: F64) -> Bool {
   (across, down) = pixels(tab, x, y)
   color = tab.color_at(canvas(), across, down)

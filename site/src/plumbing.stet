@@ -32,6 +32,12 @@ pub fn Plumbing.lever_tip(self) -> Vector {
   lever_pivot + vec(angle.cos(), angle.sin()) * 6.0
 }
 
+// The opening, in steps of 5, at which the lever points most nearly at `point`.
+pub fn opening_toward(point: Vector) -> Opening {
+  angle = (point.y - lever_pivot.y).atan2(point.x - lever_pivot.x)
+  5 * (20.0 * angle / lever_travel).round().to_int_clamped(0, 20)
+}
+
 // The plug hangs by its chain while it's out.
 pub fn Plumbing.plug(self) -> Vector {
   if @is_plugged { vec(0.0, 0.0) } else { vec(-5.0, 21.0) }

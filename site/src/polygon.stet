@@ -126,5 +126,6 @@ pub fn cut_out(take polygon: Polygon, cutter: [Vector], edit offcuts: List<Polyg
 // The point between `from` and `to` that's nearest to `point`.
 pub fn nearest_on_edge(from: Vector, to: Vector, point: Vector) -> Vector {
   edge = to - from
+  if edge == Vector {} { return from }
   from + edge * ((point - from).dot(edge) / edge.dot(edge)).clamp(0.0, 1.0)
 }

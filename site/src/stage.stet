@@ -4,6 +4,8 @@ import ./paint/frame
 import ./paint/kitchen
 import ./paint/picture
 import ./play
+import ./pointer
+import ./targets
 
 // A hidden tab gets no frames, so a longer gap than this many milliseconds is cut short.
 const longest_frame = 100.0
@@ -34,7 +36,7 @@ fn animate(canvas: HTMLCanvasElement) {
   var last_frame = await Window.next_frame()
   loop {
     _ = fit(canvas)
-    frame.paint(pen, play.sink)
+    frame.paint(pen, play.sink, pointer.target)
     now = await Window.next_frame()
     play.advance(min(now - last_frame, longest_frame) / 1000.0)
     last_frame = now
@@ -44,6 +46,20 @@ fn animate(canvas: HTMLCanvasElement) {
 pub view Stage() {
   <div class="stage">
     <canvas aria-hidden="true" on.mount={await keep_backdrop(element)}></canvas>
-    <canvas id="sink" role="img" aria-label="The sink" on.mount={await animate(element)}></canvas>
+    <canvas
+      id="sink"
+      role="img"
+      aria-label="The sink"
+      class.can-grab={pointer.target is not none}
+      class.is-grabbing={pointer.is_dragging}
+      on.mount={await animate(element)}
+      on.pointerdown={pointer.press(event)}
+      on.pointermove={pointer.move(event)}
+      on.pointerup={pointer.lift(event)}
+      on.pointercancel={pointer.cancel(event)}
+      on.pointerleave={pointer.leave()}
+      on.wheel={pointer.scroll(event)}
+    ></canvas>
   </div>
+  <p class="hint">{targets.hint(pointer.target)}</p>
 }

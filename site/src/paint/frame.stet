@@ -1,11 +1,13 @@
 // Everything that moves, from back to front.
 import ../sink { Sink }
+import ../targets { Target }
 import ./dishes
 import ./fittings
+import ./highlight
 import ./picture { Pen }
 import ./pools
 
-pub fn paint(pen: Pen, sink: Sink) {
+pub fn paint(pen: Pen, sink: Sink, target: Target?) {
   picture.begin(pen)
   fittings.paint_faucet(pen, sink.plumbing)
   pools.paint_sink_water(pen, sink)
@@ -15,6 +17,8 @@ pub fn paint(pen: Pen, sink: Sink) {
     pools.paint_puddle(pen, sink, index)
   }
 
+  if sink.hand is some(hand) { highlight.paint_glow(pen, sink, hand.grip.dish) }
   for dish in sink.dishes { dishes.paint_walls(pen, dish) }
   pools.paint_streams(pen, sink.water.falling)
+  if target is some(it) { highlight.paint_target(pen, sink, it) }
 }
