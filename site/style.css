@@ -56,6 +56,47 @@ aside {
   min-width: 0;
 }
 
+/* The rack */
+
+.rack {
+  display: grid;
+  grid-template-columns: repeat(6, minmax(0, 1fr)) auto;
+  align-items: center;
+  gap: 0.25rem;
+  padding: 0.15rem 0.6rem 0.15rem 0.15rem;
+  border-radius: 14px;
+  background: light-dark(#f0e5cd, #2b3639);
+}
+
+.rack button {
+  display: grid;
+  justify-items: center;
+  gap: 0;
+  padding: 0.2rem 0;
+  border-radius: 12px;
+  font-size: 0.85rem;
+  white-space: nowrap;
+  cursor: grab;
+  touch-action: none;
+  user-select: none;
+}
+
+.rack button:hover {
+  background: var(--panel);
+}
+
+.rack svg {
+  width: min(100%, 5.2rem);
+  height: auto;
+  stroke-linecap: round;
+  stroke-linejoin: round;
+  transition: rotate 0.25s;
+}
+
+.rack svg.upside-down {
+  rotate: 180deg;
+}
+
 /* The picture */
 
 .stage {
@@ -181,5 +222,21 @@ aside {
   main {
     grid-template-columns: minmax(0, 1fr);
     padding: 0.6rem;
+  }
+
+  .rack {
+    grid-template-columns: repeat(6, 1fr);
+    gap: 0;
+    padding: 0.15rem;
+  }
+
+  .rack button {
+    font-size: 0.75rem;
+  }
+
+  .rack label {
+    grid-column: 1 / -1;
+    justify-self: center;
+    padding: 0.25rem;
   }
 }

@@ -1,6 +1,8 @@
 // Dishes Afloat in the Sink. README.md says how the files fit together.
+import widgets/toasts
 import ./ledger { Ledger }
 import ./play
+import ./rack { Rack }
 import ./scenes { Scene }
 import ./stage { Stage }
 import ./taps { Taps }
@@ -20,11 +22,13 @@ view Page() {
       </div>
     </header>
     <div class="counter">
+      <Rack/>
       <Stage/>
       <Taps/>
     </div>
     <aside>
       <Ledger/>
     </aside>
+    <toasts.ToastList/>
   </main>
 }

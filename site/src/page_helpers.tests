@@ -10,6 +10,11 @@ pub fn open_page() -> BrowserTab {
 
 pub fn canvas() -> Text { css("#sink") }
 
+pub fn dish_count(tab: BrowserTab) -> Int {
+  words = tab.name_of(canvas()).split(' ').list()
+  words.filter_map(word => word.to_int()).first() else panic("the picture's name has no count")
+}
+
 // Where a point in the kitchen is on the canvas, in pixels. The picture is 100 cm across.
 pub fn pixels(tab: BrowserTab, x: F64, y: F64) -> (F64, F64) {
   scale = tab.bounding_box(canvas()).width / 100.0

@@ -1,4 +1,5 @@
 // The state of the page's one sink, and the things that a player can do to it.
+import ./dish { Dish }
 import ./hand { Grip }
 import ./room { tick }
 import ./scenes { Scene }
@@ -27,6 +28,8 @@ pub fn toggle_tap() {
 
 pub fn swing_faucet(x: F64) { @sink.plumbing.swing_to(x) }
 pub fn toggle_plug() { @sink.plumbing.is_plugged = not @sink.plumbing.is_plugged }
+
+pub fn add(dish: Dish) { @sink.add(dish) }
 
 pub fn grab(grip: Grip) { @sink.grab(grip) }
 pub fn move_hand(target: Vector) { @sink.move_hand(target) }

@@ -1,4 +1,5 @@
 // Turns the presses and moves of a mouse or of fingers into things done to the sink.
+import ./hand { Grip }
 import ./paint/picture
 import ./play
 import ./plumbing { opening_toward }
@@ -58,6 +59,12 @@ pub fn press(event: PointerEvent) {
   begin_drag(event.id, pressed, point)
 }
 
+// Starts carrying a dish that has just been brought in, by its middle.
+pub fn carry(pointer: Int, dish: Int, point: Vector) {
+  begin_drag(pointer, :dish(Grip { dish, hold: :body }), play.sink.dishes[dish].position)
+  follow(pointer, point)
+}
+
 fn begin_drag(pointer: Int, pressed: Target, point: Vector) {
   handle = match pressed {
     :dish(grip) => grip.point(play.sink.dishes[grip.dish])
@@ -76,7 +83,7 @@ pub fn move(event: PointerEvent) {
   follow(event.id, point)
 }
 
-fn follow(pointer: Int, point: Vector) {
+pub fn follow(pointer: Int, point: Vector) {
   edit held = @drag else return
   if edit @twist is some(second) and second.pointer == pointer {
     (before, after) = (second.latest - held.latest, point - held.latest)

@@ -49,7 +49,7 @@ pub view Stage() {
     <canvas
       id="sink"
       role="img"
-      aria-label="The sink"
+      aria-label="The sink, with {play.sink.dishes.size.with_noun("dish", "dishes")} in it"
       class.can-grab={pointer.target is not none}
       class.is-grabbing={pointer.is_dragging}
       on.mount={await animate(element)}
