@@ -168,6 +168,17 @@ aside {
   font-size: 1.1rem;
 }
 
+.chosen p {
+  margin: 0;
+}
+
+.moves {
+  display: grid;
+  grid-template-columns: 1fr 1fr;
+  gap: 0.3rem;
+  margin-top: 0.5rem;
+}
+
 .place-sink { --color: #2f9cc9 }
 .place-dishes { --color: #e8863f }
 .place-falling { --color: #8fd8c8 }

@@ -1,7 +1,9 @@
 // Dishes Afloat in the Sink. README.md says how the files fit together.
 import widgets/toasts
+import ./chosen { Chosen }
 import ./ledger { Ledger }
 import ./play
+import ./pointer
 import ./rack { Rack }
 import ./scenes { Scene }
 import ./stage { Stage }
@@ -17,7 +19,15 @@ view Page() {
       <div class="scenes" role="group" aria-label="Start over">
         <span class="muted">"Start over:"</span>
         for scene in Scene.all {
-          <button class="small" on.click={play.start(scene)}>{scene.label}</button>
+          <button
+            class="small"
+            on.click={
+              pointer.release()
+              play.start(scene)
+            }
+          >
+            {scene.label}
+          </button>
         }
       </div>
     </header>
@@ -27,6 +37,7 @@ view Page() {
       <Taps/>
     </div>
     <aside>
+      <Chosen/>
       <Ledger/>
     </aside>
     <toasts.ToastList/>

@@ -10,7 +10,7 @@ test "the first screen shows water in the sink and the pot, and air in the cup a
   expect is_water_at(tab, -14.0, 13.0) and not is_water_at(tab, -14.0, 17.5)
   expect not is_water_at(tab, -24.0, 16.0)
   expect is_water_at(tab, 24.0, 14.0) and not is_water_at(tab, 30.0, 14.0)
-  expect liters(tab).dishes == 1.32
+  expect liters(tab).dishes == 1.62
 }
 
 test "the ledger follows the water from the tap to the drain" {
@@ -41,7 +41,7 @@ test "swinging the faucet over the bowl fills it" {
   tab = open_page()
   tab.type("Faucet", "5")
   wait(2s)
-  expect liters(tab).dishes.is_near(1.32 + 0.12 * 1.6, 0.04)
+  expect liters(tab).dishes.is_near(1.62 + 0.12 * 1.6, 0.04)
 }
 
 test "starting over puts everything back" {

@@ -42,7 +42,7 @@ pub fn Contacts.renew(edit self, edit dishes: [Dish]) {
     (pressure, rub) = earlier.get(contact.touch) else continue
     contact.pressure = pressure
     contact.rub = rub
-    contact.apply(edit dishes, contact.normal * pressure + contact.normal.left() * rub)
+    contact.apply(edit dishes, contact.impulse())
   }
 }
 
@@ -50,6 +50,16 @@ pub fn Contacts.renew(edit self, edit dishes: [Dish]) {
 pub fn Contacts.relax(edit self, edit dishes: [Dish]) {
   for edit contact in @all { contact.relax(edit dishes) }
 }
+
+// The upward impulse that a dish had from whatever it touched, in the last tick.
+pub fn Contacts.support_of(self, dish: Int) -> F64 {
+  @all.sum(it => {
+    upward = it.impulse().y
+    if it.touch.dish == dish { upward } else if it.touch.other == dish { -upward } else { 0.0 }
+  })
+}
+
+fn Contact.impulse(self) -> Vector { @normal * @pressure + @normal.left() * @rub }
 
 fn find_contacts(dishes: [Dish]) -> List<Contact> {
   // Any dish might be knocked to the speed of the fastest, in the course of the tick.

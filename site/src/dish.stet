@@ -26,8 +26,9 @@ pub type Dish {
   // The slope of its puddle, and how fast that's changing.
   pub readonly slosh: F64 = 0.0,
   slosh_rate: F64 = 0.0,
-  // Its sideways speed a tick ago. A change in that is what sets the puddle sloshing.
-  earlier_speed: F64 = 0.0,
+  // How much its velocity changed in the last tick, which its puddle and its guests feel.
+  pub readonly jolt: Vector = Vector {},
+  earlier_velocity: Vector = Vector {},
 }
 
 pub fn Dish.new(kind: Kind, position: Vector, angle: F64 = 0.0) -> Dish {
@@ -99,6 +100,8 @@ pub fn Dish.limit_speed(edit self) {
 }
 
 pub fn Dish.drift(edit self) {
+  @jolt = @velocity - @earlier_velocity
+  @earlier_velocity = @velocity
   @position += @velocity * tick
   @angle += @spin * tick
   @outline = @kind.shape().outline.moved(@position, @angle)
@@ -107,17 +110,14 @@ pub fn Dish.drift(edit self) {
 // The puddle swings like a pendulum, which is slower in a wider dish. It piles up behind a dish
 // that speeds up, and is dragged round by one that turns.
 pub fn Dish.slosh_puddle(edit self) {
-  acceleration = (@velocity.x - @earlier_speed) / tick
-  resting_slope = (-acceleration / gravity).clamp(-steepest_slosh, steepest_slosh)
+  resting_slope = (-@jolt.x / (gravity * tick)).clamp(-steepest_slosh, steepest_slosh)
   stiffness = 2.0 * gravity / @mouth_width()
   @slosh_rate += (stiffness * (resting_slope - @slosh) + 2.2 * (@spin - @slosh_rate)) * tick
   @slosh = (@slosh + @slosh_rate * tick).clamp(-steepest_slosh, steepest_slosh)
-  @earlier_speed = @velocity.x
 }
 
 // Once the water outside is over a lip, the puddle has no free surface of its own to slosh.
 pub fn Dish.calm_puddle(edit self) {
   @slosh *= 0.85
   @slosh_rate = 0.0
-  @earlier_speed = @velocity.x
 }

@@ -30,7 +30,7 @@ pub fn apply_forces(edit dishes: [Dish], survey: Survey, water: Water) {
   // Drag comes first. If it saw the speed that weight is about to add, it would hold dishes up.
   for immersion in immersions { immersion.slow(edit dishes) }
   for index, puddle in survey.puddles { weigh_down(edit dishes[index], puddle) }
-  for it in immersions { dishes[it.dish].push(lift_of(it.wet), it.wet.center) }
+  for immersion in immersions { immersion.hold_up(edit dishes) }
   for edit dish in dishes { dish.limit_speed() }
 }
 
@@ -59,6 +59,14 @@ fn weigh_down(edit dish: Dish, puddle: Basin) {
 }
 
 fn lift_of(wet: WetPart) -> Vector { vec(0.0, wet.area * gravity * tick) }
+
+fn Immersion.hold_up(self, edit dishes: [Dish]) {
+  // The water in a dish that's jolted passes the jolt on, so a lifted pot takes its cup along.
+  jolt = if @host is some(host) { dishes[host].jolt } else { Vector {} }
+  edit dish = dishes[@dish]
+  dish.push(lift_of(@wet), @wet.center)
+  dish.velocity += jolt * ((1.0 + added_mass) * @wet.area / dish.mass)
+}
 
 fn Immersion.slow(self, edit dishes: [Dish]) {
   // A dish that rides high makes waves, which slow it more than its small wet area would.

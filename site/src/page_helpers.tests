@@ -37,6 +37,9 @@ pub fn is_water_at(tab: BrowserTab, x: F64, y: F64) -> Bool {
   color.a > 100 and color.b > color.r + 60
 }
 
+// What the chosen dish's panel says: its name, its footing and what it holds.
+pub fn chosen(tab: BrowserTab) -> List<Text> { tab.texts(css(".chosen h2 span, .chosen p")) }
+
 // The ledger's figures, in liters.
 pub data Liters { sink: F64, dishes: F64, falling: F64, drain: F64, tap: F64 }
 

@@ -21,7 +21,7 @@ test "holding the bowl's rim swamps it" {
   wait(3s)
   tab.pointer_up()
   wait(2s)
-  expect liters(tab).dishes > 1.8 and is_water_at(tab, 5.5, 17.0)
+  expect liters(tab).dishes > 2.1 and is_water_at(tab, 5.5, 17.0)
 }
 
 test "a bowl is carried with its puddle, and poured out by the wheel" {
@@ -29,10 +29,10 @@ test "a bowl is carried with its puddle, and poured out by the wheel" {
   press_at(tab, 5.5, 19.0)
   point_to(tab, 18.0, 41.0)
   wait(3s)
-  expect liters(tab).dishes == 1.32 and is_water_at(tab, 18.0, 38.8)
+  expect liters(tab).dishes == 1.62 and is_water_at(tab, 18.0, 38.8)
   for _ in 0..8 { tab.scroll_by(canvas(), 0.0, 100.0) }
   wait(3s)
-  expect liters(tab).dishes == 1.2
+  expect liters(tab).dishes == 1.5
 }
 
 test "the faucet follows a drag, and the stream follows the faucet" {
@@ -94,7 +94,7 @@ test "a second finger turns the dish, and lifting it doesn't drop the dish" {
   move_finger(tab, 2, 12.0, 50.0)
   tab.finger_up(finger: 2)
   wait(3s)
-  expect liters(tab).dishes == 1.2 and hint(tab).starts_with("Drag to carry it")
+  expect liters(tab).dishes == 1.5 and hint(tab).starts_with("Drag to carry it")
 }
 
 test "a touch that's interrupted drops the dish" {

@@ -26,12 +26,12 @@ pub fn Scene.sink(self) -> Sink {
 
 // One of each trick: a cup afloat in a pot, a bowl with a puddle, and a glass that's full of air.
 fn lay_after_lunch(edit sink: Sink) {
-  sink.add(Dish(:pot, vec(-21.5, 14.6), 0.03))
-  sink.add(Dish(:cup, vec(-24.0, 17.2), 0.1))
+  sink.add(Dish(:pot, vec(-21.5, 13.2), 0.03))
+  sink.add(Dish(:cup, vec(-24.0, 16.9), 0.1))
   sink.add(Dish(:bowl, vec(5.5, 18.0), -0.12))
   sink.add(Dish(:glass, vec(30.0, 14.6), pi))
-  sink.fill(:sink, 1090.0)
-  sink.fill(:dish(0), 120.0)
+  sink.fill(:sink, 1060.0)
+  sink.fill(:dish(0), 150.0)
   sink.fill(:dish(2), 12.0)
   sink.plumbing = Plumbing(20.0)
   sink.plumbing.tap = 15

@@ -73,6 +73,8 @@ pub fn Sink.let_go(edit self) { @hand = none }
 
 pub fn Sink.mouth(self, index: Int) -> Mouth { Mouth(index, @dishes[index], @survey) }
 
+pub fn Sink.support_of(self, index: Int) -> F64 { @contacts.support_of(index) }
+
 // Whether a dish is under water, with no air to speak of left in it.
 pub fn Sink.is_drowned(self, index: Int) -> Bool {
   @mouth(index).is_under_water() and @air_in(index) < 0.5

@@ -7,7 +7,7 @@ import ./highlight
 import ./picture { Pen }
 import ./pools
 
-pub fn paint(pen: Pen, sink: Sink, target: Target?) {
+pub fn paint(pen: Pen, sink: Sink, chosen: Int?, target: Target?) {
   picture.begin(pen)
   fittings.paint_faucet(pen, sink.plumbing)
   pools.paint_sink_water(pen, sink)
@@ -17,7 +17,7 @@ pub fn paint(pen: Pen, sink: Sink, target: Target?) {
     pools.paint_puddle(pen, sink, index)
   }
 
-  if sink.hand is some(hand) { highlight.paint_glow(pen, sink, hand.grip.dish) }
+  if chosen is some(index) { highlight.paint_glow(pen, sink, index) }
   for dish in sink.dishes { dishes.paint_walls(pen, dish) }
   pools.paint_streams(pen, sink.water.falling)
   if target is some(it) { highlight.paint_target(pen, sink, it) }

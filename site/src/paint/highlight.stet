@@ -1,4 +1,4 @@
-// Marks that show what the pointer is on, and what the hand is holding.
+// Marks that show what the pointer is on, and which dish is chosen.
 import browser
 import ../hand { Grip }
 import ../sink { Sink }
@@ -13,7 +13,7 @@ const ink = "#27474d"
 // This goes behind the walls.
 pub fn paint_glow(pen: Pen, sink: Sink, dish: Int) {
   trace_walls(pen, sink.dishes[dish])
-  stroke(pen, glow, 1.7)
+  stroke(pen, glow, if sink.hand is none { 1.35 } else { 1.9 })
 }
 
 pub fn paint_target(pen: Pen, sink: Sink, target: Target) {

@@ -1,0 +1,69 @@
+import test_tabs { BrowserTab, wait }
+import ./page_helpers { chosen, dish_count, liters, open_page, point_to, press_at }
+
+with test_tabs
+
+fn still_page() -> BrowserTab {
+  tab = open_page()
+  tab.type("Tap", "0")
+  wait(2s)
+  tab
+}
+
+test "each dish in the first scene is described in turn" {
+  tab = still_page()
+  expect chosen(tab) == ["Pot", "Afloat in the sink", "1.50 L of water"]
+  tab.click("Next dish")
+  expect chosen(tab) == ["Cup", "Afloat in the pot", "0.00 L of water"]
+  tab.click("Next dish")
+  expect chosen(tab) == ["Bowl", "Afloat in the sink", "0.12 L of water"]
+  tab.click("Next dish")
+  expect chosen(tab) == ["Glass", "Afloat in the sink", "0.00 L of water, 0.57 L of trapped air"]
+  tab.click("Next dish")
+  expect chosen(tab)[0] == "Pot"
+}
+
+test "the cup can be swamped by its button, with the pot's water and none of the sink's" {
+  tab = still_page()
+  before = liters(tab)
+  tab.click("Next dish")
+  for _ in 0..3 {
+    tab.click("Press left rim")
+    wait(500ms)
+  }
+
+  wait(3s)
+  expect chosen(tab) == ["Cup", "Sunk in the pot", "0.36 L of water"]
+  expect liters(tab) == before
+}
+
+test "the pot can be picked up, turned until it's empty, and let go" {
+  tab = still_page()
+  tab.click("Pick up")
+  wait(2s)
+  expect chosen(tab) == ["Pot", "In your hand", "1.50 L of water"]
+  for _ in 0..5 { tab.click("Turn left") }
+  wait(4s)
+  expect chosen(tab) == ["Pot", "In your hand", "0.00 L of water"]
+  tab.click("Let go")
+  expect chosen(tab)[1] == "Falling"
+}
+
+test "dishes that are put away leave their water in the sink" {
+  tab = still_page()
+  for _ in 0..4 { tab.click("Put away") }
+  wait(1s)
+  expect dish_count(tab) == 0 and chosen(tab)[0] == "No dishes"
+  expect liters(tab).sink == liters(tab).tap
+}
+
+test "a dish that's put away in the middle of a drag leaves no other in the hand" {
+  tab = still_page()
+  press_at(tab, 5.5, 19.0)
+  point_to(tab, 5.5, 30.0)
+  expect chosen(tab)[..2] == ["Bowl", "In your hand"]
+  tab.press_in("Put away", "enter")
+  point_to(tab, 5.5, 40.0)
+  wait(1s)
+  expect dish_count(tab) == 3 and chosen(tab)[..2] == ["Glass", "Afloat in the sink"]
+}

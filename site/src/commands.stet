@@ -1,0 +1,58 @@
+// What can be done to the chosen dish without dragging it.
+import math { pi }
+import ./hand { Grip, Hold }
+import ./play
+import ./pointer
+
+pub table Command | label: Str {
+  next_dish       | "Choose the next dish"
+  press_left      | "Press left rim"
+  press_right     | "Press right rim"
+  pick_up         | "Pick up, or let go"
+  turn_left       | "Turn left"
+  turn_right      | "Turn right"
+  put_away        | "Put away"
+}
+
+const turning_step = pi / 8.0
+
+pub fn run(command: Command) {
+  match command {
+    :next_dish => {
+      pointer.release()
+      play.choose_next()
+    }
+    :press_left => press_rim(-1.0)
+    :press_right => press_rim(1.0)
+    :pick_up => if play.sink.hand is none { play.lift_chosen() } else { pointer.release() }
+    :turn_left => turn(turning_step)
+    :turn_right => turn(-turning_step)
+    :put_away => {
+      pointer.release()
+      play.remove_chosen()
+    }
+  }
+}
+
+fn turn(angle: F64) {
+  if not pointer.is_dragging { play.hold_chosen() }
+  play.turn_hand(angle)
+}
+
+// `side` is negative for the lip that's further left just now. Another press before this one is
+// over carries on from it.
+action press_rim(side: F64) {
+  restart if running
+
+  index = play.chosen else return
+  if pointer.is_dragging { return }
+  (left, right) = play.sink.dishes[index].lips()
+  grip = Grip {
+    dish: index,
+    hold: if (right.x - left.x) * side > 0.0 { Hold.right_lip } else { Hold.left_lip },
+  }
+
+  if play.sink.hand?.grip != grip { play.grab(grip) }
+  await sleep(600ms)
+  if play.sink.hand?.grip == grip and not pointer.is_dragging { play.let_go() }
+}
