@@ -48,6 +48,10 @@ main > header hgroup p {
   font-style: italic;
 }
 
+.scenes {
+  margin-inline-end: 1rem;
+}
+
 .counter,
 aside {
   display: flex;
@@ -227,6 +231,17 @@ aside {
   padding-top: 0.2rem;
   border-top: 1px solid var(--rule);
   font-weight: 600;
+}
+
+dialog.help {
+  width: min(44rem, 94vw);
+  max-width: none;
+}
+
+.help dl.shortcuts {
+  display: block;
+  columns: 12rem;
+  column-gap: 2rem;
 }
 
 @media (max-width: 860px) {

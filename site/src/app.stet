@@ -1,6 +1,7 @@
 // Dishes Afloat in the Sink. README.md says how the files fit together.
 import widgets/toasts
 import ./chosen { Chosen }
+import ./keys { Help }
 import ./ledger { Ledger }
 import ./play
 import ./pointer
@@ -10,7 +11,7 @@ import ./stage { Stage }
 import ./taps { Taps }
 
 view Page() {
-  <main>
+  <main on.keydown={keys.press(event)}>
     <header>
       <hgroup>
         <h1>"Dishes Afloat"</h1>
@@ -30,6 +31,7 @@ view Page() {
           </button>
         }
       </div>
+      <Help/>
     </header>
     <div class="counter">
       <Rack/>

@@ -3,6 +3,7 @@ import math { pi }
 import ./hand { Grip, Hold }
 import ./play
 import ./pointer
+import ./vector { Vector, vec }
 
 pub table Command | label: Str {
   next_dish       | "Choose the next dish"
@@ -11,10 +12,16 @@ pub table Command | label: Str {
   pick_up         | "Pick up, or let go"
   turn_left       | "Turn left"
   turn_right      | "Turn right"
+  turn_over       | "Turn over"
+  carry_left      | "Carry it left"
+  carry_right     | "Carry it right"
+  carry_up        | "Raise it"
+  carry_down      | "Lower it"
   put_away        | "Put away"
 }
 
 const turning_step = pi / 8.0
+const carrying_step = 2.0
 
 pub fn run(command: Command) {
   match command {
@@ -27,11 +34,20 @@ pub fn run(command: Command) {
     :pick_up => if play.sink.hand is none { play.lift_chosen() } else { pointer.release() }
     :turn_left => turn(turning_step)
     :turn_right => turn(-turning_step)
+    :turn_over => turn(pi)
+    :carry_left => carry(vec(-carrying_step, 0.0))
+    :carry_right => carry(vec(carrying_step, 0.0))
+    :carry_up => carry(vec(0.0, carrying_step))
+    :carry_down => carry(vec(0.0, -carrying_step))
     :put_away => {
       pointer.release()
       play.remove_chosen()
     }
   }
+}
+
+fn carry(step: Vector) {
+  if play.sink.hand is some(hand) { play.move_hand(hand.target + step) }
 }
 
 fn turn(angle: F64) {

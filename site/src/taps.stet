@@ -6,7 +6,8 @@ pub view Taps() {
   live tap: Int = play.sink.plumbing.tap
   live aim = play.sink.plumbing.aim.round()
 
-  <div class="taps">
+  // A slider keeps its arrow keys, even while there's a dish in the hand.
+  <div class="taps" on.keydown={if event.key.starts_with("Arrow") { event.stop_propagation() }}>
     <label>
       "Tap"
       <input type="range" min="0" max="100" step="5" value={@tap} on.input={play.set_tap(value)}/>
