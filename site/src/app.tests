@@ -1,5 +1,5 @@
 import test_tabs { css, wait }
-import ./page_helpers { is_water_at, liters, open_page }
+import ./page_helpers { dish_count, is_water_at, liters, open_page }
 
 with test_tabs
 
@@ -51,4 +51,19 @@ test "starting over puts everything back" {
   wait(1s)
   tab.click("After lunch")
   expect liters(tab).drain == 0.0 and tab.value("Tap") == "15" and tab.is_visible("Pull the plug")
+}
+
+test "a crowded sink under a wide open tap still accounts for all of its water" {
+  set_time_limit(120s)
+  tab = open_page()
+  tab.set_frame_rate(60)
+  tab.type("Tap", "100")
+  for name in ["Mixing bowl", "Bowl", "Pan", "Cup", "Bowl", "Glass", "Mixing bowl", "Cup"] {
+    tab.click(name)
+    wait(1s)
+    shown = liters(tab)
+    expect (shown.sink + shown.dishes + shown.falling + shown.drain).is_near(shown.tap, 1e-9)
+  }
+
+  expect dish_count(tab) == 12
 }

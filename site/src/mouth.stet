@@ -57,7 +57,7 @@ pub fn Mouth.pass_water(self, dish: Dish, survey: Survey, edit water: Water) -> 
   // The air in an upright dish is only a dent in the surface, so it makes no bubbles.
   gained = water.in_dishes[@dish] - before
   if gained <= 0 or not @is_under_water() or dish.facing().y > 0.7 { return none }
-  Burp { dish: @dish, point: @upper_lip, area: area_of(gained) }
+  Burp { dish: @dish, point: @upper_lip, area: area_of(gained), surface: @rim.outside }
 }
 
 // The area that passes in a second, as over a weir. A mouth that faces down is open all across.
@@ -94,7 +94,7 @@ fn Mouth.room_up_to(self, level: F64, pool: Pool, survey: Survey, water: Water) 
 }
 
 // Spilled water starts just clear of the wall, so that it doesn't fall back in.
-fn Mouth.spout(self, dish: Dish) -> Flight {
+pub fn Mouth.spout(self, dish: Dish) -> Flight {
   over_the_wall = (@lower_lip - @upper_lip).unit() * max(dish.facing().y, 0.0)
   away = dish.facing() * 0.4 + over_the_wall * 1.1
   Flight {

@@ -5,7 +5,7 @@ import ./water { Pool }
 
 pub data Splash { pool: Pool, point: Vector, area: F64, speed: F64 }
 
-// Some air has left a dish, under water.
-pub data Burp { dish: Int, point: Vector, area: F64 }
+// Some air has left a dish, under water whose surface is at the height `surface`.
+pub data Burp { dish: Int, point: Vector, area: F64, surface: F64 }
 
 pub data News { splashes: List<Splash> = [], burps: List<Burp> = [] }

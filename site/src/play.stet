@@ -1,11 +1,13 @@
 // The state of the page's one sink, and the things that a player can do to it.
 import ./dish { Dish }
+import ./froth { Froth }
 import ./hand { Grip }
 import ./room { tick }
 import ./scenes { Scene }
 import ./vector { Vector, vec }
 
 pub var sink = Scene.after_lunch.sink()
+pub var froth = Froth(@sink)
 
 // The dish that was touched last. If that one has gone, the newest takes its place.
 var last_touched = 0
@@ -23,12 +25,14 @@ pub fn advance(seconds: F64) {
   @spare_seconds += seconds
   while @spare_seconds >= tick {
     @spare_seconds -= tick
-    @sink.step()
+    news = @sink.step()
+    _ = @froth.step(@sink, news)
   }
 }
 
 pub fn start(scene: Scene) {
   @sink = scene.sink()
+  @froth = Froth(@sink)
   @last_touched = 0
 }
 
@@ -72,7 +76,7 @@ pub fn hold_chosen() {
 // Raises the chosen dish clear of the sink.
 pub fn lift_chosen() {
   dish = @sink.dishes[@chosen else return]
-  height = room.counter + 0.7 * dish.reach() + 3.0
+  height = room.counter + 0.5 * dish.reach() + 3.0
   target = vec(dish.position.x, height)
   hold_chosen()
   move_hand(target)

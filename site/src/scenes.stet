@@ -50,4 +50,5 @@ fn lay_low_tide(edit sink: Sink) {
 fn lay_last_orders(edit sink: Sink) {
   for x in [-27.0, -13.0, 13.0, 27.0] { sink.add(Dish(:glass, vec(x, 20.0), pi)) }
   sink.fill(:sink, 1500.0)
+  sink.plumbing = Plumbing(-20.0)
 }

@@ -36,7 +36,7 @@ fn animate(canvas: HTMLCanvasElement) {
   var last_frame = await Window.next_frame()
   loop {
     _ = fit(canvas)
-    frame.paint(pen, play.sink, play.chosen, pointer.target)
+    frame.paint(pen, play.sink, play.froth, play.chosen, pointer.target)
     now = await Window.next_frame()
     play.advance(min(now - last_frame, longest_frame) / 1000.0)
     last_frame = now

@@ -1,24 +1,29 @@
 // Everything that moves, from back to front.
+import ../froth { Froth }
 import ../sink { Sink }
 import ../targets { Target }
 import ./dishes
 import ./fittings
+import ./foam
 import ./highlight
 import ./picture { Pen }
 import ./pools
 
-pub fn paint(pen: Pen, sink: Sink, chosen: Int?, target: Target?) {
+pub fn paint(pen: Pen, sink: Sink, froth: Froth, chosen: Int?, target: Target?) {
   picture.begin(pen)
   fittings.paint_faucet(pen, sink.plumbing)
-  pools.paint_sink_water(pen, sink)
+  pools.paint_draining(pen, sink)
+  pools.paint_sink_water(pen, sink, froth.ripples)
   fittings.paint_plug(pen, sink.plumbing)
   for index in sink.survey.outermost_first() {
     dishes.paint_inside(pen, sink.dishes[index])
     pools.paint_puddle(pen, sink, index)
+    pools.paint_pouring(pen, sink, index)
   }
 
   if chosen is some(index) { highlight.paint_glow(pen, sink, index) }
   for dish in sink.dishes { dishes.paint_walls(pen, dish) }
   pools.paint_streams(pen, sink.water.falling)
+  foam.paint(pen, froth, sink.survey.sink_level())
   if target is some(it) { highlight.paint_target(pen, sink, it) }
 }

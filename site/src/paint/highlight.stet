@@ -13,7 +13,7 @@ const ink = "#27474d"
 // This goes behind the walls.
 pub fn paint_glow(pen: Pen, sink: Sink, dish: Int) {
   trace_walls(pen, sink.dishes[dish])
-  stroke(pen, glow, if sink.hand is none { 1.35 } else { 1.9 })
+  stroke(pen, glow, if sink.hand is none { 1.35 } else { 1.6 })
 }
 
 pub fn paint_target(pen: Pen, sink: Sink, target: Target) {

@@ -4,6 +4,14 @@ import ../room { counter, side }
 import ../vector { Vector, vec }
 import ./picture { Pen, blend, box, disc, line, shape, stroke }
 
+// The overflow joins the waste pipe under the plughole.
+pub const overflow_pipe: List<Vector> = [
+  vec(side + 1.2, room.overflow + 0.3),
+  vec(side + 2.2, room.overflow),
+  vec(side + 2.2, -4.5),
+  vec(0.0, -5.5),
+]
+
 pub fn paint(pen: Pen) {
   picture.begin(pen)
   paint_tiles(pen)
@@ -58,14 +66,7 @@ fn paint_cupboard(pen: Pen) {
     disc(pen, vec(x + if x < 0.0 { 8.3 } else { 2.2 }, 19.0), 0.8, "#dcae54")
   }
 
-  // The overflow joins the waste pipe under the plughole.
-  pipe = [
-    vec(side, room.overflow + 0.5),
-    vec(side + 2.2, room.overflow),
-    vec(side + 2.2, -4.5),
-    vec(0.0, -5.5),
-  ]
-  line(pen, pipe, "#8fa3a6", 1.1)
+  line(pen, overflow_pipe, "#8fa3a6", 1.1)
   box(pen, vec(-2.2, -9.0), vec(4.4, 9.0), "#8fa3a6")
   box(pen, vec(-2.9, -3.0), vec(5.8, 1.3), "#b4c4c6", rounding: 0.3)
 

@@ -4,19 +4,25 @@ import math { pi }
 import ../basin { Basin }
 import ../dish { Dish }
 import ../polygon
+import ../ripples { Ripples }
 import ../room { area_of, side, tick }
 import ../sink { Sink }
 import ../vector { Vector, vec }
 import ../water { Drop }
-import ./picture { Pen, blend, disc, line, trace_line }
+import ./kitchen { overflow_pipe }
+import ./picture { Pen, blend, box, disc, fill, line, trace_line }
 
 const surface_color = "#eafcffe0"
 const stream_color = "#6cc4e4"
 
-pub fn paint_sink_water(pen: Pen, sink: Sink) {
+pub fn paint_sink_water(pen: Pen, sink: Sink, ripples: Ripples) {
   if sink.water.in_sink == 0 { return }
   level = sink.survey.sink_level()
-  surface = [vec(-side, level), vec(side, level)]
+
+  // Shallow water can't have tall ripples.
+  calm = min(level / 2.0, 1.0)
+  surface =
+    List.filled_by(ripples.heights.size, i => vec(F64(i) - side, level + calm * ripples.heights[i]))
   pen.save()
   keep_out_of_glasses(pen, sink.survey.sink, sink.dishes)
   pen.begin_path()
@@ -25,6 +31,19 @@ pub fn paint_sink_water(pen: Pen, sink: Sink) {
   pen.fill()
   line(pen, surface, surface_color, min(0.25, level))
   pen.restore()
+}
+
+// The water in the pipes, for as long as there's any going down them.
+pub fn paint_draining(pen: Pen, sink: Sink) {
+  spilling = sink.survey.sink_level() - room.overflow
+  if spilling > 0.01 {
+    line(pen, overflow_pipe + [vec(0.0, -9.0)], stream_color, min(0.25 + spilling, 0.7))
+  }
+
+  if not sink.plumbing.is_plugged and sink.water.in_sink > 0 {
+    width = min(0.6 + sink.survey.sink_level(), 3.4)
+    box(pen, vec(-width / 2.0, -9.0), vec(width, 9.0), "#3b93bd")
+  }
 }
 
 pub fn paint_puddle(pen: Pen, sink: Sink, index: Int) {
@@ -52,6 +71,22 @@ fn keep_out_of_glasses(pen: Pen, basin: Basin, dishes: [Dish]) {
   pen.rect(-100, -100, 200, 200)
   for glass in glasses { trace_line(pen, glass.hull) }
   pen.clip(:evenodd)
+}
+
+// The curve of water that joins a puddle to the stream that's pouring from it.
+pub fn paint_pouring(pen: Pen, sink: Sink, index: Int) {
+  (mouth, dish) = (sink.mouth(index), sink.dishes[index])
+  (head, height) =
+    (mouth.rim.inside - mouth.rim.lower_lip, mouth.rim.upper_lip - mouth.rim.lower_lip)
+  if mouth.is_awash() or not 0.1 < head < height or dish.facing().y < -0.5 { return }
+
+  crest = mouth.lower_lip + (mouth.upper_lip - mouth.lower_lip) * (head / height)
+  spout = mouth.spout(dish).position
+  outer = spout + vec((0.45 * head.sqrt() + 0.12 * head).copysign(dish.facing().x), -0.4 * head)
+  pen.begin_path()
+  trace_line(pen, [spout, mouth.lower_lip, crest])
+  pen.quadratic_curve_to(outer.x, crest.y, outer.x, outer.y)
+  fill(pen, stream_color)
 }
 
 // Each drop is a streak as long as it travels in a tick or two, so a steady flow joins up, and
