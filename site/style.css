@@ -183,6 +183,48 @@ aside {
   margin-top: 0.5rem;
 }
 
+.checklist h2 small {
+  color: var(--muted-foreground);
+  font-size: 0.85rem;
+  font-weight: 400;
+}
+
+.checklist ul {
+  display: grid;
+  gap: 0.2rem;
+  margin: 0;
+  padding: 0;
+  list-style: none;
+}
+
+.checklist li {
+  display: grid;
+  grid-template-columns: auto 1fr;
+  align-items: center;
+  column-gap: 0.55rem;
+  margin: 0;
+  font-size: 0.82rem;
+  line-height: 1.2;
+}
+
+.checklist li svg {
+  grid-row: span 2;
+  width: 1.15rem;
+  height: 1.15rem;
+  color: light-dark(#b9a883, #6b7c81);
+}
+
+.checklist .done svg,
+.checklist .done b,
+.all-done {
+  color: light-dark(#23794a, #7fd3a1);
+}
+
+.all-done {
+  margin: 0.5rem 0 0;
+  font-style: italic;
+}
+
 .place-sink { --color: #2f9cc9 }
 .place-dishes { --color: #e8863f }
 .place-falling { --color: #8fd8c8 }

@@ -1,5 +1,6 @@
 // Dishes Afloat in the Sink. README.md says how the files fit together.
 import widgets/toasts
+import ./checklist { Checklist }
 import ./chosen { Chosen }
 import ./keys { Help }
 import ./ledger { Ledger }
@@ -40,6 +41,7 @@ view Page() {
     </div>
     <aside>
       <Chosen/>
+      <Checklist/>
       <Ledger/>
     </aside>
     <toasts.ToastList/>

@@ -1,5 +1,7 @@
 // The state of the page's one sink, and the things that a player can do to it.
+import ./checklist
 import ./dish { Dish }
+import ./feats { Judge }
 import ./froth { Froth }
 import ./hand { Grip }
 import ./room { tick }
@@ -8,6 +10,7 @@ import ./vector { Vector, vec }
 
 pub var sink = Scene.after_lunch.sink()
 pub var froth = Froth(@sink)
+var judge = Judge()
 
 // The dish that was touched last. If that one has gone, the newest takes its place.
 var last_touched = 0
@@ -27,12 +30,14 @@ pub fn advance(seconds: F64) {
     @spare_seconds -= tick
     news = @sink.step()
     _ = @froth.step(@sink, news)
+    for feat in @judge.watch(@sink, news) { checklist.award(feat) }
   }
 }
 
 pub fn start(scene: Scene) {
   @sink = scene.sink()
   @froth = Froth(@sink)
+  @judge = Judge()
   @last_touched = 0
 }
 

@@ -1,0 +1,81 @@
+import math { pi }
+import ./dish { Dish }
+import ./hand { Grip }
+import ./helpers { run, sink_with, ticks_in }
+import ./scenes { Scene }
+import ./vector { Vector, vec }
+
+fn earned(edit sink: Sink, seconds: F64) -> List<Feat> {
+  var judge = Judge(), feats = List<Feat>()
+  for _ in 0..ticks_in(seconds) {
+    news = sink.step()
+    feats.append(judge.watch(sink, news))
+  }
+
+  feats
+}
+
+fn carry(edit sink: Sink, dish: Int, target: Vector) {
+  sink.grab(Grip { dish, hold: :body })
+  sink.move_hand(target)
+}
+
+test "no scene earns anything by itself" {
+  var sink = Scene.all[each(0..4)].sink()
+  expect earned(edit sink, 60.0).is_empty()
+}
+
+test "the tap can sink the first scene's bowl" {
+  var sink = Scene.after_lunch.sink()
+  sink.plumbing.swing_to(5.0)
+  expect earned(edit sink, 10.0) == [:swamp]
+}
+
+test "pulling the first scene's plug leaves its cup afloat" {
+  var sink = Scene.after_lunch.sink()
+  sink.plumbing.tap = 0
+  sink.plumbing.is_plugged = false
+  expect earned(edit sink, 20.0) == [:pond]
+}
+
+test "one glass can be a diving bell, then burp, and then be a tower" {
+  var sink = Scene.last_orders.sink()
+  carry(edit sink, 1, vec(-13.0, 0.0))
+  expect earned(edit sink, 3.0) == [:diving_bell]
+  sink.move_hand(vec(-3.0, 10.0))
+  sink.turn_hand(pi)
+  expect earned(edit sink, 3.0) == [:burp]
+  sink.turn_hand(pi)
+  expect earned(edit sink, 2.0).is_empty()
+  sink.move_hand(vec(-3.0, 23.0))
+  expect earned(edit sink, 3.0) == [:tower]
+}
+
+test "six cups aren't an armada, and seven are" {
+  var sink =
+    sink_with(List.filled_by(6, i => Dish(:cup, vec(10.7 * F64(i) - 33.0, 12.0))), depth: 10.0)
+  expect earned(edit sink, 3.0).is_empty()
+  sink.add(Dish(:cup, vec(31.2, 13.0)))
+  expect earned(edit sink, 3.0) == [:armada]
+}
+
+test "a pot that's lowered over a cup has a stowaway" {
+  var sink = sink_with([Dish(:cup, vec(0.0, 16.0)), Dish(:pot, vec(0.0, 35.0), pi)], depth: 16.0)
+  carry(edit sink, 1, vec(0.0, 20.0))
+  expect earned(edit sink, 4.0) == [:stowaway]
+}
+
+test "dolls count only when all three are afloat" {
+  var sink = sink_with(
+    [Dish(:pot, vec(0.0, 17.0)), Dish(:mixing_bowl, vec(0.0, 18.0)), Dish(:cup, vec(0.0, 18.0))],
+    depth: 17.0,
+  )
+  sink.fill(:dish(0), 80.0)
+  expect earned(edit sink, 4.0).is_empty()
+  sink.plumbing.swing_to(7.5)
+  run(edit sink, 1.0)
+  sink.plumbing.tap = 20
+  run(edit sink, 3.0)
+  sink.plumbing.tap = 0
+  expect earned(edit sink, 4.0) == [:dolls]
+}
