@@ -69,7 +69,7 @@ aside {
   gap: 0.25rem;
   padding: 0.15rem 0.6rem 0.15rem 0.15rem;
   border-radius: 14px;
-  background: light-dark(#f0e5cd, #2b3639);
+  background: light-dark(#f0e5cd, #46565b);
 }
 
 .rack button {
@@ -250,6 +250,7 @@ aside {
 
 .ledger dl div {
   display: flex;
+  align-items: baseline;
   justify-content: space-between;
 }
 
@@ -290,6 +291,27 @@ dialog.help {
   main {
     grid-template-columns: minmax(0, 1fr);
     padding: 0.6rem;
+  }
+
+  main > header hgroup p,
+  .scenes span {
+    display: none;
+  }
+
+  .scenes {
+    order: 1;
+    width: 100%;
+    margin: 0;
+  }
+
+  .scenes button,
+  .taps button {
+    flex: 1;
+  }
+
+  /* There's room for two lines, so that the controls don't jump when the hint changes. */
+  .hint {
+    min-height: 2lh;
   }
 
   .rack {

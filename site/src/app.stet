@@ -11,6 +11,11 @@ import ./scenes { Scene }
 import ./stage { Stage }
 import ./taps { Taps }
 
+fn start_over(scene: Scene) {
+  pointer.release()
+  play.start(scene)
+}
+
 view Page() {
   <main on.keydown={keys.press(event)}>
     <header>
@@ -21,15 +26,7 @@ view Page() {
       <div class="scenes" role="group" aria-label="Start over">
         <span class="muted">"Start over:"</span>
         for scene in Scene.all {
-          <button
-            class="small"
-            on.click={
-              pointer.release()
-              play.start(scene)
-            }
-          >
-            {scene.label}
-          </button>
+          <button class="small" on.click={start_over(scene)}>{scene.label}</button>
         }
       </div>
       <Help/>

@@ -67,3 +67,15 @@ test "a crowded sink under a wide open tap still accounts for all of its water" 
 
   expect dish_count(tab) == 12
 }
+
+test "the page fits a phone" {
+  tab = open_page()
+  tab.resize(360, 740)
+  wait(200ms)
+  expect not tab.overflows_horizontally(css("html")) and is_water_at(tab, -20.0, 5.0)
+}
+
+test "clicking and typing at random breaks nothing" {
+  set_time_limit(120s)
+  open_page().run_random_steps(60)
+}

@@ -11,7 +11,7 @@ pub table Feat | title: Str      | how: Str {
   armada       | "Armada"        | "Have seven dishes afloat at once."
   tower        | "Water tower"   | "Lift water in an overturned dish."
   stowaway     | "Stowaway"      | "Float a dish in another's air pocket."
-  dolls        | "Russian dolls" | "Float one in another in another."
+  dolls        | "Russian dolls" | "Nest three dishes, all afloat."
 }
 
 // The sink is looked at every so many ticks, and a feat has to last for several looks, so that a

@@ -116,12 +116,15 @@ fn Froth.add_sud(edit self, x: F64) {
 fn Froth.move_suds(edit self, holes: [Hole], is_dry: Bool) {
   var crowd = List.filled(ripples.columns, 0.0)
   for sud in @suds {
-    for offset in -2..=2 { crowd[column_at(sud.x + F64(offset))] += 0.2 }
+    for offset in -3..=3 {
+      crowd[column_at(sud.x + F64(offset))] += F64(4 - offset.abs()) / 16.0
+    }
   }
 
   for edit sud in @suds {
     slope = crowd[column_at(sud.x + 1.0)] - crowd[column_at(sud.x - 1.0)]
-    sud.drift -= (0.9 * slope + 2.0 * sud.drift) * tick
+    jostle = 150.0 * (@chance.float() - 0.5)
+    sud.drift += (jostle - 1.5 * slope - 2.0 * sud.drift) * tick
     if holes.first_where(hole => hole.left < sud.x < hole.right) is some(hole) {
       sud.drift = 25.0.copysign(sud.x - (hole.left + hole.right) / 2.0)
       sud.life -= 20.0 * tick
