@@ -98,13 +98,7 @@ pub fn Hand.begin_tick(edit self) {
 pub fn Hand.relax(edit self, edit dish: Dish) {
   strength = (1.2 * dish.kind.shape().hull_area + 2.0 * dish.mass) * gravity * tick
 
-  // A fingertip on a lip only steadies the dish a little.
-  (wanted_spin, leverage) = if @grip.hold == :body {
-    (((@angle - dish.angle) * 12.0).clamp(-5.0, 5.0), 0.5 * dish.reach())
-  } else {
-    (0.0, 0.004 * dish.reach() * dish.spin.abs())
-  }
-
+  (wanted_spin, leverage) = @turning(dish)
   twist = (@twist + (wanted_spin - dish.spin) * dish.inertia).clamp(
     -strength * leverage,
     strength * leverage,
@@ -120,4 +114,19 @@ pub fn Hand.relax(edit self, edit dish: Dish) {
     dish.push(pull - @pull, point)
     @pull = pull
   }
+}
+
+// The spin that the hand wants the dish to have, and its leverage for bringing that about.
+fn Hand.turning(self, dish: Dish) -> (F64, F64) {
+  if @grip.hold == :body {
+    return (((@angle - dish.angle) * 12.0).clamp(-5.0, 5.0), 0.5 * dish.reach())
+  }
+
+  // An overturned dish would only dive under a press, so the finger pries it over as well.
+  if @press_left > 0.0 and dish.facing().y < 0.0 {
+    return (if @grip.hold == :left_lip { -0.8 } else { 0.8 }, 0.1 * dish.reach())
+  }
+
+  // Otherwise a fingertip only steadies the dish a little.
+  (0.0, 0.004 * dish.reach() * dish.spin.abs())
 }

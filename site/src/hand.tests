@@ -73,3 +73,13 @@ test "a full pot can't be forced through a cup" {
     expect not has_tangle(sink)
   }
 }
+
+test "pressing the rim of an overturned glass tilts it, so that it burps and goes under" {
+  var sink = sink_with([Dish(:glass, vec(0.0, 20.0), pi)], depth: 20.0)
+  run(edit sink, 2.0)
+  sink.grab(Grip { dish: 0, hold: :left_lip })
+  run(edit sink, 1.5)
+  sink.let_go()
+  run(edit sink, 8.0)
+  expect fullness(sink, 0) > 0.2 and keel(sink.dishes[0]) < 0.1
+}
