@@ -8,6 +8,7 @@ import ./play
 import ./pointer
 import ./rack { Rack }
 import ./scenes { Scene }
+import ./sound { SoundButton }
 import ./stage { Stage }
 import ./taps { Taps }
 
@@ -29,6 +30,7 @@ view Page() {
           <button class="small" on.click={start_over(scene)}>{scene.label}</button>
         }
       </div>
+      <SoundButton/>
       <Help/>
     </header>
     <div class="counter">

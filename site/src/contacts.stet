@@ -3,6 +3,7 @@
 // Walls are thin, so a contact is made while there's still a gap, and only lets that gap close. It
 // starts from the impulse that it needed a tick ago, which lets a cup bear a full pot.
 import ./dish { Dish }
+import ./news { Knock }
 import ./polygon { nearest_on_edge }
 import ./room { tick }
 import ./shapes { Edge, wall_radius }
@@ -28,6 +29,7 @@ data Contact {
   gap: F64,
   pressure: F64 = 0.0,
   rub: F64 = 0.0,
+  is_new: Bool = true,
 }
 
 pub type Contacts { all: List<Contact> = [] }
@@ -42,6 +44,7 @@ pub fn Contacts.renew(edit self, edit dishes: [Dish]) {
     (pressure, rub) = earlier.get(contact.touch) else continue
     contact.pressure = pressure
     contact.rub = rub
+    contact.is_new = false
     contact.apply(edit dishes, contact.impulse())
   }
 }
@@ -57,6 +60,16 @@ pub fn Contacts.support_of(self, dish: Int) -> F64 {
     upward = it.impulse().y
     if it.touch.dish == dish { upward } else if it.touch.other == dish { -upward } else { 0.0 }
   })
+}
+
+// The hardest of the last tick's knocks, if any was hard enough to hear.
+pub fn Contacts.loudest_knock(self, dishes: [Dish]) -> Knock? {
+  knocks = @all.filter(it => it.is_new and it.pressure > 0.0).map(it => {
+    dish = dishes[it.touch.dish]
+    Knock { kind: dish.kind, speed: it.pressure / dish.mass }
+  })
+
+  knocks.filter(knock => knock.speed > 6.0).max_by(knock => knock.speed)
 }
 
 fn Contact.impulse(self) -> Vector { @normal * @pressure + @normal.left() * @rub }

@@ -30,3 +30,10 @@ test "dishes that are dropped into each other nest, each on the wall of the last
   expect not has_tangle(sink)
   for index, dish in sink.dishes { expect keel(dish).is_near(0.7 * F64(index), 0.15) }
 }
+
+test "a dish knocks as it lands, and is silent at rest" {
+  var sink = sink_with([Dish(:pot, vec(0.0, 20.0))])
+  knocks = List.filled_by(240, _ => sink.step().knock)
+  expect knocks[..20].all(it => it is none) and knocks[60..].all(it => it is none)
+  expect knocks.any(it => it is some(knock) and knock.kind == :pot and knock.speed > 30.0)
+}

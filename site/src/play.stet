@@ -6,6 +6,7 @@ import ./froth { Froth }
 import ./hand { Grip }
 import ./room { tick }
 import ./scenes { Scene }
+import ./sound
 import ./vector { Vector, vec }
 
 pub var sink = Scene.after_lunch.sink()
@@ -29,7 +30,7 @@ pub fn advance(seconds: F64) {
   while @spare_seconds >= tick {
     @spare_seconds -= tick
     news = @sink.step()
-    _ = @froth.step(@sink, news)
+    sound.hear(news, @froth.step(@sink, news))
     for feat in @judge.watch(@sink, news) { checklist.award(feat) }
   }
 }

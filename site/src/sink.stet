@@ -93,7 +93,7 @@ pub fn Sink.step(edit self) -> ignorable News {
   splashes = streams.fall(edit @water, @dishes, @survey)
   @move_dishes()
   @survey = Survey(@dishes, @water)
-  News { splashes, burps }
+  News { splashes, burps, knock: @contacts.loudest_knock(@dishes) }
 }
 
 fn Sink.cross_rims(edit self) -> List<Burp> {
