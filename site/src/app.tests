@@ -56,7 +56,6 @@ test "starting over puts everything back" {
 test "a crowded sink under a wide open tap still accounts for all of its water" {
   set_time_limit(120s)
   tab = open_page()
-  tab.set_frame_rate(60)
   tab.type("Tap", "100")
   for name in ["Mixing bowl", "Bowl", "Pan", "Cup", "Bowl", "Glass", "Mixing bowl", "Cup"] {
     tab.click(name)

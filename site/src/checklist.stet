@@ -1,16 +1,20 @@
 // The feats that the player has done. They're kept in the browser, by name.
 import icons { Icon }
+import json { Json }
 import storage
 import widgets/toasts
 import ./feats { Feat }
 
-live saved = storage.slot("feats", List<Text>())
-live done = Feat.all.filter(feat => @saved.value.has(feat.name))
+data Progress { feats: List<Text> = [] }
+Progress is Json
+
+live saved = storage.slot("progress", Progress {})
+live done = Feat.all.filter(feat => @saved.value.feats.has(feat.name))
 
 pub fn award(feat: Feat) {
   if @done.has(feat) { return }
   name: Text = feat.name
-  @saved.change(names => if not names.has(name) { names.push(name) })
+  @saved.change(it => if not it.feats.has(name) { it.feats.push(name) })
   toasts.show("{feat.title}! That's {@done.size} of {Feat.all.size}.", kind: :success)
 }
 

@@ -22,7 +22,7 @@ test "a feat is announced once, ticked off, and remembered" {
 
 test "saved names that aren't feats, or that come twice, aren't counted" {
   tab = open_page()
-  tab.store(:local, "feats", `["burp", "juggle", "burp", "dolls"]`)
+  tab.store(:local, "progress", `{"feats": ["burp", "juggle", "burp", "dolls"]}`)
   tab.reload()
   expect tab.is_visible("2 of 8")
   expect tab.texts(css(".checklist .done b")) == ["Pardon me (done)", "Russian dolls (done)"]

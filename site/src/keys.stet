@@ -47,11 +47,13 @@ const while_holding: List<shortcuts.Command<Stroke>> = [
   dish_key("down", :carry_down),
 ]
 
+const every_key = always + while_holding
+
 var listener = shortcuts.Listener()
 var shows_help = false
 
 pub fn press(event: KeyEvent) {
-  keys = if play.sink.hand is none { always } else { always + while_holding }
+  keys = if play.sink.hand is none { always } else { every_key }
   stroke = @listener.press(event, keys) else return
   if event.repeat and not repeats(stroke) { return }
   match stroke {
@@ -88,7 +90,7 @@ pub view Help() {
         </li>
         <li><b>"Swing"</b> " the faucet, lift its lever, or click the plug."</li>
       </ul>
-      <shortcuts.Sheet commands={always + while_holding}/>
+      <shortcuts.Sheet commands={every_key}/>
       <footer>
         <button class="primary" autofocus on.click={@shows_help = false}>"Back to the sink"</button>
       </footer>
