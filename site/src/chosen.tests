@@ -1,5 +1,5 @@
 import test_tabs { BrowserTab, wait }
-import ./page_helpers { chosen, dish_count, liters, open_page, point_to, press_at }
+import ./page_helpers { chosen, dish_count, is_water_at, liters, open_page, point_to, press_at }
 
 with test_tabs
 
@@ -42,7 +42,12 @@ test "the pot can be picked up, turned until it's empty, and let go" {
   tab.click("Pick up")
   wait(2s)
   expect chosen(tab) == ["Pot", "In your hand", "1.50 L of water"]
-  for _ in 0..5 { tab.click("Turn left") }
+
+  // Its water gathers in the corner that's lowest.
+  for _ in 0..2 { tab.click("Turn left") }
+  wait(1s)
+  expect is_water_at(tab, -27.5, 30.5) and not is_water_at(tab, -15.5, 30.5)
+  for _ in 0..3 { tab.click("Turn left") }
   wait(4s)
   expect chosen(tab) == ["Pot", "In your hand", "0.00 L of water"]
   tab.click("Let go")

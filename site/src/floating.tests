@@ -30,7 +30,7 @@ test "a cup floats on the water in its pot, which floats lower for carrying both
 test "a cup in a dry pot gets no lift from the sink, though it's below the sink's level" {
   var sink = sink_with([Dish(:pot, vec(0.0, 17.0)), Dish(:cup, vec(0.0, 16.5))], depth: 16.0)
   run(edit sink, 6.0)
-  expect under(sink, 1, :sink) > 10.0
+  expect under(sink, 1, :sink) > 10.0 and sink.water.in_dishes == [0, 0]
   expect keel(sink.dishes[1]).is_near(keel(sink.dishes[0]) + 0.7, 0.1)
 }
 

@@ -34,6 +34,14 @@ fn is_over_a_lip(sink: Sink, index: Int, pool: Pool) -> Bool {
   [left, right].any(lip => sink.survey.basin(pool).surface.depth_of(lip) > 0.0)
 }
 
+// Whether any of a dish's mouth is under the water that's right beside it.
+fn is_mouth_wet(sink: Sink, index: Int) -> Bool {
+  (left, right) = sink.dishes[index].lips()
+  List.filled_by(9, i => left + (right - left) * (F64(i) / 8.0)).any(point => {
+    sink.survey.basin(sink.survey.pool_beside(index, point)).surface.depth_of(point) > 0.0
+  })
+}
+
 fn check_rims(before: Sink, after: Sink, news: News) {
   for index in 0..before.dishes.size {
     own = Pool.dish(index)
@@ -43,6 +51,7 @@ fn check_rims(before: Sink, after: Sink, news: News) {
     if news.splashes.any(splash => splash.pool == own) { continue }
 
     gained = after.water.in_dishes[index] - before.water.in_dishes[index]
+    if gained > 0 { expect is_mouth_wet(before, index) }
     if gained < 0 { expect is_over_a_lip(before, index, own) }
     if gained != 0 and before.survey.hosts[index].is_empty() {
       puddle = before.survey.puddles[index]

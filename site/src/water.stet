@@ -98,7 +98,7 @@ pub fn Water.drain(edit self, most: Microliters) {
 }
 
 // Lets up to `most` cross the rim of a dish that stands in the pool `around`. This is the only way
-// for water to leave a dish, or to go from one pool to another. If it comes out above the water
+// for water to leave a dish that stays, or to go between pools. If it comes out above the water
 // around, it falls from `spout`.
 pub fn Water.cross_rim(
   edit self,
