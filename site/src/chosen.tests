@@ -1,5 +1,7 @@
 import test_tabs { BrowserTab, wait }
-import ./page_helpers { chosen, dish_count, is_water_at, liters, open_page, point_to, press_at }
+import ./page_helpers {
+  blueness_at, chosen, dish_count, is_water_at, liters, open_page, point_to, press_at,
+}
 
 with test_tabs
 
@@ -71,4 +73,32 @@ test "a dish that's put away in the middle of a drag leaves no other in the hand
   point_to(tab, 5.5, 40.0)
   wait(1s)
   expect dish_count(tab) == 3 and chosen(tab)[..2] == ["Glass", "Afloat in the sink"]
+}
+
+test "a glass that's stood in a mixing bowl raises its water, and none shows through the glass" {
+  tab = open_page()
+  tab.click("Empty sink")
+  tab.click("Mixing bowl")
+  tab.type("Faucet", "0")
+  wait(1s)
+  tab.type("Tap", "25")
+  wait(1500ms)
+  tab.type("Tap", "0")
+  wait(1s)
+  expect liters(tab).dishes.is_near(0.3, 0.02)
+  expect is_water_at(tab, 0.0, 2.4) and not is_water_at(tab, 5.5, 4.1)
+
+  tab.click("Glass")
+  tab.click("Pick up")
+  wait(1s)
+  press_at(tab, -16.0, 35.0)
+  for height in [35.0, 7.6] {
+    point_to(tab, 0.0, height)
+    wait(1s)
+  }
+
+  tab.pointer_up()
+  wait(3s)
+  expect blueness_at(tab, 0.0, 2.4) < 0 and is_water_at(tab, 5.5, 4.1)
+  expect chosen(tab) == ["Glass", "Resting in the mixing bowl", "0.00 L of water"]
 }

@@ -37,6 +37,13 @@ pub fn is_water_at(tab: BrowserTab, x: F64, y: F64) -> Bool {
   color.a > 100 and color.b > color.r + 60
 }
 
+// How much more blue than red a point is. Unlike is_water_at, this notices water behind a glass.
+pub fn blueness_at(tab: BrowserTab, x: F64, y: F64) -> Int {
+  (across, down) = pixels(tab, x, y)
+  color = tab.color_at(canvas(), across, down)
+  Int(color.b) - Int(color.r)
+}
+
 // What the chosen dish's panel says: its name, its footing and what it holds.
 pub fn chosen(tab: BrowserTab) -> List<Text> { tab.texts(css(".chosen h2 span, .chosen p")) }
 
