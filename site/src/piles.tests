@@ -1,0 +1,107 @@
+// Every kind of dish is pressed into every other, and dishes are dropped in random piles. Once
+// they've settled, they're measured point by point, without the clipping that the survey relies on.
+import math { pi }
+import random
+import ./dish { Dish }
+import ./hand { Grip }
+import ./helpers { run, sink_with }
+import ./placing { bring_in }
+import ./polygon { contains }
+import ./shapes { Kind }
+import ./sink { Sink }
+import ./standing { Standing }
+import ./vector { Vector, vec }
+import ./water { Pool }
+
+fn pile(seed: Int) -> Sink {
+  var rng = random.new(seed), sink = sink_with([], depth: [0.0, 3.0, 7.0, 14.0, 22.0][seed % 5])
+  for _ in 0..2 + rng.below(7) {
+    angle = if rng.chance(0.4) { 0.0 } else { 6.3 * rng.float() }
+    kind = Kind.all[rng.below(6)]
+    sink.add(bring_in(sink, kind, angle, vec(20.0 * rng.float() - 10.0, 0.0)) else continue)
+    if rng.chance(0.6) {
+      sink.fill(:dish(sink.dishes.size - 1), 1.0 + rng.float() * kind.shape().hull_area)
+    }
+
+    run(edit sink, 1.0)
+  }
+
+  run(edit sink, 20.0)
+  sink
+}
+
+// Points all along the middle of a dish's wall.
+fn wall_points(dish: Dish) -> List<Vector> {
+  wall = dish.outline.wall
+  List.filled_by(20 * (wall.size - 1), i => {
+    wall[i / 20] + (wall[i / 20 + 1] - wall[i / 20]) * ((F64(i % 20) + 0.5) / 20.0)
+  })
+}
+
+fn check_nesting(sink: Sink) {
+  hosts = sink.survey.hosts
+  for guest, dish in sink.dishes {
+    points = wall_points(dish)
+    for host, other in sink.dishes {
+      if host == guest or not points.any(point => contains(other.outline.cavity, point)) {
+        continue
+      }
+
+      // It's in that dish, unless that's a smaller one which is hooked into it.
+      is_smaller = (other.kind.shape().hull_area, guest) < (dish.kind.shape().hull_area, host)
+      expect hosts[guest].has(host) or (is_smaller and hosts[host].has(guest))
+      expect hosts[guest].has(host) != hosts[host].has(guest)
+    }
+
+    // Each part of it displaces the innermost pool round it, and no other.
+    for point in points {
+      around = hosts[guest].filter(host => contains(sink.dishes[host].outline.cavity, point))
+      [pool] = pools_displaced(sink, guest, point) else panic("a point is in just one pool")
+      expect innermost_of(sink, around).has(pool)
+    }
+
+    said = Standing(sink, guest).describe(sink)
+    expect said == "In your hand"
+      or innermost_of(sink, hosts[guest])
+        .any(pool => said.ends_with(" in the {name_of(sink, pool)}"))
+  }
+}
+
+fn pools_displaced(sink: Sink, dish: Int, point: Vector) -> List<Pool> {
+  (List.filled_by(sink.dishes.size, i => Pool.dish(i)) + [Pool.sink]).filter(pool => {
+    sink.survey.basin(pool).guests
+      .any(it => it.dish == dish and it.hull.size > 2 and contains(it.hull, point))
+  })
+}
+
+// Those of a group that have none of the others in them. If each has, any of them will do.
+fn innermost_of(sink: Sink, group: [Int]) -> List<Pool> {
+  if group.is_empty() { return [:sink] }
+  inner = group.filter(dish => not group.any(other => sink.survey.hosts[other].has(dish)))
+  group.filter(dish => inner.is_empty() or inner.has(dish)).map(dish => Pool.dish(dish))
+}
+
+fn name_of(sink: Sink, pool: Pool) -> Text {
+  if pool is :dish(index) { sink.dishes[index].kind.label.lower_ascii() } else { "sink" }
+}
+
+test "a dish that's pressed into another at any angle is in it, and still is once it's let go" {
+  set_time_limit(300s)
+  var sink = sink_with([Dish(Kind.all[each(0..6)], vec(0.0, 7.0))])
+  run(edit sink, 0.5)
+  (kind, angle) = (Kind.all[each(0..6)], F64(each(0..8)) * pi / 4.0)
+  sink.add(bring_in(sink, kind, angle, Vector {}) else panic("there's room for two"))
+  sink.grab(Grip { dish: 1, hold: :body })
+  sink.move_hand(Vector {})
+  run(edit sink, 1.0)
+  check_nesting(sink)
+  sink.let_go()
+  run(edit sink, 4.0)
+  check_nesting(sink)
+}
+
+test "the rules hold in a pile that has settled" {
+  set_time_limit(300s)
+  sink = pile(each(0..120))
+  check_nesting(sink)
+}
