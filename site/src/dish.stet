@@ -1,5 +1,5 @@
 // A dish as a rigid body.
-import ./polygon { contains }
+import ./polygon { meets }
 import ./room { gravity, tick }
 import ./shapes { Kind, Outline }
 import ./vector { Vector, vec }
@@ -61,22 +61,17 @@ pub fn Dish.mouth_width(self) -> F64 {
   (right - left).length()
 }
 
-// How far another dish reaches in through this one's mouth, or 0 if it doesn't.
-fn Dish.entered_by(self, other: Dish) -> F64 {
-  (lip, facing) = (@outline.cavity[0], @facing())
-  var deepest = 0.0
-  for point in other.outline.hull {
-    if contains(@outline.cavity, point) { deepest = max(deepest, (lip - point).dot(facing)) }
+// Whether any of its wall is in another dish's hollow. Its corners alone wouldn't tell, since those
+// that it rests on dig into the other's wall.
+pub fn Dish.reaches_into(self, other: Dish) -> Bool {
+  if not @is_near(other) { return false }
+  (hull, hollow) = (@outline.hull[..], other.outline.cavity[..])
+  for i in 1..hull.size {
+    if meets(hollow, hull[i - 1], hull[i]) { return true }
   }
 
-  deepest
-}
-
-// When two dishes each reach into the other, the one that reaches further is the guest.
-pub fn Dish.is_in(self, host: Dish) -> Bool {
-  if not @is_near(host) { return false }
-  depth = host.entered_by(self)
-  depth > 0.0 and depth > @entered_by(host)
+  (left, right) = @lips()
+  meets(hollow, left, hull[0]) or meets(hollow, right, hull[hull.size - 1])
 }
 
 pub fn Dish.velocity_at(self, point: Vector) -> Vector {

@@ -1,4 +1,5 @@
 // A dish that reaches into another's hollow is in that dish.
+import math { pi }
 import ./dish { Dish }
 import ./helpers { keel, run, sink_with }
 import ./plumbing { Plumbing }
@@ -66,4 +67,14 @@ test "the panel names a sunken pan, though most of the glass in it is above its 
   sink.fill(:dish(1), 57.0)
   run(edit sink, 3.0)
   expect panel(sink, 0) == "Sunk in the sink" and panel(sink, 1) == "Sunk in the pan"
+}
+
+test "of two dishes that hook together, the smaller is in the larger, or the newer in its twin" {
+  (pot, cup) = (Dish(:pot, vec(0.0, 4.15)), Dish(:cup, vec(12.4, 12.5), pi))
+  expect sink_with([pot, cup]).survey.hosts == [[], [0]]
+  expect sink_with([cup, pot]).survey.hosts == [[1], []]
+
+  (lower, upper) = (Dish(:bowl, vec(0.0, 3.0)), Dish(:bowl, vec(6.0, 8.0), pi))
+  expect sink_with([lower, upper]).survey.hosts == [[], [0]]
+  expect sink_with([upper, lower]).survey.hosts == [[], [0]]
 }

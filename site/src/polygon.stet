@@ -69,6 +69,23 @@ pub fn contains(polygon: [Vector], point: Vector) -> Bool {
   true
 }
 
+// Whether any part of the straight line from `start` to `end` is within a polygon.
+pub fn meets(polygon: [Vector], start: Vector, end: Vector) -> Bool {
+  var from = start, to = end
+  for i, corner in polygon {
+    edge = polygon[(i + 1) % polygon.size] - corner
+    (from_side, to_side) = (edge.cross(from - corner), edge.cross(to - corner))
+    if from_side < 0.0 and to_side < 0.0 { return false }
+    if from_side < 0.0 {
+      from = crossing(from, from_side, to, to_side)
+    } else if to_side < 0.0 {
+      to = crossing(from, from_side, to, to_side)
+    }
+  }
+
+  true
+}
+
 // The edge by which a path came in, given that it ends inside. Edge i starts at corner i. If the
 // path starts inside too, it's the edge that's nearest to its start.
 pub fn entry_edge(polygon: [Vector], start: Vector, end: Vector) -> Int {

@@ -40,3 +40,11 @@ test "a path past a corner comes in by the edge that it crosses last" {
   expect entry_edge(square, vec(-2.0, 2.1), vec(0.1, 1.5)) == 3
   expect entry_edge(square, vec(1.9, 1.0), vec(1.0, 1.0)) == 1
 }
+
+test "a line can meet a polygon that has neither of its ends" {
+  square = box(0.0, 0.0, 2.0, 2.0)
+  expect meets(square, vec(-1.0, 1.0), vec(3.0, 1.0))
+    and meets(square, vec(0.5, 1.0), vec(1.5, 1.0))
+  expect meets(square, vec(-1.0, 0.9), vec(1.0, 2.9))
+  expect not meets(square, vec(-1.0, 1.1), vec(1.0, 3.1))
+}

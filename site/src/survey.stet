@@ -47,11 +47,19 @@ pub fn Survey.new(dishes: [Dish], water: Water) -> Survey {
   Survey { sink: Basin(sink_outline, sink_guests, area_of(water.in_sink), 0.0), puddles, hosts }
 }
 
+// A dish is in each dish that it reaches into. If two reach into each other, only the smaller is in
+// the larger, or the newer in its twin. Were that to depend on how they lie, they'd keep swapping.
 fn find_hosts(dishes: [Dish]) -> List<List<Int>> {
   var hosts = List.filled(dishes.size, List<Int>())
-  for guest in 0..dishes.size {
-    for host in 0..dishes.size {
-      if host != guest and dishes[guest].is_in(dishes[host]) { hosts[guest].push(host) }
+  for newer in 0..dishes.size {
+    for older in 0..newer {
+      is_larger = dishes[newer].kind.shape().hull_area > dishes[older].kind.shape().hull_area
+      (small, large) = if is_larger { (older, newer) } else { (newer, older) }
+      if dishes[small].reaches_into(dishes[large]) {
+        hosts[small].push(large)
+      } else if dishes[large].reaches_into(dishes[small]) {
+        hosts[large].push(small)
+      }
     }
   }
 
