@@ -66,9 +66,15 @@ fn find_hosts(dishes: [Dish]) -> List<List<Int>> {
   hosts.map(group => innermost_first(group, hosts))
 }
 
-// The innermost of a group of dishes is the one that's in most of the others.
+// Puts each of a group of dishes before those that it's in. In a pile, each of a ring of dishes can
+// be in the next, and then the one with the fewest in it goes first.
 fn innermost_first(group: [Int], hosts: [List<Int>]) -> List<Int> {
-  group.sorted_by(dish => -group.count(other => hosts[dish].has(other)))
+  var left: List<Int> = group, sorted = List<Int>()
+  loop {
+    inner = left.min_by(dish => left.count(other => hosts[other].has(dish))) else return sorted
+    sorted.push(inner)
+    left.retain(dish => dish != inner)
+  }
 }
 
 pub fn Survey.basin(self, pool: Pool) -> read Basin {
@@ -97,14 +103,5 @@ pub fn Survey.pool_beside(self, dish: Int, point: Vector) -> Pool {
 
 // The dishes' numbers, in an order that has each host before its guests.
 pub fn Survey.outermost_first(self) -> List<Int> {
-  List.filled_by(@hosts.size, dish => dish).sorted_by(dish => @nesting(dish))
-}
-
-// How many dishes deep a dish is nested.
-pub fn Survey.nesting(self, dish: Int) -> Int {
-  var inner = dish
-
-  // Three dishes that are hooked together could each be in the next, so the walk has a limit.
-  for depth in 0..@hosts.size { inner = @hosts[inner].first() else return depth }
-  @hosts.size
+  innermost_first(List.filled_by(@hosts.size, dish => dish).reversed(), @hosts).reversed()
 }

@@ -23,7 +23,7 @@ test "a cup in a bowl in a pot is the bowl's guest, whatever order they're liste
   expect survey.hosts == [[], [0], [1, 0]]
   expect area_in(survey.puddles[1], 2).is_near(cup.kind.shape().hull_area, 1e-9)
   expect area_in(survey.puddles[0], 2) == 0.0 and area_in(survey.sink, 2) == 0.0
-  expect (survey.nesting(0), survey.nesting(1), survey.nesting(2)) == (0, 1, 2)
+  expect survey.outermost_first() == [0, 1, 2]
   expect survey.pool_at(vec(0.0, 7.0)) == :dish(2) and survey.pool_at(vec(8.0, 9.0)) == :dish(1)
   expect survey.pool_at(vec(11.0, 3.0)) == :dish(0) and survey.pool_at(vec(20.0, 3.0)) == :sink
 }
@@ -46,4 +46,13 @@ test "the sink's level counts what's under it, and not what's above it" {
 
   sunk = survey_of([Dish(:cup, vec(0.0, 3.0))], in_sink: 760.0)
   expect sunk.sink_level().is_near(10.0 + shapes.Kind.cup.shape().hull_area / 76.0, 1e-6)
+}
+
+test "each dish comes before the one that it's in, though it doesn't reach the one beyond" {
+  expect innermost_first([0, 1, 2], [[], [0], [1]]) == [2, 1, 0]
+}
+
+test "a dish that's in two others is painted after both" {
+  survey = Survey { ..survey_of([]), hosts: [[1, 3], [], [], [2]] }
+  expect survey.outermost_first() == [1, 2, 3, 0]
 }
