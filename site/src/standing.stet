@@ -10,6 +10,8 @@ pub data Standing {
   footing: Footing,
   // The pool that holds most of it up, or else the one that it's in.
   pool: Pool,
+  // The innermost dish that it's in, however little of it is in there.
+  host: Int?,
   // The area of the air that's shut in under it.
   trapped_air: F64,
 }
@@ -39,7 +41,12 @@ pub fn Standing.new(sink: Sink, index: Int) -> Standing {
   }
 
   is_shut = sink.mouth(index).is_under_water() and dish.facing().y < 0.0
-  Standing { footing, pool, trapped_air: if is_shut { sink.air_in(index) } else { 0.0 } }
+  Standing {
+    footing,
+    pool,
+    host: sink.survey.hosts[index].first(),
+    trapped_air: if is_shut { sink.air_in(index) } else { 0.0 },
+  }
 }
 
 fn displaced(sink: Sink, index: Int, pool: Pool) -> F64 {
@@ -48,9 +55,9 @@ fn displaced(sink: Sink, index: Int, pool: Pool) -> F64 {
 }
 
 pub fn Standing.describe(self, sink: Sink) -> Text {
-  place = match @pool {
-    :sink => "the sink"
-    :dish(host) => "the {sink.dishes[host].kind.label.lower_ascii()}"
+  place = match @host {
+    none => "the sink"
+    some(host) => "the {sink.dishes[host].kind.label.lower_ascii()}"
   }
 
   match @footing {
