@@ -80,3 +80,15 @@ test "a puddle piles up at the front of a dish that's stopped, swings back, and 
   run(edit sink, 6.0)
   expect sink.survey.puddles[0].surface.slope.abs() < 0.002
 }
+
+test "a bowl overflows, though a glass beside it turns the stream back" {
+  var sink = sink_with([
+    Dish(:bowl, vec(-7.2, 2.55)),
+    Dish(:glass, vec(-8.5, 5.7), 1.49),
+    Dish(:glass, vec(-22.0, 3.75), 1.51),
+  ])
+  run(edit sink, 1.0)
+  sink.fill(:dish(0), 120.0)
+  run(edit sink, 10.0)
+  expect sink.survey.puddles[0].heaped < 0.01
+}
