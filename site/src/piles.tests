@@ -7,6 +7,7 @@ import ./hand { Grip }
 import ./helpers { run, sink_with }
 import ./placing { bring_in }
 import ./polygon { contains }
+import ./room { area_of }
 import ./shapes { Kind }
 import ./sink { Sink }
 import ./standing { Standing }
@@ -85,6 +86,40 @@ fn name_of(sink: Sink, pool: Pool) -> Text {
   if pool is :dish(index) { sink.dishes[index].kind.label.lower_ascii() } else { "sink" }
 }
 
+// The area of a dish's hollow that none of its guests takes up, counted on a fine grid.
+fn room_in(sink: Sink, host: Int) -> F64 {
+  dish = sink.dishes[host]
+  guests = List.filled_by(sink.dishes.size, i => i).filter(i => sink.survey.hosts[i].has(host))
+
+  // The grid is askew, so that no level edge runs along one of its rows.
+  (step, count) = (vec(0.19, 0.07), (5.0 * dish.reach()).to_int_clamped(0, 200))
+  var free = 0.0
+  for across in -count..=count {
+    for up in -count..=count {
+      point = dish.position + step * F64(across) + step.left() * F64(up)
+      if not contains(dish.outline.cavity, point) { continue }
+      if not guests.any(i => contains(sink.dishes[i].outline.hull, point)) {
+        free += step.dot(step)
+      }
+    }
+  }
+
+  free
+}
+
+fn check_room(sink: Sink) {
+  for index, amount in sink.water.in_dishes { expect area_of(amount) < room_in(sink, index) + 1.0 }
+}
+
+// Gives every dish more water than it can hold, and time to spill it.
+fn flood(edit sink: Sink) {
+  for index in 0..sink.dishes.size {
+    sink.fill(:dish(index), sink.dishes[index].kind.shape().hull_area)
+  }
+
+  run(edit sink, 15.0)
+}
+
 test "a dish that's pressed into another at any angle is in it, and still is once it's let go" {
   set_time_limit(300s)
   var sink = sink_with([Dish(Kind.all[each(0..6)], vec(0.0, 7.0))])
@@ -102,6 +137,18 @@ test "a dish that's pressed into another at any angle is in it, and still is onc
 
 test "the rules hold in a pile that has settled" {
   set_time_limit(300s)
-  sink = pile(each(0..120))
+  var sink = pile(each(0..120))
   check_nesting(sink)
+  check_room(sink)
+  flood(edit sink)
+  check_nesting(sink)
+  check_room(sink)
+}
+
+// These were found among 2,400 piles. Each has a blocked lip, or a ring of dishes.
+test "a pile can't keep its excess by handing it round" {
+  set_time_limit(120s)
+  var sink = pile(each(255, 296, 385, 420, 431, 440, 466, 485, 531, 566, 695, 1690))
+  flood(edit sink)
+  check_room(sink)
 }
