@@ -2,6 +2,7 @@
 // which way, is decided in rim.stet.
 import ./dish { Dish }
 import ./news { Burp }
+import ./polygon { contains }
 import ./rim { Rim }
 import ./room { amount_of, area_of, gravity, tick }
 import ./survey { Survey }
@@ -16,8 +17,10 @@ pub fn Mouth.new(index: Int, dish: Dish, survey: Survey) -> Mouth {
   lean = puddle.surface.depth_of(left) - puddle.surface.depth_of(right)
   (lower_lip, upper_lip) = if lean >= 0.0 { (left, right) } else { (right, left) }
 
+  var around = pool_around(index, lower_lip, upper_lip, survey)
+  if puddle.heaped > 0.0 { around = outlet(index, lower_lip, around, survey) }
+
   // Both levels are read at the lower lip, and the upper one's height allows for any slosh.
-  around = pool_around(index, lower_lip, upper_lip, survey)
   var rim = Rim {
     lower_lip: lower_lip.y,
     upper_lip: lower_lip.y + lean.abs(),
@@ -29,7 +32,22 @@ pub fn Mouth.new(index: Int, dish: Dish, survey: Survey) -> Mouth {
   // A dish that's full and under water is part of the pool above, so its excess heaps on top of
   // that.
   if rim.is_overfull and rim.outside > rim.upper_lip { rim.inside = rim.outside + puddle.heaped }
-  Mouth { dish: index, around, rim, lower_lip, upper_lip }
+  var mouth = Mouth { dish: index, around, rim, lower_lip, upper_lip }
+
+  // Water that has no room to fall passes in front, as if the pool around came up to the lip.
+  if rim.outside < rim.lower_lip < rim.inside and mouth.is_choked(dish, survey) {
+    mouth.rim.outside = rim.lower_lip
+  }
+
+  mouth
+}
+
+// Whether another dish's wall or water lies across the lower lip, and would turn a stream back.
+fn Mouth.is_choked(self, dish: Dish, survey: Survey) -> Bool {
+  spout = @spout(dish).position
+  basin = survey.basin(survey.pool_at(spout))
+  basin.surface.depth_of(@lower_lip) > 0.0
+    or basin.guests.any(it => it.dish != @dish and contains(it.hull, spout))
 }
 
 // A mouth may be partly in another dish, so it opens on the highest water that touches it.
@@ -41,6 +59,17 @@ fn pool_around(index: Int, lower_lip: Vector, upper_lip: Vector, survey: Survey)
   }
 
   survey.pool_beside(index, lower_lip)
+}
+
+// The pool that takes a dish's excess. It's the one that its mouth opens on, unless that one would
+// only hand the excess back.
+fn outlet(index: Int, lower_lip: Vector, opens_on: Pool, survey: Survey) -> Pool {
+  below = survey.pool_beside(index, lower_lip)
+  pool = if survey.basin(below).surface.depth_of(lower_lip) < 0.0 { below } else { opens_on }
+
+  // In a pile, each of a ring of dishes can be in the next, and all of them full.
+  :dish(host) = pool else return :sink
+  if survey.puddles[host].heaped > 0.0 and survey.is_within(host, index) { :sink } else { pool }
 }
 
 pub fn Mouth.is_awash(self) -> Bool { @rim.outside > @rim.lower_lip }
@@ -100,5 +129,6 @@ pub fn Mouth.spout(self, dish: Dish) -> Flight {
   Flight {
     position: @lower_lip + away,
     velocity: dish.velocity_at(@lower_lip) + vec(away.x, min(away.y, 0.0)) * 24.0,
+    spilled_by: @dish,
   }
 }

@@ -20,7 +20,8 @@ pub fn fall(edit water: Water, dishes: [Dish], survey: Survey) -> List<Splash> {
   var splashes = List<Splash>()
   for index in reverse 0..water.falling.size {
     var flight = copy water.falling[index].flight
-    if fly(edit flight, dishes, innermost_first, survey) is some(pool) {
+    if fly(edit flight, dishes, innermost_first, survey) is some(hit) {
+      pool = pool_that_takes(flight, hit, survey)
       area = area_of(water.falling[index].amount)
       splashes.push(Splash { pool, point: flight.position, area, speed: flight.velocity.length() })
       water.land(index, pool)
@@ -30,6 +31,16 @@ pub fn fall(edit water: Water, dishes: [Dish], survey: Survey) -> List<Splash> {
   }
 
   splashes
+}
+
+// A neighbor can turn a dish's overflow back into it. There's no room, so it trickles round the
+// dish.
+fn pool_that_takes(flight: Flight, hit: Pool, survey: Survey) -> Pool {
+  if hit is :dish(index) and flight.spilled_by == index and survey.puddles[index].heaped > 0.0 {
+    survey.pool_beside(index, flight.position)
+  } else {
+    hit
+  }
 }
 
 // Moves a drop on by a tick, and returns the pool that it has landed in, if any.

@@ -105,3 +105,15 @@ pub fn Survey.pool_beside(self, dish: Int, point: Vector) -> Pool {
 pub fn Survey.outermost_first(self) -> List<Int> {
   innermost_first(List.filled_by(@hosts.size, dish => dish).reversed(), @hosts).reversed()
 }
+
+// Whether a dish is in `outer`, or in a dish that's in it, and so on.
+pub fn Survey.is_within(self, dish: Int, outer: Int) -> Bool {
+  var unvisited: List<Int> = [dish], found = List<Int>()
+  while unvisited.pop() is some(inner) {
+    further = @hosts[inner].filter(host => not found.has(host))
+    found.extend(further)
+    unvisited.extend(further)
+  }
+
+  found.has(outer)
+}

@@ -9,7 +9,13 @@ pub type Microliters = Int where it >= 0
 pub type Pool = sink | dish(Int)
 
 // Where a falling drop is, how it's moving and how many seconds it has been in the air.
-pub data Flight { position: Vector, velocity: Vector = Vector {}, age: F64 = 0.0 }
+pub data Flight {
+  position: Vector,
+  velocity: Vector = Vector {},
+  age: F64 = 0.0,
+  // The dish whose lip it left, if any.
+  spilled_by: Int? = none,
+}
 
 // A stream is a string of drops.
 pub data Drop { amount: Microliters, flight: Flight }
