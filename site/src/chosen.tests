@@ -102,3 +102,20 @@ test "a glass that's stood in a mixing bowl raises its water, and none shows thr
   expect blueness_at(tab, 0.0, 2.4) < 0 and is_water_at(tab, 5.5, 4.1)
   expect chosen(tab) == ["Glass", "Resting in the mixing bowl", "0.00 L of water"]
 }
+
+test "a glass that sinks with air still in it is going down, and then sunk" {
+  set_time_limit(120s)
+  tab = open_page()
+  tab.click("Last orders")
+  wait(3s)
+  for _ in 0..2 {
+    tab.click("Turn left")
+    wait(1s)
+  }
+
+  tab.click("Let go")
+  wait(5s)
+  expect chosen(tab)[1] == "Going down in the sink"
+  wait(25s)
+  expect chosen(tab) == ["Glass", "Sunk in the sink", "0.20 L of water, 0.37 L of trapped air"]
+}

@@ -33,3 +33,9 @@ test "a full bowl falls, goes down, and is sunk" {
   run(edit sink, 3.0)
   expect described(sink) == ["Sunk in the sink"]
 }
+
+test "a bowl that only the glass in it holds on the floor isn't afloat" {
+  var sink = sink_with([Dish(:bowl, vec(0.0, 2.6)), Dish(:glass, vec(0.0, 7.9))], depth: 3.0)
+  run(edit sink, 3.0)
+  expect described(sink) == ["Resting in the sink", "Resting in the bowl"]
+}
