@@ -4,7 +4,7 @@ import math { pi }
 import random
 import ./dish { Dish }
 import ./hand { Grip }
-import ./helpers { run, sink_with }
+import ./helpers { keel, run, sink_with }
 import ./placing { bring_in }
 import ./polygon { contains }
 import ./room { area_of }
@@ -111,6 +111,32 @@ fn check_room(sink: Sink) {
   for index, amount in sink.water.in_dishes { expect area_of(amount) < room_in(sink, index) + 1.0 }
 }
 
+// What the panel says of each dish that has come to rest is true of it.
+fn check_footings(sink: Sink) {
+  var later = copy sink
+  run(edit later, 0.5)
+  for index, dish in sink.dishes {
+    if (later.dishes[index].position - dish.position).length() > 0.005 { continue }
+    footing = Standing(sink, index).footing
+    expect footing is :afloat | :resting | :sunk
+    if keel(dish) < 0.0 { expect footing != :afloat }
+
+    depths = wall_points(dish).map(point => {
+      sink.survey.basin(sink.survey.pool_beside(index, point)).surface.depth_of(point)
+    })
+
+    if depths.all(depth => depth > 0.8) { expect footing == :sunk }
+    if depths.any(depth => depth < -0.1) { expect footing != :sunk }
+    if depths.all(depth => depth < -0.8) { expect footing == :resting }
+  }
+}
+
+fn check_rules(sink: Sink) {
+  check_nesting(sink)
+  check_room(sink)
+  check_footings(sink)
+}
+
 // Gives every dish more water than it can hold, and time to spill it.
 fn flood(edit sink: Sink) {
   for index in 0..sink.dishes.size {
@@ -133,16 +159,15 @@ test "a dish that's pressed into another at any angle is in it, and still is onc
   sink.let_go()
   run(edit sink, 4.0)
   check_nesting(sink)
+  check_footings(sink)
 }
 
 test "the rules hold in a pile that has settled" {
   set_time_limit(300s)
   var sink = pile(each(0..120))
-  check_nesting(sink)
-  check_room(sink)
+  check_rules(sink)
   flood(edit sink)
-  check_nesting(sink)
-  check_room(sink)
+  check_rules(sink)
 }
 
 // These were found among 2,400 piles. Each has a blocked lip, or a ring of dishes.
