@@ -18,6 +18,9 @@ const slack = 0.02
 // that's wedged, and fling the dish across the sink when it came free.
 const softness = 0.0005
 
+// A surface whose normal points upward by less than this is too steep to stand on.
+const least_ledge = 0.1
+
 // A corner of one dish, and the edge of another that it's near. The sink is an `other` of none.
 data Touch { dish: Int, corner: Int, other: Int?, edge: Int }
 
@@ -59,6 +62,26 @@ pub fn Contacts.support_of(self, dish: Int) -> F64 {
   @all.sum(it => {
     upward = it.impulse().y
     if it.touch.dish == dish { upward } else if it.touch.other == dish { -upward } else { 0.0 }
+  })
+}
+
+// What a dish pressed down on in the last tick, however lightly. The sink's floor is none.
+pub fn Contacts.bearers_of(self, dish: Int) -> List<Int?> {
+  var bearers = List<Int?>()
+  for contact in @all {
+    if contact.pressure == 0.0 { continue }
+    touch = contact.touch
+    if touch.dish == dish and contact.normal.y > least_ledge { bearers.push(touch.other) }
+    if touch.other == dish and contact.normal.y < -least_ledge { bearers.push(touch.dish) }
+  }
+
+  bearers
+}
+
+// Whether a dish pressed on another in the last tick, in any direction.
+pub fn Contacts.is_against_dish(self, dish: Int) -> Bool {
+  @all.any(it => {
+    it.pressure > 0.0 and it.touch.other is some(other) and (it.touch.dish == dish or other == dish)
   })
 }
 

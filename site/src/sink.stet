@@ -21,7 +21,7 @@ pub type Sink {
   pub readonly survey: Survey = Survey([], Water()),
   pub plumbing: Plumbing = Plumbing(),
   pub readonly hand: Hand? = none,
-  contacts: Contacts = Contacts(),
+  pub readonly contacts: Contacts = Contacts(),
 }
   // Each dish has its own share of the water, and no share outlives its dish.
   claim @water.in_dishes.size == @dishes.size
@@ -72,8 +72,6 @@ pub fn Sink.turn_hand(edit self, angle: F64) {
 pub fn Sink.let_go(edit self) { @hand = none }
 
 pub fn Sink.mouth(self, index: Int) -> Mouth { Mouth(index, @dishes[index], @survey) }
-
-pub fn Sink.support_of(self, index: Int) -> F64 { @contacts.support_of(index) }
 
 // Whether a dish is under water, with no air to speak of left in it.
 pub fn Sink.is_drowned(self, index: Int) -> Bool {

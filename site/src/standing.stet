@@ -4,6 +4,9 @@ import ./room { gravity, tick }
 import ./sink { Sink }
 import ./water { Pool }
 
+// A dish that rises or drops more slowly than this, in centimeters a second, has stopped.
+const stillness = 0.2
+
 pub type Footing = held | falling | afloat | sinking | resting | sunk
 
 pub data Standing {
@@ -24,18 +27,20 @@ pub fn Standing.new(sink: Sink, index: Int) -> Standing {
   // A sliver of a dish can overlap its host's wall, and that isn't enough to count.
   (pool, _) = lifts.min_by(it => -max(it.1, 1.0)) else panic("there's always the sink")
   lift = lifts.sum(it => it.1)
-  is_under = lift > dish.kind.shape().hull_area - 0.01
   puddle = sink.survey.puddles[index]
   weight = dish.kind.mass + wet_part(puddle.outline, puddle.surface).area
 
+  // Floating dishes lean on each other, and that isn't enough to count either.
+  is_borne = sink.contacts.support_of(index) > 0.1 * max(dish.kind.mass, weight - lift) * gravity * tick
+
   footing: Footing = if sink.hand?.grip.dish == index {
     :held
-  } else if sink.support_of(index) > 0.1 * max(dish.kind.mass, weight - lift) * gravity * tick {
-    if is_under { :sunk } else { :resting }
+  } else if is_under_water(sink, index) {
+    footing_under_water(sink, index, weight > lift)
+  } else if is_borne or is_aground(sink, index) {
+    :resting
   } else if lift == 0.0 {
     :falling
-  } else if is_under and weight > lift {
-    :sinking
   } else {
     :afloat
   }
@@ -47,6 +52,45 @@ pub fn Standing.new(sink: Sink, index: Int) -> Standing {
     host: sink.survey.hosts[index].first(),
     trapped_air: if is_shut { sink.air_in(index) } else { 0.0 },
   }
+}
+
+// A corner can dig into its host's wall, so it's also wet if the water beside its own wall is over it.
+fn is_under_water(sink: Sink, index: Int) -> Bool {
+  outline = sink.dishes[index].outline
+  for i, corner in outline.hull {
+    pools = [corner, outline.wall[i]].map(point => sink.survey.pool_beside(index, point))
+    if pools.all(pool => sink.survey.basin(pool).surface.depth_of(corner) <= 0.0) { return false }
+  }
+
+  true
+}
+
+// Under water a dish may weigh next to nothing, so how hard it presses says nothing of its footing.
+fn footing_under_water(sink: Sink, index: Int, is_heavy: Bool) -> Footing {
+  if sink.contacts.bearers_of(index).has(none) { return :sunk }
+
+  // Its water travels with the innermost dish that isn't itself under water.
+  carrier = sink.survey.hosts[index].first_where(host => not is_under_water(sink, host))
+  rise = sink.dishes[index].velocity.y - (carrier.map(host => sink.dishes[host].velocity.y) else 0.0)
+  if rise < -stillness { return :sinking }
+  if sink.contacts.is_against_dish(index) and (is_heavy or rise < stillness) { return :sunk }
+  if is_heavy { :sinking } else { :afloat }
+}
+
+// Whether a dish stands on the floor or in its host, however lightly, or on a dish that does.
+fn is_aground(sink: Sink, index: Int) -> Bool {
+  var unvisited: List<Int> = [index], found = List<Int>()
+  while unvisited.pop() is some(upper) {
+    for bearer in sink.contacts.bearers_of(upper) {
+      lower = bearer else return true
+      if sink.survey.hosts[index].has(lower) { return true }
+      if found.has(lower) { continue }
+      found.push(lower)
+      unvisited.push(lower)
+    }
+  }
+
+  false
 }
 
 fn displaced(sink: Sink, index: Int, pool: Pool) -> F64 {
