@@ -31,7 +31,8 @@ pub fn Standing.new(sink: Sink, index: Int) -> Standing {
   weight = dish.kind.mass + wet_part(puddle.outline, puddle.surface).area
 
   // Floating dishes lean on each other, and that isn't enough to count either.
-  is_borne = sink.contacts.support_of(index) > 0.1 * max(dish.kind.mass, weight - lift) * gravity * tick
+  is_borne =
+    sink.contacts.support_of(index) > 0.1 * max(dish.kind.mass, weight - lift) * gravity * tick
 
   footing: Footing = if sink.hand?.grip.dish == index {
     :held
@@ -54,7 +55,8 @@ pub fn Standing.new(sink: Sink, index: Int) -> Standing {
   }
 }
 
-// A corner can dig into its host's wall, so it's also wet if the water beside its own wall is over it.
+// A corner can dig into its host's wall, so it's also wet if the water beside its own wall is over
+// it.
 fn is_under_water(sink: Sink, index: Int) -> Bool {
   outline = sink.dishes[index].outline
   for i, corner in outline.hull {
@@ -71,7 +73,8 @@ fn footing_under_water(sink: Sink, index: Int, is_heavy: Bool) -> Footing {
 
   // Its water travels with the innermost dish that isn't itself under water.
   carrier = sink.survey.hosts[index].first_where(host => not is_under_water(sink, host))
-  rise = sink.dishes[index].velocity.y - (carrier.map(host => sink.dishes[host].velocity.y) else 0.0)
+  rise =
+    sink.dishes[index].velocity.y - (carrier.map(host => sink.dishes[host].velocity.y) else 0.0)
   if rise < -stillness { return :sinking }
   if sink.contacts.is_against_dish(index) and (is_heavy or rise < stillness) { return :sunk }
   if is_heavy { :sinking } else { :afloat }

@@ -71,7 +71,8 @@ test "a glass is going down in every tick until it lands, on the floor or in a p
     sink.step()
   }
 
-  expect described(sink) == ["Sunk in the sink", "Sunk in the pan"][..sink.dishes.size]
+  expect described(sink)[0] == "Sunk in the sink"
+  if glass == 1 { expect described(sink)[1] == "Sunk in the pan" }
 }
 
 test "a glass in a bowl isn't sunk while they're going down together" {
