@@ -1,8 +1,7 @@
 // Standing water and falling water.
 import browser
 import math { pi }
-import ../basin { Basin }
-import ../dish { Dish }
+import ../basin { Guest }
 import ../polygon
 import ../ripples { Ripples }
 import ../room { area_of, side, tick }
@@ -24,7 +23,9 @@ pub fn paint_sink_water(pen: Pen, sink: Sink, ripples: Ripples) {
   surface =
     List.filled_by(ripples.heights.size, i => vec(F64(i) - side, level + calm * ripples.heights[i]))
   pen.save()
-  keep_out_of_glasses(pen, sink.survey.sink, sink.dishes)
+
+  // Other dishes are painted over the water that they displace, but a glass can be seen through.
+  keep_out_of(pen, sink.survey.sink.guests.filter(guest => sink.dishes[guest.dish].kind == :glass))
   pen.begin_path()
   trace_line(pen, surface + [vec(side, 0.0), vec(-side, 0.0)])
   pen.fill_style = blend(pen, vec(0.0, level), vec(0.0, level - 24.0), ["#3db4dca6", "#0f6f9fd0"])
@@ -51,7 +52,7 @@ pub fn paint_puddle(pen: Pen, sink: Sink, index: Int) {
   puddle = sink.survey.puddles[index]
   wet = polygon.clip_under(puddle.outline, puddle.surface)
   pen.save()
-  keep_out_of_glasses(pen, puddle, sink.dishes)
+  keep_out_of(pen, puddle.guests)
   pen.begin_path()
   trace_line(pen, wet)
   pen.fill_style = "#2aa5d4b0"
@@ -63,13 +64,11 @@ pub fn paint_puddle(pen: Pen, sink: Sink, index: Int) {
   pen.restore()
 }
 
-// Other dishes are painted over the water that they displace, but a glass can be seen through.
-fn keep_out_of_glasses(pen: Pen, basin: Basin, dishes: [Dish]) {
-  glasses = basin.guests.filter(guest => dishes[guest.dish].kind == :glass)
-  if glasses.is_empty() { return }
+fn keep_out_of(pen: Pen, guests: [Guest]) {
+  if guests.is_empty() { return }
   pen.begin_path()
   pen.rect(-100, -100, 200, 200)
-  for glass in glasses { trace_line(pen, glass.hull) }
+  for guest in guests { trace_line(pen, guest.hull) }
   pen.clip(:evenodd)
 }
 
