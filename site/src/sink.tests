@@ -1,19 +1,31 @@
 // Rough play: whatever a player does, and in whatever order, the brief's rules hold in every tick.
+import math { pi }
 import random
 import ./helpers { has_tangle, sink_with, ticks_in }
 import ./hand { Hold }
+import ./placing { bring_in, set_down }
 import ./shapes { Kind }
 import ./vector { vec }
 
 fn between(edit rng: random.Rng, low: F64, high: F64) -> F64 { low + (high - low) * rng.float() }
 
+// Adds a dish as a click on the rack does, or a drag from it.
+fn take_from_rack(edit sink: Sink, edit rng: random.Rng, point: Vector) {
+  (kind, angle) = (Kind.all[rng.below(6)], if rng.chance(0.5) { pi } else { 0.0 })
+  if rng.chance(0.5) { return sink.add(set_down(sink, kind, angle) else return) }
+  sink.add(bring_in(sink, kind, angle, point) else return)
+  sink.grab(Grip { dish: sink.dishes.size - 1, hold: :body })
+  sink.move_hand(point)
+}
+
 fn act(edit sink: Sink, edit rng: random.Rng) {
   point = vec(between(edit rng, -45.0, 45.0), between(edit rng, -5.0, 50.0))
-  match rng.below(12) {
-    0 | 1 | 2 if sink.dishes.size < 10 => {
+  match rng.below(14) {
+    0 | 1 | 2 if sink.dishes.size < 12 => {
       dish = Dish(Kind.all[rng.below(6)], vec(0.4 * point.x, 50.0), between(edit rng, 0.0, 6.3))
       if not sink.dishes.any(other => other.is_near(dish)) { sink.add(dish) }
     }
+    12 | 13 => take_from_rack(edit sink, edit rng, point)
     3 => sink.plumbing.tap = rng.below(101)
     4 => sink.plumbing.is_plugged = rng.chance(0.7)
     5 => sink.plumbing.swing_to(point.x)
@@ -74,10 +86,13 @@ fn check_dishes(sink: Sink) {
   }
 }
 
-fn play(seed: Int, moves: Int) {
-  var rng = random.new(seed), sink = sink_with([], depth: F64(seed % 4) * 7.0)
+// Returns how many of the moves left twelve dishes in the sink.
+fn play(seed: Int, moves: Int) -> Int {
+  var rng = random.new(seed), sink = sink_with([], depth: F64(seed % 4) * 7.0), crowded = 0
   for _ in 0..moves {
     act(edit sink, edit rng)
+    expect sink.dishes.size <= 12
+    if sink.dishes.size == 12 { crowded += 1 }
     for _ in 0..ticks_in(0.5) {
       before = copy sink
       news = sink.step()
@@ -85,9 +100,11 @@ fn play(seed: Int, moves: Int) {
       check_dishes(sink)
     }
   }
+
+  crowded
 }
 
 test "the rules hold through a minute of rough play" {
   set_time_limit(300s)
-  play(each(0..16), 120)
+  expect play(each(0..16), 120) > 0
 }
