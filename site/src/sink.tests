@@ -40,43 +40,63 @@ fn act(edit sink: Sink, edit rng: random.Rng) {
   }
 }
 
-// These read the levels afresh, and don't ask the Mouth whose answer they're checking.
-fn is_over_a_lip(sink: Sink, index: Int, pool: Pool) -> Bool {
-  (left, right) = sink.dishes[index].lips()
-  [left, right].any(lip => sink.survey.basin(pool).surface.depth_of(lip) > 0.0)
+// Makes a tick's crossings one at a time, so that each can be judged by itself. Those and the
+// splashes have to account for all that the real tick did to each dish's water.
+fn check_rims(before: Sink, after: Sink, news: News) {
+  var water = copy before.water
+  for index, dish in before.dishes {
+    earlier = copy water
+    _ = before.mouth(index).pass_water(dish, before.survey, edit water)
+    check_crossing(before, index, earlier, water)
+  }
+
+  for index, amount in water.in_dishes {
+    landed = news.splashes.filter(it => it.pool == :dish(index)).sum(it => amount_of(it.area))
+    expect after.water.in_dishes[index] == amount + landed
+  }
 }
 
-// Whether any of a dish's mouth is under the water that's right beside it.
-fn is_mouth_wet(sink: Sink, index: Int) -> Bool {
+// This reads the levels afresh, and doesn't ask the Mouth whose answer it's checking.
+fn check_crossing(sink: Sink, index: Int, before: Water, after: Water) {
+  own = Pool.dish(index)
+  gained = after.held_by(own) - before.held_by(own)
+  if gained == 0 { return }
+
+  outer_pools = sink.survey.hosts[index].map(host => Pool.dish(host)) + [Pool.sink]
+  other = outer_pools.first_where(pool => after.held_by(pool) == before.held_by(pool) - gained)
+  if gained > 0 {
+    giver = other else panic("a dish took water from a pool that it isn't in")
+    expect is_higher_at_a_lip(sink, index, giver, own) and is_mouth_in(sink, index, giver)
+  } else if other is some(taker) {
+    // A full dish also gives up what it has no room for, however deep it lies.
+    heap = sink.survey.puddles[index].heaped * sink.dishes[index].mouth_width()
+    excess = amount_of(heap) + before.held_by(own) - sink.water.held_by(own)
+    expect is_higher_at_a_lip(sink, index, own, taker) or -gained <= excess
+  } else {
+    expect after.falling.last()?.amount == -gained
+    expect outer_pools.any(pool => is_higher_at_a_lip(sink, index, own, pool))
+  }
+}
+
+// Whether one pool's water stands over a lip of a dish, and over another pool's water there.
+fn is_higher_at_a_lip(sink: Sink, index: Int, higher: Pool, lower: Pool) -> Bool {
   (left, right) = sink.dishes[index].lips()
-  List.filled_by(9, i => left + (right - left) * (F64(i) / 8.0)).any(point => {
-    sink.survey.basin(sink.survey.pool_beside(index, point)).surface.depth_of(point) > 0.0
+  [left, right].any(lip => {
+    sink.survey.basin(higher).surface.depth_of(lip)
+      > max(sink.survey.basin(lower).surface.depth_of(lip), 0.0)
   })
 }
 
-fn check_rims(before: Sink, after: Sink, news: News) {
-  for index in 0..before.dishes.size {
-    own = Pool.dish(index)
-
-    // A host also trades water with its guests, and a splash comes from above.
-    if before.survey.hosts.any(hosts => hosts.has(index)) { continue }
-    if news.splashes.any(splash => splash.pool == own) { continue }
-
-    gained = after.water.in_dishes[index] - before.water.in_dishes[index]
-    if gained > 0 { expect is_mouth_wet(before, index) }
-    if gained < 0 { expect is_over_a_lip(before, index, own) }
-    if gained != 0 and before.survey.hosts[index].is_empty() {
-      puddle = before.survey.puddles[index]
-      (left, right) = before.dishes[index].lips()
-      levels =
-        [left, right].map(lip => puddle.surface.height_at(lip.x) - before.survey.sink_level())
-      if gained > 0 {
-        expect is_over_a_lip(before, index, :sink) and levels.any(it => it < 0.0)
-      }
-
-      if gained < 0 { expect puddle.heaped > 0.0 or levels.any(it => it > 0.0) }
-    }
+// Whether a pool's water is right beside any part of a dish's mouth.
+fn is_mouth_in(sink: Sink, index: Int, pool: Pool) -> Bool {
+  (left, right) = sink.dishes[index].lips()
+  for i in 0..=8 {
+    point = left + (right - left) * (F64(i) / 8.0)
+    is_wet = sink.survey.basin(pool).surface.depth_of(point) > 0.0
+    if is_wet and sink.survey.pool_beside(index, point) == pool { return true }
   }
+
+  false
 }
 
 fn check_dishes(sink: Sink) {
