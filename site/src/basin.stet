@@ -1,4 +1,5 @@
 // The space that a pool fills, and how high its water stands there.
+import ./chinks { Chink, find_chinks }
 import ./polygon { Polygon, Surface, wet_part }
 import ./vector { vec }
 
@@ -11,16 +12,19 @@ pub data Basin {
   surface: Surface,
   // How far the surface is above the top of the basin, if there's more water than room.
   heaped: F64 = 0.0,
+  chinks: List<Chink> = [],
 }
 
-// Finds the surface at which `water`, an area, just fits round the guests.
-pub fn Basin.new(take outline: Polygon, take guests: List<Guest>, water: F64, slope: F64) -> Basin {
+// Finds the surface at which `water`, an area, just fits round the guests. `can_choke` says whether
+// they might span the basin.
+pub fn Basin.new(take outline: Polygon, take guests: List<Guest>, water: F64, slope: F64, can_choke: Bool = false) -> Basin {
   (first, last) = (outline[0], outline[outline.size - 1])
   middle = Surface { pivot: vec((first.x + last.x) / 2.0, 0.0), slope }
   heights = outline.map(corner => -middle.depth_of(corner))
   (bottom, top) = (heights.min() else 0.0, heights.max() else 0.0)
 
   var basin = Basin { outline, guests, surface: middle.raised_by(bottom) }
+  if can_choke { basin.chinks = find_chinks(basin.outline, basin.guests, middle) }
   if water == 0.0 { return basin }
   capacity = basin.room_under(middle.raised_by(top))
   if water >= capacity {
@@ -58,6 +62,12 @@ fn Basin.measure(self, surface: Surface) -> (F64, F64) {
     displaced = wet_part(guest.hull, surface)
     room -= displaced.area
     width -= displaced.waterline
+  }
+
+  for chink in @chinks {
+    (area, across) = chink.measure(surface.height_at(@surface.pivot.x))
+    room += area
+    width += across
   }
 
   (room, width)

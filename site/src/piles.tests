@@ -5,6 +5,7 @@ import random
 import ./dish { Dish }
 import ./hand { Grip }
 import ./helpers { keel, run, sink_with }
+import ./pile_helpers { flood, pile, wall_points }
 import ./placing { bring_in }
 import ./polygon { contains }
 import ./room { area_of }
@@ -13,31 +14,6 @@ import ./sink { Sink }
 import ./standing { Standing }
 import ./vector { Vector, vec }
 import ./water { Pool }
-
-fn pile(seed: Int) -> Sink {
-  var rng = random.new(seed), sink = sink_with([], depth: [0.0, 3.0, 7.0, 14.0, 22.0][seed % 5])
-  for _ in 0..2 + rng.below(7) {
-    angle = if rng.chance(0.4) { 0.0 } else { 6.3 * rng.float() }
-    kind = Kind.all[rng.below(6)]
-    sink.add(bring_in(sink, kind, angle, vec(20.0 * rng.float() - 10.0, 0.0)) else continue)
-    if rng.chance(0.6) {
-      sink.fill(:dish(sink.dishes.size - 1), 1.0 + rng.float() * kind.shape().hull_area)
-    }
-
-    run(edit sink, 1.0)
-  }
-
-  run(edit sink, 20.0)
-  sink
-}
-
-// Points all along the middle of a dish's wall.
-fn wall_points(dish: Dish) -> List<Vector> {
-  wall = dish.outline.wall
-  List.filled_by(20 * (wall.size - 1), i => {
-    wall[i / 20] + (wall[i / 20 + 1] - wall[i / 20]) * ((F64(i % 20) + 0.5) / 20.0)
-  })
-}
 
 fn check_nesting(sink: Sink) {
   hosts = sink.survey.hosts
@@ -135,15 +111,6 @@ fn check_rules(sink: Sink) {
   check_nesting(sink)
   check_room(sink)
   check_footings(sink)
-}
-
-// Gives every dish more water than it can hold, and time to spill it.
-fn flood(edit sink: Sink) {
-  for index in 0..sink.dishes.size {
-    sink.fill(:dish(index), sink.dishes[index].kind.shape().hull_area)
-  }
-
-  run(edit sink, 15.0)
 }
 
 test "a dish that's pressed into another at any angle is in it, and still is once it's let go" {

@@ -41,7 +41,8 @@ pub fn Survey.new(dishes: [Dish], water: Water) -> Survey {
   }
 
   puddles = List.filled_by(dishes.size, i => {
-    Basin(dishes[i].outline.cavity, guests[i], area_of(water.in_dishes[i]), dishes[i].slosh)
+    (dish, size) = (dishes[i], area_of(water.in_dishes[i]))
+    Basin(dish.outline.cavity, guests[i], size, dish.slosh, can_choke: not guests[i].is_empty())
   })
 
   Survey { sink: Basin(sink_outline, sink_guests, area_of(water.in_sink), 0.0), puddles, hosts }

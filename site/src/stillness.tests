@@ -1,0 +1,67 @@
+// Left alone, a pile comes to rest: its water stops running, and nothing about it flickers.
+import ./dish { Dish }
+import ./helpers { run, ticks_in }
+import ./pile_helpers { laid_out }
+import ./sink { Sink }
+import ./standing { Standing }
+import ./vector { vec }
+
+// Watches for three seconds. A pile may still be slipping, so one change of mind is allowed.
+fn check_stillness(take sink: Sink) {
+  var renestings = 0, rewordings = List.filled(sink.dishes.size, 0)
+  var swings = List.filled(sink.dishes.size, 0.0), words = words_for(sink)
+  start = copy sink
+  for _ in 0..ticks_in(3.0) {
+    before = copy sink
+    sink.step()
+    if sink.survey.hosts != before.survey.hosts { renestings += 1 }
+    for index, word in words_for(sink) {
+      if word != replace(edit words[index], word) { rewordings[index] += 1 }
+      swings[index] += (level_in(sink, index) - level_in(before, index)).abs()
+    }
+  }
+
+  expect renestings <= 2 and rewordings.all(count => count <= 2)
+  for index, swing in swings {
+    expect swing < (level_in(sink, index) - level_in(start, index)).abs() + 3.0
+  }
+}
+
+fn words_for(sink: Sink) -> List<Text> {
+  List.filled_by(sink.dishes.size, index => Standing(sink, index).describe(sink))
+}
+
+fn level_in(sink: Sink, index: Int) -> F64 { sink.survey.puddles[index].surface.pivot.y }
+
+// No dish's water stands over its lower lip and over the water outside, unless it's sealed in.
+fn check_spilled(sink: Sink) {
+  for index in 0..sink.dishes.size {
+    rim = sink.mouth(index).rim
+    is_held_up = rim.outside > rim.upper_lip
+    expect is_held_up or rim.inside < max(rim.lower_lip, rim.outside) + 0.2
+  }
+}
+
+fn check_rest(take sink: Sink) {
+  run(edit sink, 10.0)
+  check_spilled(sink)
+  check_stillness(sink)
+}
+
+test "a bowl whose top is filled by its guest has the level of the water outside" {
+  check_rest(laid_out(652.8, [
+    (Dish(:bowl, vec(-1.9, 4.94), 5.454), 18.71),
+    (Dish(:pan, vec(-24.82, 1.63)), 73.43),
+    (Dish(:bowl, vec(-0.86, 9.03), 2.312), 50.8),
+    (Dish(:mixing_bowl, vec(-0.89, 11.16), 2.664), 37.08),
+  ]))
+}
+
+test "the level doesn't jump about in a sunken bowl that its twin has capped" {
+  check_rest(laid_out(937.0, [
+    (Dish(:glass, vec(10.65, 3.71), 1.511), 57.13),
+    (Dish(:bowl, vec(2.48, 4.95), 0.832), 18.34),
+    (Dish(:bowl, vec(1.92, 9.17), 3.974), 64.12),
+    (Dish(:pot, vec(-15.07, 10.73)), 240.05),
+  ]))
+}
