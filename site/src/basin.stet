@@ -17,14 +17,23 @@ pub data Basin {
 
 // Finds the surface at which `water`, an area, just fits round the guests. `can_choke` says whether
 // they might span the basin.
-pub fn Basin.new(take outline: Polygon, take guests: List<Guest>, water: F64, slope: F64, can_choke: Bool = false) -> Basin {
+pub fn Basin.new(
+  take outline: Polygon,
+  take guests: List<Guest>,
+  water: F64,
+  slope: F64,
+  can_choke: Bool = false,
+) -> Basin {
   (first, last) = (outline[0], outline[outline.size - 1])
   middle = Surface { pivot: vec((first.x + last.x) / 2.0, 0.0), slope }
   heights = outline.map(corner => -middle.depth_of(corner))
   (bottom, top) = (heights.min() else 0.0, heights.max() else 0.0)
 
   var basin = Basin { outline, guests, surface: middle.raised_by(bottom) }
-  if can_choke { basin.chinks = find_chinks(basin.outline, basin.guests, middle) }
+  if can_choke {
+    basin.chinks = find_chinks(basin.outline, basin.guests, middle)
+  }
+
   if water == 0.0 { return basin }
   capacity = basin.room_under(middle.raised_by(top))
   if water >= capacity {

@@ -17,28 +17,21 @@ pub fn Mouth.new(index: Int, dish: Dish, survey: Survey) -> Mouth {
   lean = puddle.surface.depth_of(left) - puddle.surface.depth_of(right)
   (lower_lip, upper_lip) = if lean >= 0.0 { (left, right) } else { (right, left) }
 
+  excess = amount_of(puddle.heaped * dish.mouth_width())
   var around = pool_around(index, lower_lip, upper_lip, survey)
-  if puddle.heaped > 0.0 { around = outlet(index, lower_lip, around, survey) }
+  if excess > 0 { around = outlet(index, lower_lip, around, survey) }
 
   // Both levels are read at the lower lip, and the upper one's height allows for any slosh.
-  var rim = Rim {
+  rim = Rim {
     lower_lip: lower_lip.y,
     upper_lip: lower_lip.y + lean.abs(),
     inside: puddle.surface.height_at(lower_lip.x),
     outside: survey.basin(around).surface.height_at(lower_lip.x),
-    is_overfull: puddle.heaped > 0.0,
+    excess,
   }
 
-  // A dish that's full and under water is part of the pool above, so its excess heaps on top of
-  // that.
-  if rim.is_overfull and rim.outside > rim.upper_lip { rim.inside = rim.outside + puddle.heaped }
   var mouth = Mouth { dish: index, around, rim, lower_lip, upper_lip }
-
-  // Water that has no room to fall passes in front, as if the pool around came up to the lip.
-  if rim.outside < rim.lower_lip < rim.inside and mouth.is_choked(dish, survey) {
-    mouth.rim.outside = rim.lower_lip
-  }
-
+  mouth.rim.is_blocked = rim.outside < rim.lower_lip < rim.inside and mouth.is_choked(dish, survey)
   mouth
 }
 
@@ -80,7 +73,7 @@ pub fn Mouth.pass_water(self, dish: Dish, survey: Survey, edit water: Water) -> 
   claim water.in_dishes.size == old water.in_dishes.size
 
   before = water.in_dishes[@dish]
-  wanted = min(@flow_rate(dish) * tick, 0.5 * @evening_area(survey, water))
+  wanted = min(@flow_rate(dish) * tick, 0.5 * @evening_area(dish, survey, water))
   water.cross_rim(@dish, @around, @rim, amount_of(wanted), @spout(dish))
 
   // The air in an upright dish is only a dent in the surface, so it makes no bubbles.
@@ -91,26 +84,34 @@ pub fn Mouth.pass_water(self, dish: Dish, survey: Survey, edit water: Water) -> 
 
 // The area that passes in a second, as over a weir. A mouth that faces down is open all across.
 fn Mouth.flow_rate(self, dish: Dish) -> F64 {
-  (high, low) = (max(@rim.inside, @rim.outside), min(@rim.inside, @rim.outside))
+  inside = @pushing_level(dish)
+  (high, low) = (max(inside, @rim.outside), min(inside, @rim.outside))
   head = max(high - max(low, @rim.lower_lip), 0.0)
   depth = (high - @rim.lower_lip).clamp(0.0, dish.mouth_width())
   opening = 0.3 + depth + 0.3 * dish.mouth_width() * max(-dish.facing().y, 0.0)
   0.5 * opening * (2.0 * gravity * head).sqrt()
 }
 
+// The level that drives water out of a dish. It's the dish's own, unless its excess is heaped on
+// the pool above.
+fn Mouth.pushing_level(self, dish: Dish) -> F64 {
+  if not @rim.is_squeezed() { return @rim.inside }
+  @rim.outside + area_of(@rim.excess) / dish.mouth_width()
+}
+
 // The area that would bring either side to the other's level. Half of it can't make them swap over.
-fn Mouth.evening_area(self, survey: Survey, water: Water) -> F64 {
-  own = Pool.dish(@dish)
+fn Mouth.evening_area(self, dish: Dish, survey: Survey, water: Water) -> F64 {
+  (own, inside) = (Pool.dish(@dish), @pushing_level(dish))
   match @rim.flow() {
     :still => 0.0
     :inward => min(
       @room_up_to(min(@rim.outside, @rim.upper_lip), own, survey, water),
-      -@room_up_to(max(@rim.inside, @rim.lower_lip), @around, survey, water),
+      -@room_up_to(max(inside, @rim.lower_lip), @around, survey, water),
     )
     :outward if @is_awash() => min(
       -@room_up_to(@rim.outside, own, survey, water),
       // A pool that's full to the brim has no room, but takes a little at a time and overflows.
-      max(@room_up_to(@rim.inside, @around, survey, water), @rim.inside - @rim.outside),
+      max(@room_up_to(inside, @around, survey, water), inside - @rim.outside),
     )
     :outward => -@room_up_to(@rim.lower_lip, own, survey, water)
   }

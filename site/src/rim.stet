@@ -1,6 +1,7 @@
 // Which way water moves through the mouth of a dish. One rule covers a bowl that's swamped, a pot
 // that's poured out and a glass that burps: water runs from the higher level, if it's over the
 // lower lip, and if air can pass the upper lip to trade places with it.
+import ./water { Microliters }
 
 // The heights of a dish's two lips, and of the water on each side of them.
 pub data Rim {
@@ -8,23 +9,31 @@ pub data Rim {
   upper_lip: F64,
   inside: F64,
   outside: F64,
-  // Whether the dish has more water than room, as when another dish has been pushed into it.
-  is_overfull: Bool = false,
+  // The water that the dish has no room for, as when another dish has been pushed into it.
+  excess: Microliters = 0,
+  // Whether another dish lies across the lower lip, so that a spill has no room to fall.
+  is_blocked: Bool = false,
 }
 
 pub type Flow = still | inward | outward
 
 // With water over the whole mouth on both sides, no air can get in or out.
 pub fn Rim.is_sealed(self) -> Bool {
-  @inside >= @upper_lip and @outside >= @upper_lip and not @is_overfull
+  @inside >= @upper_lip and @outside >= @upper_lip and @excess == 0
 }
 
+// A dish that's full and under water is part of the pool above, so its excess heaps on top of that.
+pub fn Rim.is_squeezed(self) -> Bool { @excess > 0 and @outside > @upper_lip }
+
 pub fn Rim.flow(self) -> Flow {
-  claim (result == :inward) == (@outside > @inside and @outside > @lower_lip and not @is_sealed())
-  claim (result == :outward) == (@inside > @outside and @inside > @lower_lip and not @is_sealed())
+  claim (result == :inward)
+    == (@outside > @inside and @outside > @lower_lip and not @is_sealed() and @excess == 0)
+  claim (result == :outward)
+    == (@is_squeezed() or (@inside > @outside and @inside > @lower_lip and not @is_sealed()))
 
   if @is_sealed() { return :still }
-  if @outside > @inside and @outside > @lower_lip { return :inward }
+  if @is_squeezed() { return :outward }
+  if @outside > @inside and @outside > @lower_lip and @excess == 0 { return :inward }
   if @inside > @outside and @inside > @lower_lip { return :outward }
   :still
 }

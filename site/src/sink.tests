@@ -69,8 +69,7 @@ fn check_crossing(sink: Sink, index: Int, before: Water, after: Water) {
     expect is_higher_at_a_lip(sink, index, giver, own) and is_mouth_in(sink, index, giver)
   } else if other is some(taker) {
     // A full dish also gives up what it has no room for, however deep it lies.
-    heap = sink.survey.puddles[index].heaped * sink.dishes[index].mouth_width()
-    excess = amount_of(heap) + before.held_by(own) - sink.water.held_by(own)
+    excess = amount_of(sink.survey.puddles[index].heaped * sink.dishes[index].mouth_width())
     expect is_higher_at_a_lip(sink, index, own, taker) or -gained <= excess
   } else {
     expect after.falling.last()?.amount == -gained

@@ -105,7 +105,7 @@ pub fn Water.drain(edit self, most: Microliters) {
 
 // Lets up to `most` cross the rim of a dish that stands in the pool `around`. This is the only way
 // for water to leave a dish that stays, or to go between pools. If it comes out above the water
-// around, it falls from `spout`.
+// around, and its way is clear, it falls from `spout`.
 pub fn Water.cross_rim(
   edit self,
   dish: Int,
@@ -120,26 +120,29 @@ pub fn Water.cross_rim(
   claim @in_dishes[dish] - old @in_dishes[dish] == match rim.flow() {
     :still => 0
     :inward => min(most, old @held_by(around))
+    :outward if rim.is_squeezed() => -min(min(most, rim.excess), old @in_dishes[dish])
     :outward => -min(most, old @in_dishes[dish])
   }
 
-  claim if rim.flow() == :outward and rim.outside < rim.lower_lip {
+  claim if rim.flow() == :outward and rim.outside < rim.lower_lip and not rim.is_blocked {
     @held_by(around) == old @held_by(around)
   } else {
     @held_by(around) + @in_dishes[dish] == old @held_by(around) + old @in_dishes[dish]
   }
 
-  // Water never runs uphill, or through a wall.
+  // Water never runs uphill, or through a wall. A dish that's under water can only be squeezed of
+  // what it has no room for.
   claim if @in_dishes[dish] > old @in_dishes[dish] {
     rim.outside > rim.inside and rim.outside > rim.lower_lip
   }
 
   claim if @in_dishes[dish] < old @in_dishes[dish] {
-    rim.inside > rim.outside and rim.inside > rim.lower_lip
+    (rim.inside > rim.outside and rim.inside > rim.lower_lip)
+      or (rim.outside > rim.upper_lip and old @in_dishes[dish] - @in_dishes[dish] <= rim.excess)
   }
 
-  // Trapped air stays trapped.
-  claim if rim.inside >= rim.upper_lip and not rim.is_overfull {
+  // Trapped air stays trapped, and a dish that's too full takes no more.
+  claim if rim.inside >= rim.upper_lip or rim.excess > 0 {
     @in_dishes[dish] <= old @in_dishes[dish]
   }
 
@@ -152,11 +155,12 @@ pub fn Water.cross_rim(
   claim around == :sink or @in_sink == old @in_sink
   claim @from_tap == old @from_tap and @drained == old @drained
 
+  amount = if rim.is_squeezed() { min(most, rim.excess) } else { most }
   match rim.flow() {
     :still => return
-    :inward => @transfer(around, :dish(dish), most)
-    :outward if rim.outside >= rim.lower_lip => @transfer(:dish(dish), around, most)
-    :outward => @spill(dish, most, spout)
+    :inward => @transfer(around, :dish(dish), amount)
+    :outward if rim.outside < rim.lower_lip and not rim.is_blocked => @spill(dish, amount, spout)
+    :outward => @transfer(:dish(dish), around, amount)
   }
 }
 

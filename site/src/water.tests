@@ -28,6 +28,20 @@ test "water that's poured from a height falls before it reaches the sink" {
   expect water.falling == [Drop { amount: 50, flight: spout }]
 }
 
+test "water that has no room to fall goes straight to the pool around" {
+  var water = one_dish()
+  rim = Rim { lower_lip: 20.0, upper_lip: 25.0, inside: 21.0, outside: 10.0, is_blocked: true }
+  water.cross_rim(0, :sink, rim, 30, spout)
+  expect (water.in_sink, water.in_dishes[0], water.falling.size) == (1030, 20, 0)
+}
+
+test "a sunken dish gives up its excess to the water above, and no more" {
+  var water = one_dish()
+  rim = Rim { lower_lip: 5.0, upper_lip: 5.0, inside: 5.1, outside: 20.0, excess: 7 }
+  water.cross_rim(0, :sink, rim, 30, spout)
+  expect (water.in_sink, water.in_dishes[0], water.falling.size) == (1007, 43, 0)
+}
+
 test "a dish that's taken away leaves its water behind" {
   var water = one_dish()
   water.remove_dish(0, spout)
