@@ -2,12 +2,16 @@
 // which way, is decided in rim.stet.
 import ./dish { Dish }
 import ./news { Burp }
-import ./polygon { contains }
+import ./polygon { contains, cuts_along }
 import ./rim { Rim }
 import ./room { amount_of, area_of, gravity, tick }
 import ./survey { Survey }
 import ./vector { Vector, vec }
 import ./water { Flight, Pool, Water }
+
+// A gap between two pools is open air if it's taller than this. A full host's level comes and goes
+// by less.
+const tallest_bubble = 1.0
 
 pub data Mouth { dish: Int, around: Pool, rim: Rim, lower_lip: Vector, upper_lip: Vector }
 
@@ -43,15 +47,31 @@ fn Mouth.is_choked(self, dish: Dish, survey: Survey) -> Bool {
     or basin.guests.any(it => it.dish != @dish and contains(it.hull, spout))
 }
 
-// A mouth may be partly in another dish, so it opens on the highest water that touches it.
+// A mouth may be partly in another dish, so it opens on the highest water that touches it. Water
+// that hangs over a stretch of open air doesn't count.
 fn pool_around(index: Int, lower_lip: Vector, upper_lip: Vector, survey: Survey) -> Pool {
-  for quarter in 0..4 {
-    point = upper_lip + (lower_lip - upper_lip) * (F64(quarter) / 4.0)
-    pool = survey.pool_beside(index, point)
-    if survey.basin(pool).surface.depth_of(point) > 0.0 { return pool }
+  if survey.hosts[index].is_empty() { return :sink }
+
+  // Between one cut and the next, the mouth is in a single pool.
+  var cuts: List<F64> = [0.0, 1.0]
+  for host in survey.hosts[index] {
+    cuts.append(cuts_along(survey.puddles[host].outline, lower_lip, upper_lip))
   }
 
-  survey.pool_beside(index, lower_lip)
+  cuts.sort()
+  points = cuts.map(cut => lower_lip + (upper_lip - lower_lip) * cut)
+  var around = survey.pool_beside(index, lower_lip), wet_up_to = lower_lip.y
+  for i in 1..points.size {
+    (bottom, top) = (points[i - 1], points[i])
+    if bottom.y > wet_up_to + tallest_bubble { break }
+    pool = survey.pool_beside(index, (bottom + top) / 2.0)
+    depth = survey.basin(pool).surface.depth_of(bottom)
+    if depth <= 0.0 { continue }
+    around = pool
+    wet_up_to = min(bottom.y + depth, top.y)
+  }
+
+  around
 }
 
 // The pool that takes a dish's excess. It's the one that its mouth opens on, unless that one would

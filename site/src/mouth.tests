@@ -1,5 +1,6 @@
 import math { pi }
 import ./helpers { fullness, keel, run, sink_with, ticks_in }
+import ./pile_helpers { laid_out }
 import ./polygon { area }
 import ./shapes { Kind }
 
@@ -91,4 +92,23 @@ test "a bowl overflows, though a glass beside it turns the stream back" {
   sink.fill(:dish(0), 120.0)
   run(edit sink, 10.0)
   expect sink.survey.puddles[0].heaped < 0.01
+}
+
+test "a mouth opens on a thin layer of the sink, over the sunken bowl that its lower lip is in" {
+  sink = laid_out(F64(each(420..500)), [
+    (Dish(:bowl, vec(0.0, 2.53)), 21.7),
+    (Dish(:bowl, vec(2.18, 5.2), 0.695), 42.0),
+  ])
+  rim = sink.mouth(1).rim
+  expect 6.6 < sink.survey.sink_level() < rim.upper_lip and rim.lower_lip < 6.0
+  expect sink.mouth(1).around == :sink
+}
+
+test "a mouth that's open to the air isn't sealed by water that hangs over its upper lip" {
+  sink = laid_out(1000.0, [
+    (Dish(:pot, vec(0.0, 16.0), -1.0), 300.0),
+    (Dish(:mixing_bowl, vec(1.65, 36.5), pi), 100.0),
+  ])
+  expect sink.survey.pool_beside(0, sink.mouth(0).upper_lip) == :dish(1)
+  expect sink.mouth(0).around == :sink and sink.mouth(0).rim.flow() == :outward
 }

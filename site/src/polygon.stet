@@ -86,6 +86,21 @@ pub fn meets(polygon: [Vector], start: Vector, end: Vector) -> Bool {
   true
 }
 
+// Where a polygon's edges cut the straight line from `start` to `end`, as fractions of the way.
+pub fn cuts_along(polygon: [Vector], start: Vector, end: Vector) -> List<F64> {
+  line = end - start
+  var cuts = List<F64>()
+  for i, from in polygon {
+    to = polygon[(i + 1) % polygon.size]
+    (from_side, to_side) = (line.cross(from - start), line.cross(to - start))
+    if (from_side > 0.0) == (to_side > 0.0) { continue }
+    cut = (crossing(from, from_side, to, to_side) - start).dot(line) / line.dot(line)
+    if 0.0 < cut < 1.0 { cuts.push(cut) }
+  }
+
+  cuts
+}
+
 // The edge by which a path came in, given that it ends inside. Edge i starts at corner i. If the
 // path starts inside too, it's the edge that's nearest to its start.
 pub fn entry_edge(polygon: [Vector], start: Vector, end: Vector) -> Int {

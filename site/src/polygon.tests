@@ -48,3 +48,10 @@ test "a line can meet a polygon that has neither of its ends" {
   expect meets(square, vec(-1.0, 0.9), vec(1.0, 2.9))
   expect not meets(square, vec(-1.0, 1.1), vec(1.0, 3.1))
 }
+
+test "a line is cut where it enters a polygon and where it leaves, but not beyond its ends" {
+  square = box(0.0, 0.0, 2.0, 2.0)
+  expect cuts_along(square, vec(-1.0, 1.0), vec(3.0, 1.0)).sorted() == [0.25, 0.75]
+  expect cuts_along(square, vec(1.0, 1.0), vec(1.0, 5.0)) == [0.25]
+  expect cuts_along(square, vec(3.0, 1.0), vec(5.0, 1.0)).is_empty()
+}

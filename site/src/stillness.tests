@@ -1,4 +1,5 @@
 // Left alone, a pile comes to rest: its water stops running, and nothing about it flickers.
+import math { pi }
 import ./dish { Dish }
 import ./helpers { run, ticks_in }
 import ./pile_helpers { laid_out }
@@ -33,10 +34,12 @@ fn words_for(sink: Sink) -> List<Text> {
 
 fn level_in(sink: Sink, index: Int) -> F64 { sink.survey.puddles[index].surface.pivot.y }
 
-// No dish's water stands over its lower lip and over the water outside, unless it's sealed in.
+// No dish is 0.01 L too full. None has water over its lower lip and over the water outside, unless
+// it's sealed in.
 fn check_spilled(sink: Sink) {
   for index in 0..sink.dishes.size {
     rim = sink.mouth(index).rim
+    expect rim.excess < 10_000
     is_held_up = rim.outside > rim.upper_lip
     expect is_held_up or rim.inside < max(rim.lower_lip, rim.outside) + 0.2
   }
@@ -63,5 +66,25 @@ test "the level doesn't jump about in a sunken bowl that its twin has capped" {
     (Dish(:bowl, vec(2.48, 4.95), 0.832), 18.34),
     (Dish(:bowl, vec(1.92, 9.17), 3.974), 64.12),
     (Dish(:pot, vec(-15.07, 10.73)), 240.05),
+  ]))
+}
+
+test "water doesn't circle through a sunken bowl and a guest whose mouth breaks the surface" {
+  check_rest(laid_out(351.9, [
+    (Dish(:glass, vec(3.32, 6.83)), 29.55),
+    (Dish(:cup, vec(1.29, 8.77), 3.061), 36.27),
+    (Dish(:cup, vec(15.52, 4.03), pi), 36.27),
+    (Dish(:glass, vec(24.21, 3.83), pi), 57.13),
+    (Dish(:bowl, vec(-12.39, 2.53)), 21.62),
+    (Dish(:bowl, vec(-10.21, 5.2), 0.695), 42.28),
+  ]))
+}
+
+test "nor does it through a sunken pot, whatever the sink's level" {
+  check_rest(laid_out(760.0 + 6.0 * F64(each(0..8)), [
+    (Dish(:pot, vec(-9.31, 4.13)), 119.08),
+    (Dish(:pan, vec(-8.02, 5.66), 0.415), 51.79),
+    (Dish(:cup, vec(-16.52, 5.56), 5.788), 36.27),
+    (Dish(:mixing_bowl, vec(-9.89, 14.88), 3.709), 82.02),
   ]))
 }
