@@ -150,6 +150,6 @@ pub fn Mouth.spout(self, dish: Dish) -> Flight {
   Flight {
     position: @lower_lip + away,
     velocity: dish.velocity_at(@lower_lip) + vec(away.x, min(away.y, 0.0)) * 24.0,
-    spilled_by: @dish,
+    spilled_from: @lower_lip.y,
   }
 }

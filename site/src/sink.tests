@@ -86,17 +86,16 @@ fn is_higher_at_a_lip(sink: Sink, index: Int, higher: Pool, lower: Pool) -> Bool
   })
 }
 
-// Whether a pool's water is right beside any part of a dish's mouth. That part may be a sliver just
-// under the surface.
+// Whether a pool's water is right beside any part of a dish's mouth. That part may be a sliver, so
+// this looks more and more closely.
 fn is_mouth_in(sink: Sink, index: Int, pool: Pool) -> Bool {
   (left, right) = sink.dishes[index].lips()
-  surface = sink.survey.basin(pool).surface
-  waterline = (surface.depth_of(left) - 1e-9) / (surface.depth_of(left) - surface.depth_of(right))
-  for i in 0..=1001 {
-    fraction = if i == 1001 { waterline } else { F64(i) / 1000.0 }
-    point = left + (right - left) * fraction
-    is_wet = 0.0 <= fraction <= 1.0 and surface.depth_of(point) > 0.0
-    if is_wet and sink.survey.pool_beside(index, point) == pool { return true }
+  for steps in [8, 1000, 1_000_000] {
+    for step in 0..=steps {
+      point = left + (right - left) * (F64(step) / F64(steps))
+      is_wet = sink.survey.basin(pool).surface.depth_of(point) > 0.0
+      if is_wet and sink.survey.pool_beside(index, point) == pool { return true }
+    }
   }
 
   false

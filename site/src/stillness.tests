@@ -88,3 +88,13 @@ test "nor does it through a sunken pot, whatever the sink's level" {
     (Dish(:mixing_bowl, vec(-9.89, 14.88), 3.709), 82.02),
   ]))
 }
+
+test "a tilted glass empties to its lip, though its neighbor turns the stream back" {
+  check_rest(laid_out(121.6, [
+    (Dish(:glass, vec(-9.76, 3.71), 1.511), 21.38),
+    (Dish(:mixing_bowl, vec(26.67, 6.83), pi), 8.6),
+    (Dish(:glass, vec(2.37, 6.99), 0.804), 55.28),
+    (Dish(:bowl, vec(15.98, 9.85), 0.859), 0.0),
+    (Dish(:mixing_bowl, vec(6.33, 13.93), 5.495), 0.0),
+  ]))
+}

@@ -21,7 +21,7 @@ pub fn fall(edit water: Water, dishes: [Dish], survey: Survey) -> List<Splash> {
   for index in reverse 0..water.falling.size {
     var flight = copy water.falling[index].flight
     if fly(edit flight, dishes, innermost_first, survey) is some(hit) {
-      pool = pool_that_takes(flight, hit, survey)
+      pool = pool_that_takes(flight, hit, dishes, survey)
       area = area_of(water.falling[index].amount)
       splashes.push(Splash { pool, point: flight.position, area, speed: flight.velocity.length() })
       water.land(index, pool)
@@ -33,14 +33,15 @@ pub fn fall(edit water: Water, dishes: [Dish], survey: Survey) -> List<Splash> {
   splashes
 }
 
-// A neighbor can turn a dish's overflow back into it. There's no room, so it trickles round the
-// dish.
-fn pool_that_takes(flight: Flight, hit: Pool, survey: Survey) -> Pool {
-  if hit is :dish(index) and flight.spilled_by == index and survey.puddles[index].heaped > 0.0 {
-    survey.pool_beside(index, flight.position)
-  } else {
-    hit
-  }
+// A spill can be turned back into its own dish, or run into a neighbor that spills back. So it
+// can't join an overflowing dish whose water is higher than the lip that it left, and trickles
+// round it.
+fn pool_that_takes(flight: Flight, hit: Pool, dishes: [Dish], survey: Survey) -> Pool {
+  (:dish(index), some(start)) = (hit, flight.spilled_from) else return hit
+  surface = survey.puddles[index].surface
+  (left, right) = dishes[index].lips()
+  is_refused = [left, right].any(lip => surface.height_at(lip.x) > max(lip.y, start))
+  if is_refused { survey.pool_beside(index, flight.position) } else { hit }
 }
 
 // Moves a drop on by a tick, and returns the pool that it has landed in, if any.

@@ -38,3 +38,21 @@ test "water runs off a bowl that's overturned in a pot, into the pot" {
   pour(edit sink, 0.5)
   expect sink.water.in_dishes == [poured, 0]
 }
+
+// The pool that takes a drop which falls into a bowl. The bowl's lips are 6.55 cm up.
+fn taker(puddle: F64, spilled_from: F64?) -> Pool {
+  var sink = sink_with([Dish(:bowl, vec(0.0, 2.55))])
+  sink.fill(:dish(0), puddle)
+  var water = copy sink.water
+  water.run_tap(100, Flight { position: vec(0.0, 7.0), spilled_from })
+  loop {
+    if fall(edit water, sink.dishes, sink.survey) is [splash] { return splash.pool }
+  }
+}
+
+test "a spill joins any dish that it hits, unless that's overflowing from higher up" {
+  (low, overflowing) = (40.0, 75.0)
+  expect taker(overflowing, none) == :dish(0) and taker(overflowing, 8.0) == :dish(0)
+  expect taker(overflowing, 6.6) == :sink
+  expect taker(low, each(2.0, 6.6, 8.0)) == :dish(0)
+}

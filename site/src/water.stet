@@ -13,8 +13,8 @@ pub data Flight {
   position: Vector,
   velocity: Vector = Vector {},
   age: F64 = 0.0,
-  // The dish whose lip it left, if any.
-  spilled_by: Int? = none,
+  // The height of the lip that it left, if any.
+  spilled_from: F64? = none,
 }
 
 // A stream is a string of drops.
