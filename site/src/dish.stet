@@ -74,6 +74,12 @@ pub fn Dish.reaches_into(self, other: Dish) -> Bool {
   meets(hollow, left, hull[0]) or meets(hollow, right, hull[hull.size - 1])
 }
 
+// Whether another dish faces this one, with some of its mouth in this one's hollow.
+pub fn Dish.is_mouth_to_mouth_with(self, other: Dish) -> Bool {
+  (left, right) = other.lips()
+  @facing().dot(other.facing()) < 0.0 and meets(@outline.cavity, left, right)
+}
+
 pub fn Dish.velocity_at(self, point: Vector) -> Vector {
   @velocity + (point - @position).left() * @spin
 }

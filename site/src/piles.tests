@@ -7,7 +7,7 @@ import ./hand { Grip }
 import ./helpers { keel, run, sink_with }
 import ./pile_helpers { flood, pile, wall_points }
 import ./placing { bring_in }
-import ./polygon { contains }
+import ./polygon { contains, nearest_on_edge }
 import ./room { area_of }
 import ./shapes { Kind }
 import ./sink { Sink }
@@ -30,6 +30,13 @@ fn check_nesting(sink: Sink) {
       expect hosts[guest].has(host) != hosts[host].has(guest)
     }
 
+    // It's in no dish that's clear of it.
+    for host in hosts[guest] {
+      hollow = sink.dishes[host].outline.cavity
+      is_hooked = wall_points(sink.dishes[host]).any(point => contains(dish.outline.hull, point))
+      expect is_hooked or points.any(point => distance_to(hollow, point) < 0.7)
+    }
+
     // Each part of it displaces the innermost pool round it, and no other.
     for point in points {
       around = hosts[guest].filter(host => contains(sink.dishes[host].outline.cavity, point))
@@ -42,6 +49,15 @@ fn check_nesting(sink: Sink) {
       or innermost_of(sink, hosts[guest])
         .any(pool => said.ends_with(" in the {name_of(sink, pool)}"))
   }
+}
+
+fn distance_to(hollow: [Vector], point: Vector) -> F64 {
+  if contains(hollow, point) { return 0.0 }
+  nearest = List.filled_by(hollow.size, i => {
+    nearest_on_edge(hollow[i], hollow[(i + 1) % hollow.size], point)
+  })
+
+  nearest.map(it => (it - point).length()).min() else panic("a hollow has edges")
 }
 
 fn pools_displaced(sink: Sink, dish: Int, point: Vector) -> List<Pool> {

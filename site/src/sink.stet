@@ -9,7 +9,7 @@ import ./plumbing { Plumbing }
 import ./polygon { area, wet_part }
 import ./room { amount_of }
 import ./streams
-import ./survey { Survey }
+import ./survey { Survey, find_hosts }
 import ./vector { Vector }
 import ./water { Flight, Pool, Water }
 
@@ -18,7 +18,7 @@ const solver_rounds = 12
 pub type Sink {
   pub readonly dishes: List<Dish> = [],
   pub readonly water: Water = Water(),
-  pub readonly survey: Survey = Survey([], Water()),
+  pub readonly survey: Survey = Survey([], Water(), []),
   pub plumbing: Plumbing = Plumbing(),
   pub readonly hand: Hand? = none,
   pub readonly contacts: Contacts = Contacts(),
@@ -32,7 +32,7 @@ pub fn Sink.new() -> Sink { Sink {} }
 pub fn Sink.add(edit self, take dish: Dish) {
   @dishes.push(dish)
   @water.add_dish()
-  @survey = Survey(@dishes, @water)
+  @survey = Survey(@dishes, @water, find_hosts(@dishes, @survey.hosts))
 }
 
 // Takes a dish out of the sink. Its water stays, and falls from where it was.
@@ -43,7 +43,7 @@ pub fn Sink.remove(edit self, index: Int) {
   @hand = none
   @contacts = Contacts()
   @water.remove_dish(index, Flight { position: @dishes.remove(index).position })
-  @survey = Survey(@dishes, @water)
+  @survey = Survey(@dishes, @water, find_hosts(@dishes))
 }
 
 // Puts an area of tap water straight into a pool, to set a scene.
@@ -52,7 +52,7 @@ pub fn Sink.fill(edit self, pool: Pool, size: F64) {
 
   @water.run_tap(amount_of(size), Flight { position: Vector {} })
   @water.land(@water.falling.size - 1, pool)
-  @survey = Survey(@dishes, @water)
+  @survey = Survey(@dishes, @water, find_hosts(@dishes, @survey.hosts))
 }
 
 pub fn Sink.grab(edit self, grip: Grip) {
@@ -90,7 +90,7 @@ pub fn Sink.step(edit self) -> ignorable News {
   @plumbing.step(edit @water, @survey.sink_level())
   splashes = streams.fall(edit @water, @dishes, @survey)
   @move_dishes()
-  @survey = Survey(@dishes, @water)
+  @survey = Survey(@dishes, @water, find_hosts(@dishes, @survey.hosts))
   News { splashes, burps, knock: @contacts.loudest_knock(@dishes) }
 }
 

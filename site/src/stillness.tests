@@ -1,8 +1,10 @@
 // Left alone, a pile comes to rest: its water stops running, and nothing about it flickers.
 import math { pi }
 import ./dish { Dish }
-import ./helpers { run, ticks_in }
+import ./helpers { run, sink_with, ticks_in }
 import ./pile_helpers { laid_out }
+import ./placing { bring_in, set_down }
+import ./shapes { Kind }
 import ./sink { Sink }
 import ./standing { Standing }
 import ./vector { vec }
@@ -96,5 +98,43 @@ test "a tilted glass empties to its lip, though its neighbor turns the stream ba
     (Dish(:glass, vec(2.37, 6.99), 0.804), 55.28),
     (Dish(:bowl, vec(15.98, 9.85), 0.859), 0.0),
     (Dish(:mixing_bowl, vec(6.33, 13.93), 5.495), 0.0),
+  ]))
+}
+
+// Floats a dish, and drops an overturned one on it from just above.
+fn lidded(kind: Kind, lid: Kind, offset: F64) -> Sink {
+  var sink = sink_with([], depth: 20.0)
+  sink.add(set_down(sink, kind, 0.0) else panic("an empty sink has room"))
+  run(edit sink, 3.0)
+  x = sink.dishes[0].position.x + offset
+  sink.add(bring_in(sink, lid, pi, vec(x, 0.0)) else panic("there's room for two"))
+  run(edit sink, 5.0)
+  sink
+}
+
+test "a pan that sinks with the mixing bowl that it was dropped on comes to rest" {
+  check_rest(lidded(:mixing_bowl, :pan, 0.5 * F64(each(-8..=8))))
+}
+
+test "so does every other dish with a lid" {
+  set_time_limit(120s)
+  check_rest(lidded(Kind.all[each(0..6)], Kind.all[each(0..6)], each(-3.0, 1.5)))
+}
+
+test "a pan that leans over a sunken mixing bowl's rim doesn't keep changing places with it" {
+  check_rest(laid_out(1289.0, [
+    (Dish(:mixing_bowl, vec(-3.01, 4.02), -0.055), 169.22),
+    (Dish(:pan, vec(10.02, 8.25), 2.63), 61.26),
+  ]))
+}
+
+test "nor does a pot that has air in it, and is hooked over its twin" {
+  check_rest(laid_out(693.1, [
+    (Dish(:pot, vec(-2.84, 4.13)), 209.93),
+    (Dish(:pan, vec(-3.26, 5.34), 0.372), 73.43),
+    (Dish(:pot, vec(8.05, 15.28), 2.557), 166.79),
+    (Dish(:glass, vec(24.02, 3.71), 1.511), 57.13),
+    (Dish(:cup, vec(25.48, 9.74), -0.12), 36.27),
+    (Dish(:cup, vec(19.34, 17.05), -0.053), 10.74),
   ]))
 }

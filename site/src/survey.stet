@@ -25,8 +25,8 @@ pub data Survey {
   hosts: List<List<Int>>,
 }
 
-pub fn Survey.new(dishes: [Dish], water: Water) -> Survey {
-  hosts = find_hosts(dishes)
+// `hosts` says which dishes are in which.
+pub fn Survey.new(dishes: [Dish], water: Water, take hosts: List<List<Int>>) -> Survey {
   var sink_guests = List<Guest>(), guests = List.filled(dishes.size, List<Guest>())
   for index, dish in dishes {
     var uncut: List<Polygon> = [dish.outline.hull]
@@ -50,7 +50,8 @@ pub fn Survey.new(dishes: [Dish], water: Water) -> Survey {
 
 // A dish is in each dish that it reaches into. If two reach into each other, only the smaller is in
 // the larger, or the newer in its twin. Were that to depend on how they lie, they'd keep swapping.
-fn find_hosts(dishes: [Dish]) -> List<List<Int>> {
+// `earlier` is the last answer, for the same dishes or the first few of them.
+pub fn find_hosts(dishes: [Dish], earlier: [List<Int>] = []) -> List<List<Int>> {
   var hosts = List.filled(dishes.size, List<Int>())
   for newer in 0..dishes.size {
     for older in 0..newer {
@@ -59,7 +60,11 @@ fn find_hosts(dishes: [Dish]) -> List<List<Int>> {
       if dishes[small].reaches_into(dishes[large]) {
         hosts[small].push(large)
       } else if dishes[large].reaches_into(dishes[small]) {
-        hosts[large].push(small)
+        // A swap hands over all the space that they share, and the jolt can swap them back. So two
+        // that were hooked stay so until their mouths part.
+        is_still_hooked = earlier.get(small)?.has(large) == true
+          and dishes[small].is_mouth_to_mouth_with(dishes[large])
+        if is_still_hooked { hosts[small].push(large) } else { hosts[large].push(small) }
       }
     }
   }

@@ -7,7 +7,7 @@ fn survey_of(dishes: [Dish], in_sink: F64 = 0.0) -> Survey {
   for _ in dishes { water.add_dish() }
   water.run_tap(room.amount_of(in_sink), Flight { position: Vector {} })
   if in_sink > 0.0 { water.land(0, :sink) }
-  Survey(dishes, water)
+  Survey(dishes, water, find_hosts(dishes))
 }
 
 fn area_in(basin: Basin, dish: Int) -> F64 {
@@ -55,4 +55,17 @@ test "each dish comes before the one that it's in, though it doesn't reach the o
 test "a dish that's in two others is painted after both" {
   survey = Survey { ..survey_of([]), hosts: [[1, 3], [], [], [2]] }
   expect survey.outermost_first() == [1, 2, 3, 0]
+}
+
+test "two dishes stay hooked until their mouths part, though the smaller's lip comes out" {
+  // The bowl's right lip is under the pan, whose own left lip is just above the bowl's mouth.
+  bowl = Dish(:mixing_bowl, vec(0.0, 3.85))
+  dishes = [bowl, Dish(:pan, vec(12.9, 8.9), 2.63)]
+  expect find_hosts(dishes) == [[1], []] and find_hosts(dishes, [[1], []]) == [[1], []]
+  expect find_hosts(dishes, [[], [0]]) == [[], [0]]
+  expect find_hosts([bowl, Dish(:pan, vec(12.9, 20.0), 2.63)], [[], [0]]) == [[], []]
+
+  // A bowl that stands in the pan is in it, whatever came before.
+  standing = [Dish(:mixing_bowl, vec(0.0, 4.6)), Dish(:pan, vec(0.6, 1.65))]
+  expect find_hosts(standing, [[], [0]]) == [[1], []]
 }
