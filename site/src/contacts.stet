@@ -21,6 +21,9 @@ const softness = 0.0005
 // A surface whose normal points upward by less than this is too steep to stand on.
 const least_ledge = 0.1
 
+// A dish that all but floats keeps lifting off by less than this, so that still counts as touching.
+const hairbreadth = 0.005
+
 // A corner of one dish, and the edge of another that it's near. The sink is an `other` of none.
 data Touch { dish: Int, corner: Int, other: Int?, edge: Int }
 
@@ -65,11 +68,11 @@ pub fn Contacts.support_of(self, dish: Int) -> F64 {
   })
 }
 
-// What a dish pressed down on in the last tick, however lightly. The sink's floor is none.
+// What a dish lay on in the last tick, however lightly. The sink's floor is none.
 pub fn Contacts.bearers_of(self, dish: Int) -> List<Int?> {
   var bearers = List<Int?>()
   for contact in @all {
-    if contact.pressure == 0.0 { continue }
+    if not contact.is_touching() { continue }
     touch = contact.touch
     if touch.dish == dish and contact.normal.y > least_ledge { bearers.push(touch.other) }
     if touch.other == dish and contact.normal.y < -least_ledge { bearers.push(touch.dish) }
@@ -78,10 +81,10 @@ pub fn Contacts.bearers_of(self, dish: Int) -> List<Int?> {
   bearers
 }
 
-// Whether a dish pressed on another in the last tick, in any direction.
+// Whether a dish touched another in the last tick, in any direction.
 pub fn Contacts.is_against_dish(self, dish: Int) -> Bool {
   @all.any(it => {
-    it.pressure > 0.0 and it.touch.other is some(other) and (it.touch.dish == dish or other == dish)
+    it.is_touching() and it.touch.other is some(other) and (it.touch.dish == dish or other == dish)
   })
 }
 
@@ -94,6 +97,8 @@ pub fn Contacts.loudest_knock(self, dishes: [Dish]) -> Knock? {
 
   knocks.filter(knock => knock.speed > 6.0).max_by(knock => knock.speed)
 }
+
+fn Contact.is_touching(self) -> Bool { @pressure > 0.0 or @gap < hairbreadth }
 
 fn Contact.impulse(self) -> Vector { @normal * @pressure + @normal.left() * @rub }
 

@@ -7,6 +7,9 @@ import ./water { Pool }
 // A dish that rises or drops more slowly than this, in centimeters a second, has stopped.
 const stillness = 0.2
 
+// A dish that outweighs its lift by less than this area of water just hangs where it is.
+const least_weight = 0.01
+
 pub type Footing = held | falling | afloat | sinking | resting | sunk
 
 pub data Standing {
@@ -37,7 +40,7 @@ pub fn Standing.new(sink: Sink, index: Int) -> Standing {
   footing: Footing = if sink.hand?.grip.dish == index {
     :held
   } else if is_under_water(sink, index) {
-    footing_under_water(sink, index, weight > lift)
+    footing_under_water(sink, index, weight - lift > least_weight)
   } else if is_borne or is_aground(sink, index) {
     :resting
   } else if lift == 0.0 {

@@ -102,3 +102,11 @@ test "a pot is resting until the water has lifted it clear, of the floor or of a
     if keel(sink.dishes[pot]) > ground + 0.01 { expect Standing(sink, pot).footing == :afloat }
   }
 }
+
+test "a glass that hangs in the water isn't going down, and is sunk if it's a hair off the floor" {
+  (height, word) = each((3.0, "Afloat in the sink"), (0.002, "Sunk in the sink"))
+  var sink = sink_with([], depth: 21.0)
+  add_diver(edit sink, :glass, height, each(-0.0001, 0.0001))
+  run(edit sink, 0.5)
+  expect keel(sink.dishes[0]).is_near(height, 0.001) and described(sink) == [word]
+}

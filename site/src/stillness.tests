@@ -2,7 +2,7 @@
 import math { pi }
 import ./dish { Dish }
 import ./helpers { run, sink_with, ticks_in }
-import ./pile_helpers { laid_out }
+import ./pile_helpers { laid_out, pile }
 import ./placing { bring_in, set_down }
 import ./shapes { Kind }
 import ./sink { Sink }
@@ -137,4 +137,8 @@ test "nor does a pot that has air in it, and is hooked over its twin" {
     (Dish(:cup, vec(25.48, 9.74), -0.12), 36.27),
     (Dish(:cup, vec(19.34, 17.05), -0.053), 10.74),
   ]))
+}
+
+test "the word for a dish that only just touches another, or the floor, doesn't come and go" {
+  check_stillness(pile(each(155, 596, 664)))
 }
