@@ -1,7 +1,8 @@
+import math { pi }
 import random
 import ./dish { Dish }
 import ./helpers { run, sink_with }
-import ./placing { bring_in }
+import ./placing { bring_in, set_down }
 import ./shapes { Kind }
 import ./sink { Sink }
 import ./vector { Vector, vec }
@@ -17,6 +18,26 @@ pub fn pile(seed: Int) -> Sink {
       sink.fill(:dish(sink.dishes.size - 1), 1.0 + rng.float() * kind.shape().hull_area)
     }
 
+    run(edit sink, 1.0)
+  }
+
+  run(edit sink, 20.0)
+  sink
+}
+
+// As many dishes as the rack will give, clicked or dragged in all across the sink.
+pub fn crowd(seed: Int) -> Sink {
+  var rng = random.new(seed), sink = sink_with([], depth: [0.0, 3.0, 7.0, 14.0, 22.0][seed % 5])
+  for _ in 0..16 {
+    angle = if rng.chance(0.5) { 0.0 } else { pi }
+    kind = Kind.all[rng.below(6)]
+    dish = if rng.chance(0.5) {
+      set_down(sink, kind, angle)
+    } else {
+      bring_in(sink, kind, angle, vec(76.0 * rng.float() - 38.0, 0.0))
+    }
+
+    sink.add(dish else continue)
     run(edit sink, 1.0)
   }
 

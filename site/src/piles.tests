@@ -5,7 +5,7 @@ import random
 import ./dish { Dish }
 import ./hand { Grip }
 import ./helpers { keel, run, sink_with }
-import ./pile_helpers { flood, pile, wall_points }
+import ./pile_helpers { crowd, flood, pile, wall_points }
 import ./placing { bring_in }
 import ./polygon { contains, nearest_on_edge }
 import ./room { area_of }
@@ -159,4 +159,13 @@ test "a pile can't keep its excess by handing it round" {
   var sink = pile(each(255, 296, 385, 420, 431, 440, 466, 485, 531, 566, 695, 1690))
   flood(edit sink)
   check_room(sink)
+}
+
+test "the rules hold in a sink that's full of dishes" {
+  set_time_limit(300s)
+  var sink = crowd(each(15..30))
+  expect sink.dishes.size == 12
+  check_rules(sink)
+  flood(edit sink)
+  check_rules(sink)
 }

@@ -2,14 +2,15 @@
 import math { pi }
 import ./dish { Dish }
 import ./helpers { run, sink_with, ticks_in }
-import ./pile_helpers { laid_out, pile }
+import ./pile_helpers { crowd, flood, laid_out, pile }
 import ./placing { bring_in, set_down }
 import ./shapes { Kind }
 import ./sink { Sink }
 import ./standing { Standing }
 import ./vector { vec }
 
-// Watches for three seconds. A pile may still be slipping, so one change of mind is allowed.
+// Watches for three seconds. A pile may still be slipping, so a change and a change back are
+// allowed.
 fn check_stillness(take sink: Sink) {
   var renestings = 0, rewordings = List.filled(sink.dishes.size, 0)
   var swings = List.filled(sink.dishes.size, 0.0), words = words_for(sink)
@@ -27,6 +28,19 @@ fn check_stillness(take sink: Sink) {
   expect renestings <= 2 and rewordings.all(count => count <= 2)
   for index, swing in swings {
     expect swing < (level_in(sink, index) - level_in(start, index)).abs() + 3.0
+
+    // A dish that's said to be on its way down gets somewhere.
+    if [start, sink].all(it => Standing(it, index).footing is :sinking | :falling) {
+      expect sink.dishes[index].position.y < start.dishes[index].position.y - 0.001
+    }
+  }
+
+  // If all was still, it stays so.
+  if start.dishes.all(dish => dish.velocity.length() + dish.spin.abs() * dish.reach() < 0.002) {
+    expect renestings == 0 and rewordings.all(count => count == 0)
+    for index, dish in sink.dishes {
+      expect (dish.position - start.dishes[index].position).length() < 0.05
+    }
   }
 }
 
@@ -49,6 +63,16 @@ fn check_spilled(sink: Sink) {
 
 fn check_rest(take sink: Sink) {
   run(edit sink, 10.0)
+  check_spilled(sink)
+  check_stillness(sink)
+}
+
+test "a pile comes to rest, and does again once it has been flooded" {
+  set_time_limit(300s)
+  var sink = if each(false, true) { crowd(each(0..15)) } else { pile(each(120..160)) }
+  check_spilled(sink)
+  check_stillness(sink)
+  flood(edit sink)
   check_spilled(sink)
   check_stillness(sink)
 }
