@@ -8,9 +8,16 @@ import ./play
 import ./pointer
 import ./rack { Rack }
 import ./scenes { Scene }
+import ./sink
 import ./sound { SoundButton }
 import ./stage { Stage }
 import ./taps { Taps }
+import ./water
+
+// Whatever the player does, water comes only from the tap or with a new scene, and goes only by the
+// drain. Both are reached only through a tick, whose own claims say how much they pass.
+claim never uses water.Water.run_tap except [sink.Sink.step, Scene.sink]
+claim never uses water.Water.drain except [sink.Sink.step]
 
 fn start_over(scene: Scene) {
   pointer.release()

@@ -91,6 +91,7 @@ pub fn Mouth.is_under_water(self) -> Bool { @rim.outside > @rim.upper_lip }
 // Lets a tick's worth of water through. If that pushes air out under water, it returns the burp.
 pub fn Mouth.pass_water(self, dish: Dish, survey: Survey, edit water: Water) -> Burp? {
   claim water.in_dishes.size == old water.in_dishes.size
+  claim water.from_tap == old water.from_tap and water.drained == old water.drained
 
   before = water.in_dishes[@dish]
   wanted = min(@flow_rate(dish) * tick, 0.5 * @evening_area(dish, survey, water))

@@ -6,8 +6,8 @@ import ./water { Flight, Water }
 // How far the tap is open, in percent.
 pub type Opening = Int where 0 <= it <= 100
 
-// The area that a wide open tap fills in a second, which is 0.8 liters.
-const full_flow = 80.0
+// What a wide open tap gives in a tick is a third of this, which makes 0.8 liters a second.
+const microliters_in_three_ticks = 20_000
 
 const swing_speed = 110.0
 
@@ -45,14 +45,21 @@ pub fn Plumbing.plug(self) -> Vector {
 
 pub fn Plumbing.swing_to(edit self, x: F64) { @aim = x.clamp(-faucet_reach, faucet_reach) }
 
+// Whether an amount is what the tap gives in 1/120 s, to the nearest microliter. Each percent is
+// 8,000 microliters a second.
+pub spec fn is_ticks_worth(amount: Int, tap: Int) -> Bool { -60 <= 120 * amount - 8000 * tap <= 60 }
+
 pub fn Plumbing.step(edit self, edit water: Water, sink_level: F64) {
   claim water.in_dishes == old water.in_dishes
+  claim is_ticks_worth(water.from_tap - old water.from_tap, old @tap)
+  claim water.drained >= old water.drained
+  claim if old @is_plugged and sink_level <= room.overflow { water.drained == old water.drained }
 
   swing = ((@aim - @spout_x) * 14.0).clamp(-swing_speed, swing_speed)
   @spout_x += swing * tick
 
   flight = Flight { position: @spout(), velocity: vec(0.25 * swing, -50.0) }
-  water.run_tap(amount_of(full_flow * tick * F64(@tap) / 100.0), flight)
+  water.run_tap((microliters_in_three_ticks * @tap + 150) / 300, flight)
 
   through_plughole = if @is_plugged { 0.0 } else { 20.0 + 36.0 * max(sink_level, 0.0).sqrt() }
   through_overflow = 160.0 * max(sink_level - room.overflow, 0.0)

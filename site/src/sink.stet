@@ -5,7 +5,7 @@ import ./floating
 import ./hand { Grip, Hand }
 import ./mouth { Mouth }
 import ./news { Burp, News }
-import ./plumbing { Plumbing }
+import ./plumbing { Plumbing, is_ticks_worth }
 import ./polygon { area, wet_part }
 import ./room { amount_of }
 import ./streams
@@ -26,10 +26,15 @@ pub type Sink {
   // Each dish has its own share of the water, and no share outlives its dish.
   claim @water.in_dishes.size == @dishes.size
   claim if @hand is some(hand) { 0 <= hand.grip.dish < @dishes.size }
+  // The levels are always those of the dishes and the water as they are now.
+  claim identical(@survey, Survey(@dishes, @water, @survey.hosts))
 
 pub fn Sink.new() -> Sink { Sink {} }
 
 pub fn Sink.add(edit self, take dish: Dish) {
+  claim @water.from_tap == old @water.from_tap and @water.drained == old @water.drained
+  claim @water.in_dishes == old @water.in_dishes + [0]
+
   @dishes.push(dish)
   @water.add_dish()
   @survey = Survey(@dishes, @water, find_hosts(@dishes, @survey.hosts))
@@ -38,6 +43,7 @@ pub fn Sink.add(edit self, take dish: Dish) {
 // Takes a dish out of the sink. Its water stays, and falls from where it was.
 pub fn Sink.remove(edit self, index: Int) {
   require 0 <= index < @dishes.size
+  claim @water.from_tap == old @water.from_tap and @water.drained == old @water.drained
 
   // The later dishes get new numbers, so whatever names a dish is dropped.
   @hand = none
@@ -86,37 +92,46 @@ pub fn Sink.air_in(self, index: Int) -> F64 {
 
 // Advances by one tick.
 pub fn Sink.step(edit self) -> ignorable News {
-  burps = @cross_rims()
+  // Only the tap adds water, and none is lost from a plugged sink that's below its overflow.
+  claim is_ticks_worth(@water.from_tap - old @water.from_tap, old @plumbing.tap)
+  claim @water.drained >= old @water.drained
+  claim if old @plumbing.is_plugged and old @survey.sink_level() <= room.overflow {
+    @water.drained == old @water.drained
+  }
+
+  claim @dishes.size == old @dishes.size
+
+  burps = cross_rims(edit @dishes, edit @water, @survey)
   @plumbing.step(edit @water, @survey.sink_level())
   splashes = streams.fall(edit @water, @dishes, @survey)
-  @move_dishes()
+  floating.apply_forces(edit @dishes, @survey, @water)
+  move_dishes(edit @dishes, edit @contacts, edit @hand)
   @survey = Survey(@dishes, @water, find_hosts(@dishes, @survey.hosts))
   News { splashes, burps, knock: @contacts.loudest_knock(@dishes) }
 }
 
-fn Sink.cross_rims(edit self) -> List<Burp> {
+fn cross_rims(edit dishes: [Dish], edit water: Water, survey: Survey) -> List<Burp> {
   var burps = List<Burp>()
-  for index in 0..@dishes.size {
-    mouth = Mouth(index, @dishes[index], @survey)
-    if mouth.pass_water(@dishes[index], @survey, edit @water) is some(burp) { burps.push(burp) }
-    if mouth.is_awash() { @dishes[index].calm_puddle() } else { @dishes[index].slosh_puddle() }
+  for index in 0..dishes.size {
+    mouth = Mouth(index, dishes[index], survey)
+    if mouth.pass_water(dishes[index], survey, edit water) is some(burp) { burps.push(burp) }
+    if mouth.is_awash() { dishes[index].calm_puddle() } else { dishes[index].slosh_puddle() }
   }
 
   burps
 }
 
-fn Sink.move_dishes(edit self) {
-  floating.apply_forces(edit @dishes, @survey, @water)
-  @contacts.renew(edit @dishes)
-  if edit @hand is some(hand) { hand.begin_tick() }
+fn move_dishes(edit dishes: [Dish], edit contacts: Contacts, edit hand: Hand?) {
+  contacts.renew(edit dishes)
+  if edit hand is some(held) { held.begin_tick() }
   for round in 0..solver_rounds {
     // The last rounds are the contacts' alone, so that walls win over the hand.
-    if round < solver_rounds - 3 and edit @hand is some(hand) {
-      hand.relax(edit @dishes[hand.grip.dish])
+    if round < solver_rounds - 3 and edit hand is some(held) {
+      held.relax(edit dishes[held.grip.dish])
     }
 
-    @contacts.relax(edit @dishes)
+    contacts.relax(edit dishes)
   }
 
-  for edit dish in @dishes { dish.drift() }
+  for edit dish in dishes { dish.drift() }
 }

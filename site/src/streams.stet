@@ -15,6 +15,7 @@ const patience = 1.5
 
 pub fn fall(edit water: Water, dishes: [Dish], survey: Survey) -> List<Splash> {
   claim water.in_dishes.size == old water.in_dishes.size
+  claim water.from_tap == old water.from_tap and water.drained == old water.drained
 
   innermost_first = survey.outermost_first().reversed()
   var splashes = List<Splash>()

@@ -27,6 +27,8 @@ pub data Survey {
 
 // `hosts` says which dishes are in which.
 pub fn Survey.new(dishes: [Dish], water: Water, take hosts: List<List<Int>>) -> Survey {
+  claim identical(result.hosts, hosts)
+
   var sink_guests = List<Guest>(), guests = List.filled(dishes.size, List<Guest>())
   for index, dish in dishes {
     var uncut: List<Polygon> = [dish.outline.hull]
