@@ -1,9 +1,10 @@
 // Measures the mouth of a dish, and works out how fast water passes through. Whether it may, and
 // which way, is decided in rim.stet.
+import ./crossing { is_true_rim }
 import ./dish { Dish }
 import ./news { Burp }
 import ./polygon { contains, cuts_along }
-import ./rim { Rim }
+import ./rim { Flow, Rim }
 import ./room { amount_of, area_of, gravity, tick }
 import ./survey { Survey }
 import ./vector { Vector, vec }
@@ -16,12 +17,14 @@ const tallest_bubble = 1.0
 pub data Mouth { dish: Int, around: Pool, rim: Rim, lower_lip: Vector, upper_lip: Vector }
 
 pub fn Mouth.new(index: Int, dish: Dish, survey: Survey) -> Mouth {
+  claim result.dish == index and is_true_rim(result.rim, survey, index, dish, result.around)
+
   puddle = survey.puddles[index]
   (left, right) = dish.lips()
   lean = puddle.surface.depth_of(left) - puddle.surface.depth_of(right)
   (lower_lip, upper_lip) = if lean >= 0.0 { (left, right) } else { (right, left) }
 
-  excess = amount_of(puddle.heaped * dish.mouth_width())
+  excess = if puddle.heaped > 0.0 { amount_of(puddle.heaped * dish.mouth_width()) } else { 0 }
   var around = pool_around(index, lower_lip, upper_lip, survey)
   if excess > 0 { around = outlet(index, lower_lip, around, survey) }
 
@@ -50,6 +53,8 @@ fn Mouth.is_choked(self, dish: Dish, survey: Survey) -> Bool {
 // A mouth may be partly in another dish, so it opens on the highest water that touches it. Water
 // that hangs over a stretch of open air doesn't count.
 fn pool_around(index: Int, lower_lip: Vector, upper_lip: Vector, survey: Survey) -> Pool {
+  claim if result is :dish(host) { survey.hosts[index].has(host) }
+
   if survey.hosts[index].is_empty() { return :sink }
 
   // Between one cut and the next, the mouth is in a single pool.
@@ -62,6 +67,8 @@ fn pool_around(index: Int, lower_lip: Vector, upper_lip: Vector, survey: Survey)
   points = cuts.map(cut => lower_lip + (upper_lip - lower_lip) * cut)
   var around = survey.pool_beside(index, lower_lip), wet_up_to = lower_lip.y
   for i in 1..points.size {
+    invariant if around is :dish(host) { survey.hosts[index].has(host) }
+
     (bottom, top) = (points[i - 1], points[i])
     if bottom.y > wet_up_to + tallest_bubble { break }
     pool = survey.pool_beside(index, (bottom + top) / 2.0)
@@ -77,6 +84,8 @@ fn pool_around(index: Int, lower_lip: Vector, upper_lip: Vector, survey: Survey)
 // The pool that takes a dish's excess. It's the one that its mouth opens on, unless that one would
 // only hand the excess back.
 fn outlet(index: Int, lower_lip: Vector, opens_on: Pool, survey: Survey) -> Pool {
+  claim result == opens_on or if result is :dish(host) { survey.hosts[index].has(host) }
+
   below = survey.pool_beside(index, lower_lip)
   pool = if survey.basin(below).surface.depth_of(lower_lip) < 0.0 { below } else { opens_on }
 
@@ -92,6 +101,14 @@ pub fn Mouth.is_under_water(self) -> Bool { @rim.outside > @rim.upper_lip }
 pub fn Mouth.pass_water(self, dish: Dish, survey: Survey, edit water: Water) -> Burp? {
   claim water.in_dishes.size == old water.in_dishes.size
   claim water.from_tap == old water.from_tap and water.drained == old water.drained
+  claim every index, amount in water.in_dishes {
+    if amount != old water.in_dishes[index] {
+      is_gain = amount > old water.in_dishes[index]
+      (index == @dish and @rim.flow() == if is_gain { Flow.inward } else { Flow.outward })
+        or (@around == :dish(index)
+          and @rim.flow() == if is_gain { Flow.outward } else { Flow.inward })
+    }
+  }
 
   before = water.in_dishes[@dish]
   wanted = min(@flow_rate(dish) * tick, 0.5 * @evening_area(dish, survey, water))

@@ -1,5 +1,6 @@
 // The whole simulation: the dishes, the water, and what happens to them in each tick.
 import ./contacts { Contacts }
+import ./crossing { flows_fairly, is_true_rim, may_give, may_take }
 import ./dish { Dish }
 import ./floating
 import ./hand { Grip, Hand }
@@ -11,7 +12,7 @@ import ./room { amount_of }
 import ./streams
 import ./survey { Survey, find_hosts }
 import ./vector { Vector }
-import ./water { Flight, Pool, Water }
+import ./water { Flight, Microliters, Pool, Water }
 
 const solver_rounds = 12
 
@@ -99,7 +100,23 @@ pub fn Sink.step(edit self) -> ignorable News {
     @water.drained == old @water.drained
   }
 
+  // Every crossing is decided by the true levels, as they stood when the tick began.
+  claim before Water.cross_rim(_, index, around, rim, _, _) {
+    is_true_rim(rim, old @survey, index, old @dishes[index], around)
+  }
+
+  // So a dish loses water only to a lower pool, or because it's too full. It gains water only from
+  // a higher pool, from a guest that's too full, or from a drop that lands in it.
   claim @dishes.size == old @dishes.size
+  claim every index, amount in @water.in_dishes {
+    amount >= old @water.in_dishes[index] or may_give(old @dishes, old @survey, index)
+  }
+
+  claim every index, amount in @water.in_dishes {
+    amount <= old @water.in_dishes[index]
+      or may_take(old @dishes, old @survey, index)
+      or result.splashes.any(it => it.pool == :dish(index))
+  }
 
   burps = cross_rims(edit @dishes, edit @water, @survey)
   @plumbing.step(edit @water, @survey.sink_level())
@@ -111,14 +128,33 @@ pub fn Sink.step(edit self) -> ignorable News {
 }
 
 fn cross_rims(edit dishes: [Dish], edit water: Water, survey: Survey) -> List<Burp> {
+  claim water.from_tap == old water.from_tap and water.drained == old water.drained
+  claim has_crossed_fairly(old dishes, survey, old water.in_dishes, water.in_dishes)
+
   var burps = List<Burp>()
   for index in 0..dishes.size {
+    invariant every later in index..dishes.size { identical(dishes[later], old dishes[later]) }
+    invariant has_crossed_fairly(old dishes, survey, old water.in_dishes, water.in_dishes)
+
     mouth = Mouth(index, dishes[index], survey)
+    proof flows_fairly(mouth.rim, survey, index, old dishes, mouth.around)
     if mouth.pass_water(dishes[index], survey, edit water) is some(burp) { burps.push(burp) }
     if mouth.is_awash() { dishes[index].calm_puddle() } else { dishes[index].slosh_puddle() }
   }
 
   burps
+}
+
+spec fn has_crossed_fairly(
+  dishes: [Dish],
+  survey: Survey,
+  before: [Microliters],
+  after: [Microliters],
+) -> Bool {
+  after.size == before.size and every index, amount in after {
+    (amount >= before[index] or may_give(dishes, survey, index))
+      and (amount <= before[index] or may_take(dishes, survey, index))
+  }
 }
 
 fn move_dishes(edit dishes: [Dish], edit contacts: Contacts, edit hand: Hand?) {

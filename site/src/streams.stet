@@ -16,10 +16,19 @@ const patience = 1.5
 pub fn fall(edit water: Water, dishes: [Dish], survey: Survey) -> List<Splash> {
   claim water.in_dishes.size == old water.in_dishes.size
   claim water.from_tap == old water.from_tap and water.drained == old water.drained
+  claim every index, amount in water.in_dishes {
+    amount == old water.in_dishes[index]
+      or (amount > old water.in_dishes[index] and result.any(it => it.pool == :dish(index)))
+  }
 
   innermost_first = survey.outermost_first().reversed()
   var splashes = List<Splash>()
   for index in reverse 0..water.falling.size {
+    invariant every dish, amount in water.in_dishes {
+      amount == old water.in_dishes[dish]
+        or (amount > old water.in_dishes[dish] and splashes.any(it => it.pool == :dish(dish)))
+    }
+
     var flight = copy water.falling[index].flight
     if fly(edit flight, dishes, innermost_first, survey) is some(hit) {
       pool = pool_that_takes(flight, hit, dishes, survey)

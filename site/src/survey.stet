@@ -106,6 +106,8 @@ pub fn Survey.pool_at(self, point: Vector) -> Pool {
 
 // The pool that's just outside a dish, at a point on its hull.
 pub fn Survey.pool_beside(self, dish: Int, point: Vector) -> Pool {
+  claim if result is :dish(host) { @hosts[dish].has(host) }
+
   :dish(@hosts[dish].first_where(host => contains(@puddles[host].outline, point)) else return :sink)
 }
 

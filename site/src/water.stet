@@ -84,6 +84,11 @@ pub fn Water.move_drop(edit self, index: Int, flight: Flight) {
 pub fn Water.land(edit self, index: Int, pool: Pool) {
   require 0 <= index < @falling.size, @has(pool)
   claim @held_by(pool) == old @held_by(pool) + old @falling[index].amount
+  claim @in_dishes.size == old @in_dishes.size
+  claim every other, amount in @in_dishes {
+    pool == :dish(other) or amount == old @in_dishes[other]
+  }
+
   claim @from_tap == old @from_tap and @drained == old @drained
 
   drop = @falling.remove(index)
