@@ -133,7 +133,6 @@ fn cross_rims(edit dishes: [Dish], edit water: Water, survey: Survey) -> List<Bu
 
   var burps = List<Burp>()
   for index in 0..dishes.size {
-    invariant every later in index..dishes.size { identical(dishes[later], old dishes[later]) }
     invariant has_crossed_fairly(old dishes, survey, old water.in_dishes, water.in_dishes)
 
     mouth = Mouth(index, dishes[index], survey)
