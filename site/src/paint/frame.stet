@@ -1,4 +1,5 @@
 // Everything that moves, from back to front.
+import browser
 import ../froth { Froth }
 import ../sink { Sink }
 import ../targets { Target }
@@ -15,8 +16,16 @@ pub fn paint(pen: Pen, sink: Sink, froth: Froth, chosen: Int?, target: Target?) 
   pools.paint_draining(pen, sink)
   pools.paint_sink_water(pen, sink, froth.ripples)
   fittings.paint_plug(pen, sink.plumbing)
-  for index in sink.survey.outermost_first() {
+  order = sink.survey.outermost_first()
+  for place, index in order {
+    // In a ring of dishes, one guest has to come before its host, which mustn't cover it.
+    pen.save()
+    for earlier in order[..place] {
+      if sink.survey.hosts[earlier].has(index) { picture.keep_out_of(pen, [sink.dishes[earlier].outline.hull]) }
+    }
+
     dishes.paint_inside(pen, sink.dishes[index])
+    pen.restore()
     pools.paint_puddle(pen, sink, index)
     pools.paint_pouring(pen, sink, index)
   }

@@ -38,6 +38,15 @@ pub fn trace_circle(pen: Pen, center: Vector, radius: F64) {
   pen.arc(center.x, center.y, radius, 0, tau)
 }
 
+// Stops the pen from painting within some outlines that don't overlap, until it's restored.
+pub fn keep_out_of(pen: Pen, outlines: [List<Vector>]) {
+  if outlines.is_empty() { return }
+  pen.begin_path()
+  pen.rect(-100, -100, 200, 200)
+  for outline in outlines { trace_line(pen, outline) }
+  pen.clip(:evenodd)
+}
+
 pub fn fill(pen: Pen, color: Str) {
   pen.fill_style = color
   pen.fill()

@@ -1,7 +1,6 @@
 // Standing water and falling water.
 import browser
 import math { pi }
-import ../basin { Guest }
 import ../polygon
 import ../ripples { Ripples }
 import ../room { area_of, side, tick }
@@ -9,7 +8,7 @@ import ../sink { Sink }
 import ../vector { Vector, vec }
 import ../water { Drop }
 import ./kitchen { overflow_pipe }
-import ./picture { Pen, blend, box, disc, fill, line, trace_line }
+import ./picture { Pen, blend, box, disc, fill, keep_out_of, line, trace_line }
 
 const surface_color = "#eafcffe0"
 const stream_color = "#6cc4e4"
@@ -25,7 +24,8 @@ pub fn paint_sink_water(pen: Pen, sink: Sink, ripples: Ripples) {
   pen.save()
 
   // Other dishes are painted over the water that they displace, but a glass can be seen through.
-  keep_out_of(pen, sink.survey.sink.guests.filter(guest => sink.dishes[guest.dish].kind == :glass))
+  glasses = sink.survey.sink.guests.filter(guest => sink.dishes[guest.dish].kind == :glass)
+  keep_out_of(pen, glasses.map(guest => guest.hull))
   pen.begin_path()
   trace_line(pen, surface + [vec(side, 0.0), vec(-side, 0.0)])
   pen.fill_style = blend(pen, vec(0.0, level), vec(0.0, level - 24.0), ["#3db4dca6", "#0f6f9fd0"])
@@ -52,7 +52,7 @@ pub fn paint_puddle(pen: Pen, sink: Sink, index: Int) {
   puddle = sink.survey.puddles[index]
   wet = polygon.clip_under(puddle.outline, puddle.surface)
   pen.save()
-  keep_out_of(pen, puddle.guests)
+  keep_out_of(pen, puddle.guests.map(guest => guest.hull))
   pen.begin_path()
   trace_line(pen, wet)
   pen.fill_style = "#2aa5d4b0"
@@ -62,14 +62,6 @@ pub fn paint_puddle(pen: Pen, sink: Sink, index: Int) {
   }
 
   pen.restore()
-}
-
-fn keep_out_of(pen: Pen, guests: [Guest]) {
-  if guests.is_empty() { return }
-  pen.begin_path()
-  pen.rect(-100, -100, 200, 200)
-  for guest in guests { trace_line(pen, guest.hull) }
-  pen.clip(:evenodd)
 }
 
 // The curve of water that joins a puddle to the stream that's pouring from it.
