@@ -30,11 +30,11 @@ pub fn Basin.new(
   (bottom, top) = (heights.min() else 0.0, heights.max() else 0.0)
 
   var basin = Basin { outline, guests, surface: middle.raised_by(bottom) }
+  if water == 0.0 { return basin }
   if can_choke {
     basin.chinks = find_chinks(basin.outline, basin.guests, middle)
   }
 
-  if water == 0.0 { return basin }
   capacity = basin.room_under(middle.raised_by(top))
   if water >= capacity {
     basin.heaped = (water - capacity) / (last - first).length()

@@ -40,17 +40,24 @@ pub fn find_chinks(hollow: [Vector], guests: [Guest], datum: Surface) -> List<Ch
   chinks
 }
 
-// An edge that runs upward is on a polygon's right, so its x adds to the width. A level edge has no
-// heights of its own.
+// An edge that runs upward is on a polygon's right, so its x adds to the width. Each corner ends
+// one edge and starts the next, and the width only jumps there if one of them is level.
 fn add_bends(edit bends: List<Bend>, polygon: [Vector], datum: Surface, sign: F64) {
-  for i, from in polygon {
-    to = polygon[(i + 1) % polygon.size]
-    (start, end) = (-datum.depth_of(from), -datum.depth_of(to))
-    if (end - start).abs() < 1e-6 { continue }
-    flare = sign * (to.x - from.x) / (end - start)
-    bends.push(Bend { height: start, jump: sign * from.x, flare })
-    bends.push(Bend { height: end, jump: -sign * to.x, flare: -flare })
+  var ending = flare_of(polygon[polygon.size - 1], polygon[0], datum)
+  for i, corner in polygon {
+    starting = flare_of(corner, polygon[(i + 1) % polygon.size], datum)
+    jump = (if starting is none { 0.0 } else { corner.x })
+      - (if ending is none { 0.0 } else { corner.x })
+    flare = (starting else 0.0) - (ending else 0.0)
+    bends.push(Bend { height: -datum.depth_of(corner), jump: sign * jump, flare: sign * flare })
+    ending = starting
   }
+}
+
+// How far an edge runs to the right for each centimeter that it rises, or none if it's level.
+fn flare_of(from: Vector, to: Vector, datum: Surface) -> F64? {
+  rise = datum.depth_of(from) - datum.depth_of(to)
+  if rise.abs() < 1e-6 { none } else { (to.x - from.x) / rise }
 }
 
 // The area of a chink that's under `height`, and its width there.

@@ -21,7 +21,9 @@ pub fn paint(pen: Pen, sink: Sink, froth: Froth, chosen: Int?, target: Target?) 
     // In a ring of dishes, one guest has to come before its host, which mustn't cover it.
     pen.save()
     for earlier in order[..place] {
-      if sink.survey.hosts[earlier].has(index) { picture.keep_out_of(pen, [sink.dishes[earlier].outline.hull]) }
+      if sink.survey.hosts[earlier].has(index) {
+        picture.keep_out_of(pen, [sink.dishes[earlier].outline.hull])
+      }
     }
 
     dishes.paint_inside(pen, sink.dishes[index])
