@@ -79,6 +79,13 @@ fn check_level(sink: Sink, pool: Pool) {
     if takers == 0 { open += cell } else { taken_twice += cell * F64(takers - 1) }
   }
 
+  // So do the floor and a heavy dish that has dented it.
+  if pool == :sink {
+    for dish in sink.dishes {
+      taken_twice += cell * F64(grid_in(dish.outline.hull).count(point => point.y < 0.0))
+    }
+  }
+
   expect open - taken_twice - 1.0 < area_of(sink.water.held_by(pool)) < open + 1.0
 }
 
@@ -92,6 +99,10 @@ test "in a pile, each level fits its water, and each still dish's weight is acco
   sink = if each(false, true) { crowd(each(30..40)) } else { pile(each(160..200)) }
   check_levels(sink)
   if is_still(sink) { check_weights(sink) }
+}
+
+test "the sink's level fits its water under a pot that's heavily laden" {
+  check_levels(pile(each(2110, 2415, 2580)))
 }
 
 type Percent = Int where 0 <= it <= 100
