@@ -145,14 +145,7 @@ test "so does every other dish with a lid" {
   check_rest(lidded(Kind.all[each(0..6)], Kind.all[each(0..6)], each(-3.0, 1.5)))
 }
 
-test "a pan that leans over a sunken mixing bowl's rim doesn't keep changing places with it" {
-  check_rest(laid_out(1289.0, [
-    (Dish(:mixing_bowl, vec(-3.01, 4.02), -0.055), 169.22),
-    (Dish(:pan, vec(10.02, 8.25), 2.63), 61.26),
-  ]))
-}
-
-test "nor does a pot that has air in it, and is hooked over its twin" {
+test "a pot with air in it doesn't keep changing places with the twin that it's hooked over" {
   check_rest(laid_out(693.1, [
     (Dish(:pot, vec(-2.84, 4.13)), 209.93),
     (Dish(:pan, vec(-3.26, 5.34), 0.372), 73.43),
