@@ -3,7 +3,7 @@
 import random
 import ./dish { Dish }
 import ./helpers { keel, run, sink_with }
-import ./pile_helpers { crowd, pile }
+import ./pile_helpers { crowd, is_on_dry_side, is_still, pile }
 import ./placing { bring_in }
 import ./polygon { contains }
 import ./room { area_of, gravity, tick }
@@ -37,23 +37,25 @@ fn cells_spanned(positions: [F64]) -> (Int, Int) {
 }
 
 fn is_under(sink: Sink, pool: Pool, point: Vector) -> Bool {
-  sink.survey.basin(pool).surface.depth_of(point) > 0.0
+  sink.survey.basin(pool).surface.depth_of(point) > 0.0 and not is_on_dry_side(sink, pool, point)
+}
+
+// The pool whose hollow a part of a dish is in.
+fn pool_round(sink: Sink, index: Int, point: Vector) -> Pool {
+  host = sink.survey.hosts[index].first_where(it => contains(sink.dishes[it].outline.cavity, point))
+  :dish(host else return :sink)
 }
 
 // The area of a dish that's under whichever water is immediately around it.
 fn displaced(sink: Sink, index: Int) -> F64 {
   points = grid_in(sink.dishes[index].outline.hull)
-  cell * F64(points.count(point => is_under(sink, sink.survey.pool_beside(index, point), point)))
+  cell * F64(points.count(point => is_under(sink, pool_round(sink, index, point), point)))
 }
 
 // The area under a dish's own level. That's its water, and what its guests press on that with.
 fn load(sink: Sink, index: Int) -> F64 {
   points = grid_in(sink.dishes[index].outline.cavity)
   cell * F64(points.count(point => is_under(sink, :dish(index), point)))
-}
-
-fn is_still(sink: Sink) -> Bool {
-  sink.dishes.all(dish => dish.velocity.length() + dish.spin.abs() * dish.reach() < 0.05)
 }
 
 // What a still dish doesn't displace, something bears. That's nothing if it floats free.
@@ -73,7 +75,7 @@ fn check_level(sink: Sink, pool: Pool) {
     var takers = 0
     for index, dish in sink.dishes {
       if pool == :dish(index) or not contains(dish.outline.hull, point) { continue }
-      if sink.survey.pool_beside(index, point) == pool { takers += 1 }
+      if pool_round(sink, index, point) == pool { takers += 1 }
     }
 
     if takers == 0 { open += cell } else { taken_twice += cell * F64(takers - 1) }

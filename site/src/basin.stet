@@ -1,5 +1,6 @@
 // The space that a pool fills, and how high its water stands there.
 import ./chinks { Chink, find_chinks }
+import ./partitions { Partition, wet_hollow }
 import ./polygon { Polygon, Surface, wet_part }
 import ./vector { vec }
 
@@ -16,16 +17,23 @@ pub data Basin {
 }
 
 // Finds the surface at which `water`, an area, just fits round the guests. `can_choke` says whether
-// they might span the basin.
+// they might span the basin. If walls divide it, all but their wet side is left out.
 pub fn Basin.new(
   take outline: Polygon,
   take guests: List<Guest>,
   water: F64,
   slope: F64,
   can_choke: Bool = false,
+  partitions: [Partition] = [],
 ) -> Basin {
   (first, last) = (outline[0], outline[outline.size - 1])
   middle = Surface { pivot: vec((first.x + last.x) / 2.0, 0.0), slope }
+  if not partitions.is_empty() {
+    outline = wet_hollow(outline, partitions)
+    for edit guest in guests { guest.hull = wet_hollow(guest.hull, partitions) }
+    guests.retain(guest => not guest.hull.is_empty())
+  }
+
   heights = outline.map(corner => -middle.depth_of(corner))
   (bottom, top) = (heights.min() else 0.0, heights.max() else 0.0)
 

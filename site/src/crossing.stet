@@ -10,11 +10,11 @@ pub spec fn level_at(survey: Survey, pool: Pool, lip: Vector) -> F64 {
   survey.basin(pool).surface.height_at(lip.x)
 }
 
-// Whether a pool is the sink, or a dish that this one is in.
+// Whether a pool is the sink, or a dish that this one is in or hangs on.
 pub spec fn is_around(survey: Survey, index: Int, pool: Pool) -> Bool {
   0 <= index < min(survey.hosts.size, survey.puddles.size) and match pool {
     :sink => true
-    :dish(host) => 0 <= host < survey.puddles.size and survey.hosts[index].has(host)
+    :dish(host) => 0 <= host < survey.puddles.size and survey.is_in_or_on(index, host)
   }
 }
 

@@ -1,5 +1,5 @@
 // A dish as a rigid body.
-import ./polygon { meets }
+import ./polygon { contains, meets }
 import ./room { gravity, tick }
 import ./shapes { Kind, Outline }
 import ./vector { Vector, vec }
@@ -59,6 +59,14 @@ pub fn Dish.lips(self) -> (Vector, Vector) {
 pub fn Dish.mouth_width(self) -> F64 {
   (left, right) = @lips()
   (right - left).length()
+}
+
+// How far a point is in front of its mouth. It's negative for a point that's behind.
+pub fn Dish.beyond_mouth(self, point: Vector) -> F64 { (point - @lips().0).dot(@facing()) }
+
+pub fn Dish.has_lip_in(self, other: Dish) -> Bool {
+  wall = @outline.wall[..]
+  contains(other.outline.cavity, wall[0]) or contains(other.outline.cavity, wall[wall.size - 1])
 }
 
 // Whether any of its wall is in another dish's hollow. Its corners alone wouldn't tell, since those

@@ -2,7 +2,7 @@
 // but can't force one through another dish.
 import math { pi }
 import ./dish { Dish }
-import ./polygon { nearest_on_edge }
+import ./polygon { contains, nearest_on_edge }
 import ./room { gravity, tick }
 import ./survey { Survey }
 import ./vector { Vector, vec }
@@ -23,8 +23,9 @@ pub fn Grip.point(self, dish: Dish) -> Vector {
 
 // What a finger at `point` would take hold of: a lip, or else a wall, or else the dish round it.
 pub fn grip_at(point: Vector, radius: F64, dishes: [Dish], survey: Survey) -> Grip? {
-  var lips = List<(Grip, F64)>(), walls = List<(Grip, F64)>()
+  var lips = List<(Grip, F64)>(), walls = List<(Grip, F64)>(), around = List<Int>()
   for index, dish in dishes {
+    if contains(dish.outline.cavity, point) { around.push(index) }
     for hold in [Hold.left_lip, Hold.right_lip] {
       grip = Grip { dish: index, hold }
       lips.push((grip, (grip.point(dish) - point).length()))
@@ -38,8 +39,7 @@ pub fn grip_at(point: Vector, radius: F64, dishes: [Dish], survey: Survey) -> Gr
 
   if nearest(lips, radius) is some(grip) { return grip }
   if nearest(walls, 0.5 * radius) is some(grip) { return grip }
-  :dish(index) = survey.pool_at(point) else return none
-  Grip { dish: index, hold: :body }
+  Grip { dish: try survey.innermost_of(around), hold: :body }
 }
 
 fn nearest(grips: [(Grip, F64)], within: F64) -> Grip? {

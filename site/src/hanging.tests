@@ -1,9 +1,12 @@
 // One dish is hung on the rim of another, which is the first in the sink.
 import math { pi }
+import test_tabs { BrowserTab, wait }
 import ./dish { Dish }
-import ./hand { Grip }
+import ./hand { Grip, grip_at }
 import ./helpers { run, sink_with, ticks_in }
+import ./page_helpers { chosen, is_water_at, liters, open_page, point_to, press_at }
 import ./placing { bring_in, set_down }
+import ./polygon { clip_under }
 import ./shapes { Kind }
 import ./sink { Sink }
 import ./standing { Standing }
@@ -98,4 +101,100 @@ test "a cup that's pushed to the bottom of a pot fills, and the pot loses nothin
   lower(edit sink, 16.0)
   expect Standing(sink, 1).describe(sink) == "Sunk in the pot"
   expect is_liters(sink.water.in_dishes[1], 0.36) and is_liters(sink.water.in_dishes.sum(), 2.64)
+}
+
+test "a hung cup has the pot's level inside the wall, and only air outside it" {
+  var sink = filled(:pot, 11.0)
+  hang(edit sink, :cup, 0.0)
+  (pot, cup) = (sink.survey.puddles[0], sink.survey.puddles[1])
+  wall = sink.dishes[0].lips().1.x
+  expect sink.water.in_dishes[1] > 10_000 and cup.surface.pivot.y.is_near(pot.surface.pivot.y, 0.01)
+  expect clip_under(cup.outline, cup.surface).all(corner => corner.x < wall + 0.1)
+
+  // Its dry side is still somewhere to take hold of it.
+  expect grip_at(vec(wall + 1.5, 12.0), 0.1, sink.dishes, sink.survey)?.dish == 1
+}
+
+test "a hung cup keeps to its side when another dish is put away, and when it's lifted off" {
+  var sink = sink_with([Dish(:cup, vec(-30.0, 2.5)), Dish(:pot, vec(0.0, 4.15))])
+  sink.fill(:dish(1), 264.0)
+  sink.add(Dish(:cup, vec(13.0, 18.5), pi))
+  lower(edit sink, 6.0)
+  expect sink.water.in_dishes[2] > 0
+  sink.remove(0)
+  run(edit sink, 1.0)
+  sink.grab(Grip { dish: 1, hold: :body })
+  for _ in 0..ticks_in(3.0) {
+    sink.move_hand(sink.dishes[1].position + vec(0.0, 0.4))
+    sink.step()
+  }
+
+  expect sink.water.in_dishes == [2_640_000, 0]
+}
+
+test "a sunken pot with a cup on its rim keeps its water when the sink drains" {
+  var sink = filled(:pot, 11.0)
+  hang(edit sink, :cup, each(-1.0, 0.0, 1.0))
+  run_tap(edit sink, 6.0)
+  sink.plumbing.is_plugged = true
+  sink.fill(:sink, 1200.0)
+  run(edit sink, 0.05)
+  sink.fill(:dish(1), 36.0)
+  run(edit sink, 5.0)
+  expect sink.is_drowned(1) and sink.survey.hosts[1] == [0]
+  held = sink.water.in_dishes[0]
+  sink.plumbing.is_plugged = false
+  run(edit sink, 20.0)
+  (pot, cup) = (sink.survey.puddles[0], sink.survey.puddles[1])
+
+  // The cup swings as it empties. If that's inward, it pushes some of the pot's water over the lip.
+  is_brimming = pot.surface.depth_of(sink.dishes[0].lips().1).abs() < 0.05
+  expect is_brimming or is_liters(held - sink.water.in_dishes[0], 0.0)
+  expect cup.surface.pivot.y.is_near(pot.surface.pivot.y, 0.01)
+}
+
+test "a cup that's dipped in a pot and lifted out carries off what it has scooped up" {
+  var sink = filled(:pot, 11.0)
+  sink.add(Dish(:cup, vec(0.0, 18.0)))
+  lower(edit sink, 16.0)
+  sink.grab(Grip { dish: 1, hold: :body })
+  sink.move_hand(vec(0.0, 25.0))
+  run(edit sink, 3.0)
+  expect sink.survey.hosts[1] == [] and is_liters(sink.water.in_dishes[1], 0.36)
+}
+
+test "on the page, the pot keeps its water, and none is drawn outside its wall" with test_tabs {
+  set_time_limit(120s)
+  tab = open_page()
+  tab.click("Empty sink")
+  press_at(tab, 0.0, 0.0)
+  tab.pointer_up()
+  drag_in(tab, "Pot", -14.0, [1.0])
+  tab.type("Tap", "30")
+  wait(11s)
+  tab.type("Tap", "0")
+  wait(2s)
+  before = liters(tab)
+  expect before.dishes.is_near(2.64, 0.025)
+
+  tab.click("Upside down")
+  drag_in(tab, "Cup", -1.6, [18.0, 17.0, 16.0, 15.0, 14.0, 13.0])
+  tab.hover("Tap")
+  wait(3s)
+  tab.screenshot("hung")
+  expect liters(tab) == before and chosen(tab)[..2] == ["Cup", "Resting in the pot"]
+  expect is_water_at(tab, -3.0, 10.7) and not is_water_at(tab, 0.0, 10.7)
+}
+
+// Drags a dish from the rack down through some heights, and lets go.
+fn drag_in(tab: BrowserTab, label: Str, x: F64, heights: [F64]) {
+  tab.hover(label)
+  tab.pointer_down()
+  for y in heights {
+    point_to(tab, x, y)
+    wait(300ms)
+  }
+
+  tab.pointer_up()
+  wait(1s)
 }

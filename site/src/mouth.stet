@@ -3,18 +3,22 @@
 import ./crossing { is_true_rim }
 import ./dish { Dish }
 import ./news { Burp }
-import ./polygon { contains, cuts_along }
+import ./openings { Opening }
+import ./polygon { contains }
 import ./rim { Flow, Rim }
 import ./room { amount_of, area_of, gravity, tick }
 import ./survey { Survey }
 import ./vector { Vector, vec }
 import ./water { Flight, Pool, Water }
 
-// A gap between two pools is open air if it's taller than this. A full host's level comes and goes
-// by less.
-const tallest_bubble = 1.0
-
-pub data Mouth { dish: Int, around: Pool, rim: Rim, lower_lip: Vector, upper_lip: Vector }
+pub data Mouth {
+  dish: Int,
+  around: Pool,
+  rim: Rim,
+  lower_lip: Vector,
+  upper_lip: Vector,
+  opening: Opening,
+}
 
 pub fn Mouth.new(index: Int, dish: Dish, survey: Survey) -> Mouth {
   claim result.dish == index and is_true_rim(result.rim, survey, index, dish, result.around)
@@ -25,19 +29,33 @@ pub fn Mouth.new(index: Int, dish: Dish, survey: Survey) -> Mouth {
   (lower_lip, upper_lip) = if lean >= 0.0 { (left, right) } else { (right, left) }
 
   excess = if puddle.heaped > 0.0 { amount_of(puddle.heaped * dish.mouth_width()) } else { 0 }
-  var around = pool_around(index, lower_lip, upper_lip, survey)
-  if excess > 0 { around = outlet(index, lower_lip, around, survey) }
+  opening = Opening(index, lower_lip, upper_lip, survey)
+  around = if excess > 0 {
+    opening.outlet(index, survey)
+  } else {
+    opening.pool_around(index, survey)
+  }
 
-  // Both levels are read at the lower lip, and the upper one's height allows for any slosh.
+  partitions = survey.partitions[index]
+
+  // Air passes the upper lip, whose height allows for any slosh. It also comes over any wall that
+  // divides the hollow, right up to the top of the basin.
+  var vent = lower_lip.y + lean.abs()
+  if not partitions.is_empty() {
+    for corner in puddle.outline { vent = max(vent, corner.y) }
+  }
+
+  // Both levels are read at the lower lip.
   rim = Rim {
     lower_lip: lower_lip.y,
-    upper_lip: lower_lip.y + lean.abs(),
+    upper_lip: vent,
     inside: puddle.surface.height_at(lower_lip.x),
     outside: survey.basin(around).surface.height_at(lower_lip.x),
     excess,
+    is_astride: partitions.any(it => it.wet_side is none),
   }
 
-  var mouth = Mouth { dish: index, around, rim, lower_lip, upper_lip }
+  var mouth = Mouth { dish: index, around, rim, lower_lip, upper_lip, opening }
   mouth.rim.is_blocked = rim.outside < rim.lower_lip < rim.inside and mouth.is_choked(dish, survey)
   mouth
 }
@@ -46,52 +64,8 @@ pub fn Mouth.new(index: Int, dish: Dish, survey: Survey) -> Mouth {
 fn Mouth.is_choked(self, dish: Dish, survey: Survey) -> Bool {
   spout = @spout(dish).position
   basin = survey.basin(survey.pool_at(spout))
-  basin.surface.depth_of(@lower_lip) > 0.0
+  basin.surface.depth_of(@opening.bottom) > 0.0
     or basin.guests.any(it => it.dish != @dish and contains(it.hull, spout))
-}
-
-// A mouth may be partly in another dish, so it opens on the highest water that touches it. Water
-// that hangs over a stretch of open air doesn't count.
-fn pool_around(index: Int, lower_lip: Vector, upper_lip: Vector, survey: Survey) -> Pool {
-  claim if result is :dish(host) { survey.hosts[index].has(host) }
-
-  if survey.hosts[index].is_empty() { return :sink }
-
-  // Between one cut and the next, the mouth is in a single pool.
-  var cuts: List<F64> = [0.0, 1.0]
-  for host in survey.hosts[index] {
-    cuts.append(cuts_along(survey.puddles[host].outline, lower_lip, upper_lip))
-  }
-
-  cuts.sort()
-  points = cuts.map(cut => lower_lip + (upper_lip - lower_lip) * cut)
-  var around = survey.pool_beside(index, lower_lip), wet_up_to = lower_lip.y
-  for i in 1..points.size {
-    invariant if around is :dish(host) { survey.hosts[index].has(host) }
-
-    (bottom, top) = (points[i - 1], points[i])
-    if bottom.y > wet_up_to + tallest_bubble { break }
-    pool = survey.pool_beside(index, (bottom + top) / 2.0)
-    depth = survey.basin(pool).surface.depth_of(bottom)
-    if depth <= 0.0 { continue }
-    around = pool
-    wet_up_to = min(bottom.y + depth, top.y)
-  }
-
-  around
-}
-
-// The pool that takes a dish's excess. It's the one that its mouth opens on, unless that one would
-// only hand the excess back.
-fn outlet(index: Int, lower_lip: Vector, opens_on: Pool, survey: Survey) -> Pool {
-  claim result == opens_on or if result is :dish(host) { survey.hosts[index].has(host) }
-
-  below = survey.pool_beside(index, lower_lip)
-  pool = if survey.basin(below).surface.depth_of(lower_lip) < 0.0 { below } else { opens_on }
-
-  // In a pile, each of a ring of dishes can be in the next, and all of them full.
-  :dish(host) = pool else return :sink
-  if survey.puddles[host].heaped > 0.0 and survey.is_within(host, index) { :sink } else { pool }
 }
 
 pub fn Mouth.is_awash(self) -> Bool { @rim.outside > @rim.lower_lip }
@@ -111,7 +85,11 @@ pub fn Mouth.pass_water(self, dish: Dish, survey: Survey, edit water: Water) -> 
   }
 
   before = water.in_dishes[@dish]
-  wanted = min(@flow_rate(dish) * tick, 0.5 * @evening_area(dish, survey, water))
+  evening = @evening_area(dish, survey, water)
+
+  // A wall that's slipping out has only this tick in which to press the water out on its own side.
+  is_last_chance = survey.partitions[@dish].any(it => it.is_slipping)
+  wanted = if is_last_chance { evening } else { min(@flow_rate(dish) * tick, 0.5 * evening) }
   water.cross_rim(@dish, @around, @rim, amount_of(wanted), @spout(dish))
 
   // The air in an upright dish is only a dent in the surface, so it makes no bubbles.
@@ -139,6 +117,7 @@ fn Mouth.pushing_level(self, dish: Dish) -> F64 {
 
 // The area that would bring either side to the other's level. Half of it can't make them swap over.
 fn Mouth.evening_area(self, dish: Dish, survey: Survey, water: Water) -> F64 {
+  if @is_uphill_at_the_wall(survey) { return 0.0 }
   (own, inside) = (Pool.dish(@dish), @pushing_level(dish))
   match @rim.flow() {
     :still => 0.0
@@ -146,13 +125,28 @@ fn Mouth.evening_area(self, dish: Dish, survey: Survey, water: Water) -> F64 {
       @room_up_to(min(@rim.outside, @rim.upper_lip), own, survey, water),
       -@room_up_to(max(inside, @rim.lower_lip), @around, survey, water),
     )
-    :outward if @is_awash() => min(
-      -@room_up_to(@rim.outside, own, survey, water),
-      // A pool that's full to the brim has no room, but takes a little at a time and overflows.
-      max(@room_up_to(inside, @around, survey, water), inside - @rim.outside),
-    )
+    :outward if @is_awash() =>
+      min(-@room_up_to(@rim.outside, own, survey, water), @room_outside(inside, survey, water))
     :outward => -@room_up_to(@rim.lower_lip, own, survey, water)
   }
+}
+
+// An opening that starts at a wall is far from the lower lip, so a slosh can reverse the levels
+// there.
+fn Mouth.is_uphill_at_the_wall(self, survey: Survey) -> Bool {
+  if @opening.down_the_wall is none or @rim.is_squeezed() { return false }
+  inside = survey.puddles[@dish].surface.depth_of(@opening.bottom)
+  outside = survey.basin(@around).surface.depth_of(@opening.bottom)
+  if @rim.flow() == :inward { outside <= max(inside, 0.0) } else { inside <= outside }
+}
+
+// A pool that's full to the brim has no room, but takes a little at a time and overflows. That
+// little is too much for the narrow pool that's left beside a hung dish, whose level it would jolt.
+fn Mouth.room_outside(self, level: F64, survey: Survey, water: Water) -> F64 {
+  room = @room_up_to(level, @around, survey, water)
+  is_hung = not survey.partitions[@dish].is_empty()
+  if is_hung and survey.basin(@around).outline.any(corner => corner.y > level) { return room }
+  max(room, level - @rim.outside)
 }
 
 // The area that a pool lacks to stand at `level` by the lower lip. It's negative if it's higher.
@@ -164,10 +158,10 @@ fn Mouth.room_up_to(self, level: F64, pool: Pool, survey: Survey, water: Water) 
 // Spilled water starts just clear of the wall, so that it doesn't fall back in.
 pub fn Mouth.spout(self, dish: Dish) -> Flight {
   over_the_wall = (@lower_lip - @upper_lip).unit() * max(dish.facing().y, 0.0)
-  away = dish.facing() * 0.4 + over_the_wall * 1.1
+  away = @opening.down_the_wall else (dish.facing() * 0.4 + over_the_wall * 1.1)
   Flight {
-    position: @lower_lip + away,
-    velocity: dish.velocity_at(@lower_lip) + vec(away.x, min(away.y, 0.0)) * 24.0,
-    spilled_from: @lower_lip.y,
+    position: @opening.bottom + away,
+    velocity: dish.velocity_at(@opening.bottom) + vec(away.x, min(away.y, 0.0)) * 24.0,
+    spilled_from: @opening.bottom.y,
   }
 }

@@ -3,9 +3,11 @@ import random
 import ./dish { Dish }
 import ./helpers { run, sink_with }
 import ./placing { bring_in, set_down }
+import ./polygon { contains }
 import ./shapes { Kind }
 import ./sink { Sink }
 import ./vector { Vector, vec }
+import ./water { Pool }
 
 // Up to eight dishes, dropped on each other at any angle and left to settle.
 pub fn pile(seed: Int) -> Sink {
@@ -45,12 +47,23 @@ pub fn crowd(seed: Int) -> Sink {
   sink
 }
 
+pub fn is_still(sink: Sink) -> Bool {
+  sink.dishes.all(dish => dish.velocity.length() + dish.spin.abs() * dish.reach() < 0.05)
+}
+
 // Points all along the middle of a dish's wall.
 pub fn wall_points(dish: Dish) -> List<Vector> {
   wall = dish.outline.wall
   List.filled_by(20 * (wall.size - 1), i => {
     wall[i / 20] + (wall[i / 20 + 1] - wall[i / 20]) * ((F64(i % 20) + 0.5) / 20.0)
   })
+}
+
+// Whether a point in a pool's hollow is one that a wall keeps its water from.
+pub fn is_on_dry_side(sink: Sink, pool: Pool, point: Vector) -> Bool {
+  :dish(index) = pool else return false
+  not sink.survey.partitions[index].is_empty()
+    and not contains(sink.survey.puddles[index].outline, point)
 }
 
 // Gives every dish more water than it can hold, and time to spill it.

@@ -5,7 +5,7 @@ import random
 import ./dish { Dish }
 import ./hand { Grip }
 import ./helpers { keel, run, sink_with }
-import ./pile_helpers { crowd, flood, pile, wall_points }
+import ./pile_helpers { crowd, flood, is_on_dry_side, is_still, pile, wall_points }
 import ./placing { bring_in }
 import ./polygon { contains, nearest_on_edge }
 import ./room { area_of }
@@ -37,11 +37,12 @@ fn check_nesting(sink: Sink) {
       expect is_hooked or points.any(point => distance_to(hollow, point) < 0.7)
     }
 
-    // Each part of it displaces the innermost pool round it, and no other.
+    // Each part of it displaces the innermost pool round it, and no other. A dry side has none.
     for point in points {
       around = hosts[guest].filter(host => contains(sink.dishes[host].outline.cavity, point))
-      [pool] = pools_displaced(sink, guest, point) else panic("a point is in just one pool")
-      expect innermost_of(sink, around).has(pool)
+      (innermost, displaced) = (innermost_of(sink, around), pools_displaced(sink, guest, point))
+      is_dry = innermost.any(pool => is_on_dry_side(sink, pool, point))
+      expect innermost.any(pool => displaced == [pool]) or (is_dry and displaced.is_empty())
     }
 
     said = Standing(sink, guest).describe(sink)
@@ -78,7 +79,8 @@ fn name_of(sink: Sink, pool: Pool) -> Text {
   if pool is :dish(index) { sink.dishes[index].kind.label.lower_ascii() } else { "sink" }
 }
 
-// The area of a dish's hollow that none of its guests takes up, counted on a fine grid.
+// The area of a dish's hollow that none of its guests takes up, counted on a fine grid. Any space
+// that a whole ring of them shares is free too, which is a known gap.
 fn room_in(sink: Sink, host: Int) -> F64 {
   dish = sink.dishes[host]
   guests = List.filled_by(sink.dishes.size, i => i).filter(i => sink.survey.hosts[i].has(host))
@@ -90,7 +92,8 @@ fn room_in(sink: Sink, host: Int) -> F64 {
     for up in -count..=count {
       point = dish.position + step * F64(across) + step.left() * F64(up)
       if not contains(dish.outline.cavity, point) { continue }
-      if not guests.any(i => contains(sink.dishes[i].outline.hull, point)) {
+      takers = guests.filter(i => contains(sink.dishes[i].outline.hull, point))
+      if takers.all(i => takers.any(other => sink.survey.hosts[i].has(other))) {
         free += step.dot(step)
       }
     }
@@ -148,6 +151,9 @@ test "a dish that's pressed into another at any angle is in it, and still is onc
 test "the rules hold in a pile that has settled" {
   set_time_limit(300s)
   var sink = pile(each(0..120))
+
+  // A pile can slip late, and a dish is then too full until it has had time to spill.
+  if not is_still(sink) { run(edit sink, 5.0) }
   check_rules(sink)
   flood(edit sink)
   check_rules(sink)

@@ -50,7 +50,7 @@ pub fn wet_part(polygon: [Vector], surface: Surface) -> WetPart {
 }
 
 // Where an edge meets a line, given how far each of its ends is from that line.
-fn crossing(from: Vector, from_distance: F64, to: Vector, to_distance: F64) -> Vector {
+pub fn crossing(from: Vector, from_distance: F64, to: Vector, to_distance: F64) -> Vector {
   from + (to - from) * (from_distance / (from_distance - to_distance))
 }
 
@@ -124,7 +124,7 @@ pub fn entry_edge(polygon: [Vector], start: Vector, end: Vector) -> Int {
 }
 
 // The part of a polygon that's to the left of the line from `start` to `end`.
-fn left_of(polygon: [Vector], start: Vector, end: Vector) -> Polygon {
+pub fn left_of(polygon: [Vector], start: Vector, end: Vector) -> Polygon {
   line = end - start
   var kept = Polygon()
   for i, from in polygon {

@@ -6,6 +6,7 @@ import ./water { Microliters }
 // The heights of a dish's two lips, and of the water on each side of them.
 pub data Rim {
   lower_lip: F64,
+  // It's higher than the lip itself if air can also come over another dish's wall.
   upper_lip: F64,
   inside: F64,
   outside: F64,
@@ -13,6 +14,8 @@ pub data Rim {
   excess: Microliters = 0,
   // Whether another dish lies across the lower lip, so that a spill has no room to fall.
   is_blocked: Bool = false,
+  // Whether whatever came in would spread to both sides of another dish's wall.
+  is_astride: Bool = false,
 }
 
 pub type Flow = still | inward | outward
@@ -25,15 +28,17 @@ pub fn Rim.is_sealed(self) -> Bool {
 // A dish that's full and under water is part of the pool above, so its excess heaps on top of that.
 pub fn Rim.is_squeezed(self) -> Bool { @excess > 0 and @outside > @upper_lip }
 
+pub fn Rim.can_take(self) -> Bool { @excess == 0 and not @is_astride }
+
 pub fn Rim.flow(self) -> Flow {
   claim (result == :inward)
-    == (@outside > @inside and @outside > @lower_lip and not @is_sealed() and @excess == 0)
+    == (@outside > @inside and @outside > @lower_lip and not @is_sealed() and @can_take())
   claim (result == :outward)
     == (@is_squeezed() or (@inside > @outside and @inside > @lower_lip and not @is_sealed()))
 
   if @is_sealed() { return :still }
   if @is_squeezed() { return :outward }
-  if @outside > @inside and @outside > @lower_lip and @excess == 0 { return :inward }
+  if @outside > @inside and @outside > @lower_lip and @can_take() { return :inward }
   if @inside > @outside and @inside > @lower_lip { return :outward }
   :still
 }

@@ -6,6 +6,7 @@ import ./floating
 import ./hand { Grip, Hand }
 import ./mouth { Mouth }
 import ./news { Burp, News }
+import ./partitions { find_partitions, without_dish }
 import ./plumbing { Plumbing, is_ticks_worth }
 import ./polygon { area, wet_part }
 import ./room { amount_of }
@@ -19,7 +20,7 @@ const solver_rounds = 12
 pub type Sink {
   pub readonly dishes: List<Dish> = [],
   pub readonly water: Water = Water(),
-  pub readonly survey: Survey = Survey([], Water(), []),
+  pub readonly survey: Survey = Survey([], Water(), [], []),
   pub plumbing: Plumbing = Plumbing(),
   pub readonly hand: Hand? = none,
   pub readonly contacts: Contacts = Contacts(),
@@ -28,7 +29,7 @@ pub type Sink {
   claim @water.in_dishes.size == @dishes.size
   claim if @hand is some(hand) { 0 <= hand.grip.dish < @dishes.size }
   // The levels are always those of the dishes and the water as they are now.
-  claim identical(@survey, Survey(@dishes, @water, @survey.hosts))
+  claim identical(@survey, Survey(@dishes, @water, @survey.hosts, @survey.partitions))
 
 pub fn Sink.new() -> Sink { Sink {} }
 
@@ -38,7 +39,7 @@ pub fn Sink.add(edit self, take dish: Dish) {
 
   @dishes.push(dish)
   @water.add_dish()
-  @survey = Survey(@dishes, @water, find_hosts(@dishes, @survey.hosts))
+  @survey = Survey(@dishes, @water, find_hosts(@dishes, @survey.hosts), @survey.partitions + [[]])
 }
 
 // Takes a dish out of the sink. Its water stays, and falls from where it was.
@@ -50,7 +51,7 @@ pub fn Sink.remove(edit self, index: Int) {
   @hand = none
   @contacts = Contacts()
   @water.remove_dish(index, Flight { position: @dishes.remove(index).position })
-  @survey = Survey(@dishes, @water, find_hosts(@dishes))
+  @survey = Survey(@dishes, @water, find_hosts(@dishes), without_dish(@survey.partitions, index))
 }
 
 // Puts an area of tap water straight into a pool, to set a scene.
@@ -59,7 +60,7 @@ pub fn Sink.fill(edit self, pool: Pool, size: F64) {
 
   @water.run_tap(amount_of(size), Flight { position: Vector {} })
   @water.land(@water.falling.size - 1, pool)
-  @survey = Survey(@dishes, @water, find_hosts(@dishes, @survey.hosts))
+  @survey = resurvey(@dishes, @water, @survey)
 }
 
 pub fn Sink.grab(edit self, grip: Grip) {
@@ -85,10 +86,10 @@ pub fn Sink.is_drowned(self, index: Int) -> Bool {
   @mouth(index).is_under_water() and @air_in(index) < 0.5
 }
 
-// The area inside a dish that's above its water.
+// The area inside a dish that its water doesn't cover.
 pub fn Sink.air_in(self, index: Int) -> F64 {
   puddle = @survey.puddles[index]
-  area(puddle.outline) - wet_part(puddle.outline, puddle.surface).area
+  area(@dishes[index].outline.cavity) - wet_part(puddle.outline, puddle.surface).area
 }
 
 // Advances by one tick.
@@ -123,8 +124,14 @@ pub fn Sink.step(edit self) -> ignorable News {
   splashes = streams.fall(edit @water, @dishes, @survey)
   floating.apply_forces(edit @dishes, @survey, @water)
   move_dishes(edit @dishes, edit @contacts, edit @hand)
-  @survey = Survey(@dishes, @water, find_hosts(@dishes, @survey.hosts))
+  @survey = resurvey(@dishes, @water, @survey)
   News { splashes, burps, knock: @contacts.loudest_knock(@dishes) }
+}
+
+fn resurvey(dishes: [Dish], water: Water, earlier: Survey) -> Survey {
+  hosts = find_hosts(dishes, earlier.hosts)
+  partitions = find_partitions(dishes, water, hosts, earlier)
+  Survey(dishes, water, hosts, partitions)
 }
 
 fn cross_rims(edit dishes: [Dish], edit water: Water, survey: Survey) -> List<Burp> {

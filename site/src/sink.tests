@@ -62,10 +62,11 @@ fn check_crossing(sink: Sink, index: Int, before: Water, after: Water) {
   gained = after.held_by(own) - before.held_by(own)
   if gained == 0 { return }
 
-  outer_pools = sink.survey.hosts[index].map(host => Pool.dish(host)) + [Pool.sink]
+  hung_on = sink.survey.partitions[index].map(wall => wall.owner)
+  outer_pools = (sink.survey.hosts[index] + hung_on).map(it => Pool.dish(it)) + [Pool.sink]
   other = outer_pools.first_where(pool => after.held_by(pool) == before.held_by(pool) - gained)
   if gained > 0 {
-    giver = other else panic("a dish took water from a pool that it isn't in")
+    giver = other else panic("a dish took water from a pool that it isn't in or on")
     expect is_higher_at_a_lip(sink, index, giver, own) and is_mouth_in(sink, index, giver)
   } else if other is some(taker) {
     // A full dish also gives up what it has no room for, however deep it lies.
@@ -94,11 +95,19 @@ fn is_mouth_in(sink: Sink, index: Int, pool: Pool) -> Bool {
     for step in 0..=steps {
       point = left + (right - left) * (F64(step) / F64(steps))
       is_wet = sink.survey.basin(pool).surface.depth_of(point) > 0.0
-      if is_wet and sink.survey.pool_beside(index, point) == pool { return true }
+      if is_wet and is_beside(sink, index, point, pool) { return true }
     }
   }
 
   false
+}
+
+// On the inner side of a wall that a dish hangs on, that's the wall's own dish.
+fn is_beside(sink: Sink, index: Int, point: Vector, pool: Pool) -> Bool {
+  sink.survey.pool_beside(index, point) == pool
+    or sink.survey.partitions[index].any(
+      it => pool == :dish(it.owner) and it.side_of(point) == :inner
+    )
 }
 
 fn check_dishes(sink: Sink) {

@@ -1,6 +1,7 @@
 // How drops fall, run off the outsides of dishes, and land.
 import ./dish { Dish }
 import ./news { Splash }
+import ./partitions { is_on_wet_side }
 import ./polygon { contains, entry_edge }
 import ./room { area_of, gravity, tick }
 import ./survey { Survey }
@@ -57,6 +58,9 @@ fn pool_that_takes(flight: Flight, hit: Pool, dishes: [Dish], survey: Survey) ->
 // Moves a drop on by a tick, and returns the pool that it has landed in, if any.
 fn fly(edit flight: Flight, dishes: [Dish], order: [Int], survey: Survey) -> Pool? {
   start = flight.position
+
+  // The dishes have moved since the drop did, unless it has only just been spilled.
+  lag = min(flight.age, tick)
   flight.age += tick
   flight.velocity.y -= gravity * tick
   flight.position += flight.velocity * tick
@@ -64,9 +68,10 @@ fn fly(edit flight: Flight, dishes: [Dish], order: [Int], survey: Survey) -> Poo
 
   var has_bounced = false
   for index in order {
-    match meet(flight.position, start, dishes[index]) {
+    match meet(flight.position, start, lag, dishes[index]) {
       :missed => continue
-      :caught => return :dish(index)
+      :caught if is_on_wet_side(survey.partitions[index], start) => return :dish(index)
+      :caught => return survey.pool_at(start)
       :struck(_, _) if has_bounced or flight.age > patience =>
         return survey.pool_beside(index, start)
       :struck(corner, normal) => run_off(edit flight, dishes[index], corner, normal)
@@ -82,13 +87,12 @@ fn fly(edit flight: Flight, dishes: [Dish], order: [Int], survey: Survey) -> Poo
 // A drop is caught by the inside of a wall, and strikes an edge of the outside.
 type Meeting = missed | caught | struck(corner: Vector, normal: Vector)
 
-fn meet(end: Vector, start: Vector, dish: Dish) -> Meeting {
+fn meet(end: Vector, start: Vector, lag: F64, dish: Dish) -> Meeting {
   if (end - dish.position).length() > dish.reach() + 4.0 { return :missed }
-  (lip, _) = dish.lips()
-  if (end - lip).dot(dish.facing()) > 0.0 { return :missed }
+  if dish.beyond_mouth(end) > 0.0 { return :missed }
 
-  // The dish has moved too, so this is where the drop came from as the dish sees it.
-  from = start + dish.velocity_at(start) * tick
+  // This is where the drop came from as the dish sees it.
+  from = start + dish.velocity_at(start) * lag
   if contains(dish.outline.cavity, from) {
     return if contains(dish.outline.cavity, end) { :missed } else { :caught }
   }

@@ -5,6 +5,7 @@
 // sink's, and nothing jumps when it's halfway out.
 import ./basin { Basin, Guest }
 import ./dish { Dish }
+import ./partitions { Partition, Side }
 import ./polygon { Polygon, contains, cut_out }
 import ./room { area_of }
 import ./vector { Vector, vec }
@@ -23,11 +24,18 @@ pub data Survey {
   puddles: List<Basin>,
   // For each dish, the dishes that it's in, with the innermost first.
   hosts: List<List<Int>>,
+  // For each dish, the walls that divide its hollow.
+  partitions: List<List<Partition>>,
 }
 
 // `hosts` says which dishes are in which.
-pub fn Survey.new(dishes: [Dish], water: Water, take hosts: List<List<Int>>) -> Survey {
-  claim identical(result.hosts, hosts)
+pub fn Survey.new(
+  dishes: [Dish],
+  water: Water,
+  take hosts: List<List<Int>>,
+  take partitions: List<List<Partition>>,
+) -> Survey {
+  claim identical(result.hosts, hosts) and identical(result.partitions, partitions)
 
   var sink_guests = List<Guest>(), guests = List.filled(dishes.size, List<Guest>())
   for index, dish in dishes {
@@ -44,10 +52,19 @@ pub fn Survey.new(dishes: [Dish], water: Water, take hosts: List<List<Int>>) -> 
 
   puddles = List.filled_by(dishes.size, i => {
     (dish, size) = (dishes[i], area_of(water.in_dishes[i]))
-    Basin(dish.outline.cavity, guests[i], size, dish.slosh, can_choke: not guests[i].is_empty())
+
+    // A chink on the inner side of a guest's wall would be in that guest.
+    is_in_guest = partitions[i].any(it => it.wet_side == :inner and hosts[it.owner].has(i))
+    can_choke = not guests[i].is_empty() and not is_in_guest
+    Basin(dish.outline.cavity, guests[i], size, dish.slosh, can_choke, partitions[i])
   })
 
-  Survey { sink: Basin(sink_outline, sink_guests, area_of(water.in_sink), 0.0), puddles, hosts }
+  Survey {
+    sink: Basin(sink_outline, sink_guests, area_of(water.in_sink), 0.0),
+    puddles,
+    hosts,
+    partitions,
+  }
 }
 
 // A dish is in each dish that it reaches into. If two reach into each other, only the smaller is in
@@ -97,18 +114,41 @@ pub fn Survey.sink_level(self) -> F64 { @sink.surface.pivot.y }
 // The pool whose basin a point is in, whether or not it's under water there.
 pub fn Survey.pool_at(self, point: Vector) -> Pool {
   var around = List<Int>()
-  for index, puddle in @puddles {
-    if contains(puddle.outline, point) { around.push(index) }
+  for index in 0..@puddles.size {
+    if @can_reach(index, point) { around.push(index) }
   }
 
-  :dish(innermost_first(around, @hosts).first() else return :sink)
+  :dish(@innermost_of(around) else return :sink)
+}
+
+pub fn Survey.innermost_of(self, group: [Int]) -> Int? { innermost_first(group, @hosts).first() }
+
+// Whether a dish's water could reach a point. A curved wall bulges into the basin that's outside
+// it.
+pub fn Survey.can_reach(self, dish: Int, point: Vector) -> Bool {
+  contains(@puddles[dish].outline, point)
+    and not @partitions[dish].any(
+      it => it.wet_side == :outer and contains(@puddles[it.owner].outline, point)
+    )
 }
 
 // The pool that's just outside a dish, at a point on its hull.
 pub fn Survey.pool_beside(self, dish: Int, point: Vector) -> Pool {
   claim if result is :dish(host) { @hosts[dish].has(host) }
 
-  :dish(@hosts[dish].first_where(host => contains(@puddles[host].outline, point)) else return :sink)
+  // A host that hangs on its rim only holds a share of the pool on one side of its wall.
+  host = @hosts[dish].first_where(it => @can_reach(it, point) and @wet_side(it, dish) is none)
+  :dish(host else return :sink)
+}
+
+// The side of another's wall that a dish's water is kept to, if any.
+pub fn Survey.wet_side(self, dish: Int, owner: Int) -> Side? {
+  @partitions[dish].first_where(it => it.owner == owner)?.wet_side
+}
+
+// Whether a dish is in another, or hangs on its rim.
+pub spec fn Survey.is_in_or_on(self, dish: Int, other: Int) -> Bool {
+  @hosts[dish].has(other) or @partitions.get(dish)?.any(it => it.owner == other) == true
 }
 
 // The dishes' numbers, in an order that has each host before its guests.

@@ -7,7 +7,7 @@ fn survey_of(dishes: [Dish], in_sink: F64 = 0.0) -> Survey {
   for _ in dishes { water.add_dish() }
   water.run_tap(room.amount_of(in_sink), Flight { position: Vector {} })
   if in_sink > 0.0 { water.land(0, :sink) }
-  Survey(dishes, water, find_hosts(dishes))
+  Survey(dishes, water, find_hosts(dishes), List.filled(dishes.size, []))
 }
 
 fn area_in(basin: Basin, dish: Int) -> F64 {

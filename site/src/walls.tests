@@ -21,12 +21,13 @@ fn Trial.new(edit rng: random.Rng) -> Trial {
   (kind, is_inside) = (Kind.all[rng.below(6)], rng.chance(0.5))
   var sink = sink_with([], depth: if is_inside { 0.0 } else { between(edit rng, 2.0, 12.0) })
   sink.add(set_down(sink, kind, 0.0) else panic("an empty sink has room"))
-  run(edit sink, 1.0)
+  var tried = Trial { sink, dry: if is_inside { :sink } else { :dish(0) } }
+  tried.watch(1.0)
   if is_inside {
-    sink.fill(:dish(0), between(edit rng, 0.4, 0.9) * area(kind.shape().outline.cavity))
+    tried.sink.fill(:dish(0), between(edit rng, 0.4, 0.9) * area(kind.shape().outline.cavity))
   }
 
-  Trial { sink, dry: if is_inside { :sink } else { :dish(0) } }
+  tried
 }
 
 fn is_any_water_over(sink: Sink, height: F64) -> Bool {

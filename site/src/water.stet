@@ -146,8 +146,8 @@ pub fn Water.cross_rim(
       or (rim.outside > rim.upper_lip and old @in_dishes[dish] - @in_dishes[dish] <= rim.excess)
   }
 
-  // Trapped air stays trapped, and a dish that's too full takes no more.
-  claim if rim.inside >= rim.upper_lip or rim.excess > 0 {
+  // Trapped air stays trapped, and a dish that's too full or astride a wall takes no more.
+  claim if rim.inside >= rim.upper_lip or rim.excess > 0 or rim.is_astride {
     @in_dishes[dish] <= old @in_dishes[dish]
   }
 

@@ -66,6 +66,7 @@ pub fn paint_puddle(pen: Pen, sink: Sink, index: Int) {
 
 // The curve of water that joins a puddle to the stream that's pouring from it.
 pub fn paint_pouring(pen: Pen, sink: Sink, index: Int) {
+  if not sink.survey.partitions[index].is_empty() { return }
   (mouth, dish) = (sink.mouth(index), sink.dishes[index])
   (head, height) =
     (mouth.rim.inside - mouth.rim.lower_lip, mouth.rim.upper_lip - mouth.rim.lower_lip)

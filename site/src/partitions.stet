@@ -1,0 +1,217 @@
+// A dish that hangs on another's rim has that one's wall standing up in its hollow. It has only one
+// puddle, so it keeps that on one side of the wall, and its mouth is open only there.
+import ./dish { Dish }
+import ./polygon {
+  Polygon, Surface, clip_under, contains, crossing, left_of, nearest_on_edge, wet_part,
+}
+import ./room { area_of }
+import ./shapes { wall_radius }
+import ./survey { Survey }
+import ./vector { Vector }
+import ./water { Water }
+
+// The inner side of a wall is the one that faces its own dish's hollow.
+pub type Side = inner | outer
+
+// The inner face of a wall, which rises through a dish's mouth at `foot` and ends at `top`.
+pub data Partition {
+  // The dish whose wall it is, and whether it's the end that's on the left when that's upright.
+  owner: Int,
+  is_left: Bool,
+  foot: Vector,
+  top: Vector,
+  // Where the divided dish keeps its water. It's none while there's some on both sides.
+  wet_side: Side? = none,
+  is_slipping: Bool = false,
+}
+
+// For each dish, the walls that divide it. `earlier` is the last survey of the same dishes.
+pub fn find_partitions(
+  dishes: [Dish],
+  water: Water,
+  hosts: [List<Int>],
+  earlier: Survey,
+) -> List<List<Partition>> {
+  List.filled_by(dishes.size, index => {
+    // Water stays on its side of a wall for as long as there's any of it.
+    kept = earlier.partitions[index].filter(_ => water.in_dishes[index] > 0)
+    walls = walls_in(index, dishes, hosts, kept)
+    if walls.is_empty() {
+      return if kept is [wall] and wall.slipping_from(dishes[index]) is some(last) {
+        [last]
+      } else {
+        []
+      }
+    }
+
+    standing = walls.filter(wall => not wall.is_drowned(index, earlier))
+    choose_sides(standing, index, dishes[index], area_of(water.in_dishes[index]), earlier)
+  })
+}
+
+// A guest that only stands in a dish doesn't divide it, since the water passes in front.
+fn walls_in(
+  index: Int,
+  dishes: [Dish],
+  hosts: [List<Int>],
+  earlier: [Partition],
+) -> List<Partition> {
+  dish = dishes[index]
+  var walls = List<Partition>()
+  for owner, other in dishes {
+    is_hooked = hosts[index].has(owner) or (hosts[owner].has(index) and dish.has_lip_in(other))
+    for is_left in [true, false] {
+      wet_side = earlier.first_where(it => it.owner == owner and it.is_left == is_left)?.wet_side
+      if not is_hooked and wet_side is none { continue }
+      (foot, top) = rising_wall(dish, other, is_left) else continue
+      walls.push(Partition { owner, is_left, foot, top, wet_side })
+    }
+  }
+
+  walls
+}
+
+// Follows one end of another dish's wall back from a dish's hollow to its mouth.
+fn rising_wall(dish: Dish, other: Dish, is_left: Bool) -> (Vector, Vector)? {
+  wall = other.outline.cavity[..]
+  (end, step) = if is_left { (0, 1) } else { (wall.size - 1, -1) }
+  top = wall[end]
+  if not contains(dish.outline.wall, top) { return none }
+  for i in 1..wall.size {
+    (from, to) = (wall[end + step * (i - 1)], wall[end + step * i])
+    if dish.beyond_mouth(to) <= 0.0 { continue }
+    foot = within_mouth(dish, crossing(from, dish.beyond_mouth(from), to, dish.beyond_mouth(to)))
+    return if foot.y < top.y { (foot, top) } else { none }
+  }
+
+  none
+}
+
+// A wall can leave the mouth while it still holds water up. It then stays for one more tick, flat
+// against the mouth, which presses that water out on its own side.
+fn Partition.slipping_from(self, dish: Dish) -> Partition? {
+  (left, right) = dish.lips()
+  up_the_mouth = (if left.y < right.y { right - left } else { left - right }).unit()
+  foot = within_mouth(dish, @top)
+  top = foot + up_the_mouth * 0.1 - dish.facing() * 1e-6
+  last = Partition { ..self, foot, top, is_slipping: true }
+  if not @is_slipping and @wet_side == last.side_of(foot + dish.facing()) { last } else { none }
+}
+
+// A lip can dig into the wall that it leans on, but it's still on its own side of that wall's foot.
+fn within_mouth(dish: Dish, point: Vector) -> Vector {
+  (left, right) = dish.lips()
+  inset = (right - left).unit() * 0.05
+  nearest_on_edge(left + inset, right - inset, point)
+}
+
+// A wall holds nothing back once the water outside is over it. One that has a wet side has to go a
+// little deeper, or it would come and go at the surface.
+fn Partition.is_drowned(self, index: Int, survey: Survey) -> Bool {
+  depth = @surface_outside(@top, index, survey).depth_of(@top)
+  depth > if @wet_side is none { 0.0 } else { wall_radius }
+}
+
+// The surface of the pool that's round both dishes, at a point on the wall.
+fn Partition.surface_outside(self, point: Vector, index: Int, survey: Survey) -> Surface {
+  beside = point + @toward(:outer) * wall_radius
+  host = survey.hosts[index].first_where(it => it != @owner and survey.can_reach(it, beside))
+  survey.puddles[host else return survey.sink.surface].surface
+}
+
+// Gives a wet side to each wall that has none, if it can.
+fn choose_sides(
+  walls: [Partition],
+  index: Int,
+  dish: Dish,
+  water: F64,
+  earlier: Survey,
+) -> List<Partition> {
+  var chosen = List<Partition>()
+  for wall in walls.sorted_by(it => it.wet_side is none) {
+    // A wall that stands in the dry side of another has no water to divide.
+    if not is_on_wet_side(chosen, wall.foot) { continue }
+    wet_side = wall.wet_side
+      else wall.side_for(water, wet_hollow(copy dish.outline.cavity, chosen), index, earlier)
+    chosen.push(Partition { ..wall, wet_side })
+  }
+
+  chosen
+}
+
+// The side that a dish's water lay on, or else the one that's dipped. There's none until the water
+// fits there, under the top of the wall. A dry dish that isn't dipped uses its lower side.
+fn Partition.side_for(self, water: F64, hollow: [Vector], index: Int, earlier: Survey) -> Side? {
+  if water == 0.0 {
+    return @dipped_side(hollow, index, earlier) else @side_of(try hollow.min_by(corner => corner.y))
+  }
+
+  side = @side_of_puddle(index, earlier) else try @dipped_side(hollow, index, earlier)
+  brim = Surface { pivot: @top }
+  taken = earlier.puddles[index].guests.sum(guest => @area_on(side, guest.hull, brim))
+  if water + taken <= @area_on(side, hollow, brim) { side } else { none }
+}
+
+fn Partition.side_of_puddle(self, index: Int, survey: Survey) -> Side? {
+  // A host's water is all outside its guest.
+  if survey.hosts[@owner].has(index) { return :outer }
+  wet = clip_under(survey.puddles[index].outline, survey.puddles[index].surface)
+  side = @side_of(try wet.first())
+  if wet.all(corner => @side_of(corner) == side) { side } else { none }
+}
+
+// The side that dips into its pool. If both do, it's the one whose pool is higher.
+fn Partition.dipped_side(self, hollow: [Vector], index: Int, survey: Survey) -> Side? {
+  (inner, outer) = (survey.puddles[@owner].surface, @surface_outside(@foot, index, survey))
+  is_inner_wet = @area_on(:inner, hollow, inner) > 0.0 and not survey.hosts[@owner].has(index)
+  if @area_on(:outer, hollow, outer) == 0.0 {
+    return if is_inner_wet { :inner } else { none }
+  }
+
+  if is_inner_wet and inner.depth_of(@top) > outer.depth_of(@top) { :inner } else { :outer }
+}
+
+// The direction that leads straight from the wall into one side.
+pub fn Partition.toward(self, side: Side) -> Vector {
+  left = (@top - @foot).unit().left()
+  if @is_left == (side == :outer) { left } else { -left }
+}
+
+pub fn Partition.side_of(self, point: Vector) -> Side {
+  if (point - @foot).dot(@toward(:inner)) > 0.0 { :inner } else { :outer }
+}
+
+// The wall counts as straight, and as going on to the far end of the hollow.
+fn Partition.part_on(self, side: Side, polygon: [Vector]) -> Polygon {
+  left_of(polygon, @foot, @foot - @toward(side).left())
+}
+
+fn Partition.area_on(self, side: Side, polygon: [Vector], under: Surface) -> F64 {
+  wet_part(@part_on(side, polygon), under).area
+}
+
+pub fn is_on_wet_side(partitions: [Partition], point: Vector) -> Bool {
+  partitions.all(it => it.wet_side is none or it.wet_side == it.side_of(point))
+}
+
+// The part of a hollow, or of anything in it, that its water can reach.
+pub fn wet_hollow(take polygon: Polygon, partitions: [Partition]) -> Polygon {
+  for partition in partitions {
+    polygon = partition.part_on(partition.wet_side else continue, polygon)
+  }
+
+  polygon
+}
+
+// What's left when a dish is put away, and the later ones get new numbers.
+pub fn without_dish(take partitions: List<List<Partition>>, gone: Int) -> List<List<Partition>> {
+  partitions.remove(gone)
+  for edit walls in partitions {
+    walls.retain(wall => wall.owner != gone)
+    for edit wall in walls {
+      if wall.owner > gone { wall.owner -= 1 }
+    }
+  }
+
+  partitions
+}
