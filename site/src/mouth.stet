@@ -36,28 +36,28 @@ pub fn Mouth.new(index: Int, dish: Dish, survey: Survey) -> Mouth {
     opening.pool_around(index, survey)
   }
 
-  partitions = survey.partitions[index]
-
-  // Air passes the upper lip, whose height allows for any slosh. It also comes over any wall that
-  // divides the hollow, right up to the top of the basin.
-  var vent = lower_lip.y + lean.abs()
-  if not partitions.is_empty() {
-    for corner in puddle.outline { vent = max(vent, corner.y) }
-  }
-
-  // Both levels are read at the lower lip.
+  // Both levels are read at the lower lip, and the upper one's height allows for any slosh.
   rim = Rim {
     lower_lip: lower_lip.y,
-    upper_lip: vent,
+    upper_lip: vent_height(lower_lip.y + lean.abs(), index, survey),
     inside: puddle.surface.height_at(lower_lip.x),
     outside: survey.basin(around).surface.height_at(lower_lip.x),
     excess,
-    is_astride: partitions.any(it => it.wet_side is none),
+    is_astride: survey.partitions[index].any(it => it.wet_side is none),
   }
 
   var mouth = Mouth { dish: index, around, rim, lower_lip, upper_lip, opening }
   mouth.rim.is_blocked = rim.outside < rim.lower_lip < rim.inside and mouth.is_choked(dish, survey)
   mouth
+}
+
+// Air passes the upper lip. It also comes over any wall that divides the hollow, right up to the
+// top of the basin.
+fn vent_height(upper_lip: F64, index: Int, survey: Survey) -> F64 {
+  if survey.partitions[index].is_empty() { return upper_lip }
+  var height = upper_lip
+  for corner in survey.puddles[index].outline { height = max(height, corner.y) }
+  height
 }
 
 // Whether another dish's wall or water lies across the lower lip, and would turn a stream back.
