@@ -90,7 +90,10 @@ test "a floating pot takes in none of the sink by way of a dish on its rim" {
 test "a pot with a cup on its rim still fills to its lip, and overflows" {
   var sink = filled(:pot, 11.0)
   hang(edit sink, :cup, each(-1.0, 0.0, 0.35, 1.0, 2.0))
-  run_tap(edit sink, 6.0)
+  sink.plumbing.tap = 30
+  run(edit sink, 5.0)
+  expect Standing(sink, 1).trapped_air == 0.0
+  run_tap(edit sink, 1.0)
   expect sink.survey.puddles[0].surface.depth_of(sink.dishes[0].lips().1).abs() < 0.2
   expect sink.water.drained > 800_000 and sink.survey.hosts[1] == [0]
 }

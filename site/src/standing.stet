@@ -49,7 +49,10 @@ pub fn Standing.new(sink: Sink, index: Int) -> Standing {
     :afloat
   }
 
-  is_shut = sink.mouth(index).is_under_water() and dish.facing().y < 0.0
+  // A hung dish's mouth can be under water on its wet side, and open on the other.
+  is_shut = sink.mouth(index).is_under_water()
+    and dish.facing().y < 0.0
+    and sink.survey.partitions[index].is_empty()
   Standing {
     footing,
     pool,
