@@ -3,7 +3,11 @@ import math { pi }
 import ./dish { Dish }
 import ./hand { Grip }
 import ./helpers { keel, run, sink_with, ticks_in }
+import ./pile_helpers { pile }
+import ./polygon { clip_under, contains }
 import ./shapes { Kind }
+import ./sink { Sink }
+import ./streams
 import ./vector { Vector, vec }
 
 test "a dry dish that stands in a pot gets none of its water when the pot is put away" {
@@ -35,4 +39,43 @@ test "a pot gets all its water back when the cup on its rim is put away" {
   sink.remove(1)
   run(edit sink, 1.0)
   expect sink.water.in_dishes == [2_640_000]
+}
+
+// The dish that a put-away dish's water falls into while the others stand still, by its old number.
+fn taker(sink: Sink, gone: Int) -> Int? {
+  var after = copy sink
+  after.remove(gone)
+  var water = copy after.water
+  while not water.falling.is_empty() { _ = streams.fall(edit water, after.dishes, after.survey) }
+  for index, amount in water.in_dishes {
+    if amount == after.water.in_dishes[index] { continue }
+    return if index < gone { index } else { index + 1 }
+  }
+
+  none
+}
+
+// A dish gets the water only if some was over its lip, or was in it already as a guest's.
+fn is_fairly_taken(sink: Sink, gone: Int) -> Bool {
+  index = taker(sink, gone) else return true
+  (puddle, dish) = (sink.survey.puddles[gone], sink.dishes[index])
+  (left, right) = dish.lips()
+  clip_under(puddle.outline, puddle.surface).any(point => {
+    point.y > min(left.y, right.y)
+      or (not sink.survey.hosts[index].has(gone) and contains(dish.outline.cavity, point))
+  })
+}
+
+test "whichever dish of a pile is put away, its water gets into another only over a lip" {
+  set_time_limit(120s)
+  var unfair = List<(Int, Int)>()
+  for seed in 200..260 {
+    sink = pile(seed)
+    if not sink.water.falling.is_empty() { continue }
+    for gone in 0..sink.dishes.size {
+      if not is_fairly_taken(sink, gone) { unfair.push((seed, gone)) }
+    }
+  }
+
+  expect unfair == []
 }

@@ -95,13 +95,26 @@ fn trial(seed: Int) -> Trial {
   tried
 }
 
+// What's on the dry side at the end of a trial, or once any of the hung dishes has been put away.
+fn Trial.leak(self) -> Int {
+  var most = @sink.water.held_by(@dry)
+  for gone in 1..@sink.dishes.size {
+    var after = copy self
+    after.sink.remove(gone)
+    after.watch(0.3)
+    most = max(most, after.sink.water.held_by(@dry))
+  }
+
+  most
+}
+
 test "no water passes a wall while it's all under the lips, whatever hangs on the rim" {
   set_time_limit(300s)
   first = 100 * each(0..10)
   var leaks = List<(Int, Int)>(), seen_out = 0
   for seed in first..first + 100 {
     tried = trial(seed)
-    leak = tried.sink.water.held_by(tried.dry)
+    leak = tried.leak()
     if leak > 0 { leaks.push((seed, leak)) }
     if not tried.has_reached_a_lip { seen_out += 1 }
   }
