@@ -50,7 +50,8 @@ pub fn Sink.remove(edit self, index: Int) {
   // The later dishes get new numbers, so whatever names a dish is dropped.
   @hand = none
   @contacts = Contacts()
-  @water.remove_dish(index, Flight { position: @dishes.remove(index).position })
+  @water.remove_dish(index, Flight { position: @survey.point_in_water(index) })
+  @dishes.remove(index)
   @survey = Survey(@dishes, @water, find_hosts(@dishes), without_dish(@survey.partitions, index))
 }
 

@@ -6,7 +6,7 @@
 import ./basin { Basin, Guest }
 import ./dish { Dish }
 import ./partitions { Partition, Side }
-import ./polygon { Polygon, contains, cut_out }
+import ./polygon { Polygon, clip_under, contains, cut_out, wet_part }
 import ./room { area_of }
 import ./vector { Vector, vec }
 import ./water { Pool, Water }
@@ -130,6 +130,21 @@ pub fn Survey.can_reach(self, dish: Int, point: Vector) -> Bool {
     and not @partitions[dish].any(
       it => it.wet_side == :outer and contains(@puddles[it.owner].outline, point)
     )
+}
+
+// A point in a dish's own water, as near its middle as the dishes in it allow.
+pub fn Survey.point_in_water(self, dish: Int) -> Vector {
+  puddle = @puddles[dish]
+  middle = wet_part(puddle.outline, puddle.surface).center
+  for share in [0.0, 0.25, 0.5, 0.75, 0.99] {
+    for corner in clip_under(puddle.outline, puddle.surface) {
+      point = middle + (corner - middle) * share
+      is_taken = puddle.guests.any(guest => contains(guest.hull, point))
+      if @can_reach(dish, point) and not is_taken { return point }
+    }
+  }
+
+  middle
 }
 
 // The pool that's just outside a dish, at a point on its hull.
