@@ -3,7 +3,7 @@ import math { pi }
 import ./dish { Dish }
 import ./hand { Grip }
 import ./helpers { keel, run, sink_with, ticks_in }
-import ./pile_helpers { pile }
+import ./pile_helpers { laid_out, pile }
 import ./polygon { clip_under, contains }
 import ./shapes { Kind }
 import ./sink { Sink }
@@ -39,6 +39,20 @@ test "a pot gets all its water back when the cup on its rim is put away" {
   sink.remove(1)
   run(edit sink, 1.0)
   expect sink.water.in_dishes == [2_640_000]
+}
+
+test "two pots that are hooked face to face stay so when a cup is put away" {
+  var sink = laid_out(693.1, [
+    (Dish(:pot, vec(-2.84, 4.13)), 209.93),
+    (Dish(:pan, vec(-3.26, 5.34), 0.372), 73.43),
+    (Dish(:pot, vec(8.05, 15.28), 2.557), 166.79),
+    (Dish(:glass, vec(24.02, 3.71), 1.511), 57.13),
+    (Dish(:cup, vec(25.48, 9.74), -0.12), 36.27),
+  ])
+  run(edit sink, 10.0)
+  expect sink.survey.hosts[2] == [0]
+  sink.remove(4)
+  expect sink.survey.hosts[2] == [0]
 }
 
 // The dish that a put-away dish's water falls into while the others stand still, by its old number.
