@@ -47,12 +47,25 @@ pub fn Sink.remove(edit self, index: Int) {
   require 0 <= index < @dishes.size
   claim @water.from_tap == old @water.from_tap and @water.drained == old @water.drained
 
+  // The others keep their water, and which of them is in which doesn't change.
+  claim @water.in_sink == old @water.in_sink
+  claim @water.in_dishes == old @water.in_dishes[..index] + old @water.in_dishes[index + 1..]
+  claim every guest, hosts in @survey.hosts {
+    every host in 0..@dishes.size {
+      hosts.has(host) == old @survey.hosts[old_number(guest, index)].has(old_number(host, index))
+    }
+  }
+
   // The later dishes get new numbers, so whatever names a dish is dropped.
   @hand = none
   @contacts = Contacts()
   @water.remove_dish(index, Flight { position: @survey.point_in_water(index) })
   @dishes.remove(index)
   @survey = Survey(@dishes, @water, find_hosts(@dishes), without_dish(@survey.partitions, index))
+}
+
+spec fn old_number(dish: Int, gone: Int) -> Int {
+  if dish < gone { dish } else { dish + 1 }
 }
 
 // Puts an area of tap water straight into a pool, to set a scene.
