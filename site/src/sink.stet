@@ -11,7 +11,7 @@ import ./plumbing { Plumbing, is_ticks_worth }
 import ./polygon { area, wet_part }
 import ./room { amount_of }
 import ./streams
-import ./survey { Survey, find_hosts }
+import ./survey { Survey, find_hosts, hosts_without, old_number }
 import ./vector { Vector }
 import ./water { Flight, Microliters, Pool, Water }
 
@@ -61,11 +61,8 @@ pub fn Sink.remove(edit self, index: Int) {
   @contacts = Contacts()
   @water.remove_dish(index, Flight { position: @survey.point_in_water(index) })
   @dishes.remove(index)
-  @survey = Survey(@dishes, @water, find_hosts(@dishes), without_dish(@survey.partitions, index))
-}
-
-spec fn old_number(dish: Int, gone: Int) -> Int {
-  if dish < gone { dish } else { dish + 1 }
+  hosts = hosts_without(@survey.hosts, index)
+  @survey = Survey(@dishes, @water, hosts, without_dish(@survey.partitions, index))
 }
 
 // Puts an area of tap water straight into a pool, to set a scene.

@@ -70,7 +70,7 @@ pub fn Survey.new(
 // A dish is in each dish that it reaches into. If two reach into each other, only the smaller is in
 // the larger, or the newer in its twin. Were that to depend on how they lie, they'd keep swapping.
 // `earlier` is the last answer, for the same dishes or the first few of them.
-pub fn find_hosts(dishes: [Dish], earlier: [List<Int>] = []) -> List<List<Int>> {
+pub fn find_hosts(dishes: [Dish], earlier: [List<Int>]) -> List<List<Int>> {
   var hosts = List.filled(dishes.size, List<Int>())
   for newer in 0..dishes.size {
     for older in 0..newer {
@@ -89,6 +89,30 @@ pub fn find_hosts(dishes: [Dish], earlier: [List<Int>] = []) -> List<List<Int>> 
   }
 
   hosts.map(group => innermost_first(group, hosts))
+}
+
+// Which dishes are in which, once one has been put away and the later ones have new numbers.
+pub fn hosts_without(take hosts: List<List<Int>>, gone: Int) -> List<List<Int>> {
+  hosts.remove(gone)
+  hosts.map(group => renumbered(group, gone))
+}
+
+fn renumbered(group: [Int], gone: Int) -> List<Int> {
+  claim every dish: Int { result.has(dish) == group.has(old_number(dish, gone)) }
+
+  var left = List<Int>()
+  for i, other in group {
+    invariant every dish: Int { left.has(dish) == group[..i].has(old_number(dish, gone)) }
+
+    if other < gone { left.push(other) } else if other > gone { left.push(other - 1) }
+  }
+
+  left
+}
+
+// The number that a dish had before another was put away.
+pub spec fn old_number(dish: Int, gone: Int) -> Int {
+  if dish < gone { dish } else { dish + 1 }
 }
 
 // Puts each of a group of dishes before those that it's in. In a pile, each of a ring of dishes can

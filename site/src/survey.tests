@@ -7,7 +7,7 @@ fn survey_of(dishes: [Dish], in_sink: F64 = 0.0) -> Survey {
   for _ in dishes { water.add_dish() }
   water.run_tap(room.amount_of(in_sink), Flight { position: Vector {} })
   if in_sink > 0.0 { water.land(0, :sink) }
-  Survey(dishes, water, find_hosts(dishes), List.filled(dishes.size, []))
+  Survey(dishes, water, find_hosts(dishes, []), List.filled(dishes.size, []))
 }
 
 fn area_in(basin: Basin, dish: Int) -> F64 {
@@ -61,7 +61,7 @@ test "two dishes stay hooked until their mouths part, though the smaller's lip c
   // The bowl's right lip is under the pan, whose own left lip is just above the bowl's mouth.
   bowl = Dish(:mixing_bowl, vec(0.0, 3.85))
   dishes = [bowl, Dish(:pan, vec(12.9, 8.9), 2.63)]
-  expect find_hosts(dishes) == [[1], []] and find_hosts(dishes, [[1], []]) == [[1], []]
+  expect find_hosts(dishes, []) == [[1], []] and find_hosts(dishes, [[1], []]) == [[1], []]
   expect find_hosts(dishes, [[], [0]]) == [[], [0]]
   expect find_hosts([bowl, Dish(:pan, vec(12.9, 20.0), 2.63)], [[], [0]]) == [[], []]
 
