@@ -1,5 +1,7 @@
 import math { pi }
+import ./hand { Grip }
 import ./helpers { run, sink_with }
+import ./placing { bring_in }
 import ./plumbing { Plumbing }
 import ./shapes { Kind }
 import ./sink { Sink }
@@ -37,6 +39,19 @@ test "water runs off a bowl that's overturned in a pot, into the pot" {
   var sink = sink_with([Dish(:pot, vec(0.0, 4.2)), Dish(:bowl, vec(0.0, 5.1), pi)])
   pour(edit sink, 0.5)
   expect sink.water.in_dishes == [poured, 0]
+}
+
+test "the tap can't reach a dish through its lid, at whatever height that's held" {
+  (kind, lid, x) = each((Kind.cup, Kind.pan, 4.0), (Kind.glass, Kind.bowl, 3.5))
+  var sink = sink_with([Dish(kind, vec(0.0, 7.0))])
+  run(edit sink, 1.0)
+  sink.add(bring_in(sink, lid, pi, Vector {}) else panic("there's room for two"))
+  run(edit sink, 3.0)
+  sink.grab(Grip { dish: 0, hold: :body })
+  sink.move_hand(sink.dishes[0].position + vec(0.0, 0.5 * F64(each(0..5))))
+  run(edit sink, 2.0)
+  pour(edit sink, x)
+  expect sink.water.in_dishes == [0, 0] and sink.water.in_sink == poured
 }
 
 // The pool that takes a drop which falls into a bowl. The bowl's lips are 6.55 cm up.
