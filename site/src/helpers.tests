@@ -29,7 +29,7 @@ pub fn has_tangle(sink: Sink) -> Bool {
     for other in sink.dishes[..index] {
       if not dish.is_near(other) { continue }
       theirs = other.outline.edges()
-      if dish.outline.edges().any(a => theirs.any(b => straddles(a, b) and straddles(b, a))) {
+      if dish.outline.edges().any(a => theirs.any(b => crosses(a, b))) {
         return true
       }
     }
@@ -37,6 +37,8 @@ pub fn has_tangle(sink: Sink) -> Bool {
 
   false
 }
+
+pub fn crosses(a: Edge, b: Edge) -> Bool { straddles(a, b) and straddles(b, a) }
 
 fn straddles(a: Edge, b: Edge) -> Bool {
   along = b.to - b.from
