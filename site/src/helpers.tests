@@ -29,9 +29,7 @@ pub fn has_tangle(sink: Sink) -> Bool {
     for other in sink.dishes[..index] {
       if not dish.is_near(other) { continue }
       theirs = other.outline.edges()
-      if dish.outline.edges().any(a => theirs.any(b => crosses(a, b))) {
-        return true
-      }
+      if dish.outline.edges().any(a => theirs.any(b => crosses(a, b))) { return true }
     }
   }
 

@@ -2,7 +2,7 @@
 import ./dish { Dish }
 import ./news { Splash }
 import ./partitions { is_on_wet_side }
-import ./polygon { contains, entry_edge }
+import ./polygon { contains, cuts_along, entry_edge }
 import ./room { area_of, gravity, tick }
 import ./survey { Survey }
 import ./vector { Vector, vec }
@@ -66,6 +66,11 @@ fn fly(edit flight: Flight, dishes: [Dish], order: [Int], survey: Survey) -> Poo
   flight.position += flight.velocity * tick
   flight.position.x = flight.position.x.clamp(-room.side + 0.1, room.side - 0.1)
 
+  // A tick's fall can be longer than a wall is thick, so it stops at the first one in its way.
+  for dish in dishes {
+    flight.position = cut_short(flight.position, start, lag, dish)
+  }
+
   var has_bounced = false
   for index in order {
     match meet(flight.position, start, lag, dishes[index]) {
@@ -77,6 +82,10 @@ fn fly(edit flight: Flight, dishes: [Dish], order: [Int], survey: Survey) -> Poo
       :struck(corner, normal) => run_off(edit flight, dishes[index], corner, normal)
     }
 
+    // Running off one wall can't take it through another.
+    end = flight.position
+    is_wedged = dishes.any(dish => cut_short(end, start, lag, dish) != end)
+    if is_wedged { return survey.pool_beside(index, start) }
     has_bounced = true
   }
 
@@ -84,15 +93,27 @@ fn fly(edit flight: Flight, dishes: [Dish], order: [Int], survey: Survey) -> Poo
   if survey.basin(pool).surface.depth_of(flight.position) >= 0.0 { pool } else { none }
 }
 
+// Where a drop's path first crosses the middle of a dish's wall, or else its end.
+fn cut_short(end: Vector, start: Vector, lag: F64, dish: Dish) -> Vector {
+  if is_far(end, dish) { return end }
+  from = origin(start, lag, dish)
+  points = cuts_along(dish.outline.wall, from, end).sorted().map(cut => from + (end - from) * cut)
+  points.first_where(point => dish.beyond_mouth(point) < -1e-6) else end
+}
+
+fn is_far(point: Vector, dish: Dish) -> Bool {
+  (point - dish.position).length() > dish.reach() + 4.0
+}
+
+// Where a drop came from, as a moving dish sees it.
+fn origin(start: Vector, lag: F64, dish: Dish) -> Vector { start + dish.velocity_at(start) * lag }
+
 // A drop is caught by the inside of a wall, and strikes an edge of the outside.
 type Meeting = missed | caught | struck(corner: Vector, normal: Vector)
 
 fn meet(end: Vector, start: Vector, lag: F64, dish: Dish) -> Meeting {
-  if (end - dish.position).length() > dish.reach() + 4.0 { return :missed }
-  if dish.beyond_mouth(end) > 0.0 { return :missed }
-
-  // This is where the drop came from as the dish sees it.
-  from = start + dish.velocity_at(start) * lag
+  if is_far(end, dish) or dish.beyond_mouth(end) > 0.0 { return :missed }
+  from = origin(start, lag, dish)
   if contains(dish.outline.cavity, from) {
     return if contains(dish.outline.cavity, end) { :missed } else { :caught }
   }
