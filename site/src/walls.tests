@@ -122,3 +122,8 @@ test "no water passes a wall while it's all under the lips, whatever hangs on th
   expect leaks == []
   expect seen_out >= 20
 }
+
+// These were found among 40,000 trials.
+test "a wall that slips out of a hung dish doesn't take in the water that was outside it" {
+  expect trial(each(15431, 23848, 30940)).leak() == 0
+}
