@@ -23,6 +23,9 @@ pub data Mouth {
 pub fn Mouth.new(index: Int, dish: Dish, survey: Survey) -> Mouth {
   claim result.dish == index and is_true_rim(result.rim, survey, index, dish, result.around)
 
+  // Water that's kept outside a wall has no way into that wall's dish.
+  claim if result.around is :dish(other) { survey.wet_side(index, other) != :outer }
+
   puddle = survey.puddles[index]
   (left, right) = dish.lips()
   lean = puddle.surface.depth_of(left) - puddle.surface.depth_of(right)
