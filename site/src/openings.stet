@@ -56,7 +56,7 @@ fn Opening.can_drain(self, dish: Int, survey: Survey) -> Bool {
 // A mouth may be partly in another dish, so it opens on the highest water that touches it. Water
 // that hangs over a stretch of open air doesn't count.
 pub fn Opening.pool_around(self, dish: Int, survey: Survey) -> Pool {
-  claim if result is :dish(other) { survey.is_in_or_on(dish, other) }
+  claim survey.may_open_on(dish, result)
 
   var around = pool_beyond(dish, @bottom, survey), wet_up_to = @bottom.y
   if survey.hosts[dish].is_empty() { return around }
@@ -73,7 +73,7 @@ pub fn Opening.pool_around(self, dish: Int, survey: Survey) -> Pool {
   cuts.sort()
   points = cuts.map(cut => @bottom + (@top - @bottom) * cut)
   for i in 1..points.size {
-    invariant if around is :dish(other) { survey.is_in_or_on(dish, other) }
+    invariant survey.may_open_on(dish, around)
 
     (bottom, top) = (points[i - 1], points[i])
     if bottom.y > wet_up_to + tallest_bubble { break }
@@ -89,12 +89,17 @@ pub fn Opening.pool_around(self, dish: Int, survey: Survey) -> Pool {
 
 // On the inner side of a wall there's only that wall's dish, and those whose water is in it.
 fn pool_beyond(dish: Int, point: Vector, survey: Survey) -> Pool {
-  claim if result is :dish(other) { survey.is_in_or_on(dish, other) }
+  claim survey.may_open_on(dish, result)
 
-  var pool = survey.pool_beside(dish, point)
+  // As a wall slips out, a mouth that's outside it can be a hair inside its dish's hollow.
+  host = survey.hosts[dish].first_where(
+    it => survey.is_beside(it, dish, point) and survey.wet_side(dish, it) != :outer
+  )
+  var pool = if host is some(index) { Pool.dish(index) } else { Pool.sink }
   for wall in survey.partitions[dish] {
-    invariant if pool is :dish(other) { survey.is_in_or_on(dish, other) }
+    invariant survey.may_open_on(dish, pool)
 
+    if survey.wet_side(dish, wall.owner) == :outer { continue }
     is_in_owner = pool is :dish(other)
       and survey.hosts[other].has(wall.owner)
       and survey.wet_side(other, wall.owner) != :outer
@@ -107,7 +112,7 @@ fn pool_beyond(dish: Int, point: Vector, survey: Survey) -> Pool {
 // The pool that takes a dish's excess. It's the one that its mouth opens on, unless that one would
 // only hand the excess back.
 pub fn Opening.outlet(self, dish: Int, survey: Survey) -> Pool {
-  claim if result is :dish(other) { survey.is_in_or_on(dish, other) }
+  claim survey.may_open_on(dish, result)
 
   below = pool_beyond(dish, @bottom, survey)
   is_in_air = survey.basin(below).surface.depth_of(@bottom) < 0.0

@@ -175,9 +175,13 @@ pub fn Survey.point_in_water(self, dish: Int) -> Vector {
 pub fn Survey.pool_beside(self, dish: Int, point: Vector) -> Pool {
   claim if result is :dish(host) { @hosts[dish].has(host) }
 
-  // A host that hangs on its rim only holds a share of the pool on one side of its wall.
-  host = @hosts[dish].first_where(it => @can_reach(it, point) and @wet_side(it, dish) is none)
-  :dish(host else return :sink)
+  :dish(@hosts[dish].first_where(it => @is_beside(it, dish, point)) else return :sink)
+}
+
+// Whether a host's water could be just outside its guest at a point. A host that hangs on the
+// guest's rim only holds a share of the pool on one side of that wall.
+pub fn Survey.is_beside(self, host: Int, guest: Int, point: Vector) -> Bool {
+  @can_reach(host, point) and @wet_side(host, guest) is none
 }
 
 // The side of another's wall that a dish's water is kept to, if any.
@@ -188,6 +192,13 @@ pub fn Survey.wet_side(self, dish: Int, owner: Int) -> Side? {
 // Whether a dish is in another, or hangs on its rim.
 pub spec fn Survey.is_in_or_on(self, dish: Int, other: Int) -> Bool {
   @hosts[dish].has(other) or @partitions.get(dish)?.any(it => it.owner == other) == true
+}
+
+// Whether a dish's mouth may open on a pool. It can't if its water is kept outside that one's wall.
+pub spec fn Survey.may_open_on(self, dish: Int, pool: Pool) -> Bool {
+  if pool is :dish(other) {
+    @is_in_or_on(dish, other) and @wet_side(dish, other) != :outer
+  }
 }
 
 // The dishes' numbers, in an order that has each host before its guests.
