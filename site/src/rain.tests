@@ -33,7 +33,8 @@ fn clear_part(sink: Sink, from: Vector, to: Vector) -> List<Vector> {
 fn is_in_reach(sink: Sink, pool: Pool, point: Vector) -> Bool {
   match pool {
     :dish(index) => contains(sink.dishes[index].outline.hull, point)
-    :sink => not sink.dishes.any(dish => contains(dish.outline.cavity, point))
+    // A drop runs off the dry side of a hung dish.
+    :sink => not sink.survey.puddles.any(puddle => contains(puddle.outline, point))
   }
 }
 

@@ -127,3 +127,5 @@ test "no water passes a wall while it's all under the lips, whatever hangs on th
 test "a wall that slips out of a hung dish doesn't take in the water that was outside it" {
   expect trial(each(15431, 23848, 30940)).leak() == 0
 }
+
+test "a spill that's wedged in a pan stays in the pan" { expect trial(20513).leak() == 0 }
