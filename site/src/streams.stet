@@ -78,19 +78,25 @@ fn fly(edit flight: Flight, dishes: [Dish], order: [Int], survey: Survey) -> Poo
       :caught if is_on_wet_side(survey.partitions[index], start) => return :dish(index)
       :caught => return survey.pool_at(start)
       :struck(_, _) if has_bounced or flight.age > patience =>
-        return survey.pool_beside(index, start)
+        return wedged_in(start, index, survey)
       :struck(corner, normal) => run_off(edit flight, dishes[index], corner, normal)
     }
 
     // Running off one wall can't take it through another.
     end = flight.position
     is_wedged = dishes.any(dish => cut_short(end, start, lag, dish) != end)
-    if is_wedged { return survey.pool_beside(index, start) }
+    if is_wedged { return wedged_in(start, index, survey) }
     has_bounced = true
   }
 
   pool = survey.pool_at(flight.position)
   if survey.basin(pool).surface.depth_of(flight.position) >= 0.0 { pool } else { none }
+}
+
+// The pool that a drop trickles into, once it's wedged against the outside of a dish.
+fn wedged_in(point: Vector, dish: Int, survey: Survey) -> Pool {
+  pool = survey.pool_at(point)
+  if pool == :dish(dish) { survey.pool_beside(dish, point) } else { pool }
 }
 
 // Where a drop's path first crosses the middle of a dish's wall, or else its end.
