@@ -1,4 +1,4 @@
-import ./helpers { fullness, has_tangle, keel, run, sink_with }
+import ./helpers { fullness, has_tangle, keel, run, sink_with, ticks_in }
 import ./shapes { Kind }
 
 test "a finger takes the lip that it's near, or else the innermost dish" {
@@ -82,4 +82,21 @@ test "pressing the rim of an overturned glass tilts it, so that it burps and goe
   sink.let_go()
   run(edit sink, 8.0)
   expect fullness(sink, 0) > 0.2 and keel(sink.dishes[0]) < 0.1
+}
+
+test "a full pot that's slammed into a cup can't drive it into the sink's side" {
+  var sink =
+    sink_with([Dish(:pot, vec(-10.0, 4.15)), Dish(:cup, vec(-31.0 + F64(each(0..8)), 2.5))])
+  sink.fill(:dish(0), 310.0)
+  sink.grab(Grip { dish: 0, hold: :body })
+  sink.move_hand(vec(20.0, 5.0))
+  run(edit sink, 2.0)
+  sink.move_hand(vec(-room.side, 5.0))
+  var furthest = 0.0
+  for _ in 0..ticks_in(1.5) {
+    sink.step()
+    for corner in sink.dishes[1].outline.corners() { furthest = max(furthest, -corner.x) }
+  }
+
+  expect furthest < room.side + 0.5
 }
