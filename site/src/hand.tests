@@ -1,4 +1,6 @@
+import random
 import ./helpers { fullness, has_tangle, keel, run, sink_with, ticks_in }
+import ./placing { bring_in }
 import ./shapes { Kind }
 
 test "a finger takes the lip that it's near, or else the innermost dish" {
@@ -99,4 +101,35 @@ test "a full pot that's slammed into a cup can't drive it into the sink's side" 
   }
 
   expect furthest < room.side + 0.5
+}
+
+// Whether the walls hold when a full dish is swung into an empty one that lies by the sink's side.
+fn withstands_a_blow(seed: Int) -> Bool {
+  var rng = random.new(seed), sink = sink_with([])
+  (heavy, light) = (Kind.all[3 + rng.below(3)], Kind.all[rng.below(6)])
+  for (kind, angle, x) in [
+    (heavy, 0.0, 25.0),
+    (light, 6.3 * rng.float(), -38.0 + 12.0 * rng.float()),
+  ] {
+    sink.add(bring_in(sink, kind, angle, vec(x, 0.0)) else panic("there's room for two"))
+  }
+
+  sink.fill(:dish(0), 0.8 * heavy.shape().hull_area)
+  run(edit sink, 1.0)
+  sink.grab(Grip { dish: 0, hold: :body })
+  sink.move_hand(vec(-room.side, 12.0 * rng.float()))
+  for _ in 0..ticks_in(1.5) {
+    sink.step()
+    corners = sink.dishes[1].outline.corners()
+    if has_tangle(sink) or corners.any(it => it.x < -room.side - 0.2 or it.y < -0.2) {
+      return false
+    }
+  }
+
+  true
+}
+
+test "no blow drives a dish through another, or far into the sink's side or floor" {
+  set_time_limit(120s)
+  expect List.filled_by(300, seed => seed).filter(seed => not withstands_a_blow(seed)) == []
 }
