@@ -60,6 +60,12 @@ pub fn Contacts.relax(edit self, edit dishes: [Dish]) {
   for edit contact in @all { contact.relax(edit dishes) }
 }
 
+// Whether any wall would end the tick half sunk into another, at the speeds that the dishes have
+// now.
+pub fn Contacts.is_crushing(self, dishes: [Dish]) -> Bool {
+  @all.any(it => it.gap + it.speed_along(dishes, it.normal) * tick < -wall_radius)
+}
+
 // The upward impulse that a dish had from whatever it touched, in the last tick.
 pub fn Contacts.support_of(self, dish: Int) -> F64 {
   @all.sum(it => {

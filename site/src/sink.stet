@@ -16,6 +16,7 @@ import ./vector { Vector }
 import ./water { Flight, Microliters, Pool, Water }
 
 const solver_rounds = 12
+const most_extra_rounds = 100
 
 pub type Sink {
   pub readonly dishes: List<Dish> = [],
@@ -183,6 +184,12 @@ fn move_dishes(edit dishes: [Dish], edit contacts: Contacts, edit hand: Hand?) {
       held.relax(edit dishes[held.grip.dish])
     }
 
+    contacts.relax(edit dishes)
+  }
+
+  // It takes many more to stop a heavy dish that has a light one in its way.
+  for _ in 0..most_extra_rounds {
+    if not contacts.is_crushing(dishes) { break }
     contacts.relax(edit dishes)
   }
 
