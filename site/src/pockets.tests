@@ -1,8 +1,11 @@
 // A dish that stays under water gets no air but what another lets out.
 import math { pi }
+import random
 import ./dish { Dish }
 import ./hand { Grip }
 import ./helpers { keel, run, sink_with, ticks_in }
+import ./placing { bring_in }
+import ./room
 import ./shapes { Kind }
 import ./sink { Sink }
 import ./vector { Vector, vec }
@@ -37,4 +40,41 @@ test "nor has it when that dish is put away" {
   sink.remove(1)
   run(edit sink, 1.0)
   expect sink.is_drowned(0)
+}
+
+// Keeps the water far over the dishes, though the overflow takes it away.
+fn run_deep(edit sink: Sink, seconds: F64) {
+  for _ in 0..ticks_in(seconds) {
+    lack = (80.0 - sink.survey.sink_level()) * 2.0 * room.side
+    if lack > 0.0 { sink.fill(:sink, lack) }
+    sink.step()
+  }
+}
+
+// The most air that any dish ends with, of a few that start with none and are stirred under water.
+fn air_after_stirring(seed: Int) -> F64 {
+  var rng = random.new(seed), sink = sink_with([])
+  for _ in 0..2 + seed % 2 {
+    angle = if rng.chance(0.5) { pi } else { 6.3 * rng.float() }
+    sink.add(bring_in(sink, Kind.all[rng.below(6)], angle, Vector {}) else continue)
+    run(edit sink, 1.0)
+  }
+
+  for index, dish in copy sink.dishes { sink.fill(:dish(index), dish.kind.shape().hull_area) }
+  run_deep(edit sink, 2.0)
+  for _ in 0..3 {
+    sink.grab(Grip { dish: rng.below(sink.dishes.size), hold: :body })
+    sink.move_hand(vec(20.0 * rng.float() - 10.0, 25.0 * rng.float()))
+    sink.turn_hand(2.0 * rng.float() - 1.0)
+    run_deep(edit sink, 1.0)
+  }
+
+  sink.let_go()
+  run_deep(edit sink, 3.0)
+  List.filled_by(sink.dishes.size, index => sink.air_in(index)).max() else 0.0
+}
+
+test "dishes that have no air get none, however they're moved in and out of each other" {
+  set_time_limit(120s)
+  expect List.filled_by(100, seed => seed).filter(seed => air_after_stirring(seed) > 1.0) == []
 }
