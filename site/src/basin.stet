@@ -2,6 +2,7 @@
 import ./chinks { Chink, find_chinks }
 import ./partitions { Partition, wet_hollow }
 import ./polygon { Polygon, Surface, wet_part }
+import ./room { ceiling }
 import ./vector { vec }
 
 // The part of a dish's hull that lies in one basin.
@@ -66,6 +67,11 @@ fn Basin.settle(edit self, water: F64, bottom: F64, top: F64) {
     guess = height + (water - room) / max(width, 1e-6)
     @surface.pivot.y = if low < guess < high { guess } else { (low + high) / 2.0 }
   }
+}
+
+// The area that's left above its water.
+pub fn Basin.free_room(self) -> F64 {
+  @room_under(@surface.raised_by(ceiling)) - @room_under(@surface)
 }
 
 // The area that water could fill under a surface.

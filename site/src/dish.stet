@@ -23,6 +23,8 @@ pub type Dish {
   // These count the water that has to move when the dish does.
   pub mass: F64,
   pub inertia: F64,
+  // The area of air that it has, for as long as its mouth is under water.
+  pub air: F64? = none,
   // The slope of its puddle, and how fast that's changing.
   pub readonly slosh: F64 = 0.0,
   slosh_rate: F64 = 0.0,

@@ -46,6 +46,7 @@ pub fn Mouth.new(index: Int, dish: Dish, survey: Survey) -> Mouth {
     inside: puddle.surface.height_at(lower_lip.x),
     outside: survey.basin(around).surface.height_at(lower_lip.x),
     excess,
+    shortfall: if dish.air is some(air) { amount_of(puddle.free_room() - air) } else { 0 },
     is_astride: survey.partitions[index].any(it => it.wet_side is none),
   }
 
@@ -96,7 +97,7 @@ pub fn Mouth.pass_water(self, dish: Dish, survey: Survey, edit water: Water) -> 
   water.cross_rim(@dish, @around, @rim, amount_of(wanted), @spout(dish))
 
   // The air in an upright dish is only a dent in the surface, so it makes no bubbles.
-  gained = water.in_dishes[@dish] - before
+  gained = water.in_dishes[@dish] - before - @rim.shortfall
   if gained <= 0 or not @is_under_water() or dish.facing().y > 0.7 { return none }
   Burp { dish: @dish, point: @upper_lip, area: area_of(gained), surface: @rim.outside }
 }
@@ -125,13 +126,21 @@ fn Mouth.evening_area(self, dish: Dish, survey: Survey, water: Water) -> F64 {
   match @rim.flow() {
     :still => 0.0
     :inward => min(
-      @room_up_to(min(@rim.outside, @rim.upper_lip), own, survey, water),
+      @room_inside(survey, water),
       -@room_up_to(max(inside, @rim.lower_lip), @around, survey, water),
     )
     :outward if @is_awash() =>
       min(-@room_up_to(@rim.outside, own, survey, water), @room_outside(inside, survey, water))
     :outward => -@room_up_to(@rim.lower_lip, own, survey, water)
   }
+}
+
+// Water that has to push air out stops at the upper lip, but a shortfall is made up beyond that.
+fn Mouth.room_inside(self, survey: Survey, water: Water) -> F64 {
+  own = Pool.dish(@dish)
+  room = @room_up_to(min(@rim.outside, @rim.upper_lip), own, survey, water)
+  if @rim.shortfall == 0 { return room }
+  max(room, min(area_of(@rim.shortfall), @room_up_to(@rim.outside, own, survey, water)))
 }
 
 // An opening that starts at a wall is far from the lower lip, so a slosh can reverse the levels

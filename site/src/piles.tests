@@ -106,6 +106,10 @@ fn check_room(sink: Sink) {
   for index, amount in sink.water.in_dishes { expect area_of(amount) < room_in(sink, index) + 1.0 }
 }
 
+fn depth_at(sink: Sink, dish: Int, point: Vector) -> F64 {
+  sink.survey.basin(sink.survey.pool_beside(dish, point)).surface.depth_of(point)
+}
+
 // What the panel says of each dish that has come to rest is true of it.
 fn check_footings(sink: Sink) {
   var later = copy sink
@@ -116,11 +120,13 @@ fn check_footings(sink: Sink) {
     expect footing is :afloat | :resting | :sunk
     if keel(dish) < 0.0 { expect footing != :afloat }
 
-    depths = wall_points(dish).map(point => {
-      sink.survey.basin(sink.survey.pool_beside(index, point)).surface.depth_of(point)
+    // Those points miss the outer corner of a lip, which can be in another dish's pocket of air.
+    depths = wall_points(dish).map(point => depth_at(sink, index, point))
+    is_tip_dry = dish.outline.hull.any(corner => {
+      sink.survey.pool_beside(index, corner) != :sink and depth_at(sink, index, corner) <= 0.0
     })
 
-    if depths.all(depth => depth > 0.8) { expect footing == :sunk }
+    if depths.all(depth => depth > 0.8) and not is_tip_dry { expect footing == :sunk }
     if depths.any(depth => depth < -0.1) { expect footing != :sunk }
     if depths.all(depth => depth < -0.8) { expect footing == :resting }
   }

@@ -42,6 +42,20 @@ test "nor has it when that dish is put away" {
   expect sink.is_drowned(0)
 }
 
+test "a pot keeps the air that a glass lets out in it, and no more, once it's lifted off the glass" {
+  var sink =
+    sink_with([Dish(:pot, vec(0.0, 10.1), pi), Dish(:glass, vec(0.0, 6.0), pi)], depth: 18.0)
+  sink.fill(:dish(0), 260.0)
+  run(edit sink, 3.0)
+  air = sink.air_in(0) + sink.air_in(1)
+  sink.grab(Grip { dish: 1, hold: :body })
+  sink.turn_hand(0.5 * pi)
+  run(edit sink, 4.0)
+  expect sink.is_drowned(1)
+  raise_pot(edit sink)
+  expect sink.survey.hosts[1] == [] and sink.air_in(0).is_near(air, 1.0)
+}
+
 // Keeps the water far over the dishes, though the overflow takes it away.
 fn run_deep(edit sink: Sink, seconds: F64) {
   for _ in 0..ticks_in(seconds) {
@@ -76,5 +90,5 @@ fn air_after_stirring(seed: Int) -> F64 {
 
 test "dishes that have no air get none, however they're moved in and out of each other" {
   set_time_limit(120s)
-  expect List.filled_by(100, seed => seed).filter(seed => air_after_stirring(seed) > 1.0) == []
+  expect List.filled_by(300, seed => seed).filter(seed => air_after_stirring(seed) > 1.0) == []
 }

@@ -12,6 +12,8 @@ pub data Rim {
   outside: F64,
   // The water that the dish has no room for, as when another dish has been pushed into it.
   excess: Microliters = 0,
+  // The room that it has no air to fill, as when another dish has left it under water.
+  shortfall: Microliters = 0,
   // Whether another dish lies across the lower lip, so that a spill has no room to fall.
   is_blocked: Bool = false,
   // Whether whatever came in would spread to both sides of another dish's wall.
@@ -28,18 +30,18 @@ pub fn Rim.is_sealed(self) -> Bool {
 // A dish that's full and under water is part of the pool above, so its excess heaps on top of that.
 pub fn Rim.is_squeezed(self) -> Bool { @excess > 0 and @outside > @upper_lip }
 
-pub fn Rim.can_take(self) -> Bool { @excess == 0 and not @is_astride }
+pub fn Rim.can_take(self) -> Bool {
+  @excess == 0 and not @is_astride and (@shortfall > 0 or not @is_sealed())
+}
 
 pub fn Rim.flow(self) -> Flow {
-  claim (result == :inward)
-    == (@outside > @inside and @outside > @lower_lip and not @is_sealed() and @can_take())
+  claim (result == :inward) == (@outside > @inside and @outside > @lower_lip and @can_take())
   claim (result == :outward)
     == (@is_squeezed() or (@inside > @outside and @inside > @lower_lip and not @is_sealed()))
 
-  if @is_sealed() { return :still }
   if @is_squeezed() { return :outward }
   if @outside > @inside and @outside > @lower_lip and @can_take() { return :inward }
-  if @inside > @outside and @inside > @lower_lip { return :outward }
+  if @inside > @outside and @inside > @lower_lip and not @is_sealed() { return :outward }
   :still
 }
 

@@ -8,6 +8,7 @@ import ./mouth { Mouth }
 import ./news { Burp, News }
 import ./partitions { find_partitions, without_dish }
 import ./plumbing { Plumbing, is_ticks_worth }
+import ./pockets { Passage, count_air }
 import ./polygon { area, wet_part }
 import ./room { amount_of }
 import ./streams
@@ -150,16 +151,19 @@ fn cross_rims(edit dishes: [Dish], edit water: Water, survey: Survey) -> List<Bu
   claim water.from_tap == old water.from_tap and water.drained == old water.drained
   claim has_crossed_fairly(old dishes, survey, old water.in_dishes, water.in_dishes)
 
-  var burps = List<Burp>()
+  var burps = List<Burp>(), passages = List<Passage>()
   for index in 0..dishes.size {
     invariant has_crossed_fairly(old dishes, survey, old water.in_dishes, water.in_dishes)
 
     mouth = Mouth(index, dishes[index], survey)
     proof flows_fairly(mouth.rim, survey, index, old dishes, mouth.around)
+    held = water.in_dishes[index]
     if mouth.pass_water(dishes[index], survey, edit water) is some(burp) { burps.push(burp) }
     if mouth.is_awash() { dishes[index].calm_puddle() } else { dishes[index].slosh_puddle() }
+    passages.push(Passage { mouth, gained: water.in_dishes[index] - held })
   }
 
+  count_air(edit dishes, passages, survey)
   burps
 }
 

@@ -124,6 +124,7 @@ pub fn Water.cross_rim(
   // As much crosses as was asked for, if it's there.
   claim @in_dishes[dish] - old @in_dishes[dish] == match rim.flow() {
     :still => 0
+    :inward if rim.is_sealed() => min(min(most, rim.shortfall), old @held_by(around))
     :inward => min(most, old @held_by(around))
     :outward if rim.is_squeezed() => -min(min(most, rim.excess), old @in_dishes[dish])
     :outward => -min(most, old @in_dishes[dish])
@@ -146,10 +147,10 @@ pub fn Water.cross_rim(
       or (rim.outside > rim.upper_lip and old @in_dishes[dish] - @in_dishes[dish] <= rim.excess)
   }
 
-  // Trapped air stays trapped, and a dish that's too full or astride a wall takes no more.
-  claim if rim.inside >= rim.upper_lip or rim.excess > 0 or rim.is_astride {
-    @in_dishes[dish] <= old @in_dishes[dish]
-  }
+  // Trapped air stays trapped, so only a shortfall is made up. A dish that's too full or astride a
+  // wall takes no more.
+  claim if rim.inside >= rim.upper_lip { @in_dishes[dish] <= old @in_dishes[dish] + rim.shortfall }
+  claim if rim.excess > 0 or rim.is_astride { @in_dishes[dish] <= old @in_dishes[dish] }
 
   // Nothing else is touched.
   claim @in_dishes.size == old @in_dishes.size
@@ -163,6 +164,7 @@ pub fn Water.cross_rim(
   amount = if rim.is_squeezed() { min(most, rim.excess) } else { most }
   match rim.flow() {
     :still => return
+    :inward if rim.is_sealed() => @transfer(around, :dish(dish), min(most, rim.shortfall))
     :inward => @transfer(around, :dish(dish), amount)
     :outward if rim.outside < rim.lower_lip and not rim.is_blocked => @spill(dish, amount, spout)
     :outward => @transfer(:dish(dish), around, amount)

@@ -42,6 +42,15 @@ test "a sunken dish gives up its excess to the water above, and no more" {
   expect (water.in_sink, water.in_dishes[0], water.falling.size) == (1007, 43, 0)
 }
 
+test "a sealed dish draws in its shortfall from higher water, and no more" {
+  var water = one_dish()
+  rim = Rim { lower_lip: 5.0, upper_lip: 5.0, inside: 9.0, outside: 20.0, shortfall: 7 }
+  water.cross_rim(0, :sink, Rim { ..rim, outside: 8.0 }, 30, spout)
+  expect water.in_dishes == [50]
+  water.cross_rim(0, :sink, rim, 30, spout)
+  expect (water.in_sink, water.in_dishes[0]) == (993, 57)
+}
+
 test "a dish that's taken away leaves its water behind" {
   var water = one_dish()
   water.remove_dish(0, spout)
