@@ -64,6 +64,16 @@ test "dishes that are put away leave their water in the sink" {
   expect liters(tab).sink == liters(tab).tap
 }
 
+test "a dish that's resting isn't said to fall or float when another is put away" {
+  tab = open_page()
+  tab.click("Low tide")
+  tab.type("Tap", "0")
+  wait(2s)
+  tab.click("Next dish")
+  tab.click("Put away")
+  expect chosen(tab)[..2] == ["Bowl", "Resting in the sink"]
+}
+
 test "a dish that's put away in the middle of a drag leaves no other in the hand" {
   tab = still_page()
   press_at(tab, 5.5, 19.0)
