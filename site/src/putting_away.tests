@@ -55,6 +55,10 @@ test "two pots that are hooked face to face stay so when a cup is put away" {
   expect sink.survey.hosts[2] == [0]
 }
 
+fn number_before(dish: Int, gone: Int) -> Int {
+  if dish < gone { dish } else { dish + 1 }
+}
+
 // The dish that a put-away dish's water falls into while the others stand still, by its old number.
 fn taker(sink: Sink, gone: Int) -> Int? {
   var after = copy sink
@@ -63,7 +67,7 @@ fn taker(sink: Sink, gone: Int) -> Int? {
   while not water.falling.is_empty() { _ = streams.fall(edit water, after.dishes, after.survey) }
   for index, amount in water.in_dishes {
     if amount == after.water.in_dishes[index] { continue }
-    return if index < gone { index } else { index + 1 }
+    return number_before(index, gone)
   }
 
   none
@@ -92,4 +96,19 @@ test "whichever dish of a pile is put away, its water gets into another only ove
   }
 
   expect unfair == []
+}
+
+test "whichever dish of a pile is put away, the others still stand on what they did" {
+  set_time_limit(120s)
+  sink = pile(each(200..220))
+  for gone in 0..sink.dishes.size {
+    var after = copy sink
+    after.remove(gone)
+    for index in 0..after.dishes.size {
+      bearers =
+        after.contacts.bearers_of(index).map(it => it.map(dish => number_before(dish, gone)))
+      expect bearers
+        == sink.contacts.bearers_of(number_before(index, gone)).filter(it => it != gone)
+    }
+  }
 }
