@@ -42,6 +42,15 @@ pub type Contacts { all: List<Contact> = [] }
 
 pub fn Contacts.new() -> Contacts { Contacts {} }
 
+// Forgets a dish that has been put away, and gives the later ones their new numbers.
+pub fn Contacts.remove_dish(edit self, gone: Int) {
+  @all.retain(it => it.touch.dish != gone and it.touch.other != gone)
+  for edit contact in @all {
+    if contact.touch.dish > gone { contact.touch.dish -= 1 }
+    if contact.touch.other is some(other) and other > gone { contact.touch.other = other - 1 }
+  }
+}
+
 // Finds the contacts for the next tick, and applies the impulses of those that have lasted.
 pub fn Contacts.renew(edit self, edit dishes: [Dish]) {
   earlier = Map.of(@all.filter(it => it.pressure > 0.0), it => (it.touch, (it.pressure, it.rub)))

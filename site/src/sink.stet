@@ -58,9 +58,8 @@ pub fn Sink.remove(edit self, index: Int) {
     }
   }
 
-  // The later dishes get new numbers, so whatever names a dish is dropped.
   @hand = none
-  @contacts = Contacts()
+  @contacts.remove_dish(index)
   @water.remove_dish(index, Flight { position: @survey.point_in_water(index) })
   @dishes.remove(index)
   hosts = hosts_without(@survey.hosts, index)
