@@ -1,5 +1,5 @@
-import test_tabs { BrowserTab, role, wait }
-import ./page_helpers { dish_count, is_water_at, liters, open_page, point_to }
+import test_tabs { BrowserTab, open_blank_tab, role, wait }
+import ./page_helpers { canvas, dish_count, is_water_at, liters, open_page, pixels, point_to }
 
 with test_tabs
 
@@ -48,6 +48,30 @@ test "a drag from the rack brings in one dish, and leaves it where it's let go" 
 
   tab.click("Cup")
   expect dish_count(tab) == 2
+}
+
+test "a dish that's dragged from the rack follows its finger, wherever a second one touches" {
+  set_time_limit(120s)
+  tab = open_blank_tab()
+  tab.add_touch_screen()
+  tab.visit("/")
+  tab.set_frame_rate(12)
+  tab.click("Empty sink")
+  tab.finger_down("Bowl", 10.0, 10.0)
+  slide_finger(tab, 10.0, 40.0)
+  tab.finger_down("Cup", 10.0, 10.0, finger: 2)
+  tab.finger_up(finger: 2)
+  slide_finger(tab, -14.0, 20.0)
+  tab.finger_up()
+  tab.type("Tap", "30")
+  wait(1s)
+  expect dish_count(tab) == 1 and liters(tab).dishes > 0.1 and liters(tab).sink == 0.0
+}
+
+fn slide_finger(tab: BrowserTab, x: F64, y: F64) {
+  (across, down) = pixels(tab, x, y)
+  tab.finger_move(canvas(), across, down)
+  wait(1s)
 }
 
 test "a thirteenth dish is refused, with a reason" {
