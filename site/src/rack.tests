@@ -59,7 +59,7 @@ test "a dish that's dragged from the rack follows its finger, wherever a second 
   tab.click("Empty sink")
   tab.finger_down("Bowl", 10.0, 10.0)
   slide_finger(tab, 10.0, 40.0)
-  tab.finger_down("Cup", 10.0, 10.0, finger: 2)
+  tab.finger_down(each("Cup", "Bowl", "Pot", canvas()), 10.0, 10.0, finger: 2)
   tab.finger_up(finger: 2)
   slide_finger(tab, -14.0, 20.0)
   tab.finger_up()
