@@ -38,6 +38,12 @@ action say_full() {
   await sleep(5s)
 }
 
+// Another finger can't take over from one that's carrying a dish in.
+fn begin_drag(event: PointerEvent) {
+  is_carrying = @press == :carried_in and pointer.is_dragging
+  if event.button == 0 and not is_carrying { @press = :waiting(event.id) }
+}
+
 // The rack's button keeps the pointer for the whole drag, so it passes the moves on.
 fn drag(kind: Kind, event: PointerEvent) {
   stage = page.rect("#sink") else return
@@ -67,7 +73,7 @@ pub view Rack() {
     for kind in Kind.all {
       <button
         class="plain"
-        on.pointerdown={if event.button == 0 { @press = :waiting(event.id) }}
+        on.pointerdown={begin_drag(event)}
         on.pointermove={drag(kind, event)}
         on.pointerup={end_drag(event)}
         on.pointercancel={end_drag(event)}
