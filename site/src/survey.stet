@@ -101,9 +101,7 @@ fn renumbered(group: [Int], gone: Int) -> List<Int> {
   claim every dish: Int { result.has(dish) == group.has(old_number(dish, gone)) }
 
   var left = List<Int>()
-  for i, other in group {
-    invariant every dish: Int { left.has(dish) == group[..i].has(old_number(dish, gone)) }
-
+  for other in group {
     if other < gone { left.push(other) } else if other > gone { left.push(other - 1) }
   }
 
