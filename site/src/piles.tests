@@ -5,7 +5,7 @@ import random
 import ./dish { Dish }
 import ./hand { Grip }
 import ./helpers { keel, run, sink_with }
-import ./pile_helpers { crowd, flood, is_on_dry_side, is_still, pile, wall_points }
+import ./pile_helpers { crowd, flood, is_on_dry_side, pile, wall_points }
 import ./placing { bring_in }
 import ./polygon { contains, nearest_on_edge }
 import ./room { area_of }
@@ -157,9 +157,6 @@ test "a dish that's pressed into another at any angle is in it, and still is onc
 test "the rules hold in a pile that has settled" {
   set_time_limit(300s)
   var sink = pile(each(0..120))
-
-  // A pile can slip late, and a dish is then too full until it has had time to spill.
-  if not is_still(sink) { run(edit sink, 5.0) }
   check_rules(sink)
   flood(edit sink)
   check_rules(sink)
