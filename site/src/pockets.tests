@@ -1,13 +1,17 @@
-// A dish that stays under water gets no air but what another lets out.
+// A dish that stays under water gets no air but what another lets out. One that has been out of the
+// water traps air afresh.
 import math { pi }
 import random
 import ./dish { Dish }
 import ./hand { Grip }
 import ./helpers { keel, run, sink_with, ticks_in }
 import ./placing { bring_in }
+import ./polygon { area }
 import ./room
+import ./scenes { Scene }
 import ./shapes { Kind }
 import ./sink { Sink }
+import ./standing { Standing }
 import ./vector { Vector, vec }
 
 // A drowned pot stands overturned over a sunken dish, on the floor of a full sink.
@@ -54,6 +58,54 @@ test "a pot keeps the air that a glass lets out in it, and no more, once it's li
   expect sink.is_drowned(1)
   raise_pot(edit sink)
   expect sink.survey.hosts[1] == [] and sink.air_in(0).is_near(air, 1.0)
+}
+
+// Moves the hand steadily and then waits a second. Returns the area of the air that burped.
+fn carry(edit sink: Sink, target: Vector, seconds: F64) -> ignorable F64 {
+  start = sink.hand?.target else panic("a dish is in the hand")
+  var burped = 0.0
+  for done in 1..=ticks_in(seconds + 1.0) {
+    sink.move_hand(start + (target - start) * min(F64(done) / F64(ticks_in(seconds)), 1.0))
+    burped += sink.step().burps.sum(burp => burp.area)
+  }
+
+  burped
+}
+
+// Pushes the overturned dish that's in the hand under, drowns it, empties it, and pushes it under
+// again. Returns its trapped air each time.
+fn dive_twice(edit sink: Sink, dish: Int) -> (F64, F64) {
+  (under, out) = (vec(0.0, 11.0), vec(0.0, 45.0))
+  carry(edit sink, under, 8.0)
+  first = Standing(sink, dish).trapped_air
+
+  // A large dish has to come up a little, to have room to turn.
+  carry(edit sink, vec(0.0, max(under.y, sink.dishes[dish].reach())), 1.0)
+  sink.turn_hand(pi)
+  run(edit sink, 2.0)
+  carry(edit sink, vec(0.0, 5.0), 2.0)
+  expect sink.is_drowned(dish)
+  carry(edit sink, out, 2.0)
+  sink.turn_hand(pi)
+  run(edit sink, 4.0)
+  expect sink.water.in_dishes[dish] < 100
+  carry(edit sink, under, 8.0)
+  (first, Standing(sink, dish).trapped_air)
+}
+
+test "a glass that has drowned holds air again once it has been lifted out and emptied" {
+  var sink = Scene.last_orders.sink()
+  sink.grab(Grip { dish: 1, hold: :body })
+  (first, second) = dive_twice(edit sink, 1)
+  expect first.is_near(57.0, 2.0) and second.is_near(57.0, 2.0)
+}
+
+test "so does every kind of dish" {
+  var sink = sink_with([Dish(Kind.all[each(0..6)], vec(0.0, 35.0), pi)], depth: 19.0)
+  sink.grab(Grip { dish: 0, hold: :body })
+  (first, second) = dive_twice(edit sink, 0)
+  hollow = area(sink.dishes[0].outline.cavity)
+  expect first.is_near(hollow, 2.0) and second.is_near(hollow, 2.0)
 }
 
 // Keeps the water far over the dishes, though the overflow takes it away.
