@@ -2,15 +2,16 @@ import math { pi }
 import ./hand { Grip }
 import ./helpers { run, sink_with }
 import ./placing { bring_in }
-import ./plumbing { Plumbing }
+import ./plumbing { Opening }
 import ./shapes { Kind }
 import ./sink { Sink }
 
-// Runs the tap at a quarter, which gives 1,667 microliters a tick, and waits for it all to land.
-fn pour(edit sink: Sink, x: F64) {
-  sink.plumbing = Plumbing(x)
-  sink.plumbing.tap = 25
+// Runs the tap, and waits for it all to land. At a quarter, it gives 1,667 microliters a tick.
+fn pour(edit sink: Sink, x: F64, tap: Opening = 25, seconds: F64 = 1.0) {
+  sink.plumbing.swing_to(x)
   run(edit sink, 1.0)
+  sink.plumbing.tap = tap
+  run(edit sink, seconds)
   sink.plumbing.tap = 0
   run(edit sink, 2.0)
   expect sink.water.falling.is_empty()
@@ -52,6 +53,32 @@ test "the tap can't reach a dish through its lid, at whatever height that's held
   run(edit sink, 2.0)
   pour(edit sink, x)
   expect sink.water.in_dishes == [0, 0] and sink.water.in_sink == poured
+}
+
+test "water that runs off a dish falls into the cup that's below it" {
+  var sink = sink_with([Dish(:cup, vec(11.0, 2.5)), Dish(:bowl, vec(0.0, 20.0), pi)])
+  sink.plumbing.is_plugged = false
+  sink.grab(Grip { dish: 1, hold: :body })
+  pour(edit sink, 3.0, tap: 20, seconds: 2.0)
+  expect sink.water.in_dishes == [240 * 1333, 0] and sink.water.drained == 0
+}
+
+test "water that runs off any dish that's held over a pot falls into the pot" {
+  lid = each(Kind.cup, Kind.glass, Kind.bowl)
+  var sink = sink_with([Dish(:pot, vec(0.0, 4.15)), Dish(lid, vec(0.0, each(22.0, 30.0)), pi)])
+  sink.grab(Grip { dish: 1, hold: :body })
+  pour(edit sink, each(-1.0, 0.5))
+  expect sink.water.in_dishes == [poured, 0]
+}
+
+test "a spill that one glass turns back on another stays in the pot that they stand in" {
+  var sink = sink_with([
+    Dish(:pot, vec(0.0, 4.15)),
+    Dish(:glass, vec(-6.0, 7.55)),
+    Dish(:glass, vec(2.0, 7.55)),
+  ])
+  pour(edit sink, 0.0, tap: 30, seconds: 6.0)
+  expect sink.water.in_dishes.sum() == 1_440_000 and sink.water.in_sink == 0
 }
 
 // The pool that takes a drop which falls into a bowl. The bowl's lips are 6.55 cm up.
