@@ -3,12 +3,25 @@ import ./polygon { area }
 import ./room { area_of, tick }
 import ./shapes { Edge, wall_radius }
 import ./sink { Sink }
+import ./vector { Vector }
 
 pub fn run(edit sink: Sink, seconds: F64) {
   for _ in 0..ticks_in(seconds) { sink.step() }
 }
 
 pub fn ticks_in(seconds: F64) -> Int { (seconds / tick).round().to_int_clamped() }
+
+// Moves the hand steadily and then waits a second. Returns the area of the air that burped.
+pub fn carry(edit sink: Sink, target: Vector, seconds: F64) -> ignorable F64 {
+  start = sink.hand?.target else panic("a dish is in the hand")
+  var burped = 0.0
+  for done in 1..=ticks_in(seconds + 1.0) {
+    sink.move_hand(start + (target - start) * min(F64(done) / F64(ticks_in(seconds)), 1.0))
+    burped += sink.step().burps.sum(burp => burp.area)
+  }
+
+  burped
+}
 
 // `depth` is how deep the water would be without the dishes.
 pub fn sink_with(dishes: [Dish], depth: F64 = 0.0) -> Sink {

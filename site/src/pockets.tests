@@ -4,7 +4,7 @@ import math { pi }
 import random
 import ./dish { Dish }
 import ./hand { Grip }
-import ./helpers { keel, run, sink_with, ticks_in }
+import ./helpers { carry, keel, run, sink_with, ticks_in }
 import ./placing { bring_in }
 import ./polygon { area }
 import ./room
@@ -58,18 +58,6 @@ test "a pot keeps the air that a glass lets out in it, and no more, once it's li
   expect sink.is_drowned(1)
   raise_pot(edit sink)
   expect sink.survey.hosts[1] == [] and sink.air_in(0).is_near(air, 1.0)
-}
-
-// Moves the hand steadily and then waits a second. Returns the area of the air that burped.
-fn carry(edit sink: Sink, target: Vector, seconds: F64) -> ignorable F64 {
-  start = sink.hand?.target else panic("a dish is in the hand")
-  var burped = 0.0
-  for done in 1..=ticks_in(seconds + 1.0) {
-    sink.move_hand(start + (target - start) * min(F64(done) / F64(ticks_in(seconds)), 1.0))
-    burped += sink.step().burps.sum(burp => burp.area)
-  }
-
-  burped
 }
 
 // Pushes the overturned dish that's in the hand under, drowns it, empties it, and pushes it under

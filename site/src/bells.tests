@@ -1,0 +1,50 @@
+// An overturned dish is pushed down over another, as a diving bell. Areas are in square
+// centimeters, of which a hundred hold a liter.
+import math { pi }
+import ./hand { Grip }
+import ./helpers { carry, keel, run }
+import ./placing { bring_in, set_down }
+import ./scenes { Scene }
+import ./shapes { Kind }
+import ./sink { Sink }
+import ./standing { Standing }
+import ./vector { Vector, vec }
+
+// The tap gives 17 L, and sinks the guest. The bell is then held just under water, at `x`.
+fn held_over(guest: Kind, bell: Kind, x: F64) -> Sink {
+  var sink = Scene.empty.sink()
+  sink.add(set_down(sink, guest, 0.0) else panic("an empty sink has room"))
+  sink.plumbing.swing_to(0.0)
+  sink.plumbing.tap = 100
+  while sink.water.from_tap < 17_000_000 { sink.step() }
+  sink.plumbing.tap = 0
+  run(edit sink, 3.0)
+  expect Standing(sink, 0).describe(sink) == "Sunk in the sink"
+
+  sink.add(bring_in(sink, bell, pi, vec(x, 0.0)) else panic("there's room for two"))
+  sink.grab(Grip { dish: 1, hold: :body })
+  hold_lip_at(edit sink, 10.0)
+  sink
+}
+
+// Takes the bell slowly up or down, and returns the air that burped on the way.
+fn hold_lip_at(edit sink: Sink, height: F64) -> ignorable F64 {
+  bell = sink.dishes[1]
+  carry(edit sink, bell.position + vec(0.0, height - keel(bell)), 6.0)
+}
+
+fn has_air(sink: Sink, dish: Int, air: F64) -> Bool {
+  Standing(sink, dish).trapped_air.is_near(air, 2.0)
+}
+
+test "a sunken dish that a bell is pushed over doesn't count as the bell's air" {
+  (guest, bell, before, after) = each(
+    (Kind.bowl, Kind.mixing_bowl, 176.0, 94.0),
+    (Kind.cup, Kind.pot, 316.0, 270.0),
+    (Kind.glass, Kind.pot, 316.0, 243.0),
+  )
+  var sink = held_over(guest, bell, 0.0)
+  expect has_air(sink, 1, before)
+  hold_lip_at(edit sink, 0.0)
+  expect has_air(sink, 1, after) and has_air(sink, 0, 0.0)
+}
