@@ -11,6 +11,15 @@ pub fn run(edit sink: Sink, seconds: F64) {
 
 pub fn ticks_in(seconds: F64) -> Int { (seconds / tick).round().to_int_clamped() }
 
+// Keeps the water far over the dishes, though the overflow takes it away.
+pub fn run_deep(edit sink: Sink, seconds: F64) {
+  for _ in 0..ticks_in(seconds) {
+    lack = (80.0 - sink.survey.sink_level()) * 2.0 * room.side
+    if lack > 0.0 { sink.fill(:sink, lack) }
+    sink.step()
+  }
+}
+
 // Moves the hand steadily and then waits a second. Returns the area of the air that burped.
 pub fn carry(edit sink: Sink, target: Vector, seconds: F64) -> ignorable F64 {
   start = sink.hand?.target else panic("a dish is in the hand")

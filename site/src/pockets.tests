@@ -4,10 +4,9 @@ import math { pi }
 import random
 import ./dish { Dish }
 import ./hand { Grip }
-import ./helpers { carry, keel, run, sink_with, ticks_in }
+import ./helpers { carry, keel, run, run_deep, sink_with, ticks_in }
 import ./placing { bring_in }
 import ./polygon { area }
-import ./room
 import ./scenes { Scene }
 import ./shapes { Kind }
 import ./sink { Sink }
@@ -94,15 +93,6 @@ test "so does every kind of dish" {
   (first, second) = dive_twice(edit sink, 0)
   hollow = area(sink.dishes[0].outline.cavity)
   expect first.is_near(hollow, 2.0) and second.is_near(hollow, 2.0)
-}
-
-// Keeps the water far over the dishes, though the overflow takes it away.
-fn run_deep(edit sink: Sink, seconds: F64) {
-  for _ in 0..ticks_in(seconds) {
-    lack = (80.0 - sink.survey.sink_level()) * 2.0 * room.side
-    if lack > 0.0 { sink.fill(:sink, lack) }
-    sink.step()
-  }
 }
 
 // The most air that any dish ends with, of a few that start with none and are stirred under water.
