@@ -1,8 +1,9 @@
 // An overturned dish is pushed down over another, as a diving bell. Areas are in square
 // centimeters, of which a hundred hold a liter.
 import math { pi }
+import ./dish { Dish }
 import ./hand { Grip }
-import ./helpers { carry, keel, run }
+import ./helpers { carry, keel, run, sink_with }
 import ./placing { bring_in, set_down }
 import ./scenes { Scene }
 import ./shapes { Kind }
@@ -47,4 +48,17 @@ test "a sunken dish that a bell is pushed over doesn't count as the bell's air" 
   expect has_air(sink, 1, before)
   hold_lip_at(edit sink, 0.0)
   expect has_air(sink, 1, after) and has_air(sink, 0, 0.0)
+}
+
+test "the air in a cup that's afloat under a bell counts for the cup, and not for the bell" {
+  var sink = sink_with([Dish(:cup, vec(0.0, 16.0)), Dish(:pot, vec(0.0, 35.0), pi)], depth: 16.0)
+  sink.grab(Grip { dish: 1, hold: :body })
+  run(edit sink, 2.0)
+  expect has_air(sink, 0, 0.0)
+
+  // The cup holds 0.36 L, and displaces 0.17 L below the pot's mouth. The rest of its 0.48 L is in
+  // the pot's 3.16 L.
+  hold_lip_at(edit sink, 15.5)
+  expect has_air(sink, 0, 36.0) and Standing(sink, 0).footing == :afloat
+  expect has_air(sink, 1, 316.0 - (48.0 - 17.0))
 }

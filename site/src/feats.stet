@@ -52,7 +52,11 @@ fn Judge.sees(self, feat: Feat, sink: Sink, standings: [Standing]) -> Bool {
       i => sink.dishes[i].kind is :bowl | :mixing_bowl and standings[i].footing == :sunk
     )
     :burp => @burped > 10.0
-    :diving_bell => indexes.any(i => standings[i].trapped_air > 20.0 and is_on_the_bottom(sink, i))
+    :diving_bell => indexes.any(i => {
+      standings[i].trapped_air > 20.0
+        and sink.mouth(i).is_under_water()
+        and is_on_the_bottom(sink, i)
+    })
     :pond => sink.survey.sink_level() < 0.1 and standings.any(it => float_host(it) is not none)
     :armada => standings.count(it => it.footing == :afloat) >= 7
     :tower => indexes.any(i => is_tower(sink, i))

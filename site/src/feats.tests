@@ -65,6 +65,13 @@ test "a pot that's lowered over a cup has a stowaway" {
   expect earned(edit sink, 4.0) == [:stowaway]
 }
 
+test "a dry cup that's covered on the floor of a shallow sink is no diving bell" {
+  var sink = sink_with([Dish(:cup, vec(0.0, 2.45)), Dish(:pot, vec(0.0, 10.05), pi)], depth: 5.0)
+  carry(edit sink, 1, vec(0.0, 0.0))
+  expect earned(edit sink, 3.0).is_empty()
+  expect Standing(sink, 0).trapped_air > 20.0 and is_on_the_bottom(sink, 0)
+}
+
 test "dolls count only when all three are afloat" {
   var sink = sink_with(
     [Dish(:pot, vec(0.0, 17.0)), Dish(:mixing_bowl, vec(0.0, 18.0)), Dish(:cup, vec(0.0, 18.0))],

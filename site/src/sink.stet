@@ -9,7 +9,6 @@ import ./news { Burp, News }
 import ./partitions { find_partitions, without_dish }
 import ./plumbing { Plumbing, is_ticks_worth }
 import ./pockets { Passage, count_air }
-import ./polygon { area, wet_part }
 import ./room { amount_of }
 import ./streams
 import ./survey { Survey, find_hosts, hosts_without, old_number }
@@ -98,11 +97,8 @@ pub fn Sink.is_drowned(self, index: Int) -> Bool {
   @mouth(index).is_under_water() and @air_in(index) < 0.5
 }
 
-// The area inside a dish that its water doesn't cover.
-pub fn Sink.air_in(self, index: Int) -> F64 {
-  puddle = @survey.puddles[index]
-  area(@dishes[index].outline.cavity) - wet_part(puddle.outline, puddle.surface).area
-}
+// The area inside a dish that neither its water nor a guest takes up. A guest's hollow is its own.
+pub fn Sink.air_in(self, index: Int) -> F64 { max(@survey.puddles[index].free_room(), 0.0) }
 
 // Advances by one tick.
 pub fn Sink.step(edit self) -> ignorable News {

@@ -18,7 +18,7 @@ pub data Standing {
   pool: Pool,
   // The innermost dish that it's in, however little of it is in there.
   host: Int?,
-  // The area of the air that's shut in under it.
+  // The area of the air that's shut in it, apart from any in its guests.
   trapped_air: F64,
 }
 
@@ -49,16 +49,36 @@ pub fn Standing.new(sink: Sink, index: Int) -> Standing {
     :afloat
   }
 
-  // A hung dish's mouth can be under water on its wet side, and open on the other.
-  is_shut = sink.mouth(index).is_under_water()
-    and dish.facing().y < 0.0
-    and sink.survey.partitions[index].is_empty()
   Standing {
     footing,
     pool,
     host: sink.survey.hosts[index].first(),
-    trapped_air: if is_shut { sink.air_in(index) } else { 0.0 },
+    trapped_air: trapped_air(sink, index),
   }
+}
+
+fn trapped_air(sink: Sink, index: Int) -> F64 {
+  is_trapped =
+    is_shut(sink, index) or sink.survey.hosts[index].any(host => is_shut_in(sink, index, host))
+  if not is_trapped { return 0.0 }
+
+  // The room that a guest has just left isn't air, though water has yet to fill it.
+  space = sink.air_in(index)
+  min(space, sink.dishes[index].air else space)
+}
+
+// A hung dish's mouth can be under water on its wet side, and open on the other.
+fn is_shut(sink: Sink, index: Int) -> Bool {
+  sink.mouth(index).is_under_water()
+    and sink.dishes[index].facing().y < 0.0
+    and sink.survey.partitions[index].is_empty()
+}
+
+// Whether a guest's air can get no further than its host's pocket, or the water round that.
+fn is_shut_in(sink: Sink, guest: Int, host: Int) -> Bool {
+  lip = sink.mouth(guest).upper_lip
+  is_shut(sink, host)
+    and (sink.survey.is_beside(host, guest, lip) or lip.y < sink.mouth(host).rim.outside)
 }
 
 // A corner can dig into its host's wall, so it's also wet if the water beside its own wall is over
