@@ -5,6 +5,7 @@ import ./dish { Dish }
 import ./hand { Grip }
 import ./helpers { carry, keel, run, sink_with }
 import ./placing { bring_in, set_down }
+import ./room { area_of }
 import ./scenes { Scene }
 import ./shapes { Kind }
 import ./sink { Sink }
@@ -48,6 +49,36 @@ test "a sunken dish that a bell is pushed over doesn't count as the bell's air" 
   expect has_air(sink, 1, before)
   hold_lip_at(edit sink, 0.0)
   expect has_air(sink, 1, after) and has_air(sink, 0, 0.0)
+}
+
+test "the air that a guest pushes out burps as it goes, and none does as the bell is lifted off" {
+  (guest, bell, pushed_out, left) = each(
+    (Kind.bowl, Kind.mixing_bowl, 82.0, 94.0),
+    (Kind.cup, Kind.pot, 47.0, 270.0),
+    (Kind.glass, Kind.pot, 73.0, 243.0),
+  )
+  var sink = held_over(guest, bell, each(0.0, 1.0))
+  burped_by_halfway = hold_lip_at(edit sink, 3.0)
+  expect 0.4 * pushed_out < burped_by_halfway < 0.9 * pushed_out
+  expect (burped_by_halfway + hold_lip_at(edit sink, 0.0)).is_near(pushed_out, 2.0)
+  expect hold_lip_at(edit sink, 11.0) < 0.1
+  expect sink.survey.hosts[0] == [] and has_air(sink, 1, left)
+  expect area_of(sink.water.in_dishes[1]).is_near(pushed_out, 2.0)
+}
+
+test "a bell that's pushed down to one side of a sunken dish keeps its air" {
+  var sink = held_over(:bowl, :mixing_bowl, 22.0)
+  for height in [7.0, 3.0, 0.0, 10.0] {
+    expect hold_lip_at(edit sink, height) < 0.1 and has_air(sink, 1, 176.0)
+  }
+}
+
+test "where water seals the mouth, the air that a guest squeezes comes back when it leaves" {
+  var sink = held_over(:bowl, :mixing_bowl, 0.0)
+  sink.fill(:dish(1), 20.0)
+  run(edit sink, 1.0)
+  expect hold_lip_at(edit sink, 0.0) < 0.1 and has_air(sink, 1, 176.0 - 20.0 - 82.0)
+  expect hold_lip_at(edit sink, 10.0) < 0.1 and has_air(sink, 1, 176.0 - 20.0)
 }
 
 test "the air in a cup that's afloat under a bell counts for the cup, and not for the bell" {

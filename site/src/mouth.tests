@@ -1,4 +1,5 @@
 import math { pi }
+import ./hand { Grip }
 import ./helpers { fullness, keel, run, sink_with, ticks_in }
 import ./pile_helpers { laid_out }
 import ./polygon { area }
@@ -57,6 +58,13 @@ test "a glass that's tilted under water burps, and takes in as much water as it 
   expect air > 10.0 and air.is_near(area_of(sink.water.in_dishes[0]), 1e-6)
   run(edit sink, 4.0)
   expect keel(sink.dishes[0]) < 0.1
+}
+
+test "a dry cup that's upright under water burps all of its air" {
+  var sink = sink_with([Dish(:cup, vec(0.0, 5.0))], depth: 22.0), air = 0.0
+  sink.grab(Grip { dish: 0, hold: :body })
+  for _ in 0..ticks_in(3.0) { air += sink.step().burps.sum(burp => burp.area) }
+  expect air.is_near(36.3, 0.1)
 }
 
 test "a cup that sinks into a drowned pot pushes its own volume out, and the level doesn't move" {
