@@ -86,3 +86,31 @@ test "the panels of a bell and its guest add up to the air that's there" {
   set_time_limit(120s)
   expect List.filled_by(300, seed => seed).filter(seed => miscount(seed) > 2.0) == []
 }
+
+// The air that's lost without a bubble, by the time that both dishes have been turned upright.
+fn unexplained_loss(seed: Int) -> F64 {
+  var rng = random.new(seed), sink = start_dive(edit rng)
+  var left = air_under_water(sink)
+  for is_down in [true, false, true, false] {
+    move_bell(edit sink, edit rng, is_down)
+    left -= run_deep(edit sink, between(edit rng, 0.2, 1.5))
+  }
+
+  sink.turn_hand(pi)
+  sink.move_hand(vec(0.0, 25.0))
+  left -= run_deep(edit sink, 1.5)
+  sink.grab(Grip { dish: 1, hold: :body })
+  sink.turn_hand(-sink.dishes[1].angle)
+  left -= run_deep(edit sink, 2.0)
+
+  // A guest that's put away takes its own air along, and any that it was squeezing comes back.
+  left -= sink.air_in(1)
+  sink.remove(1)
+  left -= run_deep(edit sink, 1.5)
+  left - air_under_water(sink)
+}
+
+test "all the air that goes under with a bell and its guest comes up as bubbles, and no more" {
+  set_time_limit(120s)
+  expect List.filled_by(300, seed => seed).filter(seed => unexplained_loss(seed).abs() > 2.0) == []
+}

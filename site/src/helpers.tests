@@ -11,13 +11,17 @@ pub fn run(edit sink: Sink, seconds: F64) {
 
 pub fn ticks_in(seconds: F64) -> Int { (seconds / tick).round().to_int_clamped() }
 
-// Keeps the water far over the dishes, though the overflow takes it away.
-pub fn run_deep(edit sink: Sink, seconds: F64) {
+// Keeps the water far over the dishes, though the overflow takes it away. Returns the area of the
+// air that set off for that surface, and not for a host's.
+pub fn run_deep(edit sink: Sink, seconds: F64) -> ignorable F64 {
+  var risen = 0.0
   for _ in 0..ticks_in(seconds) {
     lack = (80.0 - sink.survey.sink_level()) * 2.0 * room.side
     if lack > 0.0 { sink.fill(:sink, lack) }
-    sink.step()
+    risen += sink.step().burps.filter(burp => burp.surface > 70.0).sum(burp => burp.area)
   }
+
+  risen
 }
 
 // Moves the hand steadily and then waits a second. Returns the area of the air that burped.
