@@ -1,9 +1,11 @@
 // An overturned dish is pushed down over another, as a diving bell. Areas are in square
 // centimeters, of which a hundred hold a liter.
 import math { pi }
+import test_tabs { BrowserTab, wait }
 import ./dish { Dish }
 import ./hand { Grip }
 import ./helpers { carry, keel, run, sink_with }
+import ./page_helpers { blueness_at, chosen, open_page, point_to }
 import ./placing { bring_in, set_down }
 import ./room { area_of }
 import ./scenes { Scene }
@@ -91,5 +93,44 @@ test "the air in a cup that's afloat under a bell counts for the cup, and not fo
   // the pot's 3.16 L.
   hold_lip_at(edit sink, 15.5)
   expect has_air(sink, 0, 36.0) and Standing(sink, 0).footing == :afloat
-  expect has_air(sink, 1, 316.0 - (48.0 - 17.0))
+  expect has_air(sink, 1, 316.0 - (48.0 - 17.0) - area_of(sink.water.in_dishes[1]))
+}
+
+test "on the page, bubbles rise as the bell goes down, and its panel follows" with test_tabs {
+  set_time_limit(300s)
+  tab = open_page()
+  tab.click("Empty sink")
+  tab.click("Bowl")
+  tab.type("Faucet", "0")
+  tab.type("Tap", "100")
+  wait(21250ms)
+  tab.type("Tap", "0")
+  wait(2s)
+  expect chosen(tab)[..2] == ["Bowl", "Sunk in the sink"]
+
+  tab.click("Upside down")
+  tab.hover("Mixing bowl")
+  tab.pointer_down()
+  slide(tab, 32.0, 17.0)
+  expect chosen(tab)[2] == "0.00 L of water, 1.76 L of trapped air"
+  expect slide(tab, 17.0, 9.0)
+  tab.screenshot("bell")
+  slide(tab, 9.0, 6.0)
+  expect chosen(tab)[2] == "0.00 L of water, 0.94 L of trapped air"
+  wait(2s)
+  expect not slide(tab, 6.0, 17.0)
+  expect chosen(tab)[2] == "0.82 L of water, 0.94 L of trapped air"
+}
+
+// Drags slowly from one height to another, and returns whether any bubbles showed beside the bell.
+fn slide(tab: BrowserTab, from: F64, to: F64) -> ignorable Bool {
+  var has_bubbled = false
+  for step in 0..=40 {
+    point_to(tab, 0.0, from + (to - from) * F64(step) / 40.0)
+    wait(100ms)
+    plain = blueness_at(tab, 25.0, 18.0)
+    if [-11.0, 11.0].any(x => blueness_at(tab, x, 18.0) < plain - 20) { has_bubbled = true }
+  }
+
+  has_bubbled
 }

@@ -2,7 +2,6 @@
 // which way, is decided in rim.stet.
 import ./crossing { is_true_rim }
 import ./dish { Dish }
-import ./news { Burp }
 import ./openings { Opening }
 import ./polygon { contains }
 import ./rim { Flow, Rim }
@@ -75,8 +74,8 @@ fn Mouth.is_choked(self, dish: Dish, survey: Survey) -> Bool {
 pub fn Mouth.is_awash(self) -> Bool { @rim.outside > @rim.lower_lip }
 pub fn Mouth.is_under_water(self) -> Bool { @rim.outside > @rim.upper_lip }
 
-// Lets a tick's worth of water through. If that pushes air out under water, it returns the burp.
-pub fn Mouth.pass_water(self, dish: Dish, survey: Survey, edit water: Water) -> Burp? {
+// Lets a tick's worth of water through.
+pub fn Mouth.pass_water(self, dish: Dish, survey: Survey, edit water: Water) {
   claim water.in_dishes.size == old water.in_dishes.size
   claim water.from_tap == old water.from_tap and water.drained == old water.drained
   claim every index, amount in water.in_dishes {
@@ -88,18 +87,12 @@ pub fn Mouth.pass_water(self, dish: Dish, survey: Survey, edit water: Water) -> 
     }
   }
 
-  before = water.in_dishes[@dish]
   evening = @evening_area(dish, survey, water)
 
   // A wall that's slipping out has only this tick in which to press the water out on its own side.
   is_last_chance = survey.partitions[@dish].any(it => it.is_slipping)
   wanted = if is_last_chance { evening } else { min(@flow_rate(dish) * tick, 0.5 * evening) }
   water.cross_rim(@dish, @around, @rim, amount_of(wanted), @spout(dish))
-
-  // The air in an upright dish is only a dent in the surface, so it makes no bubbles.
-  gained = water.in_dishes[@dish] - before - @rim.shortfall
-  if gained <= 0 or not @is_under_water() or dish.facing().y > 0.7 { return none }
-  Burp { dish: @dish, point: @upper_lip, area: area_of(gained), surface: @rim.outside }
 }
 
 // The area that passes in a second, as over a weir. A mouth that faces down is open all across.

@@ -146,20 +146,19 @@ fn cross_rims(edit dishes: [Dish], edit water: Water, survey: Survey) -> List<Bu
   claim water.from_tap == old water.from_tap and water.drained == old water.drained
   claim has_crossed_fairly(old dishes, survey, old water.in_dishes, water.in_dishes)
 
-  var burps = List<Burp>(), passages = List<Passage>()
+  var passages = List<Passage>()
   for index in 0..dishes.size {
     invariant has_crossed_fairly(old dishes, survey, old water.in_dishes, water.in_dishes)
 
     mouth = Mouth(index, dishes[index], survey)
     proof flows_fairly(mouth.rim, survey, index, old dishes, mouth.around)
     held = water.in_dishes[index]
-    if mouth.pass_water(dishes[index], survey, edit water) is some(burp) { burps.push(burp) }
+    mouth.pass_water(dishes[index], survey, edit water)
     if mouth.is_awash() { dishes[index].calm_puddle() } else { dishes[index].slosh_puddle() }
-    passages.push(Passage { mouth, gained: water.in_dishes[index] - held })
+    passages.push(Passage { mouth, held, gained: water.in_dishes[index] - held })
   }
 
   count_air(edit dishes, passages, survey)
-  burps
 }
 
 spec fn has_crossed_fairly(

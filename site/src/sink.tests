@@ -46,7 +46,7 @@ fn check_rims(before: Sink, after: Sink, news: News) {
   var water = copy before.water
   for index, dish in before.dishes {
     earlier = copy water
-    _ = before.mouth(index).pass_water(dish, before.survey, edit water)
+    before.mouth(index).pass_water(dish, before.survey, edit water)
     check_crossing(before, index, earlier, water)
   }
 
