@@ -1,0 +1,43 @@
+// One dish is let go on the rim of another, in a shallow sink. They come to rest, and so do their
+// words.
+import math { pi }
+import ./helpers { run, sink_with, ticks_in }
+import ./placing { bring_in, set_down }
+import ./room
+import ./shapes { Kind }
+import ./sink { Sink }
+import ./standing { Standing }
+import ./vector { vec }
+
+// An overturned lid is let go just above a dish, with its middle at `x`, and left for 30 seconds.
+fn left_alone(liters: F64, kind: Kind, lid: Kind, x: F64) -> Sink {
+  var sink = sink_with([], depth: liters * 100.0 / 76.0)
+  sink.add(set_down(sink, kind, 0.0) else panic("an empty sink has room"))
+  run(edit sink, 4.0)
+  sink.add(bring_in(sink, lid, pi, vec(x, 0.0)) else panic("there's room for two"))
+  run(edit sink, 30.0)
+  sink
+}
+
+fn words_for(sink: Sink) -> List<Text> {
+  List.filled_by(sink.dishes.size, index => Standing(sink, index).describe(sink))
+}
+
+// Whether every word stays the same, no air burps, and no dish turns by a degree in all.
+fn stays_at_rest(take sink: Sink, seconds: F64) -> Bool {
+  words = words_for(sink)
+  var turned = List.filled(sink.dishes.size, 0.0), burped = 0.0
+  for _ in 0..ticks_in(seconds) {
+    burped += sink.step().burps.sum(burp => burp.area)
+    if words_for(sink) != words { return false }
+    for index, dish in sink.dishes { turned[index] += dish.spin.abs() * room.tick }
+  }
+
+  burped < 0.3 and turned.all(angle => angle < pi / 180.0)
+}
+
+test "a pot that's set off center on a bowl comes to rest, and so does the bowl" {
+  set_time_limit(120s)
+  sink = left_alone(0.5 * F64(each(10..=15)), :bowl, :pot, each(6.0, 7.0))
+  expect stays_at_rest(sink, 60.0)
+}
