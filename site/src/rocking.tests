@@ -1,6 +1,7 @@
 // One dish is let go on the rim of another, in a shallow sink. They come to rest, and so do their
 // words.
 import math { pi }
+import random
 import ./helpers { run, sink_with, ticks_in }
 import ./placing { bring_in, set_down }
 import ./room
@@ -40,4 +41,22 @@ test "a pot that's set off center on a bowl comes to rest, and so does the bowl"
   set_time_limit(120s)
   sink = left_alone(0.5 * F64(each(10..=15)), :bowl, :pot, each(6.0, 7.0))
   expect stays_at_rest(sink, 60.0)
+}
+
+// The lid's near lip comes down somewhere in the dish's mouth, and the water is about as deep as
+// the dish is tall.
+fn hooked(seed: Int) -> Sink {
+  var rng = random.new(seed)
+  (kind, lid) = (Kind.all[rng.below(6)], Kind.all[rng.below(6)])
+  (wall, lid_wall) = (kind.shape().outline.wall, lid.shape().outline.wall)
+  height = wall[0].y - wall[wall.size / 2].y
+  x = -lid_wall[0].x + (2.0 * rng.float() - 1.0) * wall[0].x
+  left_alone(0.76 * height * (0.7 + 0.8 * rng.float()), kind, lid, x)
+}
+
+test "any dish that's hooked over any other comes to rest, with the rim near the surface" {
+  set_time_limit(300s)
+  first = 100 * each(0..8)
+  seeds = List.filled_by(100, i => first + i)
+  expect seeds.filter(seed => not stays_at_rest(hooked(seed), 5.0)) == []
 }
