@@ -44,7 +44,9 @@ pub fn find_partitions(
       }
     }
 
-    standing = walls.filter(wall => not wall.is_drowned(index, earlier))
+    standing = walls.filter(
+      wall => not wall.is_drowned(index, earlier) and not wall.is_in_pocket(index, dishes, earlier)
+    )
     choose_sides(standing, index, dishes[index], area_of(water.in_dishes[index]), earlier)
   })
 }
@@ -110,6 +112,17 @@ fn within_mouth(dish: Dish, point: Vector) -> Vector {
 fn Partition.is_drowned(self, index: Int, survey: Survey) -> Bool {
   depth = @surface_outside(@top, index, survey).depth_of(@top)
   depth > if @wet_side is none { 0.0 } else { wall_radius }
+}
+
+// A wall that surfaces in a pocket of trapped air holds nothing back either, while the water
+// outside is at a lip of its dish. Were it to divide the pocket, the jolt would duck it again, and
+// the two dishes would rock for ever. But it does let down any water that the pocket holds up.
+fn Partition.is_in_pocket(self, index: Int, dishes: [Dish], survey: Survey) -> Bool {
+  if dishes[index].air is none or not survey.partitions[index].is_empty() { return false }
+  (left, right) = dishes[@owner].lips()
+  reach = @surface_outside(@top, index, survey).raised_by(wall_radius)
+  [left, right].any(lip => reach.depth_of(lip) > 0.0)
+    and reach.depth_of(@top) > survey.puddles[index].surface.depth_of(@top)
 }
 
 // The surface of the pool that's round both dishes, at a point on the wall.

@@ -51,7 +51,11 @@ fn hooked(seed: Int) -> Sink {
   (wall, lid_wall) = (kind.shape().outline.wall, lid.shape().outline.wall)
   height = wall[0].y - wall[wall.size / 2].y
   x = -lid_wall[0].x + (2.0 * rng.float() - 1.0) * wall[0].x
-  left_alone(0.76 * height * (0.7 + 0.8 * rng.float()), kind, lid, x)
+  var sink = left_alone(0.76 * height * (0.7 + 0.8 * rng.float()), kind, lid, x)
+
+  // A dish whose lip is barely under can take this much longer to be swamped.
+  run(edit sink, 15.0)
+  sink
 }
 
 test "any dish that's hooked over any other comes to rest, with the rim near the surface" {
