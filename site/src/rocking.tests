@@ -43,6 +43,12 @@ test "a pot that's set off center on a bowl comes to rest, and so does the bowl"
   expect stays_at_rest(sink, 60.0)
 }
 
+test "a dry dish that hangs on a rim stops swinging" {
+  (kind, lid, x) = each((Kind.mixing_bowl, Kind.cup, 11.0), (Kind.pot, Kind.mixing_bowl, 12.0))
+  sink = left_alone(1.0, kind, lid, x)
+  expect sink.survey.partitions[1].size == 1 and stays_at_rest(sink, 5.0)
+}
+
 // The lid's near lip comes down somewhere in the dish's mouth, and the water is about as deep as
 // the dish is tall.
 fn hooked(seed: Int) -> Sink {
