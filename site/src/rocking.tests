@@ -3,6 +3,7 @@
 import math { pi }
 import random
 import ./helpers { run, sink_with, ticks_in }
+import ./pile_helpers { pile }
 import ./placing { bring_in, set_down }
 import ./room
 import ./shapes { Kind }
@@ -69,4 +70,18 @@ test "any dish that's hooked over any other comes to rest, with the rim near the
   first = 100 * each(0..8)
   seeds = List.filled_by(100, i => first + i)
   expect seeds.filter(seed => not stays_at_rest(hooked(seed), 5.0)) == []
+}
+
+test "any dish that's balanced on any other's rim comes to rest, with no water to slow it" {
+  set_time_limit(120s)
+  (kind, lid) = (Kind.all[each(0..6)], Kind.all[each(0..6)])
+  x = -kind.shape().outline.wall[0].x + each(-1.0, -0.4, 0.0, 0.4)
+  expect stays_at_rest(left_alone(each(0.0, 1.0), kind, lid, x), 5.0)
+}
+
+// These were found among 4,000 piles. Each has a top-heavy stack, or a cup that hangs in the air.
+test "so does a pile that has nothing to slow it" {
+  var sink = pile(each(400, 1045, 1545, 3757))
+  run(edit sink, 10.0)
+  expect stays_at_rest(sink, 5.0)
 }
