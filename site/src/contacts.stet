@@ -24,6 +24,9 @@ const least_ledge = 0.1
 // A dish that all but floats keeps lifting off by less than this, so that still counts as touching.
 const hairbreadth = 0.005
 
+// How quickly a dish that's steadied loses its speed, for each second.
+const steadying = 2.0
+
 // A corner of one dish, and the edge of another that it's near. The sink is an `other` of none.
 data Touch { dish: Int, corner: Int, other: Int?, edge: Int }
 
@@ -67,6 +70,16 @@ pub fn Contacts.renew(edit self, edit dishes: [Dish]) {
 // Brings every contact closer to being met. It takes several rounds to meet them all.
 pub fn Contacts.relax(edit self, edit dishes: [Dish]) {
   for edit contact in @all { contact.relax(edit dishes) }
+}
+
+// Slows each dish that's against another. Friction can't slow one that turns on a single point, so
+// a dry cup on a rim, or a top-heavy stack, would otherwise rock for ever.
+pub fn Contacts.steady(self, edit dishes: [Dish]) {
+  for index in 0..dishes.size {
+    if not @is_against_dish(index) { continue }
+    dishes[index].velocity *= 1.0 - steadying * tick
+    dishes[index].spin *= 1.0 - steadying * tick
+  }
 }
 
 // Whether any wall would end the tick half sunk into another, at the speeds that the dishes have

@@ -9,7 +9,7 @@ import ./news { Burp, News }
 import ./partitions { find_partitions, without_dish }
 import ./plumbing { Plumbing, is_ticks_worth }
 import ./pockets { Passage, count_air }
-import ./room { amount_of }
+import ./room { amount_of, tick }
 import ./streams
 import ./survey { Survey, find_hosts, hosts_without, old_number }
 import ./vector { Vector }
@@ -18,6 +18,9 @@ import ./water { Flight, Microliters, Pool, Water }
 const solver_rounds = 12
 const most_extra_rounds = 100
 
+// Dishes tumble freely for this many seconds after any is handled, and are then steadied.
+const time_to_tumble = 10.0
+
 pub type Sink {
   pub readonly dishes: List<Dish> = [],
   pub readonly water: Water = Water(),
@@ -25,6 +28,7 @@ pub type Sink {
   pub plumbing: Plumbing = Plumbing(),
   pub readonly hand: Hand? = none,
   pub readonly contacts: Contacts = Contacts(),
+  seconds_alone: F64 = 0.0,
 }
   // Each dish has its own share of the water, and no share outlives its dish.
   claim @water.in_dishes.size == @dishes.size
@@ -38,6 +42,7 @@ pub fn Sink.add(edit self, take dish: Dish) {
   claim @water.from_tap == old @water.from_tap and @water.drained == old @water.drained
   claim @water.in_dishes == old @water.in_dishes + [0]
 
+  @seconds_alone = 0.0
   @dishes.push(dish)
   @water.add_dish()
   @survey = Survey(@dishes, @water, find_hosts(@dishes, @survey.hosts), @survey.partitions + [[]])
@@ -58,6 +63,7 @@ pub fn Sink.remove(edit self, index: Int) {
   }
 
   @hand = none
+  @seconds_alone = 0.0
   @contacts.remove_dish(index)
   @water.remove_dish(index, Flight { position: @survey.point_in_water(index) })
   @dishes.remove(index)
@@ -69,6 +75,7 @@ pub fn Sink.remove(edit self, index: Int) {
 pub fn Sink.fill(edit self, pool: Pool, size: F64) {
   require size > 0.0, @water.has(pool)
 
+  @seconds_alone = 0.0
   @water.run_tap(amount_of(size), Flight { position: Vector {} })
   @water.land(@water.falling.size - 1, pool)
   @survey = resurvey(@dishes, @water, @survey)
@@ -130,6 +137,8 @@ pub fn Sink.step(edit self) -> ignorable News {
   burps = cross_rims(edit @dishes, edit @water, @survey)
   @plumbing.step(edit @water, @survey.sink_level())
   splashes = streams.fall(edit @water, @dishes, @survey)
+  @seconds_alone = if @hand is none { @seconds_alone + tick } else { 0.0 }
+  if @seconds_alone > time_to_tumble { @contacts.steady(edit @dishes) }
   floating.apply_forces(edit @dishes, @survey, @water)
   move_dishes(edit @dishes, edit @contacts, edit @hand)
   @survey = resurvey(@dishes, @water, @survey)
