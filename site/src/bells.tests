@@ -4,7 +4,7 @@ import math { pi }
 import test_tabs { BrowserTab, wait }
 import ./dish { Dish }
 import ./hand { Grip }
-import ./helpers { carry, keel, run, sink_with }
+import ./helpers { carry, keel, run, sink_with, ticks_in }
 import ./page_helpers { blueness_at, chosen, open_page, point_to }
 import ./placing { bring_in, set_down }
 import ./room { area_of }
@@ -66,6 +66,16 @@ test "the air that a guest pushes out burps as it goes, and none does as the bel
   expect hold_lip_at(edit sink, 11.0) < 0.1
   expect sink.survey.hosts[0] == [] and has_air(sink, 1, left)
   expect area_of(sink.water.in_dishes[1]).is_near(pushed_out, 2.0)
+}
+
+test "the room that a guest leaves is never called air, however fast the bell is lifted" {
+  var sink = held_over(:bowl, :mixing_bowl, 0.0)
+  hold_lip_at(edit sink, 0.0)
+  sink.move_hand(vec(0.0, 17.0))
+  for _ in 0..ticks_in(1.0) {
+    sink.step()
+    expect has_air(sink, 1, 94.0)
+  }
 }
 
 test "a bell that's pushed down to one side of a sunken dish keeps its air" {

@@ -42,6 +42,11 @@ test "a pot that's set off center on a bowl comes to rest, and so does the bowl"
   set_time_limit(120s)
   sink = left_alone(0.5 * F64(each(10..=15)), :bowl, :pot, each(6.0, 7.0))
   expect stays_at_rest(sink, 60.0)
+
+  // In the shallower sinks, the bowl's right lip stands up in the pot's air.
+  is_lip_wet = sink.survey.puddles[1].surface.depth_of(sink.dishes[0].lips().1) > 0.0
+  bowl = if is_lip_wet { "Sunk in the pot" } else { "Resting in the pot" }
+  expect words_for(sink) == [bowl, "Resting in the sink"]
 }
 
 test "a dry dish that hangs on a rim stops swinging" {
