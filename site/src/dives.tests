@@ -114,3 +114,8 @@ test "all the air that goes under with a bell and its guest comes up as bubbles,
   set_time_limit(120s)
   expect List.filled_by(300, seed => seed).filter(seed => unexplained_loss(seed).abs() > 2.0) == []
 }
+
+// These were found among 2,000 dives.
+test "no air is lost when a guest's spill falls back into it, inside the bell" {
+  expect unexplained_loss(each(1256, 1301, 1701)).abs() < 2.0
+}
