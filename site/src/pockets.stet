@@ -3,7 +3,7 @@
 // so the dish draws in water for it.
 import ./dish { Dish }
 import ./mouth { Mouth }
-import ./news { Burp }
+import ./news { Burp, Splash }
 import ./room { amount_of, area_of }
 import ./survey { Survey }
 import ./water { Microliters, Pool }
@@ -47,12 +47,23 @@ pub fn count_air(edit dishes: [Dish], passages: [Passage], survey: Survey) -> Li
       })
     }
 
-    :dish(host) = mouth.around else continue
-    dishes[host].air = dishes[host].air.map(air => max(air + area, 0.0))
+    if mouth.around is :dish(host) { give_air(edit dishes[host], area) }
   }
 
   burps
 }
+
+// A drop that lands in an open guest puts air out of it, just as water that runs in does.
+pub fn count_splashes(edit dishes: [Dish], splashes: [Splash], survey: Survey) {
+  for splash in splashes {
+    :dish(guest) = splash.pool else continue
+    :dish(host) = survey.pool_beside(guest, splash.point) else continue
+    if dishes[guest].air is none { give_air(edit dishes[host], splash.area) }
+  }
+}
+
+// A dish that's open to the air keeps no count.
+fn give_air(edit dish: Dish, area: F64) { dish.air = dish.air.map(air => max(air + area, 0.0)) }
 
 // A drowned dish's level dips while it makes up a shortfall, but it has no air to give its guests.
 fn is_airless(pool: Pool, dishes: [Dish]) -> Bool {

@@ -8,7 +8,7 @@ import ./mouth { Mouth }
 import ./news { Burp, News }
 import ./partitions { find_partitions, without_dish }
 import ./plumbing { Plumbing, is_ticks_worth }
-import ./pockets { Passage, count_air }
+import ./pockets { Passage, count_air, count_splashes }
 import ./room { amount_of, tick }
 import ./streams
 import ./survey { Survey, find_hosts, hosts_without, old_number }
@@ -137,6 +137,7 @@ pub fn Sink.step(edit self) -> ignorable News {
   burps = cross_rims(edit @dishes, edit @water, @survey)
   @plumbing.step(edit @water, @survey.sink_level())
   splashes = streams.fall(edit @water, @dishes, @survey)
+  count_splashes(edit @dishes, splashes, @survey)
   @seconds_alone = if @hand is none { @seconds_alone + tick } else { 0.0 }
   if @seconds_alone > time_to_tumble { @contacts.steady(edit @dishes) }
   floating.apply_forces(edit @dishes, @survey, @water)
