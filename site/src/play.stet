@@ -1,26 +1,18 @@
 // The state of the page's one sink, and the things that a player can do to it.
 import ./checklist
 import ./dish { Dish }
-import ./feats { Judge }
-import ./froth { Froth }
 import ./hand { Grip }
+import ./instant { Instant, Move }
 import ./room { tick }
 import ./scenes { Scene }
 import ./sound
 import ./vector { Vector, vec }
 
-pub var sink = Scene.after_lunch.sink()
-pub var froth = Froth(@sink)
-var judge = Judge()
+var now = Instant(Scene.after_lunch.sink())
 
-// The dish that was touched last. If that one has gone, the newest takes its place.
-var last_touched = 0
-
-pub live chosen: Int? = if @sink.dishes.is_empty() {
-  none
-} else {
-  min(@last_touched, @sink.dishes.size - 1)
-}
+pub live sink = @now.sink
+pub live froth = @now.froth
+pub live chosen = @now.chosen()
 
 // Time that has passed, but that doesn't yet add up to a tick.
 var spare_seconds = 0.0
@@ -29,48 +21,35 @@ pub fn advance(seconds: F64) {
   @spare_seconds += seconds
   while @spare_seconds >= tick {
     @spare_seconds -= tick
-    news = @sink.step()
-    sound.hear(news, @froth.step(@sink, news))
-    for feat in @judge.watch(@sink, news) { checklist.award(feat) }
+    outcome = @now.step()
+    sound.hear(outcome.news, outcome.burst)
+    for feat in outcome.feats { checklist.award(feat) }
   }
 }
 
-pub fn start(scene: Scene) {
-  @sink = scene.sink()
-  @froth = Froth(@sink)
-  @judge = Judge()
-  @last_touched = 0
-}
+fn make(move: Move) { @now.make(move) }
 
-pub fn set_tap(percent: Int) { @sink.plumbing.tap = percent.clamp(0, 100) }
+pub fn start(scene: Scene) { make(:start(scene)) }
+pub fn set_tap(percent: Int) { make(:set_tap(percent.clamp(0, 100))) }
 
 pub fn toggle_tap() {
   set_tap(if @sink.plumbing.tap == 0 { 50 } else { 0 })
 }
 
-pub fn swing_faucet(x: F64) { @sink.plumbing.swing_to(x) }
-pub fn toggle_plug() { @sink.plumbing.is_plugged = not @sink.plumbing.is_plugged }
-
-pub fn add(dish: Dish) {
-  @sink.add(dish)
-  @last_touched = @sink.hand?.grip.dish else (@sink.dishes.size - 1)
-}
-
-pub fn grab(grip: Grip) {
-  @sink.grab(grip)
-  @last_touched = grip.dish
-}
-
-pub fn move_hand(target: Vector) { @sink.move_hand(target) }
-pub fn turn_hand(angle: F64) { @sink.turn_hand(angle) }
-pub fn let_go() { @sink.let_go() }
+pub fn swing_faucet(x: F64) { make(:swing_faucet(x)) }
+pub fn toggle_plug() { make(:toggle_plug) }
+pub fn add(dish: Dish) { make(:add(dish)) }
+pub fn grab(grip: Grip) { make(:grab(grip)) }
+pub fn move_hand(target: Vector) { make(:move_hand(target)) }
+pub fn turn_hand(angle: F64) { make(:turn_hand(angle)) }
+pub fn let_go() { make(:let_go) }
 
 pub fn choose_next() {
-  if @chosen is some(index) { @last_touched = (index + 1) % @sink.dishes.size }
+  if @chosen is some(index) { make(:choose((index + 1) % @sink.dishes.size)) }
 }
 
 pub fn remove_chosen() {
-  if @chosen is some(index) { @sink.remove(index) }
+  if @chosen is some(index) { make(:remove(index)) }
 }
 
 // Takes the chosen dish by its body, where it is, unless it's held that way already.

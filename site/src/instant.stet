@@ -1,0 +1,68 @@
+// All that there is to one moment of play. It changes only by a tick or by one of the player's
+// moves, so the same ticks and moves always lead to the same moment.
+import ./dish { Dish }
+import ./feats { Feat, Judge }
+import ./froth { Froth }
+import ./hand { Grip }
+import ./news { News }
+import ./plumbing { Opening }
+import ./scenes { Scene }
+import ./sink { Sink }
+import ./vector { Vector }
+
+pub type Move =
+  | start(Scene)
+  | set_tap(Opening)
+  | swing_faucet(F64)
+  | toggle_plug
+  | add(Dish)
+  | remove(Int)
+  | grab(Grip)
+  | move_hand(Vector)
+  | turn_hand(F64)
+  | let_go
+  | choose(Int)
+
+pub type Instant {
+  pub readonly sink: Sink,
+  pub readonly froth: Froth,
+  judge: Judge = Judge(),
+  // The dish that was touched last. If that one has gone, the newest takes its place.
+  pub readonly last_touched: Int = 0,
+}
+
+// What a tick brought. `burst` has the radius of each bubble that burst.
+pub data Outcome { news: News, burst: List<F64>, feats: List<Feat> }
+
+pub fn Instant.new(take sink: Sink) -> Instant { Instant { froth: Froth(sink), sink } }
+
+pub fn Instant.chosen(self) -> Int? {
+  if @sink.dishes.is_empty() { none } else { min(@last_touched, @sink.dishes.size - 1) }
+}
+
+pub fn Instant.step(edit self) -> ignorable Outcome {
+  news = @sink.step()
+  Outcome { burst: @froth.step(@sink, news), feats: @judge.watch(@sink, news), news }
+}
+
+pub fn Instant.make(edit self, move: Move) {
+  match move {
+    :start(scene) => self = Instant(scene.sink())
+    :set_tap(opening) => @sink.plumbing.tap = opening
+    :swing_faucet(x) => @sink.plumbing.swing_to(x)
+    :toggle_plug => @sink.plumbing.is_plugged = not @sink.plumbing.is_plugged
+    :add(dish) => {
+      @sink.add(dish)
+      @last_touched = @sink.hand?.grip.dish else (@sink.dishes.size - 1)
+    }
+    :remove(index) => @sink.remove(index)
+    :grab(grip) => {
+      @sink.grab(grip)
+      @last_touched = grip.dish
+    }
+    :move_hand(target) => @sink.move_hand(target)
+    :turn_hand(angle) => @sink.turn_hand(angle)
+    :let_go => @sink.let_go()
+    :choose(index) => @last_touched = index
+  }
+}
