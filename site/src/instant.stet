@@ -23,10 +23,14 @@ pub type Move =
   | let_go
   | choose(Int)
 
+// Whether a move ends a pause. The others only choose a dish, or work a hand that's already holding
+// one.
+pub fn Move.plays_on(self) -> Bool { self is not :move_hand(_) | :turn_hand(_) | :let_go | :choose(_) }
+
 pub type Instant {
   pub readonly sink: Sink,
   pub readonly froth: Froth,
-  judge: Judge = Judge(),
+  pub readonly judge: Judge = Judge(),
   // The dish that was touched last. If that one has gone, the newest takes its place.
   pub readonly last_touched: Int = 0,
 }
