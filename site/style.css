@@ -18,7 +18,7 @@ body {
 /* The picture is as wide as it can be while everything above and below it still fits the window. */
 main {
   display: grid;
-  grid-template-columns: minmax(0, max(36rem, (100dvh - 16rem) * 100 / 64)) 19rem;
+  grid-template-columns: minmax(0, max(36rem, (100dvh - 18rem) * 100 / 64)) 19rem;
   justify-content: center;
   gap: 0.75rem 1.25rem;
   padding: 0.9rem 1.25rem;
@@ -105,6 +105,7 @@ aside {
 
 .stage {
   position: relative;
+  container-type: inline-size;
   aspect-ratio: 100 / 64;
   overflow: hidden;
   border-radius: 14px;
@@ -125,6 +126,37 @@ aside {
 
 #sink.can-grab { cursor: grab }
 #sink.is-grabbing { cursor: grabbing }
+
+.stage.paused {
+  outline: 3px solid #e8863f;
+}
+
+/* It's on the cupboard under the sink, where no dish can be. */
+.stage .sign {
+  position: absolute;
+  top: 94.5%;
+  left: 29%;
+  translate: -50% -50%;
+  padding: 0.1em 0.9em;
+  border-radius: 1em;
+  background: #f4a261;
+  color: #1c3338;
+  font-size: clamp(0.75rem, 2.4cqw, 1.4rem);
+  font-weight: 700;
+  line-height: 1.3;
+  letter-spacing: 0.06em;
+  pointer-events: none;
+}
+
+.time-bar {
+  display: flex;
+  align-items: center;
+  gap: 0.5rem 1rem;
+}
+
+.time-bar .pause {
+  min-width: 6rem;
+}
 
 .hint {
   margin: 0;

@@ -10,8 +10,9 @@ import ./rack { Rack }
 import ./scenes { Scene }
 import ./sink
 import ./sound { SoundButton }
-import ./stage { Stage }
+import ./stage { Hint, Stage }
 import ./taps { Taps }
+import ./time_bar { TimeBar }
 import ./water
 
 // Whatever the player does, water comes only from the tap or with a new scene, and goes only by the
@@ -43,6 +44,8 @@ view Page() {
     <div class="counter">
       <Rack/>
       <Stage/>
+      <TimeBar/>
+      <Hint/>
       <Taps/>
     </div>
     <aside>

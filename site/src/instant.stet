@@ -25,7 +25,9 @@ pub type Move =
 
 // Whether a move ends a pause. The others only choose a dish, or work a hand that's already holding
 // one.
-pub fn Move.plays_on(self) -> Bool { self is not :move_hand(_) | :turn_hand(_) | :let_go | :choose(_) }
+pub fn Move.plays_on(self) -> Bool {
+  self is not :move_hand(_) | :turn_hand(_) | :let_go | :choose(_)
+}
 
 pub type Instant {
   pub readonly sink: Sink,

@@ -5,8 +5,9 @@ import ./commands { Command }
 import ./play
 import ./rack
 import ./shapes { Kind }
+import ./time_bar
 
-type Stroke = drop(Kind) | flip_rack | dish(Command) | tap | swing(F64) | plug | help
+type Stroke = drop(Kind) | flip_rack | dish(Command) | tap | swing(F64) | plug | pause | help
 
 fn key(keys: Keys, label: Str, id: Stroke) -> shortcuts.Command<Stroke> {
   shortcuts.Command { id, label, keys }
@@ -28,6 +29,7 @@ const always: List<shortcuts.Command<Stroke>> = [
   key("a", "Swing the faucet left", :swing(-2.0)),
   key("d", "Swing the faucet right", :swing(2.0)),
   key("p", "Pull or replace the plug", :plug),
+  key("k", "Pause, or play on", :pause),
   key("?", "Show this help", :help),
   dish_key("n", :next_dish),
   dish_key("z", :press_left),
@@ -63,6 +65,7 @@ pub fn press(event: KeyEvent) {
     :tap => play.toggle_tap()
     :swing(distance) => play.swing_faucet(play.sink.plumbing.aim + distance)
     :plug => play.toggle_plug()
+    :pause => time_bar.toggle_pause()
     :help => @shows_help = true
   }
 }
@@ -89,6 +92,9 @@ pub view Help() {
           <b>"Press"</b> " a rim by holding still on it. The longer you hold, the deeper it goes."
         </li>
         <li><b>"Swing"</b> " the faucet, lift its lever, or click the plug."</li>
+        <li>
+          <b>"Pause"</b> " to take a look. Press Play to go on, or just do something to the sink."
+        </li>
       </ul>
       <shortcuts.Sheet commands={every_key}/>
       <footer>

@@ -55,3 +55,18 @@ pub fn liters(tab: BrowserTab) -> Liters {
   [sink, dishes, falling, drain, tap] = figures else panic("the ledger has five figures")
   Liters { sink, dishes, falling, drain, tap }
 }
+
+// The panel of every dish, starting with the chosen one.
+pub fn panels(tab: BrowserTab) -> List<List<Text>> {
+  List.filled_by(dish_count(tab), _ => {
+    panel = chosen(tab)
+    tab.click("Next dish")
+    panel
+  })
+}
+
+pub fn is_paused(tab: BrowserTab) -> Bool {
+  expect tab.is_visible("Paused") == tab.is_visible("Play")
+  expect tab.is_visible("Pause") != tab.is_visible("Play")
+  tab.is_visible("Paused")
+}

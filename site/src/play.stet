@@ -6,28 +6,38 @@ import ./instant { Instant, Move }
 import ./room { tick }
 import ./scenes { Scene }
 import ./sound
+import ./timeline { Timeline }
 import ./vector { Vector, vec }
 
-var now = Instant(Scene.after_lunch.sink())
+var timeline = Timeline(Instant(Scene.after_lunch.sink()), false)
 
-pub live sink = @now.sink
-pub live froth = @now.froth
-pub live chosen = @now.chosen()
+pub live sink = @timeline.shown.sink
+pub live froth = @timeline.shown.froth
+pub live chosen = @timeline.shown.chosen()
+pub live is_paused = @timeline.is_paused
 
 // Time that has passed, but that doesn't yet add up to a tick.
 var spare_seconds = 0.0
 
 pub fn advance(seconds: F64) {
+  if @is_paused { return }
   @spare_seconds += seconds
   while @spare_seconds >= tick {
     @spare_seconds -= tick
-    outcome = @now.step()
+    outcome = @timeline.step() else return
     sound.hear(outcome.news, outcome.burst)
     for feat in outcome.feats { checklist.award(feat) }
   }
 }
 
-fn make(move: Move) { @now.make(move) }
+pub fn pause() {
+  @timeline.pause()
+  sound.hush()
+}
+
+pub fn play_on() { @timeline.play_on() }
+
+fn make(move: Move) { @timeline.make(move) }
 
 pub fn start(scene: Scene) { make(:start(scene)) }
 pub fn set_tap(percent: Int) { make(:set_tap(percent.clamp(0, 100))) }

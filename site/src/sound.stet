@@ -21,6 +21,11 @@ var splashing = 0.0
 fn toggle() {
   if @speaker is none and window.supports("AudioContext") { @speaker = new_speaker() }
   @is_on = not @is_on
+  hush()
+}
+
+// Stops the hiss. A note dies away by itself, within a quarter of a second.
+pub fn hush() {
   @splashing = 0.0
   if @speaker is some(it) {
     it.rush.gain.set_target_at_time(0.0, it.context.current_time, 0.02)

@@ -44,7 +44,7 @@ fn animate(canvas: HTMLCanvasElement) {
 }
 
 pub view Stage() {
-  <div class="stage">
+  <div class="stage" class.paused={play.is_paused}>
     <canvas aria-hidden="true" on.mount={await keep_backdrop(element)}></canvas>
     <canvas
       id="sink"
@@ -60,6 +60,10 @@ pub view Stage() {
       on.pointerleave={pointer.leave()}
       on.wheel={pointer.scroll(event)}
     ></canvas>
+    <div role="status">
+      if play.is_paused { <span class="sign">"Paused"</span> }
+    </div>
   </div>
-  <p class="hint">{targets.hint(pointer.target)}</p>
 }
+
+pub view Hint() { <p class="hint">{targets.hint(pointer.target)}</p> }
