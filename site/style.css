@@ -158,6 +158,11 @@ aside {
   min-width: 6rem;
 }
 
+.time-bar .how-far {
+  min-width: 8.5em;
+  font-variant-numeric: tabular-nums;
+}
+
 .hint {
   margin: 0;
   color: var(--muted-foreground);
@@ -171,14 +176,16 @@ aside {
   gap: 0.5rem 1.5rem;
 }
 
-.taps label {
+.taps label,
+.time-bar label {
   display: flex;
   flex: 1 1 9rem;
   align-items: center;
   gap: 0.6rem;
 }
 
-.taps input {
+.taps input,
+.time-bar input {
   flex: 1;
   min-width: 0;
 }

@@ -7,7 +7,16 @@ import ./rack
 import ./shapes { Kind }
 import ./time_bar
 
-type Stroke = drop(Kind) | flip_rack | dish(Command) | tap | swing(F64) | plug | pause | help
+type Stroke =
+  | drop(Kind)
+  | flip_rack
+  | dish(Command)
+  | tap
+  | swing(F64)
+  | plug
+  | pause
+  | wind(tenths: Int)
+  | help
 
 fn key(keys: Keys, label: Str, id: Stroke) -> shortcuts.Command<Stroke> {
   shortcuts.Command { id, label, keys }
@@ -30,6 +39,8 @@ const always: List<shortcuts.Command<Stroke>> = [
   key("d", "Swing the faucet right", :swing(2.0)),
   key("p", "Pull or replace the plug", :plug),
   key("k", "Pause, or play on", :pause),
+  key("j", "Go back a second", :wind(10)),
+  key("l", "Go forward a second", :wind(-10)),
   key("?", "Show this help", :help),
   dish_key("n", :next_dish),
   dish_key("z", :press_left),
@@ -66,6 +77,7 @@ pub fn press(event: KeyEvent) {
     :swing(distance) => play.swing_faucet(play.sink.plumbing.aim + distance)
     :plug => play.toggle_plug()
     :pause => time_bar.toggle_pause()
+    :wind(tenths) => time_bar.wind_to(play.tenths_back + tenths)
     :help => @shows_help = true
   }
 }
@@ -73,8 +85,8 @@ pub fn press(event: KeyEvent) {
 // Whether a key goes on acting while it's held down.
 table repeats(stroke: Stroke) -> Bool {
   :dish(:next_dish | :pick_up | :turn_over | :put_away) => false
-  :dish(_) or :swing(_) => true
-  else                  => false
+  :dish(_) or :swing(_) or :wind(_) => true
+  else                              => false
 }
 
 pub view Help() {
@@ -95,6 +107,7 @@ pub view Help() {
         <li>
           <b>"Pause"</b> " to take a look. Press Play to go on, or just do something to the sink."
         </li>
+        <li><b>"Wind back"</b> " up to a minute with the Time slider, even past a Start over."</li>
       </ul>
       <shortcuts.Sheet commands={every_key}/>
       <footer>

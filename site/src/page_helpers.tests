@@ -1,4 +1,4 @@
-import test_tabs { BrowserTab, css, open_tab }
+import test_tabs { BrowserTab, css, open_tab, wait }
 
 // Frames are slow to draw in a test, and the simulation runs the same at any rate.
 pub fn open_page() -> BrowserTab {
@@ -69,4 +69,12 @@ pub fn is_paused(tab: BrowserTab) -> Bool {
   expect tab.is_visible("Paused") == tab.is_visible("Play")
   expect tab.is_visible("Pause") != tab.is_visible("Play")
   tab.is_visible("Paused")
+}
+
+// Holds the first scene's bowl by its rim until it sinks, which takes 3 seconds, and waits 3 more.
+pub fn swamp_bowl(tab: BrowserTab) {
+  press_at(tab, 12.7, 22.0)
+  wait(3s)
+  tab.pointer_up()
+  wait(3s)
 }

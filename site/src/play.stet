@@ -15,6 +15,8 @@ pub live sink = @timeline.shown.sink
 pub live froth = @timeline.shown.froth
 pub live chosen = @timeline.shown.chosen()
 pub live is_paused = @timeline.is_paused
+pub live tenths_back = @timeline.tenths_back
+pub live reach = @timeline.reach()
 
 // Time that has passed, but that doesn't yet add up to a tick.
 var spare_seconds = 0.0
@@ -32,6 +34,11 @@ pub fn advance(seconds: F64) {
 
 pub fn pause() {
   @timeline.pause()
+  sound.hush()
+}
+
+pub fn wind_to(tenths: Int) {
+  @timeline.wind_to(tenths)
   sound.hush()
 }
 

@@ -1,6 +1,7 @@
 import test_tabs { BrowserTab, css, wait }
 import ./page_helpers {
   canvas, chosen, is_paused, is_water_at, liters, open_page, panels, pixels, point_to, press_at,
+  dish_count, swamp_bowl,
 }
 
 with test_tabs
@@ -14,6 +15,8 @@ fn paused_stream() -> BrowserTab {
   tab.click("Pause")
   tab
 }
+
+fn how_far(tab: BrowserTab) -> Text { tab.texts(css(".how-far")).join("") }
 
 test "a paused stream hangs in the air" {
   set_time_limit(120s)
@@ -80,4 +83,125 @@ test "doing anything to the sink ends a pause" {
   tab.press("k")
   press_at(tab, 5.5, 19.0)
   expect not is_paused(tab) and chosen(tab)[..2] == ["Bowl", "In your hand"]
+}
+
+test "J and L go to and fro, and the later moments are forgotten once play goes on" {
+  set_time_limit(120s)
+  tab = paused_stream()
+  latest = liters(tab)
+  for _ in 0..5 { tab.press("j") }
+  expect how_far(tab) == "5 seconds back"
+    and tab.value("Time") == "-5"
+    and tab.value("Tap") == "100"
+  expect liters(tab).tap.is_near(latest.tap - 4.0, 0.001)
+  for _ in 0..6 { tab.press("l") }
+  expect how_far(tab) == "Now" and liters(tab) == latest
+  for _ in 0..3 { tab.press("j") }
+  poured = liters(tab).tap
+  expect poured.is_near(5.6, 0.1)
+
+  tab.type("Tap", "0")
+  wait(1s)
+  expect not is_paused(tab) and how_far(tab) == "Now" and liters(tab).sink == poured
+
+  // The focus is still on the tap's slider.
+  tab.press("l")
+  expect is_paused(tab) and how_far(tab) == "Now" and liters(tab).sink == poured
+  for _ in 0..2 { tab.press("j") }
+  expect tab.value("Tap") == "100"
+  for _ in 0..7 {
+    tab.press("j")
+    expect liters(tab).tap < poured or dish_count(tab) == 4
+  }
+
+  // That's the far end, where the page began.
+  expect dish_count(tab) == 4 and tab.value("Time") == tab.attribute("Time", "min")
+}
+
+test "water that went down the drain is wound back up it" {
+  set_time_limit(120s)
+  tab = paused_stream()
+  tab.type("Tap", "0")
+  wait(5s)
+  filled = liters(tab)
+  tab.click("Pull the plug")
+  wait(15s)
+  expect liters(tab).drain == filled.tap
+  tab.type("Time", "-17")
+  expect is_paused(tab) and tab.is_visible("Pull the plug") and is_water_at(tab, 20.0, 9.0)
+  expect liters(tab) == filled and filled.sink.is_near(8.0, 0.1) and filled.drain == 0.0
+  tab.click("Play")
+  wait(1m)
+  expect liters(tab) == filled
+}
+
+test "low tide is wound back and played again, and the slider reaches back a minute" {
+  set_time_limit(180s)
+  tab = open_page()
+  tab.click("Low tide")
+  wait(30s)
+  tab.click("Pause")
+  (figures, words) = (liters(tab), panels(tab))
+  expect figures.tap.is_near(9.6, 0.1)
+  expect words.map(panel => panel[1])
+    == ["Afloat in the sink", "Resting in the pan", "Afloat in the sink", "Afloat in the sink"]
+
+  tab.type("Time", "-20")
+  expect liters(tab).tap.is_near(figures.tap - 6.4, 0.001)
+  tab.click("Play")
+  wait(20s)
+  tab.click("Pause")
+  expect liters(tab) == figures and panels(tab) == words
+
+  tab.click("Play")
+  wait(1m)
+  tab.press_in("Time", "home")
+  tab.press("j")
+  expect how_far(tab) == "60 seconds back" and tab.value("Time") == "-60"
+  tab.press("right")
+  expect how_far(tab) == "59.9 seconds back"
+  tab.press("l")
+  expect tab.value("Time") == "-58.9"
+}
+
+test "a swamped bowl is wound back past a start over, and its feat stays won" {
+  set_time_limit(120s)
+  tab = open_page()
+  tab.type("Tap", "0")
+  wait(2s)
+  swamp_bowl(tab)
+  expect chosen(tab) == ["Bowl", "Sunk in the sink", "0.69 L of water"] and tab.is_visible("1 of 8")
+  tab.click("Empty sink")
+  wait(1s)
+
+  tab.type("Time", "-7.5")
+  dishes = panels(tab)
+  expect dishes.size == 4 and dishes[0] == ["Pot", "Afloat in the sink", "1.50 L of water"]
+  expect dishes[2] == ["Bowl", "Afloat in the sink", "0.12 L of water"]
+  expect tab.texts(css(".checklist .done b")) == ["Abandon ship (done)"]
+
+  // The bowl is chosen from the moment that it's pressed.
+  for _ in 0..10 {
+    if chosen(tab)[0] == "Pot" { tab.press_in("Time", "right") }
+  }
+
+  tab.press("right")
+  tab.click("Play")
+  expect chosen(tab)[..2] == ["Bowl", "Afloat in the sink"]
+  wait(5s)
+  expect chosen(tab) == ["Bowl", "Afloat in the sink", "0.12 L of water"]
+}
+
+test "winding in the middle of a drag leaves the pointer with nothing" {
+  tab = open_page()
+  tab.click("Empty sink")
+  wait(1500ms)
+  tab.click("After lunch")
+  press_at(tab, 5.5, 19.0)
+  point_to(tab, 8.0, 30.0)
+  tab.press("j")
+  point_to(tab, 8.0, 40.0)
+  tab.press("q")
+  tab.pointer_up()
+  expect is_paused(tab) and how_far(tab) == "1 second back" and dish_count(tab) == 0
 }
