@@ -45,6 +45,36 @@ pub type Contacts { all: List<Contact> = [] }
 
 pub fn Contacts.new() -> Contacts { Contacts {} }
 
+// A corner that touched an edge in the last tick, with its pressure and rub if it was pressed there.
+pub data SavedContact { dish: Int, corner: Int, other: Int?, edge: Int, impulses: (F64, F64)? }
+
+pub fn Contacts.saved(self) -> List<SavedContact> {
+  @all.filter(it => it.is_touching()).map(it => {
+    Touch { dish, corner, other, edge } = it.touch
+    impulses: (F64, F64)? = if it.pressure > 0.0 { (it.pressure, it.rub) } else { none }
+    SavedContact { dish, corner, other, edge, impulses }
+  })
+}
+
+// No dish is fast enough to press across a gap this wide.
+const widest_gap = 6.0
+
+// The last tick's contacts, which were found before the dishes moved. There are none if one that
+// was saved isn't there, or was saved twice.
+pub fn Contacts.restored(saved: [SavedContact], dishes: [Dish]) -> Contacts? {
+  earlier =
+    dishes.map(it => Dish(it.kind, it.position - it.velocity * tick, it.angle - it.spin * tick))
+  var unmatched = Map.of(find_contacts(earlier, widest_gap), it => (it.touch, it))
+  var all = List<Contact>()
+  for SavedContact { dish, corner, other, edge, impulses } in saved {
+    found = try unmatched.swap_remove(Touch { dish, corner, other, edge })
+    (pressure, rub) = impulses else (0.0, 0.0)
+    all.push(Contact { ..found, pressure, rub })
+  }
+
+  Contacts { all }
+}
+
 // Forgets a dish that has been put away, and gives the later ones their new numbers.
 pub fn Contacts.remove_dish(edit self, gone: Int) {
   @all.retain(it => it.touch.dish != gone and it.touch.other != gone)
@@ -57,7 +87,7 @@ pub fn Contacts.remove_dish(edit self, gone: Int) {
 // Finds the contacts for the next tick, and applies the impulses of those that have lasted.
 pub fn Contacts.renew(edit self, edit dishes: [Dish]) {
   earlier = Map.of(@all.filter(it => it.pressure > 0.0), it => (it.touch, (it.pressure, it.rub)))
-  @all = find_contacts(dishes)
+  @all = find_contacts(dishes, margin_for(dishes))
   for edit contact in @all {
     (pressure, rub) = earlier.get(contact.touch) else continue
     contact.pressure = pressure
@@ -130,10 +160,13 @@ fn Contact.is_touching(self) -> Bool { @pressure > 0.0 or @gap < hairbreadth }
 
 fn Contact.impulse(self) -> Vector { @normal * @pressure + @normal.left() * @rub }
 
-fn find_contacts(dishes: [Dish]) -> List<Contact> {
-  // Any dish might be knocked to the speed of the fastest, in the course of the tick.
+// Any dish might be knocked to the speed of the fastest, in the course of the tick.
+fn margin_for(dishes: [Dish]) -> F64 {
   fastest = dishes.map(it => it.velocity.length() + it.spin.abs() * it.reach()).max() else 0.0
-  margin = 0.4 + 1.5 * fastest * tick
+  0.4 + 1.5 * fastest * tick
+}
+
+fn find_contacts(dishes: [Dish], margin: F64) -> List<Contact> {
   edges = dishes.map(dish => dish.outline.edges())
   var found = List<Contact>()
   for index, dish in dishes {

@@ -44,6 +44,31 @@ pub fn Dish.new(kind: Kind, position: Vector, angle: F64 = 0.0) -> Dish {
   }
 }
 
+// All of a dish that can't be worked out again.
+pub data SavedDish {
+  kind: Kind,
+  position: Vector,
+  angle: F64,
+  air: F64?,
+  slosh: F64,
+  slosh_rate: F64,
+  velocity: Vector,
+  spin: F64,
+  jolt: Vector,
+}
+
+pub fn Dish.saved(self) -> SavedDish {
+  Dish { kind, position, angle, air, slosh, slosh_rate, velocity, spin, jolt, .. } = self
+  SavedDish { kind, position, angle, air, slosh, slosh_rate, velocity, spin, jolt }
+}
+
+// Each tick sets its mass and inertia before using them.
+pub fn SavedDish.restored(self) -> Dish {
+  SavedDish { kind, position, angle, air, slosh, slosh_rate, velocity, spin, jolt } = self
+  placed = Dish(kind, position, angle)
+  Dish { ..placed, air, slosh, slosh_rate, velocity, spin, jolt, earlier_velocity: velocity }
+}
+
 pub fn Dish.reach(self) -> F64 { @kind.shape().reach }
 
 pub fn Dish.is_near(self, other: Dish, margin: F64 = 0.0) -> Bool {

@@ -92,9 +92,12 @@ fn rising_wall(dish: Dish, other: Dish, is_left: Bool) -> (Vector, Vector)? {
 // A wall can leave the mouth while it still holds water up. It then stays for one more tick, flat
 // against the mouth, which presses that water out on its own side.
 fn Partition.slipping_from(self, dish: Dish) -> Partition? {
+  @slipping_at(within_mouth(dish, @top), dish)
+}
+
+fn Partition.slipping_at(self, foot: Vector, dish: Dish) -> Partition? {
   (left, right) = dish.lips()
   up_the_mouth = (if left.y < right.y { right - left } else { left - right }).unit()
-  foot = within_mouth(dish, @top)
   top = foot + up_the_mouth * 0.1 - dish.facing() * 1e-6
   last = Partition { ..self, foot, top, is_slipping: true }
   if not @is_slipping and @wet_side == last.side_of(foot + dish.facing()) { last } else { none }
@@ -227,4 +230,51 @@ pub fn without_dish(take partitions: List<List<Partition>>, gone: Int) -> List<L
   }
 
   partitions
+}
+
+// A wall's ends can be found again, unless it has just slipped out of the mouth of `dish`.
+pub data SavedWall { dish: Int, owner: Int, is_left: Bool, wet_side: Side?, slipped_at: Vector? }
+
+pub fn saved_walls(partitions: [List<Partition>]) -> List<SavedWall> {
+  var saved = List<SavedWall>()
+  for dish, walls in partitions {
+    for Partition { owner, is_left, foot, wet_side, is_slipping, .. } in walls {
+      slipped_at: Vector? = if is_slipping { foot } else { none }
+      saved.push(SavedWall { dish, owner, is_left, wet_side, slipped_at })
+    }
+  }
+
+  saved
+}
+
+// There are none if a wall that was saved isn't there, or was saved twice.
+pub fn restored_partitions(saved: [SavedWall], dishes: [Dish]) -> List<List<Partition>>? {
+  var partitions = List.filled(dishes.size, List<Partition>())
+  for wall in saved {
+    partition = try wall.restored(try dishes.get(wall.dish), try dishes.get(wall.owner))
+    edit others = partitions[wall.dish]
+    clashes = others.any(it => {
+      it.is_slipping
+        or partition.is_slipping
+        or (it.owner, it.is_left) == (wall.owner, wall.is_left)
+    })
+
+    if clashes or wall.owner == wall.dish { return none }
+    others.push(partition)
+  }
+
+  partitions
+}
+
+fn SavedWall.restored(self, dish: Dish, other: Dish) -> Partition? {
+  (foot, top) = if @slipped_at is some(at) {
+    (at, at)
+  } else {
+    try rising_wall(dish, other, @is_left)
+  }
+
+  wall = Partition { owner: @owner, is_left: @is_left, foot, top, wet_side: @wet_side }
+  if @slipped_at is none { return wall }
+  is_in_mouth = (within_mouth(dish, foot) - foot).length() < 1e-6 and dish.is_near(other, 5.0)
+  if is_in_mouth { wall.slipping_at(foot, dish) } else { none }
 }

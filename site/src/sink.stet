@@ -6,7 +6,7 @@ import ./floating
 import ./hand { Grip, Hand }
 import ./mouth { Mouth }
 import ./news { Burp, News }
-import ./partitions { find_partitions, without_dish }
+import ./partitions { Partition, find_partitions, without_dish }
 import ./plumbing { Plumbing, is_ticks_worth }
 import ./pockets { Passage, count_air, count_splashes }
 import ./room { amount_of, tick }
@@ -28,7 +28,7 @@ pub type Sink {
   pub plumbing: Plumbing = Plumbing(),
   pub readonly hand: Hand? = none,
   pub readonly contacts: Contacts = Contacts(),
-  seconds_alone: F64 = 0.0,
+  pub readonly seconds_alone: F64 = 0.0,
 }
   // Each dish has its own share of the water, and no share outlives its dish.
   claim @water.in_dishes.size == @dishes.size
@@ -37,6 +37,22 @@ pub type Sink {
   claim identical(@survey, Survey(@dishes, @water, @survey.hosts, @survey.partitions))
 
 pub fn Sink.new() -> Sink { Sink {} }
+
+// A sink that was saved, with nothing in the hand. Its levels are worked out afresh.
+pub fn Sink.restored(
+  take dishes: List<Dish>,
+  take water: Water,
+  take hosts: List<List<Int>>,
+  take partitions: List<List<Partition>>,
+  plumbing: Plumbing,
+  take contacts: Contacts,
+  seconds_alone: F64,
+) -> Sink {
+  require water.in_dishes.size == dishes.size
+
+  survey = Survey(dishes, water, hosts, partitions)
+  Sink { dishes, water, survey, plumbing, contacts, seconds_alone }
+}
 
 pub fn Sink.add(edit self, take dish: Dish) {
   claim @water.from_tap == old @water.from_tap and @water.drained == old @water.drained

@@ -91,6 +91,14 @@ pub fn find_hosts(dishes: [Dish], earlier: [List<Int>]) -> List<List<Int>> {
   hosts.map(group => innermost_first(group, hosts))
 }
 
+// The hosts that were saved, or none if those aren't the dishes that each one is in. Two hosts that
+// could go in either order stay as they were.
+pub fn restored_hosts(saved: [List<Int>], dishes: [Dish]) -> List<List<Int>>? {
+  found = find_hosts(dishes, saved)
+  if saved.map(group => group.sorted()) != found.map(group => group.sorted()) { return none }
+  saved.map(group => innermost_first(group, found))
+}
+
 // Which dishes are in which, once one has been put away and the later ones have new numbers.
 pub fn hosts_without(take hosts: List<List<Int>>, gone: Int) -> List<List<Int>> {
   hosts.remove(gone)

@@ -32,6 +32,27 @@ pub type Water {
 
 pub fn Water.new() -> Water { Water {} }
 
+// The water of a sink that was saved, or none if it doesn't add up.
+pub fn Water.restored(
+  from_tap: Microliters,
+  in_sink: Microliters,
+  take in_dishes: List<Microliters>,
+  take falling: List<Drop>,
+  drained: Microliters,
+) -> Water? {
+  claim (result is not none)
+    == (from_tap == in_sink + in_dishes.sum() + falling.sum(drop => drop.amount) + drained)
+
+  // It counts down, so that no figure is large enough to overflow.
+  var left = from_tap - in_sink
+  for amount in [drained] + in_dishes + falling.map(drop => drop.amount) {
+    if amount > left { return none }
+    left -= amount
+  }
+
+  if left == 0 { Water { from_tap, in_sink, in_dishes, falling, drained } } else { none }
+}
+
 pub fn Water.has(self, pool: Pool) -> Bool {
   match pool {
     :sink => true

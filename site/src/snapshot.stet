@@ -1,0 +1,61 @@
+// A sink as it's kept in the browser or sent in a link. It has all that the next tick depends on,
+// so the sink that comes back goes on exactly as the one that was saved.
+import ./contacts { Contacts, SavedContact }
+import ./dish { SavedDish }
+import ./partitions { SavedWall, restored_partitions, saved_walls }
+import ./plumbing { Opening, Plumbing }
+import ./sink { Sink }
+import ./survey { restored_hosts }
+import ./water { Drop, Microliters, Water }
+
+pub data Snapshot {
+  dishes: List<SavedDish>,
+  hosts: List<List<Int>>,
+  walls: List<SavedWall>,
+  contacts: List<SavedContact>,
+  seconds_alone: F64,
+  from_tap: Microliters,
+  in_sink: Microliters,
+  in_dishes: List<Microliters>,
+  falling: List<Drop>,
+  drained: Microliters,
+  tap: Opening,
+  is_plugged: Bool,
+  spout_x: F64,
+  aim: F64,
+}
+
+pub fn Snapshot.new(sink: Sink) -> Snapshot {
+  (water, plumbing) = (sink.water, sink.plumbing)
+  Snapshot {
+    dishes: sink.dishes.map(dish => dish.saved()),
+    hosts: sink.survey.hosts,
+    walls: saved_walls(sink.survey.partitions),
+    contacts: sink.contacts.saved(),
+    seconds_alone: sink.seconds_alone,
+    from_tap: water.from_tap,
+    in_sink: water.in_sink,
+    in_dishes: water.in_dishes,
+    falling: water.falling,
+    drained: water.drained,
+    tap: plumbing.tap,
+    is_plugged: plumbing.is_plugged,
+    spout_x: plumbing.spout_x,
+    aim: plumbing.aim,
+  }
+}
+
+// It's none if the parts don't fit together.
+pub fn Snapshot.sink(self) -> Sink? {
+  dishes = @dishes.map(dish => dish.restored())
+  water = try Water.restored(@from_tap, @in_sink, @in_dishes, @falling, @drained)
+  if water.in_dishes.size != dishes.size { return none }
+  hosts = try restored_hosts(@hosts, dishes)
+  partitions = try restored_partitions(@walls, dishes)
+  contacts = try Contacts.restored(@contacts, dishes)
+  var plumbing = Plumbing(@spout_x)
+  plumbing.swing_to(@aim)
+  plumbing.tap = @tap
+  plumbing.is_plugged = @is_plugged
+  Sink.restored(dishes, water, hosts, partitions, plumbing, contacts, @seconds_alone)
+}

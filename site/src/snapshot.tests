@@ -1,0 +1,60 @@
+import random
+import ./instant { Instant }
+import ./move_helpers { any_move }
+import ./pile_helpers { crowd, flood, pile }
+import ./scenes { Scene }
+import ./standing { Standing }
+
+fn reopened(sink: Sink) -> Sink {
+  Snapshot(sink).sink() else panic("a sink that play gave was refused")
+}
+
+fn panels(sink: Sink) -> List<(Text, F64)> {
+  List.filled_by(sink.dishes.size, index => {
+    standing = Standing(sink, index)
+    (standing.describe(sink), standing.trapped_air)
+  })
+}
+
+// One tick sets what isn't saved. From then on the two are the same in every part, and so for ever.
+fn check_comes_back(take sink: Sink) {
+  sink.let_go()
+  var back = reopened(sink)
+  expect back.dishes.map(it => it.outline) == sink.dishes.map(it => it.outline)
+  expect (back.water, back.plumbing, back.survey) == (sink.water, sink.plumbing, sink.survey)
+  expect panels(back) == panels(sink)
+  expect back.step() == sink.step() and back == sink
+}
+
+test "each scene comes back as it was" { check_comes_back(Scene.all[each(0..4)].sink()) }
+
+test "a pile comes back as it was, and goes on as it would have" {
+  set_time_limit(300s)
+  var sink = if each(false, true) { crowd(each(0..5)) } else { pile(each(0..20)) }
+  check_comes_back(sink)
+  flood(edit sink)
+  check_comes_back(sink)
+}
+
+// Returns how many ticks had a wall slipping out of a mouth, which is the rarest thing to be saved.
+fn check_rough_play(seed: Int) -> Int {
+  var rng = random.new(seed), instant = Instant(Scene.all[seed % 4].sink()), slips = 0
+  for _ in 0..150 {
+    move = any_move(instant, edit rng)
+    if move is not :start(_) { instant.make(move) }
+    check_comes_back(instant.sink)
+    for _ in 0..rng.below(60) {
+      instant.step()
+      is_slip = instant.sink.survey.partitions.any(walls => walls.any(it => it.is_slipping))
+      if is_slip { slips += 1 }
+      if is_slip or rng.chance(0.05) { check_comes_back(instant.sink) }
+    }
+  }
+
+  slips
+}
+
+test "so does a sink at any tick of rough play, and just after any move" {
+  set_time_limit(300s)
+  expect List.filled_by(12, seed => check_rough_play(seed)).sum() > 0
+}
