@@ -9,7 +9,7 @@ import ./room { tick }
 import ./shapes { Edge, wall_radius }
 import ./vector { Vector, vec }
 
-const friction = 0.35
+pub const friction = 0.35
 
 // Walls may overlap by this much, so that a dish at rest doesn't tremble.
 const slack = 0.02

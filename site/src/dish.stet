@@ -9,7 +9,7 @@ import ./vector { Vector, vec }
 const top_speed = 130.0
 const top_spin = 8.0
 
-const steepest_slosh = 0.45
+pub const steepest_slosh = 0.45
 
 pub type Dish {
   pub readonly kind: Kind,

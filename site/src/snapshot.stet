@@ -2,6 +2,7 @@
 // so the sink that comes back goes on exactly as the one that was saved.
 import ./contacts { Contacts, SavedContact }
 import ./dish { SavedDish }
+import ./inspection
 import ./partitions { SavedWall, restored_partitions, saved_walls }
 import ./plumbing { Opening, Plumbing }
 import ./sink { Sink }
@@ -45,11 +46,21 @@ pub fn Snapshot.new(sink: Sink) -> Snapshot {
   }
 }
 
-// It's none if the parts don't fit together.
+// It's none if no play could have given it.
 pub fn Snapshot.sink(self) -> Sink? {
+  claim if result is some(sink) { sink.dishes.size <= 12 and sink.hand is none }
+
+  // Nothing is made up to balance the books.
+  claim if result is some(sink) {
+    sink.water.from_tap == @from_tap
+      and sink.water.in_sink == @in_sink
+      and sink.water.in_dishes == @in_dishes
+      and sink.water.drained == @drained
+  }
+
+  if not inspection.is_in_range(self) { return none }
   dishes = @dishes.map(dish => dish.restored())
   water = try Water.restored(@from_tap, @in_sink, @in_dishes, @falling, @drained)
-  if water.in_dishes.size != dishes.size { return none }
   hosts = try restored_hosts(@hosts, dishes)
   partitions = try restored_partitions(@walls, dishes)
   contacts = try Contacts.restored(@contacts, dishes)
@@ -57,5 +68,6 @@ pub fn Snapshot.sink(self) -> Sink? {
   plumbing.swing_to(@aim)
   plumbing.tap = @tap
   plumbing.is_plugged = @is_plugged
-  Sink.restored(dishes, water, hosts, partitions, plumbing, contacts, @seconds_alone)
+  sink = Sink.restored(dishes, water, hosts, partitions, plumbing, contacts, @seconds_alone)
+  if inspection.fits_kitchen(sink) { sink } else { none }
 }
