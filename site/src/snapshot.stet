@@ -24,6 +24,7 @@ pub data Snapshot {
   is_plugged: Bool,
   spout_x: F64,
   aim: F64,
+  last_touched: Int = 0,
 }
 
 pub fn Snapshot.new(sink: Sink) -> Snapshot {

@@ -1,12 +1,13 @@
 import random
 import ./instant { Instant }
 import ./move_helpers { any_move }
+import ./packing { pack, unpack }
 import ./pile_helpers { crowd, flood, pile }
 import ./scenes { Scene }
 import ./standing { Standing }
 
 fn reopened(sink: Sink) -> Sink {
-  Snapshot(sink).sink() else panic("a sink that play gave was refused")
+  unpack(pack(Snapshot(sink), :exact))?.sink() else panic("a sink that play gave was refused")
 }
 
 fn panels(sink: Sink) -> List<(Text, F64)> {

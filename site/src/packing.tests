@@ -1,0 +1,109 @@
+import math { pi }
+import random
+import ./helpers { run, sink_with }
+import ./pile_helpers { crowd, flood, is_still, pile }
+import ./placing { bring_in }
+import ./scenes { Scene }
+import ./sink { Sink }
+import ./standing { Standing }
+
+fn low_tide() -> Snapshot {
+  var sink = Scene.low_tide.sink()
+  run(edit sink, 0.1)
+  Snapshot { ..Snapshot(sink), last_touched: 2 }
+}
+
+test "text that's cut short, or has a letter changed, can't be read" {
+  text = pack(low_tide(), :exact)
+  expect unpack(text) == low_tide() and unpack("{text}A") is none and unpack("é") is none
+  for at in 0..text.size {
+    other = if text[at] == 'A' { "B" } else { "A" }
+    expect unpack(text[..at]) is none and unpack("{text[..at]}{other}{text[at + 1..]}") is none
+  }
+}
+
+test "bytes that are changed under a true checksum break nothing" {
+  set_time_limit(120s)
+  var rng = random.new(1), opened = 0
+  honest =
+    codec.from_base64(pack(low_tide(), each(Detail.exact, :rounded))) else panic("it's base64")
+  for _ in 0..3000 {
+    var body: List<u8> = honest[4..]
+    for _ in 0..=rng.below(3) {
+      at = rng.below(body.size)
+      match rng.below(4) {
+        0 => body.remove(at)
+        1 => for _ in 0..rng.below(10) { body.insert(at, 255) }
+        else => body[at] = u8(rng.below(256))
+      }
+    }
+
+    var bytes = List<u8>()
+    bytes.put_be32(crc.crc32(0, body))
+    var sink = unpack(codec.base64_url(bytes + body))?.sink() else continue
+    opened += 1
+    run(edit sink, 0.1)
+  }
+
+  expect opened > 100
+}
+
+// Twelve of a kind, dropped into each other. These have more contacts than any mixed pile.
+fn stacks(kind: Kind, angle: F64, count: Int) -> Sink {
+  var sink = Sink()
+  for i in 0..12 {
+    sink.add(bring_in(sink, kind, angle, vec(26.0 * F64(i % count - 1), 0.0)) else continue)
+    run(edit sink, 1.0)
+  }
+
+  run(edit sink, 15.0)
+  sink
+}
+
+fn words(sink: Sink) -> List<Text> {
+  List.filled_by(sink.dishes.size, index => Standing(sink, index).describe(sink))
+}
+
+// Rounded, it's well within a link's 4,000 characters. It's the same to look at, and stays as
+// still.
+fn check_rounded(take sink: Sink, most_characters: Int) {
+  text = pack(Snapshot(sink), :rounded)
+  expect text.size <= most_characters
+  var back = unpack(text)?.sink() else panic("a sink that play gave was refused")
+  expect back.survey == sink.survey and words(back) == words(sink)
+  if not is_still(sink) { return }
+  run(edit sink, 3.0)
+  run(edit back, 3.0)
+  expect words(back) == words(sink)
+  for index, dish in sink.dishes {
+    expect (dish.position - back.dishes[index].position).length() < 0.001
+  }
+}
+
+test "stacks of one kind fit in a link, and stay still" {
+  set_time_limit(300s)
+  check_rounded(stacks(Kind.all[each(0..6)], each(0.0, pi), each(1, 3)), 2900)
+}
+
+test "so do full sinks, before and after a flood" {
+  set_time_limit(300s)
+  var sink = crowd(each(0..6))
+  check_rounded(sink, 2900)
+  flood(edit sink)
+  check_rounded(sink, 2900)
+}
+
+test "so does one with a trickle still running through it, or a stream falling past it" {
+  set_time_limit(120s)
+  var sink = crowd(201)
+  flood(edit sink)
+  expect sink.dishes.size == 12 and sink.water.falling.size > 20
+  check_rounded(sink, 3900)
+
+  var poured_on = stacks(:pan, pi, 1)
+  poured_on.plumbing.swing_to(31.0)
+  poured_on.plumbing.tap = 5
+  run(edit poured_on, 1.0)
+  expect poured_on.water.falling.size > 35
+  check_rounded(poured_on, 3900)
+}
