@@ -45,7 +45,8 @@ pub type Contacts { all: List<Contact> = [] }
 
 pub fn Contacts.new() -> Contacts { Contacts {} }
 
-// A corner that touched an edge in the last tick, with its pressure and rub if it was pressed there.
+// A corner that touched an edge in the last tick, with its pressure and rub if it was pressed
+// there.
 pub data SavedContact { dish: Int, corner: Int, other: Int?, edge: Int, impulses: (F64, F64)? }
 
 pub fn Contacts.saved(self) -> List<SavedContact> {

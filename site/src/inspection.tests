@@ -5,7 +5,6 @@ import ./partitions { SavedWall, Side }
 import ./scenes { Scene }
 import ./standing { Standing }
 import ./vector { vec }
-import ./water { Flight }
 
 // A cup afloat in a pot, a bowl and a glass, under a running tap.
 fn after_lunch() -> Snapshot {

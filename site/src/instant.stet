@@ -8,6 +8,7 @@ import ./news { News }
 import ./plumbing { Opening }
 import ./scenes { Scene }
 import ./sink { Sink }
+import ./snapshot { Snapshot }
 import ./vector { Vector }
 
 pub type Move =
@@ -41,6 +42,15 @@ pub type Instant {
 pub data Outcome { news: News, burst: List<F64>, feats: List<Feat> }
 
 pub fn Instant.new(take sink: Sink) -> Instant { Instant { froth: Froth(sink), sink } }
+
+pub fn Instant.snapshot(self) -> Snapshot {
+  Snapshot { ..Snapshot(@sink), last_touched: @last_touched }
+}
+
+// Its suds are fresh, and so is any progress toward a feat.
+pub fn Instant.restored(saved: Snapshot) -> Instant? {
+  Instant { ..Instant(try saved.sink()), last_touched: saved.last_touched }
+}
 
 pub fn Instant.chosen(self) -> Int? {
   if @sink.dishes.is_empty() { none } else { min(@last_touched, @sink.dishes.size - 1) }

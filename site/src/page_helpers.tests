@@ -1,8 +1,8 @@
 import test_tabs { BrowserTab, css, open_tab, wait }
 
 // Frames are slow to draw in a test, and the simulation runs the same at any rate.
-pub fn open_page() -> BrowserTab {
-  tab = open_tab("/")
+pub fn open_page(address: Str = "/", browser: Str = "tab") -> BrowserTab {
+  tab = open_tab(address, browser: browser)
   tab.resize(1280, 800)
   tab.set_frame_rate(12)
   tab
@@ -78,3 +78,18 @@ pub fn swamp_bowl(tab: BrowserTab) {
   tab.pointer_up()
   wait(3s)
 }
+
+// The ticket's case 6, up to the reload.
+pub fn leave_three_glasses(tab: BrowserTab) {
+  tab.click("Last orders")
+  tab.click("Put away")
+  wait(10s)
+}
+
+pub fn has_three_glasses(tab: BrowserTab) -> Bool {
+  glass: List<Text> = ["Glass", "Afloat in the sink", "0.00 L of water, 0.57 L of trapped air"]
+  panels(tab) == [glass, glass, glass]
+    and liters(tab) == Liters { sink: 15.0, dishes: 0.0, falling: 0.0, drain: 0.0, tap: 15.0 }
+}
+
+pub const refusal = "That sink couldn't be opened"

@@ -3,8 +3,10 @@ import ./checklist
 import ./dish { Dish }
 import ./hand { Grip }
 import ./instant { Instant, Move }
+import ./keeping
 import ./room { tick }
 import ./scenes { Scene }
+import ./snapshot { Snapshot }
 import ./sound
 import ./timeline { Timeline }
 import ./vector { Vector, vec }
@@ -32,19 +34,29 @@ pub fn advance(seconds: F64) {
   }
 }
 
-pub fn pause() {
-  @timeline.pause()
-  sound.hush()
-}
+// Shows a sink with nothing to wind back to.
+pub fn open(instant: Instant, is_paused: Bool) { @timeline = Timeline(instant, is_paused) }
+
+pub fn snapshot() -> Snapshot { @timeline.shown.snapshot() }
+
+pub fn pause() { wind_to(@tenths_back) }
 
 pub fn wind_to(tenths: Int) {
+  before = (@is_paused, @tenths_back)
   @timeline.wind_to(tenths)
   sound.hush()
+  if (@is_paused, @tenths_back) != before { keeping.take_over() }
 }
 
-pub fn play_on() { @timeline.play_on() }
+pub fn play_on() {
+  @timeline.play_on()
+  keeping.take_over()
+}
 
-fn make(move: Move) { @timeline.make(move) }
+fn make(move: Move) {
+  @timeline.make(move)
+  if move.plays_on() { keeping.take_over() }
+}
 
 pub fn start(scene: Scene) { make(:start(scene)) }
 pub fn set_tap(percent: Int) { make(:set_tap(percent.clamp(0, 100))) }

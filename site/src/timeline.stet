@@ -46,11 +46,6 @@ pub fn Timeline.make(edit self, move: Move) {
   if @tenths_back == 0 { @recent.push(move) }
 }
 
-pub fn Timeline.pause(edit self) {
-  @make(:let_go)
-  @is_paused = true
-}
-
 // Goes on from the moment shown, and forgets the later ones.
 pub fn Timeline.play_on(edit self) {
   @is_paused = false
@@ -72,7 +67,8 @@ pub fn Timeline.reach(self) -> Int {
 // Pauses, and shows the moment that's some tenths of a second before the latest, or else the nearer
 // end.
 pub fn Timeline.wind_to(edit self, tenths_back: Int) {
-  @pause()
+  @make(:let_go)
+  @is_paused = true
   wanted = tenths_back.clamp(0, @reach())
   if wanted == @tenths_back { return }
   var instant = @replay_to(@tick_at(wanted))

@@ -1,0 +1,117 @@
+import test_tabs { css, open_blank_tab, role, wait }
+import ./page_helpers {
+  chosen, dish_count, has_three_glasses, is_paused, is_water_at, leave_three_glasses, liters,
+  open_page, point_to, press_at, refusal,
+}
+
+with test_tabs
+
+test "a reload gives the sink as it was left, paused, with nothing to wind back to" {
+  set_time_limit(120s)
+  tab = open_page()
+  expect not is_paused(tab) and dish_count(tab) == 4 and not tab.is_visible(refusal)
+  leave_three_glasses(tab)
+  tab.reload()
+  wait(1s)
+  expect is_paused(tab) and has_three_glasses(tab) and tab.attribute("Time", "min") == "0"
+  expect [-13.0, 13.0, 27.0].all(x => not is_water_at(tab, x, 18.0))
+    and is_water_at(tab, -27.0, 18.0)
+  tab.press("j")
+  expect tab.is_visible("Now")
+  tab.click("Play")
+  wait(10s)
+  expect has_three_glasses(tab) and tab.is_visible("0 of 8")
+}
+
+test "the stream, the plumbing and the chosen dish are kept, and nothing is in the hand" {
+  tab = open_page()
+  tab.type("Tap", "100")
+  tab.type("Faucet", "-5")
+  tab.click("Pull the plug")
+  press_at(tab, 5.5, 19.0)
+  point_to(tab, 8.0, 41.0)
+  wait(2200ms)
+  (before, contents) = (liters(tab), chosen(tab)[2])
+  tab.reload()
+  wait(1s)
+  expect liters(tab) == before and is_water_at(tab, -5.0, 30.0) and is_water_at(tab, 8.0, 38.8)
+  expect tab.value("Tap") == "100"
+    and tab.value("Faucet") == "-5"
+    and tab.is_visible("Plug the sink")
+  expect chosen(tab) == ["Bowl", "Falling", contents]
+}
+
+test "the moment that's wound back to is the one that's kept" {
+  tab = open_page()
+  wait(2s)
+  tab.click("Empty sink")
+  wait(1s)
+  for _ in 0..2 { tab.press("j") }
+  before = liters(tab)
+  tab.reload()
+  expect dish_count(tab) == 4 and liters(tab) == before
+}
+
+test "a tab that's never left has still kept its sink within the last second" {
+  tab = open_page()
+  tab.type("Tap", "100")
+  wait(3400ms)
+  poured = liters(tab).tap
+  other = open_page()
+  expect is_paused(other) and liters(other).tap > poured - 0.8
+}
+
+test "of two tabs, the one last played in is kept, and neither disturbs the other" {
+  set_time_limit(120s)
+  first = open_page()
+  wait(1s)
+  second = open_page()
+  second.click("Last orders")
+  wait(2s)
+
+  // The first runs on by itself, and is still running when the second has gone.
+  expect not is_paused(first) and chosen(first)[0] == "Pot" and liters(first).tap > 12.5
+  second.close()
+  wait(2s)
+  third = open_page()
+  expect liters(third).tap == 15.0
+
+  // The third is only looked at, and is the last to be closed.
+  first.click("Empty sink")
+  wait(1s)
+  for key in ["n", "j", "l"] { third.press(key) }
+  expect is_paused(third) and liters(third).tap == 15.0
+  first.close()
+  wait(1s)
+  third.reload()
+  expect dish_count(third) == 0
+}
+
+test "a browser that can't store anything plays as usual" {
+  tab = open_blank_tab()
+  tab.set_storage_full(true)
+  tab.visit("/")
+  tab.set_frame_rate(12)
+  tab.click("Cup")
+  wait(3s)
+  tab.press("j")
+  tab.press("k")
+  wait(1s)
+  expect not is_paused(tab) and dish_count(tab) == 5 and liters(tab).tap.is_near(12.58, 0.05)
+  expect tab.count(css(".toast")) == 0 and not tab.is_visible(role(:alert))
+  tab.reload()
+  expect not is_paused(tab) and dish_count(tab) == 4
+}
+
+test "a kept sink that can't be read is refused once, and the page opens as for a first visit" {
+  first = open_page()
+  first.click("Last orders")
+  first.click("Pause")
+  wait(1s)
+  kept = first.stored(:local, "sink") else panic("it has been kept")
+  first.store(:local, "sink", each(kept[..kept.size / 2], "", "\{}"))
+  first.reload()
+  expect first.is_visible(refusal) and not is_paused(first) and chosen(first)[0] == "Pot"
+  first.reload()
+  expect not first.is_visible(refusal) and is_paused(first)
+}
