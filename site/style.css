@@ -259,6 +259,14 @@ aside {
   color: light-dark(#23794a, #7fd3a1);
 }
 
+.checklist .linked {
+  margin: 0 0 0.4rem;
+  color: var(--muted-foreground);
+  font-size: 0.82rem;
+  font-style: italic;
+  line-height: 1.2;
+}
+
 .all-done {
   margin: 0.5rem 0 0;
   font-style: italic;
@@ -315,6 +323,11 @@ aside {
   font-weight: 600;
 }
 
+.uncopied textarea {
+  height: 8rem;
+  word-break: break-all;
+}
+
 dialog.help {
   width: min(44rem, 94vw);
   max-width: none;
@@ -346,6 +359,21 @@ dialog.help {
   .scenes button,
   .taps button {
     flex: 1;
+  }
+
+  .time-bar {
+    flex-wrap: wrap;
+    justify-content: space-between;
+    gap: 0.5rem 0.25rem;
+  }
+
+  .time-bar label {
+    order: -1;
+    flex-basis: 100%;
+  }
+
+  .time-bar .how-far {
+    text-align: center;
   }
 
   /* There's room for two lines, so that the controls don't jump when the hint changes. */

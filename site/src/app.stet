@@ -8,12 +8,15 @@ import ./play
 import ./pointer
 import ./rack { Rack }
 import ./scenes { Scene }
+import ./sharing { BrowserCopier, Copier }
 import ./sink
 import ./sound { SoundButton }
 import ./stage { Hint, Stage }
 import ./taps { Taps }
 import ./time_bar { TimeBar }
 import ./water
+
+with Copier = BrowserCopier {}
 
 // Whatever the player does, water comes only from the tap or with a new scene, and goes only by the
 // drain. Both are reached only through a tick, whose own claims say how much they pass.
@@ -50,7 +53,7 @@ view Page() {
     </div>
     <aside>
       <Chosen/>
-      <Checklist/>
+      <Checklist is_linked={play.is_linked}/>
       <Ledger/>
     </aside>
     <toasts.ToastList/>

@@ -18,9 +18,12 @@ pub fn award(feat: Feat) {
   toasts.show("{feat.title}! That's {@done.size} of {Feat.all.size}.", kind: :success)
 }
 
-pub view Checklist() {
+pub view Checklist(is_linked: Bool) {
   <section class="panel checklist">
     <h2>"Instead of washing up" <small>"{@done.size} of {Feat.all.size}"</small></h2>
+    if is_linked {
+      <p class="linked">"This sink came by link, so it wins no feats. Start over to win more."</p>
+    }
     <ul>
       for feat in Feat.all {
         is_done = @done.has(feat)

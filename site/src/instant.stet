@@ -36,6 +36,8 @@ pub type Instant {
   pub readonly judge: Judge = Judge(),
   // The dish that was touched last. If that one has gone, the newest takes its place.
   pub readonly last_touched: Int = 0,
+  // Whether the sink came by a link, however much it has been played in since.
+  pub readonly is_linked: Bool = false,
 }
 
 // What a tick brought. `burst` has the radius of each bubble that burst.
@@ -44,12 +46,16 @@ pub data Outcome { news: News, burst: List<F64>, feats: List<Feat> }
 pub fn Instant.new(take sink: Sink) -> Instant { Instant { froth: Froth(sink), sink } }
 
 pub fn Instant.snapshot(self) -> Snapshot {
-  Snapshot { ..Snapshot(@sink), last_touched: @last_touched }
+  Snapshot { ..Snapshot(@sink), last_touched: @last_touched, is_linked: @is_linked }
 }
 
 // Its suds are fresh, and so is any progress toward a feat.
 pub fn Instant.restored(saved: Snapshot) -> Instant? {
-  Instant { ..Instant(try saved.sink()), last_touched: saved.last_touched }
+  Instant {
+    ..Instant(try saved.sink()),
+    last_touched: saved.last_touched,
+    is_linked: saved.is_linked,
+  }
 }
 
 pub fn Instant.chosen(self) -> Int? {
@@ -57,11 +63,17 @@ pub fn Instant.chosen(self) -> Int? {
 }
 
 pub fn Instant.step(edit self) -> ignorable Outcome {
+  claim @is_linked == old @is_linked
+  claim if @is_linked { result.feats.is_empty() }
+
   news = @sink.step()
-  Outcome { burst: @froth.step(@sink, news), feats: @judge.watch(@sink, news), news }
+  feats: List<Feat> = if @is_linked { [] } else { @judge.watch(@sink, news) }
+  Outcome { burst: @froth.step(@sink, news), feats, news }
 }
 
 pub fn Instant.make(edit self, move: Move) {
+  claim @is_linked == (old @is_linked and move is not :start(_))
+
   match move {
     :start(scene) => self = Instant(scene.sink())
     :set_tap(opening) => @sink.plumbing.tap = opening

@@ -108,6 +108,9 @@ pub view Help() {
           <b>"Pause"</b> " to take a look. Press Play to go on, or just do something to the sink."
         </li>
         <li><b>"Wind back"</b> " up to a minute with the Time slider, even past a Start over."</li>
+        <li>
+          <b>"Copy link"</b> " to show someone this moment. Your own sink is kept for next time."
+        </li>
       </ul>
       <shortcuts.Sheet commands={every_key}/>
       <footer>

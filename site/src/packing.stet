@@ -22,6 +22,15 @@ const longest_text = 400_000
 // cut to half of their bytes, which is six digits.
 pub type Detail = exact | rounded
 
+const longest_link = 4000
+
+// The page's address, with a sink after it. That's rounded if it wouldn't otherwise fit in a
+// message.
+pub fn link_to(saved: Snapshot, address: Str) -> Text {
+  exact = "{address}#{pack(saved, :exact)}"
+  if exact.size <= longest_link { exact } else { "{address}#{pack(saved, :rounded)}" }
+}
+
 // Letters, digits, - and _, which need no escapes in an address. A checksum comes first.
 pub fn pack(saved: Snapshot, detail: Detail) -> Text {
   var out = Writer { detail }
@@ -66,7 +75,7 @@ fn Writer.snapshot(edit self, saved: Snapshot) {
   }
 
   for number in [saved.spout_x, saved.aim, saved.seconds_alone] { @exact(number) }
-  @flag(saved.is_plugged)
+  for is_set in [saved.is_plugged, saved.is_linked] { @flag(is_set) }
 }
 
 fn Reader.snapshot(edit self) -> Snapshot {
@@ -86,6 +95,7 @@ fn Reader.snapshot(edit self) -> Snapshot {
     aim: @exact(),
     seconds_alone: @exact(),
     is_plugged: @flag(),
+    is_linked: @flag(),
   }
 }
 

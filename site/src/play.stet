@@ -16,6 +16,7 @@ var timeline = Timeline(Instant(Scene.after_lunch.sink()), false)
 pub live sink = @timeline.shown.sink
 pub live froth = @timeline.shown.froth
 pub live chosen = @timeline.shown.chosen()
+pub live is_linked = @timeline.shown.is_linked
 pub live is_paused = @timeline.is_paused
 pub live tenths_back = @timeline.tenths_back
 pub live reach = @timeline.reach()

@@ -25,6 +25,7 @@ pub data Snapshot {
   spout_x: F64,
   aim: F64,
   last_touched: Int = 0,
+  is_linked: Bool = false,
 }
 
 pub fn Snapshot.new(sink: Sink) -> Snapshot {

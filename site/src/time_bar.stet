@@ -2,6 +2,7 @@
 import icons { Icon }
 import ./play
 import ./pointer
+import ./sharing { CopyLink }
 
 pub fn toggle_pause() {
   pointer.release()
@@ -41,5 +42,6 @@ pub view TimeBar() {
       />
     </label>
     <span class="how-far" aria-hidden="true">{how_far_back(play.tenths_back)}</span>
+    <CopyLink/>
   </div>
 }

@@ -1,0 +1,163 @@
+import test_tabs { BrowserTab, css, role, wait }
+import ./helpers { run }
+import ./packing { pack, unpack }
+import ./page_helpers {
+  chosen, dish_count, has_three_glasses, is_paused, leave_three_glasses, liters, open_page, panels,
+  refusal, swamp_bowl,
+}
+import ./scenes { Scene }
+import ./snapshot { Snapshot }
+
+with test_tabs
+
+const no_feats = "This sink came by link, so it wins no feats. Start over to win more."
+
+// A tab visits a path, so this leaves out the site.
+fn path_of(link: Str) -> Text {
+  expect link.starts_with("http") and link.size <= 4000
+  "/#{link.cut('#').1 else panic("a link has a sink")}"
+}
+
+fn copy_path(tab: BrowserTab) -> Text {
+  tab.click("Copy link")
+  expect tab.is_visible("Link copied")
+  path_of(tab.copied() else panic("it has been copied"))
+}
+
+fn sink_the_bowl(tab: BrowserTab) {
+  tab.click("After lunch")
+  tab.type("Tap", "0")
+  wait(2s)
+  swamp_bowl(tab)
+}
+
+// The first scene, once its tap has sunk the bowl.
+fn sunken_bowl() -> Snapshot {
+  var sink = Scene.after_lunch.sink()
+  sink.plumbing.swing_to(5.0)
+  run(edit sink, 10.0)
+  sink.plumbing.tap = 0
+  run(edit sink, 5.0)
+  Snapshot(sink)
+}
+
+fn path_to(saved: Snapshot) -> Text { "/#{pack(saved, :exact)}" }
+
+test "a link opens the same sink in another browser, which keeps it once it's played in" {
+  set_time_limit(300s)
+  sender = open_page()
+  sink_the_bowl(sender)
+  wait(5s)
+  path = copy_path(sender)
+  expect not is_paused(sender)
+  (figures, dishes) = (liters(sender), panels(sender))
+  expect dishes[0] == ["Bowl", "Sunk in the sink", "0.69 L of water"]
+  sender.close()
+
+  earlier = open_page(browser: "other")
+  leave_three_glasses(earlier)
+  earlier.close()
+  tab = open_page(path, browser: "other")
+  wait(2s)
+  expect is_paused(tab) and liters(tab) == figures and panels(tab) == dishes
+  tab.press("j")
+  tab.reload()
+  expect is_paused(tab) and panels(tab) == dishes and tab.is_visible(no_feats)
+  tab.visit("/")
+  expect has_three_glasses(tab) and not tab.is_visible(no_feats)
+
+  tab.visit(path)
+  tab.click("Play")
+  wait(1m)
+  tab.click("Cup")
+  wait(5s)
+  tab.reload()
+  expect tab.address() == "/" and dish_count(tab) == 5 and tab.is_visible(no_feats)
+  tab.click("Play")
+  wait(10s)
+  expect tab.is_visible("0 of 8")
+  sink_the_bowl(tab)
+  expect tab.is_visible("1 of 8") and not tab.is_visible(no_feats)
+}
+
+test "winding back into a linked sink wins nothing" {
+  set_time_limit(120s)
+  tab = open_page(path_to(sunken_bowl()))
+  tab.click("Empty sink")
+  wait(1s)
+  expect not tab.is_visible(no_feats)
+  for _ in 0..2 { tab.press("j") }
+  tab.click("Play")
+  wait(3s)
+  expect dish_count(tab) == 4 and tab.is_visible(no_feats) and tab.is_visible("0 of 8")
+}
+
+test "a link is to the moment shown, and copying it changes nothing" {
+  sender = open_page()
+  sender.type("Tap", "100")
+  wait(3s)
+  sender.press("j")
+  tab = open_page(copy_path(sender), browser: "other")
+  expect is_paused(sender) and sender.is_visible("1 second back")
+  expect liters(tab) == liters(sender) and liters(tab).falling > 0.1 and tab.value("Tap") == "100"
+}
+
+test "a link that's pasted over a sink in play opens, and Back returns to that sink" {
+  set_time_limit(120s)
+  tab = open_page()
+  leave_three_glasses(tab)
+  tab.visit(path_to(sunken_bowl()))
+  wait(2s)
+  expect is_paused(tab) and dish_count(tab) == 4
+  tab.back()
+  expect is_paused(tab) and has_three_glasses(tab)
+}
+
+// The ticket's case 8.
+fn bad_path() -> Text {
+  var saved = sunken_bowl()
+  whole = path_to(saved)
+  saved.in_dishes[2] += 1_000_000
+  each(whole[..whole.size / 2], path_to(saved))
+}
+
+test "a link that's cut short or doesn't add up is refused, and the kept sink opens" {
+  set_time_limit(120s)
+  var tab = open_page()
+  leave_three_glasses(tab)
+  if each(false, true) {
+    tab.close()
+    tab = open_page(bad_path())
+  } else {
+    tab.visit(bad_path())
+  }
+
+  expect tab.is_visible(refusal) and is_paused(tab) and has_three_glasses(tab)
+  expect tab.address() == "/" and not tab.is_visible(no_feats)
+}
+
+test "with no kept sink, or one that's refused too, the first scene plays" {
+  set_time_limit(120s)
+  tab = test_tabs.open_blank_tab()
+  tab.store(:local, "sink", each(none, some("junk")))
+  tab.visit(bad_path())
+  expect tab.is_visible(refusal) and tab.count(css(".toast")) == 1
+  expect not is_paused(tab) and chosen(tab) == ["Pot", "Afloat in the sink", "1.50 L of water"]
+}
+
+type NoClipboard {}
+
+NoClipboard is Copier {
+  fn put(self, _text: Str) -> Copier.put { :refused }
+}
+
+test "if the browser won't copy, the address is shown" with Copier = NoClipboard {} {
+  tab = open_page()
+  tab.click("Last orders")
+  tab.click("Copy link")
+  expect tab.is_visible(role(:dialog, "Link to this sink")) and not tab.is_visible("Link copied")
+  path = path_of(tab.value(css(".uncopied textarea")))
+  expect unpack(path[2..])?.in_sink == 15_000_000
+  tab.click("Back to the sink")
+  expect not tab.is_visible(role(:dialog, "Link to this sink"))
+}
