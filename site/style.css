@@ -18,7 +18,7 @@ body {
 /* The picture is as wide as it can be while everything above and below it still fits the window. */
 main {
   display: grid;
-  grid-template-columns: minmax(0, max(36rem, (100dvh - 18rem) * 100 / 64)) 19rem;
+  grid-template-columns: minmax(0, max(36rem, (100dvh - 17rem) * 100 / 64)) 19rem;
   justify-content: center;
   gap: 0.75rem 1.25rem;
   padding: 0.9rem 1.25rem;
@@ -158,6 +158,11 @@ aside {
   min-width: 6rem;
 }
 
+/* With nothing to wind back to, the thumb would go to the start of the slider, and Now is its end. */
+.time-bar input[min="0"] {
+  direction: rtl;
+}
+
 .time-bar .how-far {
   min-width: 8.5em;
   font-variant-numeric: tabular-nums;
@@ -177,7 +182,7 @@ aside {
 }
 
 .taps label,
-.time-bar label {
+.time-bar > label {
   display: flex;
   flex: 1 1 9rem;
   align-items: center;
@@ -367,7 +372,7 @@ dialog.help {
     gap: 0.5rem 0.25rem;
   }
 
-  .time-bar label {
+  .time-bar > label {
     order: -1;
     flex-basis: 100%;
   }

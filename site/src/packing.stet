@@ -15,7 +15,8 @@ import ./water { Drop, Flight }
 
 const version = 1
 
-// No sink that passes inspection takes this many characters.
+// Longer text isn't even looked at. A sink with all the drops that it may have takes about half of
+// this.
 const longest_text = 400_000
 
 // Where the dishes and the standing water are is always exact. Speeds, impulses and drops can be

@@ -205,3 +205,36 @@ test "winding in the middle of a drag leaves the pointer with nothing" {
   tab.pointer_up()
   expect is_paused(tab) and how_far(tab) == "1 second back" and dish_count(tab) == 0
 }
+
+test "the slider can be dragged while the sink plays, and goes back to Now when play goes on" {
+  tab = open_page()
+  wait(4s)
+  slider = tab.bounding_box("Time")
+  tab.point_at("Time", slider.width - 6.0, slider.height / 2.0)
+  tab.pointer_down()
+  tab.point_at("Time", slider.width / 2.0, slider.height / 2.0)
+  wait(1s)
+  tab.pointer_up()
+  expect is_paused(tab) and (tab.value("Time").to_float() else 0.0).is_near(-2.0, 0.15)
+  expect liters(tab).tap.is_near(12.46, 0.03)
+  tab.press("k")
+  wait(1s)
+  expect tab.value("Time") == "0" and how_far(tab) == "Now"
+}
+
+test "the controls are under the picture on a phone, and are in the help" {
+  tab = open_page()
+  tab.resize(each(320, 360), 740)
+  wait(2s)
+  tab.type("Time", "-1.3")
+  picture = tab.bounding_box(canvas())
+  for control in ["Play", "Time", "Copy link"] {
+    expect 0.0 < tab.bounding_box(control).y - (picture.y + picture.height) < 100.0
+  }
+
+  expect not tab.overflows_horizontally(css("html"))
+  tab.press("?")
+  for words in ["Pause", "Time slider", "Copy link", "Go back a second", "Go forward a second"] {
+    expect tab.has_text(css("dialog"), words)
+  }
+}
