@@ -10,6 +10,7 @@ import ./rack { Rack }
 import ./scenes { Scene }
 import ./sharing { BrowserCopier, Copier }
 import ./sink
+import ./snapshot
 import ./sound { SoundButton }
 import ./stage { Hint, Stage }
 import ./taps { Taps }
@@ -22,6 +23,13 @@ with Copier = BrowserCopier {}
 // drain. Both are reached only through a tick, whose own claims say how much they pass.
 claim never uses water.Water.run_tap except [sink.Sink.step, Scene.sink]
 claim never uses water.Water.drain except [sink.Sink.step]
+
+// The only other water is that of a saved sink, which has to pass inspection.
+claim never uses water.Water.restored except [snapshot.Snapshot.sink]
+
+// Only a tick that's played wins a feat or makes a sound, and not one that's gone over in winding.
+claim never uses checklist.award except [play.advance]
+claim never uses sound.hear except [play.advance]
 
 fn start_over(scene: Scene) {
   pointer.release()

@@ -45,6 +45,8 @@ pub fn pack(saved: Snapshot, detail: Detail) -> Text {
 
 // It's none unless the text is all of something that `pack` could have written.
 pub fn unpack(text: Str) -> Snapshot? {
+  claim never panics
+
   if text.size > longest_text { return none }
   bytes = try codec.from_base64_exact(text, codec.base64_url_safe)
   if try bytes.be32(0) != crc.crc32(0, bytes[4..]) { return none }

@@ -49,6 +49,7 @@ pub fn Sink.restored(
   seconds_alone: F64,
 ) -> Sink {
   require water.in_dishes.size == dishes.size
+  claim identical(result.dishes, dishes) and identical(result.water, water)
 
   survey = Survey(dishes, water, hosts, partitions)
   Sink { dishes, water, survey, plumbing, contacts, seconds_alone }

@@ -51,6 +51,11 @@ pub fn Snapshot.new(sink: Sink) -> Snapshot {
 // It's none if no play could have given it.
 pub fn Snapshot.sink(self) -> Sink? {
   claim if result is some(sink) { sink.dishes.size <= 12 and sink.hand is none }
+  claim if result is some(sink) {
+    every dish in sink.dishes {
+      dish.position.x.abs() <= 38.0 and 0.0 <= dish.position.y <= 150.0
+    }
+  }
 
   // Nothing is made up to balance the books.
   claim if result is some(sink) {

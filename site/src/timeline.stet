@@ -20,6 +20,9 @@ pub type Timeline {
   // The moves that have been made since the latest tick.
   recent: List<Move> = [],
 }
+  // An earlier moment is only ever shown paused, and nothing is held while it's paused.
+  claim 0 <= @tenths_back <= 600 and (@is_paused or @tenths_back == 0)
+  claim if @is_paused { @shown.sink.hand is none }
 
 pub fn Timeline.new(take first: Instant, is_paused: Bool) -> Timeline {
   first.make(:let_go)
@@ -28,6 +31,10 @@ pub fn Timeline.new(take first: Instant, is_paused: Bool) -> Timeline {
 
 // Advances by one tick, unless it's paused.
 pub fn Timeline.step(edit self) -> ignorable Outcome? {
+  claim (result is none) == old @is_paused
+  claim if old @is_paused { identical(self, old self) }
+  claim if old @shown.is_linked and result is some(outcome) { outcome.feats.is_empty() }
+
   if @is_paused { return none }
   outcome = @shown.step()
   edit newest = @stretches[@stretches.size - 1]
@@ -41,6 +48,9 @@ pub fn Timeline.step(edit self) -> ignorable Outcome? {
 }
 
 pub fn Timeline.make(edit self, move: Move) {
+  // A sink can't be changed and stay paused.
+  claim if @is_paused { identical(@shown.sink, old @shown.sink) }
+
   if move.plays_on() { @play_on() }
   @shown.make(move)
   if @tenths_back == 0 { @recent.push(move) }
@@ -48,13 +58,17 @@ pub fn Timeline.make(edit self, move: Move) {
 
 // Goes on from the moment shown, and forgets the later ones.
 pub fn Timeline.play_on(edit self) {
-  @is_paused = false
-  if @tenths_back == 0 { return }
-  tick = @tick_at(@tenths_back)
-  @stretches.truncate(tick / ticks_in_stretch + 1)
-  @stretches[tick / ticks_in_stretch].ticks.truncate(tick % ticks_in_stretch)
-  @recent = [:let_go, :choose(@shown.last_touched)]
+  claim not @is_paused and identical(@shown, old @shown)
+
+  if @tenths_back > 0 {
+    tick = @tick_at(@tenths_back)
+    @stretches.truncate(tick / ticks_in_stretch + 1)
+    @stretches[tick / ticks_in_stretch].ticks.truncate(tick % ticks_in_stretch)
+    @recent = [:let_go, :choose(@shown.last_touched)]
+  }
+
   @tenths_back = 0
+  @is_paused = false
 }
 
 // How many tenths of a second it can be wound back. The very first moment is in reach even if less
@@ -67,6 +81,8 @@ pub fn Timeline.reach(self) -> Int {
 // Pauses, and shows the moment that's some tenths of a second before the latest, or else the nearer
 // end.
 pub fn Timeline.wind_to(edit self, tenths_back: Int) {
+  claim @is_paused
+
   @make(:let_go)
   @is_paused = true
   wanted = tenths_back.clamp(0, @reach())

@@ -42,6 +42,10 @@ pub fn Water.restored(
 ) -> Water? {
   claim (result is not none)
     == (from_tap == in_sink + in_dishes.sum() + falling.sum(drop => drop.amount) + drained)
+  claim if result is some(water) {
+    (water.from_tap, water.in_sink, water.drained) == (from_tap, in_sink, drained)
+      and water.in_dishes == in_dishes
+  }
 
   // It counts down, so that no figure is large enough to overflow.
   var left = from_tap - in_sink
