@@ -24,6 +24,7 @@ const most_drop_speed = 1500.0
 const most_pressure = 500_000.0
 const most_drops = 3000
 const oldest_drop = 10.0
+const trial_ticks = 12
 
 // That's a century of seconds, and of microliters from a wide open tap.
 const longest_play = 3.2e9
@@ -44,7 +45,7 @@ pub fn is_in_range(saved: Snapshot) -> Bool {
   saved.from_tap <= most_from_tap
     and saved.falling.size <= most_drops
     and saved.falling.all(drop => can_fall(drop))
-    and saved.falling.sum(drop => area_of(drop.amount)) <= F64(most_dishes + 1) * potful
+    and area_of(saved.from_tap) - area_of(saved.drained) <= 2.0 * room.side * room.ceiling
     and saved.contacts.all(contact => can_press(contact))
     and [saved.spout_x, saved.aim].all(x => x.abs() <= faucet_reach)
     and 0.0 <= saved.seconds_alone <= longest_play
@@ -83,14 +84,25 @@ fn can_press(contact: SavedContact) -> Bool {
   0.0 < pressure <= most_pressure and rub.abs() <= 1.001 * friction * pressure
 }
 
-// Whether its dishes and its water fit in the kitchen, with no dish through another.
+// Whether its dishes are all in the kitchen, and none is through another.
 pub fn fits_kitchen(sink: Sink) -> Bool {
   for index, dish in sink.dishes {
     is_inside = dish.outline.corners().all(it => it.x.abs() <= room.side + 0.5 and it.y >= -0.5)
     if not is_inside or sink.dishes[..index].any(other => is_tangled(dish, other)) { return false }
   }
 
-  sink.survey.sink_level() <= room.ceiling
+  true
+}
+
+// Forces that are each in range can still be so far out of balance that they'd drive one dish
+// through another. That shows within a few ticks, so they're tried on a copy.
+pub fn holds_together(take sink: Sink) -> Bool {
+  for _ in 0..trial_ticks {
+    sink.step()
+    if not fits_kitchen(sink) { return false }
+  }
+
+  true
 }
 
 fn is_tangled(dish: Dish, other: Dish) -> Bool {

@@ -1,5 +1,7 @@
+import math { pi }
 import random
 import ./helpers { has_tangle, run, sink_with, ticks_in }
+import ./instant { Instant }
 import ./pile_helpers { pile }
 import ./partitions { SavedWall, Side }
 import ./scenes { Scene }
@@ -43,6 +45,7 @@ test "so is more water or air than there could be" {
   expect not is_refused(saved, it => pour(edit it, 2, 1))
   expect is_refused(saved, it => pour(edit it, 2, 14))
     and is_refused(saved, it => pour(edit it, none, 32))
+  expect is_refused(saved, it => for dish in 0..4 { pour(edit it, dish, 9) })
 
   // Rough play has given a bowl this much air, which came from its guests.
   expect not is_refused(saved, it => it.dishes[2].air = 110.0)
@@ -151,6 +154,9 @@ fn tamper(edit saved: Snapshot, edit rng: random.Rng) {
     3 if rng.chance(0.5) => saved.walls.clear()
     3 => for edit wall in saved.walls { wall.wet_side = Side.all.get(rng.below(3)) }
     4 => saved.hosts[dish].reverse()
+    5 => for edit contact in saved.contacts {
+      contact.impulses = (most_pressure * (1.0 - rng.float()), 0.0)
+    }
     else => {
       by = (2.0 * rng.float() - 1.0) * 10.0.powi(rng.below(7) - 1)
       change_number(edit saved, edit rng, rng.below(numbers), number => number + by)
@@ -166,7 +172,7 @@ test "a sink that's tampered with is refused, or else plays on with its dishes w
   for _ in 0..100 {
     var saved = copy honest
     for _ in 0..=rng.below(3) { tamper(edit saved, edit rng) }
-    var sink = saved.sink() else continue
+    var sink = copy (Instant.restored(saved) else continue).sink
     opened += 1
     for index in 0..sink.dishes.size { _ = Standing(sink, index) }
     for _ in 0..ticks_in(0.5) {
@@ -179,4 +185,37 @@ test "a sink that's tampered with is refused, or else plays on with its dishes w
   }
 
   expect 10 < opened < 90
+}
+
+test "contacts that would drive one dish through another are refused" {
+  set_time_limit(120s)
+  var rng = random.new(1), caught = 0
+  for seed in [10, 19, 20, 24, 25, 48] {
+    var saved = Snapshot(pile(seed))
+    for _ in 0..30 {
+      for edit contact in saved.contacts {
+        contact.impulses = (most_pressure * (1.0 - rng.float()), 0.0)
+      }
+
+      var sink = saved.sink() else panic("each is in range")
+      run(edit sink, 0.25)
+      if not has_tangle(sink) { continue }
+      caught += 1
+      expect Instant.restored(saved) is none
+    }
+  }
+
+  expect caught > 0
+}
+
+test "two walls can't leave a dish's water with nowhere to be" {
+  // A glass stands up in an overturned pot, with both of its walls.
+  var saved = Snapshot(sink_with([Dish(:pot, vec(0.0, 16.0), pi), Dish(:glass, vec(0.0, 7.0))]))
+  pour(edit saved, 0, 1)
+  for is_left in [true, false] {
+    expect saved.sink() is not none
+    saved.walls.push(SavedWall { dish: 0, owner: 1, is_left, wet_side: :outer, slipped_at: none })
+  }
+
+  expect saved.sink() is none
 }

@@ -4,6 +4,7 @@ import ./dish { Dish }
 import ./feats { Feat, Judge }
 import ./froth { Froth }
 import ./hand { Grip }
+import ./inspection { holds_together }
 import ./news { News }
 import ./plumbing { Opening }
 import ./scenes { Scene }
@@ -51,8 +52,10 @@ pub fn Instant.snapshot(self) -> Snapshot {
 
 // Its suds are fresh, and so is any progress toward a feat.
 pub fn Instant.restored(saved: Snapshot) -> Instant? {
+  sink = try saved.sink()
+  if not holds_together(sink) { return none }
   Instant {
-    ..Instant(try saved.sink()),
+    ..Instant(sink),
     last_touched: saved.last_touched,
     is_linked: saved.is_linked,
   }

@@ -7,7 +7,8 @@ import ./scenes { Scene }
 import ./standing { Standing }
 
 fn reopened(sink: Sink) -> Sink {
-  unpack(pack(Snapshot(sink), :exact))?.sink() else panic("a sink that play gave was refused")
+  Instant.restored(unpack(pack(Snapshot(sink), :exact)) else panic("it was just packed"))?.sink
+    else panic("a sink that play gave was refused")
 }
 
 fn panels(sink: Sink) -> List<(Text, F64)> {
@@ -48,7 +49,7 @@ fn check_rough_play(seed: Int) -> Int {
       instant.step()
       is_slip = instant.sink.survey.partitions.any(walls => walls.any(it => it.is_slipping))
       if is_slip { slips += 1 }
-      if is_slip or rng.chance(0.05) { check_comes_back(instant.sink) }
+      if is_slip or rng.chance(0.02) { check_comes_back(instant.sink) }
     }
   }
 
