@@ -54,11 +54,7 @@ pub fn Instant.snapshot(self) -> Snapshot {
 pub fn Instant.restored(saved: Snapshot) -> Instant? {
   sink = try saved.sink()
   if not holds_together(sink) { return none }
-  Instant {
-    ..Instant(sink),
-    last_touched: saved.last_touched,
-    is_linked: saved.is_linked,
-  }
+  Instant { ..Instant(sink), last_touched: saved.last_touched, is_linked: saved.is_linked }
 }
 
 pub fn Instant.chosen(self) -> Int? {

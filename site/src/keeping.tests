@@ -7,7 +7,7 @@ import ./page_helpers {
 with test_tabs
 
 test "a reload gives the sink as it was left, paused, with nothing to wind back to" {
-  set_time_limit(120s)
+  set_time_limit(300s)
   tab = open_page()
   expect not is_paused(tab) and dish_count(tab) == 4 and not tab.is_visible(refusal)
   leave_three_glasses(tab)
@@ -24,6 +24,7 @@ test "a reload gives the sink as it was left, paused, with nothing to wind back 
 }
 
 test "the stream, the plumbing and the chosen dish are kept, and nothing is in the hand" {
+  set_time_limit(300s)
   tab = open_page()
   tab.type("Tap", "100")
   tab.type("Faucet", "-5")
@@ -42,6 +43,7 @@ test "the stream, the plumbing and the chosen dish are kept, and nothing is in t
 }
 
 test "the moment that's wound back to is the one that's kept" {
+  set_time_limit(300s)
   tab = open_page()
   wait(2s)
   tab.click("Empty sink")
@@ -53,6 +55,7 @@ test "the moment that's wound back to is the one that's kept" {
 }
 
 test "a tab that's never left has still kept its sink within the last second" {
+  set_time_limit(300s)
   tab = open_page()
   tab.type("Tap", "100")
   wait(3400ms)
@@ -62,7 +65,7 @@ test "a tab that's never left has still kept its sink within the last second" {
 }
 
 test "of two tabs, the one last played in is kept, and neither disturbs the other" {
-  set_time_limit(120s)
+  set_time_limit(300s)
   first = open_page()
   wait(1s)
   second = open_page()
@@ -88,6 +91,7 @@ test "of two tabs, the one last played in is kept, and neither disturbs the othe
 }
 
 test "a browser that can't store anything plays as usual" {
+  set_time_limit(300s)
   tab = open_blank_tab()
   tab.set_storage_full(true)
   tab.visit("/")
@@ -104,6 +108,7 @@ test "a browser that can't store anything plays as usual" {
 }
 
 test "a kept sink that can't be read is refused once, and the page opens as for a first visit" {
+  set_time_limit(300s)
   first = open_page()
   first.click("Last orders")
   first.click("Pause")

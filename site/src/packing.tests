@@ -107,3 +107,30 @@ test "so does one with a trickle still running through it, or a stream falling p
   expect poured_on.water.falling.size > 35
   check_rounded(poured_on, 3900)
 }
+
+test "a link is exact if that fits in a message, and rounded if not" {
+  saved = low_tide()
+  (exact, rounded) = (pack(saved, :exact), pack(saved, :rounded))
+  address = "a".repeat(3999 - exact.size)
+  expect link_to(saved, address) == "{address}#{exact}"
+  expect link_to(saved, "{address}/") == "{address}/#{rounded}"
+}
+
+// A cup hangs on a pot's rim, beside an overturned glass, and the tap has just been opened.
+const first_version =
+  "dQsg1wEBAwW_1fD5IHO3rUAazgYyKbPLv8xdILcotqQ_Q4nkjBQamQA_cr8aP4A-qD98yaK_lMWSPyjy57-IrqIAQC"
+    + "koQCe9PUpAJtRiyE7xKkAMSuAdt-iIAAAAAAAAAAAAAAAAAL-ac6q_uUQeP8Armr9Uj5K_jQkMAcA6AAAAAAAAQB-q"
+    + "0M6x8alACSH7VEQtGAAAAAAAAAAAAUBMkBBycGTqAAAAADzyHBsAAAAAv5XCmAAAAAC_iYnIAwABAAABAQAAAQEAAQ"
+    + "AFAwEBAUA9ZK9AEcgtAoMNwBP__0BGhVW9DAAAwE4AAD-REREAgw3AE___QEbFVb0MAADAS4AAP4EREQAD4MZbuK4J"
+    + "AObszgPZoegC77sBGQHAE________MAUAAAAAAAAQBgREREREXUAAA"
+
+test "a link that the first version wrote still opens" {
+  saved = unpack(first_version) else panic("it can't be read")
+  sink = saved.sink() else panic("it's refused")
+  expect sink.dishes.map(dish => dish.kind) == [:pot, :cup, :glass] and saved.last_touched == 1
+  expect words(sink) == ["Afloat in the sink", "Resting in the pot", "Afloat in the sink"]
+  expect sink.water.in_dishes == [1_500_000, 153_400, 0] and sink.water.in_sink == 5_902_553
+  expect sink.water.drained == 24_047 and sink.water.falling.size == 2
+  expect sink.plumbing.tap == 25 and sink.plumbing.aim == -5.0 and not sink.plumbing.is_plugged
+  expect sink.survey.partitions[1].size == 1 and Standing(sink, 2).trapped_air.is_near(57.1, 0.1)
+}

@@ -8,6 +8,13 @@ pub fn open_page(address: Str = "/", browser: Str = "tab") -> BrowserTab {
   tab
 }
 
+// A small picture is much quicker to draw.
+pub fn wait_long(tab: BrowserTab, time: Duration) {
+  tab.resize(360, 740)
+  wait(time)
+  tab.resize(1280, 800)
+}
+
 pub fn canvas() -> Text { css("#sink") }
 
 pub fn dish_count(tab: BrowserTab) -> Int {
@@ -83,7 +90,7 @@ pub fn swamp_bowl(tab: BrowserTab) {
 pub fn leave_three_glasses(tab: BrowserTab) {
   tab.click("Last orders")
   tab.click("Put away")
-  wait(10s)
+  wait_long(tab, 10s)
 }
 
 pub fn has_three_glasses(tab: BrowserTab) -> Bool {

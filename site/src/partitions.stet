@@ -247,7 +247,8 @@ pub fn saved_walls(partitions: [List<Partition>]) -> List<SavedWall> {
   saved
 }
 
-// There are none if a wall that was saved isn't there, was saved twice, or is on another's dry side.
+// There are none if a wall that was saved isn't there, was saved twice, or is on another's dry
+// side.
 pub fn restored_partitions(saved: [SavedWall], dishes: [Dish]) -> List<List<Partition>>? {
   var partitions = List.filled(dishes.size, List<Partition>())
   for wall in saved {
@@ -259,7 +260,10 @@ pub fn restored_partitions(saved: [SavedWall], dishes: [Dish]) -> List<List<Part
         or (it.owner, it.is_left) == (wall.owner, wall.is_left)
     })
 
-    if clashes or wall.owner == wall.dish or not is_on_wet_side(others, partition.foot) { return none }
+    if clashes or wall.owner == wall.dish or not is_on_wet_side(others, partition.foot) {
+      return none
+    }
+
     others.push(partition)
   }
 

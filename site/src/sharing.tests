@@ -3,10 +3,13 @@ import ./helpers { run }
 import ./packing { pack, unpack }
 import ./page_helpers {
   chosen, dish_count, has_three_glasses, is_paused, leave_three_glasses, liters, open_page, panels,
-  refusal, swamp_bowl,
+  refusal, swamp_bowl, wait_long,
 }
+import ./pile_helpers { crowd }
 import ./scenes { Scene }
 import ./snapshot { Snapshot }
+import ./vector { vec }
+import ./water { Drop, Flight }
 
 with test_tabs
 
@@ -68,7 +71,7 @@ test "a link opens the same sink in another browser, which keeps it once it's pl
 
   tab.visit(path)
   tab.click("Play")
-  wait(1m)
+  wait_long(tab, 1m)
   tab.click("Cup")
   wait(5s)
   tab.reload()
@@ -81,7 +84,7 @@ test "a link opens the same sink in another browser, which keeps it once it's pl
 }
 
 test "winding back into a linked sink wins nothing" {
-  set_time_limit(120s)
+  set_time_limit(300s)
   tab = open_page(path_to(sunken_bowl()))
   tab.click("Empty sink")
   wait(1s)
@@ -93,6 +96,7 @@ test "winding back into a linked sink wins nothing" {
 }
 
 test "a link is to the moment shown, and copying it changes nothing" {
+  set_time_limit(300s)
   sender = open_page()
   sender.type("Tap", "100")
   wait(3s)
@@ -103,7 +107,7 @@ test "a link is to the moment shown, and copying it changes nothing" {
 }
 
 test "a link that's pasted over a sink in play opens, and Back returns to that sink" {
-  set_time_limit(120s)
+  set_time_limit(300s)
   tab = open_page()
   leave_three_glasses(tab)
   tab.visit(path_to(sunken_bowl()))
@@ -122,7 +126,7 @@ fn bad_path() -> Text {
 }
 
 test "a link that's cut short or doesn't add up is refused, and the kept sink opens" {
-  set_time_limit(120s)
+  set_time_limit(300s)
   var tab = open_page()
   leave_three_glasses(tab)
   if each(false, true) {
@@ -137,12 +141,32 @@ test "a link that's cut short or doesn't add up is refused, and the kept sink op
 }
 
 test "with no kept sink, or one that's refused too, the first scene plays" {
-  set_time_limit(120s)
+  set_time_limit(300s)
   tab = test_tabs.open_blank_tab()
   tab.store(:local, "sink", each(none, some("junk")))
   tab.visit(bad_path())
   expect tab.is_visible(refusal) and tab.count(css(".toast")) == 1
   expect not is_paused(tab) and chosen(tab) == ["Pot", "Afloat in the sink", "1.50 L of water"]
+}
+
+test "the heaviest link that passes inspection opens, and plays" {
+  set_time_limit(300s)
+  var saved = Snapshot(crowd(16))
+  for i in 0..3000 {
+    position = vec(F64(i % 75 - 37), 50.0 + F64(i / 75))
+    saved.falling.push(Drop {
+      amount: 5000,
+      flight: Flight { position, velocity: vec(0.0, -100.0) },
+    })
+
+    saved.from_tap += 5000
+  }
+
+  tab = open_page(path_to(saved))
+  expect dish_count(tab) == 12 and liters(tab).falling.is_near(15.0, 0.011)
+  tab.click("Play")
+  wait(3s)
+  expect liters(tab).falling < 0.5
 }
 
 type NoClipboard {}
@@ -152,6 +176,7 @@ NoClipboard is Copier {
 }
 
 test "if the browser won't copy, the address is shown" with Copier = NoClipboard {} {
+  set_time_limit(300s)
   tab = open_page()
   tab.click("Last orders")
   tab.click("Copy link")

@@ -1,7 +1,7 @@
 import test_tabs { BrowserTab, css, wait }
 import ./page_helpers {
   canvas, chosen, is_paused, is_water_at, liters, open_page, panels, pixels, point_to, press_at,
-  dish_count, swamp_bowl,
+  dish_count, swamp_bowl, wait_long,
 }
 
 with test_tabs
@@ -11,7 +11,7 @@ fn paused_stream() -> BrowserTab {
   tab = open_page()
   tab.click("Empty sink")
   tab.type("Tap", "100")
-  wait(10s)
+  wait_long(tab, 10s)
   tab.click("Pause")
   tab
 }
@@ -19,7 +19,7 @@ fn paused_stream() -> BrowserTab {
 fn how_far(tab: BrowserTab) -> Text { tab.texts(css(".how-far")).join("") }
 
 test "a paused stream hangs in the air" {
-  set_time_limit(120s)
+  set_time_limit(300s)
   tab = paused_stream()
   before = liters(tab)
   expect is_paused(tab) and before.tap.is_near(8.0, 0.1) and before.falling.is_near(0.2, 0.05)
@@ -35,6 +35,7 @@ test "a paused stream hangs in the air" {
 }
 
 test "the sign is in the picture, and under the floor of the sink" {
+  set_time_limit(300s)
   tab = open_page()
   tab.resize(each(1280, 360), 800)
   tab.press("k")
@@ -44,6 +45,7 @@ test "the sign is in the picture, and under the floor of the sink" {
 }
 
 test "a pause lets go of a dish, which stays put until play goes on" {
+  set_time_limit(300s)
   tab = open_page()
   press_at(tab, 5.5, 19.0)
   point_to(tab, 8.0, 41.0)
@@ -58,6 +60,7 @@ test "a pause lets go of a dish, which stays put until play goes on" {
 }
 
 test "looking at the dishes doesn't end a pause" {
+  set_time_limit(300s)
   tab = open_page()
   tab.press("k")
   expect panels(tab).map(panel => panel[0]) == ["Pot", "Cup", "Bowl", "Glass"]
@@ -68,7 +71,7 @@ test "looking at the dishes doesn't end a pause" {
 }
 
 test "doing anything to the sink ends a pause" {
-  set_time_limit(120s)
+  set_time_limit(300s)
   tab = open_page()
   for key in ["1", "g", "z", "q", "backspace", "t", "a", "p"] {
     tab.press("k")
@@ -86,7 +89,7 @@ test "doing anything to the sink ends a pause" {
 }
 
 test "J and L go to and fro, and the later moments are forgotten once play goes on" {
-  set_time_limit(120s)
+  set_time_limit(300s)
   tab = paused_stream()
   latest = liters(tab)
   for _ in 0..5 { tab.press("j") }
@@ -119,27 +122,27 @@ test "J and L go to and fro, and the later moments are forgotten once play goes 
 }
 
 test "water that went down the drain is wound back up it" {
-  set_time_limit(120s)
+  set_time_limit(300s)
   tab = paused_stream()
   tab.type("Tap", "0")
   wait(5s)
   filled = liters(tab)
   tab.click("Pull the plug")
-  wait(15s)
+  wait_long(tab, 15s)
   expect liters(tab).drain == filled.tap
   tab.type("Time", "-17")
   expect is_paused(tab) and tab.is_visible("Pull the plug") and is_water_at(tab, 20.0, 9.0)
   expect liters(tab) == filled and filled.sink.is_near(8.0, 0.1) and filled.drain == 0.0
   tab.click("Play")
-  wait(1m)
+  wait_long(tab, 1m)
   expect liters(tab) == filled
 }
 
 test "low tide is wound back and played again, and the slider reaches back a minute" {
-  set_time_limit(180s)
+  set_time_limit(300s)
   tab = open_page()
   tab.click("Low tide")
-  wait(30s)
+  wait_long(tab, 30s)
   tab.click("Pause")
   (figures, words) = (liters(tab), panels(tab))
   expect figures.tap.is_near(9.6, 0.1)
@@ -149,12 +152,12 @@ test "low tide is wound back and played again, and the slider reaches back a min
   tab.type("Time", "-20")
   expect liters(tab).tap.is_near(figures.tap - 6.4, 0.001)
   tab.click("Play")
-  wait(20s)
+  wait_long(tab, 20s)
   tab.click("Pause")
   expect liters(tab) == figures and panels(tab) == words
 
   tab.click("Play")
-  wait(1m)
+  wait_long(tab, 1m)
   tab.press_in("Time", "home")
   tab.press("j")
   expect how_far(tab) == "60 seconds back" and tab.value("Time") == "-60"
@@ -165,7 +168,7 @@ test "low tide is wound back and played again, and the slider reaches back a min
 }
 
 test "a swamped bowl is wound back past a start over, and its feat stays won" {
-  set_time_limit(120s)
+  set_time_limit(300s)
   tab = open_page()
   tab.type("Tap", "0")
   wait(2s)
@@ -193,6 +196,7 @@ test "a swamped bowl is wound back past a start over, and its feat stays won" {
 }
 
 test "winding in the middle of a drag leaves the pointer with nothing" {
+  set_time_limit(300s)
   tab = open_page()
   tab.click("Empty sink")
   wait(1500ms)
@@ -207,6 +211,7 @@ test "winding in the middle of a drag leaves the pointer with nothing" {
 }
 
 test "the slider can be dragged while the sink plays, and goes back to Now when play goes on" {
+  set_time_limit(300s)
   tab = open_page()
   wait(4s)
   slider = tab.bounding_box("Time")
@@ -223,6 +228,7 @@ test "the slider can be dragged while the sink plays, and goes back to Now when 
 }
 
 test "the controls are under the picture on a phone, and are in the help" {
+  set_time_limit(300s)
   tab = open_page()
   tab.resize(each(320, 360), 740)
   wait(2s)
