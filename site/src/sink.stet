@@ -5,11 +5,11 @@ import ./dish { Dish }
 import ./floating
 import ./hand { Grip, Hand }
 import ./mouth { Mouth }
-import ./news { Burp, News }
+import ./news { Burp, News, Splash }
 import ./partitions { Partition, find_partitions, without_dish }
 import ./plumbing { Plumbing, is_ticks_worth }
 import ./pockets { Passage, count_air, count_splashes }
-import ./room { amount_of, tick }
+import ./room { amount_of, area_of, tick }
 import ./streams
 import ./survey { Survey, find_hosts, hosts_without, old_number }
 import ./vector { Vector }
@@ -20,6 +20,9 @@ const most_extra_rounds = 100
 
 // Dishes tumble freely for this many seconds after any is handled, and are then steadied.
 const time_to_tumble = 10.0
+
+// What one press of Top up takes from the tap.
+const top_up_amount: Microliters = 100_000
 
 pub type Sink {
   pub readonly dishes: List<Dish> = [],
@@ -96,6 +99,39 @@ pub fn Sink.fill(edit self, pool: Pool, size: F64) {
   @water.run_tap(amount_of(size), Flight { position: Vector {} })
   @water.land(@water.falling.size - 1, pool)
   @survey = resurvey(@dishes, @water, @survey)
+}
+
+// Gives a dish a measure of tap water, all at once. The ticks that follow spill what doesn't fit.
+pub fn Sink.top_up(edit self, index: Int) {
+  require 0 <= index < @dishes.size
+
+  pool = @pool_over(index)
+  if pool is :dish(filled) {
+    // It puts air out of the dish as a drop does, but what overflows puts out none.
+    area = min(area_of(top_up_amount), @air_in(filled))
+    splash = Splash { pool, point: @mouth(filled).upper_lip, area, speed: 0.0 }
+    count_splashes(edit @dishes, [splash], @survey)
+  }
+
+  @water.run_tap(top_up_amount, Flight { position: Vector {} })
+  @water.land(@water.falling.size - 1, pool)
+
+  // No time has passed, so a wall that's slipping out still has its tick to come.
+  @survey = Survey(@dishes, @water, @survey.hosts, @survey.partitions)
+}
+
+// The pool that water lands in when it's poured on a dish. That's the dish's own, unless its mouth
+// is under another. A ring of dishes that are each under the next is under the sink's.
+fn Sink.pool_over(self, index: Int) -> Pool {
+  var dish = index
+  for _ in @dishes {
+    mouth = @mouth(dish)
+    if not mouth.is_under_water() { return :dish(dish) }
+    :dish(host) = mouth.around else break
+    dish = host
+  }
+
+  :sink
 }
 
 pub fn Sink.grab(edit self, grip: Grip) {

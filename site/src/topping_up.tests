@@ -1,0 +1,75 @@
+import ./dish { Dish }
+import ./hand { Grip }
+import ./helpers { has_tangle, run, sink_with }
+import ./pile_helpers { laid_out }
+import ./polygon { area }
+import ./room { area_of }
+import ./shapes { Kind }
+import ./sink { Sink }
+import ./standing { Standing }
+import ./vector { vec }
+
+fn hollow_of(kind: Kind) -> F64 { area(kind.shape().outline.cavity) }
+
+fn standing_dry(kind: Kind) -> Sink {
+  var sink = sink_with([Dish(kind, vec(0.0, 7.0))])
+  run(edit sink, 2.0)
+  sink
+}
+
+test "every kind of dish keeps just what it's given, if that fits" {
+  var sink = standing_dry(Kind.all[each(0..6)])
+  for _ in 0..3 { sink.top_up(0) }
+  run(edit sink, 1.0)
+  expect sink.water.in_dishes == [300_000] and sink.water.from_tap == 300_000
+}
+
+test "presses add up however many come at once, and what doesn't fit overflows" {
+  kind = Kind.all[each(0..6)]
+  var sink = standing_dry(kind)
+  sink.plumbing.is_plugged = false
+  presses = each(40, 1000)
+  for _ in 0..presses { sink.top_up(0) }
+  run(edit sink, 30.0)
+  expect sink.water.from_tap == presses * 100_000
+  expect area_of(sink.water.in_dishes[0]).is_near(hollow_of(kind), 2.0)
+}
+
+test "a sunken dish's water joins the pool above it" {
+  var sink = laid_out(0.0, [(Dish(:pot, vec(0.0, 4.15)), 200.0), (Dish(:cup, vec(0.0, 3.2)), 36.0)])
+  run(edit sink, 2.0)
+  before = copy sink.water
+  sink.top_up(1)
+  expect sink.water.in_dishes == [before.in_dishes[0] + 100_000, before.in_dishes[1]]
+
+  // Now the pot is sunk too.
+  sink.fill(:dish(0), 100.0)
+  sink.fill(:sink, 1200.0)
+  run(edit sink, 5.0)
+  flooded = copy sink.water
+  sink.top_up(each(0, 1))
+  expect sink.water.in_dishes == flooded.in_dishes
+  expect sink.water.in_sink == flooded.in_sink + 100_000
+}
+
+// The air that's lost without a bubble, if a dish is topped up some ticks after a pot with a cup in
+// it has been plunged under.
+fn unexplained_loss(topped: Int, delay: Int) -> F64 {
+  var sink = sink_with([Dish(:pot, vec(0.0, 4.15)), Dish(:cup, vec(0.0, 3.2))], depth: 16.0)
+  sink.fill(:dish(1), 15.0)
+  sink.grab(Grip { dish: 0, hold: :body })
+  var air = sink.air_in(0) + sink.air_in(1)
+  for tick in 0..600 {
+    if tick == delay { sink.top_up(topped) }
+    air -= sink.step().burps.filter(it => it.surface > 15.0).sum(it => it.area)
+  }
+
+  expect sink.is_drowned(0) and sink.is_drowned(1)
+  air
+}
+
+test "a dish that's topped up on its way down still lets all of its air out as bubbles" {
+  topped = each(0, 1)
+  expect List.filled_by(180, i => i + 1).filter(it => unexplained_loss(topped, it).abs() > 0.5)
+    == []
+}
