@@ -1,13 +1,11 @@
-import ./dish { Dish }
 import ./hand { Grip }
 import ./helpers { has_tangle, run, sink_with }
 import ./pile_helpers { laid_out }
+import ./placing { bring_in }
 import ./polygon { area }
 import ./room { area_of }
 import ./shapes { Kind }
-import ./sink { Sink }
 import ./standing { Standing }
-import ./vector { vec }
 
 fn hollow_of(kind: Kind) -> F64 { area(kind.shape().outline.cavity) }
 
@@ -72,4 +70,53 @@ test "a dish that's topped up on its way down still lets all of its air out as b
   topped = each(0, 1)
   expect List.filled_by(180, i => i + 1).filter(it => unexplained_loss(topped, it).abs() > 0.5)
     == []
+}
+
+// Drops dishes on each other in a dry sink, and lets each settle.
+fn stacked(dishes: [(Kind, F64)]) -> Sink {
+  var sink = Sink()
+  for (kind, angle) in dishes {
+    sink.add(bring_in(sink, kind, angle, Vector {}) else panic("there's room for a few"))
+    run(edit sink, 2.0)
+  }
+
+  sink
+}
+
+test "a dish that's alone can be topped up just if it faces up" {
+  (kind, angle) = (Kind.all[each(0..6)], each(0.0, 0.8, -1.4, 1.5))
+  expect refusal(sink_with([Dish(kind, vec(0.0, 25.0), angle)]), 0) is none
+  expect refusal(sink_with([Dish(kind, vec(0.0, 25.0), angle + pi)]), 0) == :overturned
+}
+
+test "a dish that's under a lid can't be" {
+  (kind, lid) = each((Kind.cup, Kind.pot), (:cup, :pan), (:glass, :bowl), (:bowl, :mixing_bowl))
+  expect refusal(stacked([(kind, 0.0), (lid, pi)]), 0) == :covered
+}
+
+test "nor can one that a pot stands on, or one that's in a covered dish" {
+  expect refusal(stacked([(:cup, 0.0), (:pot, 0.0)]), 0) == :covered
+  nest = stacked([(:bowl, 0.0), (:cup, 0.0), (:pot, pi)])
+  expect refusal(nest, 0) == :covered and refusal(nest, 1) == :covered
+}
+
+test "a dish can be topped up past its guests, and they get none of it" {
+  (kind, guest, angle) = each(
+    (Kind.pot, Kind.cup, 0.0),
+    (:pot, :mixing_bowl, 0.0),
+    (:pot, :mixing_bowl, pi),
+    (:mixing_bowl, :pan, 0.0),
+    (:mixing_bowl, :mixing_bowl, 0.0),
+    (:bowl, :bowl, 0.0),
+  )
+  var sink = stacked([(kind, 0.0), (guest, angle)])
+  expect refusal(sink, 0) is none
+  sink.top_up(0)
+  expect sink.water.in_dishes == [100_000, 0]
+}
+
+test "a dish can be topped up under one that's held well above it, or in one that's open" {
+  sink = sink_with([Dish(:cup, vec(0.0, 2.5)), Dish(:pot, vec(0.0, 30.0), each(0.0, pi))])
+  expect refusal(sink, 0) is none
+  expect refusal(stacked([(:pot, 0.0), (:bowl, 0.0), (:cup, 0.0)]), each(0..3)) is none
 }
