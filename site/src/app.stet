@@ -20,8 +20,8 @@ import ./water
 with Copier = BrowserCopier {}
 
 // Whatever the player does, water comes only from the tap or with a new scene, and goes only by the
-// drain. Both are reached only through a tick, whose own claims say how much they pass.
-claim never uses water.Water.run_tap except [sink.Sink.step, Scene.sink]
+// drain. Those are reached only through a tick or a top-up, whose own claims say how much passes.
+claim never uses water.Water.run_tap except [sink.Sink.step, sink.Sink.top_up, Scene.sink]
 claim never uses water.Water.drain except [sink.Sink.step]
 
 // The only other water is that of a saved sink, which has to pass inspection.

@@ -17,6 +17,7 @@ pub type Move =
   | set_tap(Opening)
   | swing_faucet(F64)
   | toggle_plug
+  | top_up(Int)
   | add(Dish)
   | remove(Int)
   | grab(Grip)
@@ -78,6 +79,7 @@ pub fn Instant.make(edit self, move: Move) {
     :set_tap(opening) => @sink.plumbing.tap = opening
     :swing_faucet(x) => @sink.plumbing.swing_to(x)
     :toggle_plug => @sink.plumbing.is_plugged = not @sink.plumbing.is_plugged
+    :top_up(index) => @sink.top_up(index)
     :add(dish) => {
       @sink.add(dish)
       @last_touched = @sink.hand?.grip.dish else (@sink.dishes.size - 1)

@@ -104,6 +104,7 @@ pub fn Sink.fill(edit self, pool: Pool, size: F64) {
 // Gives a dish a measure of tap water, all at once. The ticks that follow spill what doesn't fit.
 pub fn Sink.top_up(edit self, index: Int) {
   require 0 <= index < @dishes.size
+  claim @water.from_tap == old @water.from_tap + 100_000 and @water.drained == old @water.drained
 
   pool = @pool_over(index)
   if pool is :dish(filled) {

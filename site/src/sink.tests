@@ -5,6 +5,7 @@ import ./helpers { has_tangle, sink_with, ticks_in }
 import ./hand { Hold }
 import ./placing { bring_in, set_down }
 import ./shapes { Kind }
+import ./topping_up { refusal }
 import ./vector { vec }
 
 fn between(edit rng: random.Rng, low: F64, high: F64) -> F64 { low + (high - low) * rng.float() }
@@ -37,6 +38,15 @@ fn act(edit sink: Sink, edit rng: random.Rng) {
       sink.turn_hand(between(edit rng, -3.0, 3.0))
     }
     else => return
+  }
+}
+
+// Presses Top up a few times at once, for any dish.
+fn top_up_any(edit sink: Sink, edit rng: random.Rng) {
+  if sink.dishes.is_empty() { return }
+  index = rng.below(sink.dishes.size)
+  for _ in 0..=rng.below(8) {
+    if refusal(sink, index) is none { sink.top_up(index) }
   }
 }
 
@@ -118,13 +128,14 @@ fn check_dishes(sink: Sink) {
 }
 
 // Returns how many of the moves left twelve dishes in the sink.
-fn play(seed: Int, moves: Int) -> Int {
+fn play(seed: Int, moves: Int, tops_up: Bool = false) -> Int {
   var rng = random.new(seed), sink = sink_with([], depth: F64(seed % 4) * 7.0), crowded = 0
   for _ in 0..moves {
     act(edit sink, edit rng)
     expect sink.dishes.size <= 12
     if sink.dishes.size == 12 { crowded += 1 }
     for _ in 0..ticks_in(0.5) {
+      if tops_up and rng.chance(0.03) { top_up_any(edit sink, edit rng) }
       before = copy sink
       news = sink.step()
       check_rims(before, sink, news)
@@ -138,4 +149,9 @@ fn play(seed: Int, moves: Int) -> Int {
 test "the rules hold through a minute of rough play" {
   set_time_limit(300s)
   expect play(each(0..16), 120) > 0
+}
+
+test "so they do if dishes are topped up all the while" {
+  set_time_limit(300s)
+  expect play(each(16..20), 120, tops_up: true) > 0
 }

@@ -1,10 +1,12 @@
 import random
+import ./helpers { run }
 import ./instant { Instant }
 import ./move_helpers { any_move }
 import ./packing { pack, unpack }
 import ./pile_helpers { crowd, flood, pile }
 import ./scenes { Scene }
 import ./standing { Standing }
+import ./topping_up { refusal }
 
 fn reopened(sink: Sink) -> Sink {
   Instant.restored(unpack(pack(Snapshot(sink), :exact)) else panic("it was just packed"))?.sink
@@ -59,4 +61,19 @@ fn check_rough_play(seed: Int) -> Int {
 test "so does a sink at any tick of rough play, and just after any move" {
   set_time_limit(300s)
   expect List.filled_by(12, seed => check_rough_play(seed)).sum() > 0
+}
+
+test "so does a pile whose dishes are topped up, however much of that has yet to overflow" {
+  set_time_limit(300s)
+  var sink = pile(each(0..10))
+  for index in 0..sink.dishes.size {
+    if refusal(sink, index) is not none { continue }
+    for presses in [1, 30] {
+      for _ in 0..presses { sink.top_up(index) }
+      for _ in 0..3 {
+        check_comes_back(sink)
+        run(edit sink, 0.2)
+      }
+    }
+  }
 }

@@ -3,6 +3,7 @@
 // A copy of every moment would take too much memory. So one is kept four times a second, with the
 // moves that came after it, and any other is played again from there.
 import ./instant { Instant, Move, Outcome }
+import ./topping_up { Refusal, refusal }
 
 const ticks_in_tenth = 12
 const most_tenths = 600
@@ -54,6 +55,14 @@ pub fn Timeline.make(edit self, move: Move) {
   if move.plays_on() { @play_on() }
   @shown.make(move)
   if @tenths_back == 0 { @recent.push(move) }
+}
+
+// Tops up the chosen dish, or else says why not.
+pub fn Timeline.top_up(edit self) -> Refusal? {
+  index = @shown.chosen() else return :no_dish
+  if refusal(@shown.sink, index) is some(reason) { return reason }
+  @make(:top_up(index))
+  none
 }
 
 // Goes on from the moment shown, and forgets the later ones.

@@ -53,11 +53,20 @@ fn Model.make(edit self, move: Move) {
       | :remove(_)
       | :set_tap(_)
       | :swing_faucet(_)
-      | :toggle_plug {
+      | :toggle_plug
+      | :top_up(_) {
     @play_on()
   }
 
   @shown.make(move)
+}
+
+// A press that's refused changes nothing.
+fn Model.top_up(edit self) -> Refusal? {
+  index = @shown.chosen() else return :no_dish
+  reason = refusal(@shown.sink, index)
+  if reason is none { @make(:top_up(index)) }
+  reason
 }
 
 fn Model.wind_to(edit self, back: Int) {
@@ -71,9 +80,8 @@ fn Model.wind_to(edit self, back: Int) {
   @shown.make(:let_go)
 }
 
-test "whatever is played, paused and wound, the moment shown is the one that a copy would give" {
-  set_time_limit(300s)
-  var rng = random.new(each(0..12)), timeline = playing(Scene.all[rng.below(4)]), windings = 0
+fn check_game(seed: Int, tops_up: Bool) {
+  var rng = random.new(seed), timeline = playing(Scene.all[rng.below(4)]), windings = 0
   var model = Model { past: [timeline.shown], latest: timeline.shown, shown: timeline.shown }
   for _ in 0..300 {
     match rng.below(12) {
@@ -91,6 +99,7 @@ test "whatever is played, paused and wound, the moment shown is the one that a c
         timeline.step()
         model.tick()
       }
+      7 | 8 if tops_up => expect timeline.top_up() == model.top_up()
       else => {
         move = any_move(model.shown, edit rng)
         timeline.make(move)
@@ -104,6 +113,16 @@ test "whatever is played, paused and wound, the moment shown is the one that a c
   }
 
   expect windings > 10
+}
+
+test "whatever is played, paused and wound, the moment shown is the one that a copy would give" {
+  set_time_limit(300s)
+  check_game(each(0..12), tops_up: false)
+}
+
+test "so it is if dishes are topped up too" {
+  set_time_limit(300s)
+  check_game(each(12..16), tops_up: true)
 }
 
 test "a moment goes on just as it would have, had the dish been let go then" {
