@@ -222,10 +222,14 @@ aside {
 
 .moves {
   display: grid;
-  grid-template-columns: 1fr 1fr;
+  grid-template-columns: repeat(6, 1fr);
   gap: 0.3rem;
   margin-top: 0.5rem;
 }
+
+/* The last three share a row, so that the panels still fit a laptop's window. */
+.moves button { grid-column: span 3 }
+.moves button:nth-last-child(-n + 3) { grid-column: span 2 }
 
 .checklist h2 small {
   color: var(--muted-foreground);

@@ -38,6 +38,7 @@ view Details(index: Int) {
     <Move command={:press_right}/>
     <Move command={:turn_left}/>
     <Move command={:turn_right}/>
+    <Move command={:top_up}/>
     <button class="small" on.click={run(:pick_up)}>
       if play.sink.hand is none { "Pick up" } else { "Let go" }
     </button>

@@ -1,12 +1,15 @@
 // What can be done to the chosen dish without dragging it.
 import math { pi }
+import widgets/toasts
 import ./hand { Grip, Hold }
 import ./play
 import ./pointer
+import ./topping_up { Refusal }
 import ./vector { Vector, vec }
 
 pub table Command | label: Str {
   next_dish       | "Choose the next dish"
+  top_up          | "Top up"
   press_left      | "Press left rim"
   press_right     | "Press right rim"
   pick_up         | "Pick up, or let go"
@@ -29,6 +32,7 @@ pub fn run(command: Command) {
       pointer.release()
       play.choose_next()
     }
+    :top_up => top_up()
     :press_left => press_rim(-1.0)
     :press_right => press_rim(1.0)
     :pick_up => if play.sink.hand is none { play.lift_chosen() } else { pointer.release() }
@@ -44,6 +48,22 @@ pub fn run(command: Command) {
       play.remove_chosen()
     }
   }
+}
+
+// Presses come in quick runs, and a notice for each would bury the panel on a phone.
+var just_said: Refusal? = none
+
+fn top_up() {
+  if play.top_up_chosen() is some(refusal) and @just_said != refusal { say(refusal) }
+}
+
+action say(refusal: Refusal) {
+  restart if running
+
+  toasts.show(refusal.why)
+  @just_said = refusal
+  await sleep(4s)
+  @just_said = none
 }
 
 fn carry(step: Vector) {

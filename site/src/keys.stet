@@ -43,6 +43,7 @@ const always: List<shortcuts.Command<Stroke>> = [
   key("l", "Go forward a second", :wind(-10)),
   key("?", "Show this help", :help),
   dish_key("n", :next_dish),
+  dish_key("w", :top_up),
   dish_key("z", :press_left),
   dish_key("x", :press_right),
   dish_key("g", :pick_up),
@@ -84,7 +85,7 @@ pub fn press(event: KeyEvent) {
 
 // Whether a key goes on acting while it's held down.
 table repeats(stroke: Stroke) -> Bool {
-  :dish(:next_dish | :pick_up | :turn_over | :put_away) => false
+  :dish(:next_dish | :top_up | :pick_up | :turn_over | :put_away) => false
   :dish(_) or :swing(_) or :wind(_) => true
   else                              => false
 }
@@ -104,6 +105,7 @@ pub view Help() {
           <b>"Press"</b> " a rim by holding still on it. The longer you hold, the deeper it goes."
         </li>
         <li><b>"Swing"</b> " the faucet, lift its lever, or click the plug."</li>
+        <li><b>"Top up"</b> " the chosen dish with exactly 0.10 L from the tap."</li>
         <li>
           <b>"Pause"</b> " to take a look. Press Play to go on, or just do something to the sink."
         </li>

@@ -9,6 +9,7 @@ import ./scenes { Scene }
 import ./snapshot { Snapshot }
 import ./sound
 import ./timeline { Timeline }
+import ./topping_up { Refusal }
 import ./vector { Vector, vec }
 
 var timeline = Timeline(Instant(Scene.after_lunch.sink()), false)
@@ -76,6 +77,12 @@ pub fn let_go() { make(:let_go) }
 
 pub fn choose_next() {
   if @chosen is some(index) { make(:choose((index + 1) % @sink.dishes.size)) }
+}
+
+pub fn top_up_chosen() -> Refusal? {
+  refusal = @timeline.top_up()
+  if refusal is none { keeping.take_over() }
+  refusal
 }
 
 pub fn remove_chosen() {

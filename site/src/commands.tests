@@ -1,0 +1,231 @@
+import test_tabs { BrowserTab, css, wait }
+import ./page_helpers {
+  Liters, chosen, is_paused, is_water_at, liters, open_page, point_to, press_at, wait_long,
+}
+
+with test_tabs
+
+fn empty_sink_with(dish: Str) -> BrowserTab {
+  tab = open_page()
+  tab.click("Empty sink")
+  tab.click(dish)
+  wait_long(tab, 3s)
+  tab
+}
+
+fn after_lunch() -> BrowserTab {
+  tab = open_page()
+  tab.type("Tap", "0")
+  tab
+}
+
+fn click_top_up(tab: BrowserTab, times: Int, apart: Duration) {
+  for _ in 0..times {
+    tab.click("Top up")
+    wait_long(tab, apart)
+  }
+}
+
+// The figures for when all the water is in dishes.
+fn in_dishes(amount: F64) -> Liters {
+  Liters { sink: 0.0, dishes: amount, falling: 0.0, drain: 0.0, tap: amount }
+}
+
+fn has_bowl_with(tab: BrowserTab, amount: F64) -> Bool {
+  chosen(tab) == ["Bowl", "Resting in the sink", "{amount.to_fixed(2)} L of water"]
+    and liters(tab) == in_dishes(amount)
+}
+
+// The ticket's cases 1 and 7.
+test "presses add up, a held W is one, and one ends a pause, is wound back and is kept" {
+  set_time_limit(300s)
+  tab = empty_sink_with("Bowl")
+  expect not is_water_at(tab, 0.0, 2.4)
+  click_top_up(tab, 3, 300ms)
+  wait(1s)
+  expect has_bowl_with(tab, 0.3) and is_water_at(tab, 0.0, 2.4)
+  expect tab.value("Tap") == "0" and tab.value("Faucet") == "-14"
+  tab.key_down("w")
+  for _ in 0..10 {
+    wait(200ms)
+    tab.key_repeat("w")
+  }
+
+  tab.key_up("w")
+  expect has_bowl_with(tab, 0.4)
+
+  tab.click("Pause")
+  tab.press("w")
+  expect not is_paused(tab)
+  wait_long(tab, 2s)
+  expect has_bowl_with(tab, 0.5)
+  for _ in 0..3 { tab.press("j") }
+  expect has_bowl_with(tab, 0.4)
+  tab.click("Play")
+  wait_long(tab, 5s)
+  expect has_bowl_with(tab, 0.4)
+  tab.press("w")
+  wait_long(tab, 2s)
+  tab.reload()
+  wait(1s)
+  expect has_bowl_with(tab, 0.5)
+}
+
+test "what a cup has no room for overflows" {
+  set_time_limit(300s)
+  tab = empty_sink_with("Cup")
+  click_top_up(tab, 5, 2s)
+  wait_long(tab, 3s)
+  shown = liters(tab)
+  expect shown.tap == 0.5 and shown.dishes.is_near(0.36, 0.02) and shown.sink.is_near(0.14, 0.02)
+}
+
+test "a pot and the cup that's afloat in it are each topped up alone" {
+  set_time_limit(300s)
+  tab = after_lunch()
+  wait(1s)
+  before = liters(tab)
+  click_top_up(tab, 5, 2s)
+  expect chosen(tab) == ["Pot", "Afloat in the sink", "2.00 L of water"]
+  tab.click("Next dish")
+  expect chosen(tab) == ["Cup", "Afloat in the pot", "0.00 L of water"]
+  click_top_up(tab, 1, 2s)
+  expect chosen(tab) == ["Cup", "Afloat in the pot", "0.10 L of water"]
+  for _ in 0..3 { tab.click("Next dish") }
+  expect chosen(tab) == ["Pot", "Afloat in the sink", "2.00 L of water"]
+  expect liters(tab).sink == before.sink and liters(tab).tap.is_near(before.tap + 0.6, 1e-9)
+}
+
+test "a bowl carries 0.52 L, and the next press sinks it and wins a feat" {
+  set_time_limit(300s)
+  tab = after_lunch()
+  for _ in 0..2 { tab.click("Next dish") }
+  for amount in ["0.22", "0.32", "0.42", "0.52"] {
+    click_top_up(tab, 1, 6s)
+    expect chosen(tab) == ["Bowl", "Afloat in the sink", "{amount} L of water"]
+  }
+
+  expect tab.count(css(".checklist .done")) == 0
+  click_top_up(tab, 1, 6s)
+  expect chosen(tab) == ["Bowl", "Sunk in the sink", "0.69 L of water"]
+  expect tab.texts(css(".checklist .done b")) == ["Abandon ship (done)"]
+}
+
+test "a bowl that's been picked up stays in the hand" {
+  set_time_limit(300s)
+  tab = empty_sink_with("Bowl")
+  tab.click("Pick up")
+  wait(2s)
+  for _ in 0..2 { tab.press("w") }
+  wait(1s)
+  expect chosen(tab) == ["Bowl", "In your hand", "0.20 L of water"]
+  expect liters(tab) == in_dishes(0.2)
+}
+
+test "so does one that's being dragged, which goes on following the pointer" {
+  set_time_limit(300s)
+  tab = after_lunch()
+  press_at(tab, 5.5, 19.0)
+  point_to(tab, 5.5, 30.0)
+  wait(1s)
+  tab.press("w")
+  point_to(tab, 8.0, 41.0)
+  wait(2s)
+  expect chosen(tab) == ["Bowl", "In your hand", "0.22 L of water"] and is_water_at(tab, 8.0, 38.8)
+}
+
+test "a running tap goes on giving what it did" {
+  set_time_limit(300s)
+  presses = each(0, 5)
+  tab = empty_sink_with("Bowl")
+  tab.click("Pull the plug")
+  tab.type("Tap", "100")
+  click_top_up(tab, presses, 1s)
+  wait_long(tab, 1s * (10 - presses))
+  expect liters(tab).tap == 8.0 + F64(presses) / 10.0 and tab.value("Tap") == "100"
+}
+
+test "with no dish, the page says so, and stays paused" {
+  set_time_limit(300s)
+  tab = open_page()
+  tab.click("Empty sink")
+  tab.click("Pause")
+  tab.press("w")
+  wait(1s)
+  expect tab.is_visible("There's no dish to top up.")
+  expect is_paused(tab) and liters(tab) == in_dishes(0.0)
+}
+
+test "a press on an overturned glass is refused, and doesn't forget the later moments" {
+  set_time_limit(300s)
+  tab = open_page()
+  tab.click("Last orders")
+  wait_long(tab, 2s)
+  tab.press("j")
+  before = (chosen(tab), liters(tab))
+  tab.click("Top up")
+  wait(1s)
+  expect tab.is_visible("That dish isn't facing up.") and (chosen(tab), liters(tab)) == before
+  expect is_paused(tab) and tab.is_visible("1 second back")
+}
+
+test "a run of presses gets one notice for each reason, and a later press gets another" {
+  set_time_limit(300s)
+  tab = open_page()
+  for scene in ["Last orders", "Empty sink"] {
+    tab.click(scene)
+    for _ in 0..3 { tab.press("w") }
+  }
+
+  expect tab.count(css(".toast")) == 2 and tab.is_visible("There's no dish to top up.")
+  wait_long(tab, 6s)
+  expect tab.count(css(".toast")) == 0
+  tab.press("w")
+  expect tab.is_visible("There's no dish to top up.")
+}
+
+test "a press on a cup that's under a pot is refused" {
+  set_time_limit(300s)
+  tab = empty_sink_with("Cup")
+  tab.press("u")
+  tab.click("Pot")
+  tab.click("Pick up")
+  wait(2s)
+  for _ in 0..8 { tab.press("right") }
+  wait(2s)
+  tab.press("n")
+  wait(2s)
+  tab.press("w")
+  wait(1s)
+  expect tab.is_visible("Another dish is in the way.") and liters(tab) == in_dishes(0.0)
+}
+
+test "the button fits a laptop and a phone, and is in the help" {
+  set_time_limit(300s)
+  tab = open_page()
+  ledger = tab.bounding_box(css(".ledger"))
+  expect ledger.y + ledger.height <= 800.0
+  tab.resize(360, 740)
+  wait(200ms)
+  (button, other) = (tab.bounding_box("Top up"), tab.bounding_box("Put away"))
+  expect 0.0 <= button.x and button.x + button.width <= 360.0 and button.height == other.height
+  tab.click("How to play")
+  expect tab.texts(css(".help li b")).has("Top up") and tab.has_text(css(".shortcuts"), "Top up")
+}
+
+test "a link that's topped up becomes the kept sink, unless the press is refused" {
+  set_time_limit(300s)
+  tab = empty_sink_with("Bowl")
+  tab.press("u")
+  tab.click("Glass")
+  wait(1s)
+  tab.click("Copy link")
+  text = tab.copied()?.cut('#').1 else panic("a link has been copied")
+  friend = open_page("/#{text}", browser: "friend")
+  friend.press("w")
+  expect is_paused(friend) and friend.address().has('#')
+  for key in ["n", "w"] { friend.press(key) }
+  friend.reload()
+  wait(1s)
+  expect has_bowl_with(friend, 0.1) and not friend.address().has('#')
+}
