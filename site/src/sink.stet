@@ -105,6 +105,18 @@ pub fn Sink.fill(edit self, pool: Pool, size: F64) {
 pub fn Sink.top_up(edit self, index: Int) {
   require 0 <= index < @dishes.size
   claim @water.from_tap == old @water.from_tap + 100_000 and @water.drained == old @water.drained
+  claim identical(@plumbing, old @plumbing) and identical(@hand, old @hand)
+
+  // It all goes to that dish, unless its mouth is under water. Even then no pool loses any.
+  claim @water.in_dishes.size == old @water.in_dishes.size
+  claim if not old @mouth(index).is_under_water() {
+    @water.in_sink == old @water.in_sink and every other, amount in @water.in_dishes {
+      amount == old @water.in_dishes[other] + if other == index { 100_000 } else { 0 }
+    }
+  }
+
+  claim @water.in_sink >= old @water.in_sink
+  claim every other, amount in @water.in_dishes { amount >= old @water.in_dishes[other] }
 
   pool = @pool_over(index)
   if pool is :dish(filled) {
@@ -124,8 +136,13 @@ pub fn Sink.top_up(edit self, index: Int) {
 // The pool that water lands in when it's poured on a dish. That's the dish's own, unless its mouth
 // is under another. A ring of dishes that are each under the next is under the sink's.
 fn Sink.pool_over(self, index: Int) -> Pool {
+  require 0 <= index < @dishes.size
+  claim @mouth(index).is_under_water() or result == :dish(index)
+
   var dish = index
-  for _ in @dishes {
+  for passed in 0..@dishes.size {
+    invariant if passed == 0 { dish == index } else { @mouth(index).is_under_water() }
+
     mouth = @mouth(dish)
     if not mouth.is_under_water() { return :dish(dish) }
     :dish(host) = mouth.around else break

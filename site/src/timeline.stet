@@ -59,6 +59,23 @@ pub fn Timeline.make(edit self, move: Move) {
 
 // Tops up the chosen dish, or else says why not.
 pub fn Timeline.top_up(edit self) -> Refusal? {
+  claim if result is not none { identical(self, old self) }
+  claim if result is none {
+    not @is_paused
+      and @shown.sink.water.from_tap == old @shown.sink.water.from_tap + 100_000
+      and identical(@shown.sink.plumbing, old @shown.sink.plumbing)
+      and identical(@shown.sink.hand, old @shown.sink.hand)
+      and @shown.chosen() == old @shown.chosen()
+  }
+
+  // It's the chosen dish that gets the water, and never through its own bottom.
+  claim if result is none {
+    old @shown.chosen() is some(dish)
+      and not (old @shown.sink.dishes[dish].facing().y <= 0.0)
+      and (old @shown.sink.mouth(dish).is_under_water()
+        or @shown.sink.water.in_dishes[dish] == old @shown.sink.water.in_dishes[dish] + 100_000)
+  }
+
   index = @shown.chosen() else return :no_dish
   if refusal(@shown.sink, index) is some(reason) { return reason }
   @make(:top_up(index))

@@ -5,7 +5,6 @@ import ./placing { bring_in }
 import ./polygon { area }
 import ./room { area_of }
 import ./shapes { Kind }
-import ./standing { Standing }
 
 fn hollow_of(kind: Kind) -> F64 { area(kind.shape().outline.cavity) }
 
