@@ -1,8 +1,8 @@
 import ./hand { Grip }
 import ./helpers { has_tangle, run, sink_with }
-import ./pile_helpers { laid_out }
+import ./pile_helpers { laid_out, pile }
 import ./placing { bring_in }
-import ./polygon { area }
+import ./polygon { area, meets }
 import ./room { area_of }
 import ./shapes { Kind }
 
@@ -118,4 +118,39 @@ test "a dish can be topped up under one that's held well above it, or in one tha
   sink = sink_with([Dish(:cup, vec(0.0, 2.5)), Dish(:pot, vec(0.0, 30.0), each(0.0, pi))])
   expect refusal(sink, 0) is none
   expect refusal(stacked([(:pot, 0.0), (:bowl, 0.0), (:cup, 0.0)]), each(0..3)) is none
+}
+
+fn is_mouth_under_bell(dish: Dish, sink: Sink) -> Bool {
+  (left, right) = dish.lips()
+  sink.dishes.any(it => {
+    it.facing().y < 0.0 and contains(it.outline.cavity, left) and contains(it.outline.cavity, right)
+  })
+}
+
+fn is_in_plain_view(index: Int, sink: Sink) -> Bool {
+  (left, right) = sink.dishes[index].lips()
+  middle = (left + right) / 2.0
+  every other, dish in sink.dishes {
+    other == index or not meets(dish.outline.hull, middle, middle + vec(0.0, 500.0))
+  }
+}
+
+test "in piles, no dish is topped up under a bell, and any that's open to the sky can be" {
+  set_time_limit(300s)
+  var under_bells = 0, in_view = 0
+  for seed in 0..50 {
+    sink = pile(seed)
+    for index, dish in sink.dishes {
+      if dish.facing().y <= 0.0 { continue }
+      if is_mouth_under_bell(dish, sink) {
+        under_bells += 1
+        expect refusal(sink, index) == :covered
+      } else if is_in_plain_view(index, sink) and sink.survey.partitions[index].is_empty() {
+        in_view += 1
+        expect refusal(sink, index) is none
+      }
+    }
+  }
+
+  expect under_bells > 0 and in_view > 50
 }
