@@ -57,3 +57,53 @@ These are as README.md says, but could catch a player out.
 
 The gap about over 120 presses in an instant is real: after 140, the link was refused. It's unlikely to
 hurt anyone, since 30 presses a second for half a minute never reached it.
+
+## 2027-01-09, a second look
+
+This looked where the review above didn't. Its three bugs still stand, so the numbers go on from there.
+
+**Tried on the released page, in Chromium:** swipes on five sizes of phone, drags that end outside the
+picture or under the help, winding to and fro after drags, feats in two tabs, blocked storage, the Back
+button, and the site in a subfolder. Also 355 forged links with extreme numbers, none of which broke the
+page, and four stacks of up to twelve dishes under the tap, which kept to real time. The sound was
+measured, and is silent when it's off or paused.
+
+**Tried on the simulation:** 300 games of jamming and prying dishes by hand, 200 piles that were flooded,
+drained and flooded again, and a quarter of an hour of each scene that has dishes. No saved moment was
+refused, and prying put no wall through another. Of README.md's rare gaps, 1 of 1,000 new rim trials
+leaked 0.005 mL, and 1 of 1,500 new dives gained 0.055 L of air, a little over the 0.04 L that it gives.
+Neither would hurt a player.
+
+Two more bugs turned up, and both were seen on the page.
+
+### 4. Play with a dish that's already in the hand isn't kept, once another tab has been played in
+
+- **Input:** on a first visit, shut the tap and click Pick up, which lifts the pot. Open the page in a
+  second tab, click Last orders, and close that tab. Back in the first, click Turn right eight times,
+  which pours the pot out. Click Let go, wait ten seconds, and reload.
+- **Right:** the overturned pot, with 12.3 L from the tap. README.md says that the tab which keeps the
+  sink is "the one where you last changed the sink".
+- **It did:** it showed the closed tab's four glasses, with 15.00 L from the tap. The first tab's whole
+  sink was gone, with no warning and nothing to wind back to.
+- **How far it goes:** F and G in place of the buttons lose it too. With one swing of the faucet before
+  the pouring, the right sink came back.
+
+### 5. On a phone that's held sideways, the page gets stuck on the picture
+
+- **Input:** a touch screen of 844 by 390, 800 by 360 or 667 by 375, as Chromium emulates it. Flick the
+  page up from the Upside down switch, to bring the sink into view. Then swipe up or down, to reach the
+  rack, Pause or Top up.
+- **Right:** the page scrolls, or the controls stay in reach. The tickets ask that they fit a phone.
+- **It did:** the picture filled the screen, with no button in view, and six swipes across it didn't
+  move the page at all. At 844 by 390 the picture is 528 pixels tall, so it never fits, and the rack and
+  the sink's floor can't be seen together.
+- **How far it goes:** a swipe in the 10 pixel margin at the screen's edge still scrolls. The page didn't
+  stick upright at 390 by 844, or sideways at 932 by 430.
+
+### For the owner to decide
+
+- **Coming back by the Back button doesn't pause.** Open the tap, go to another page in the same tab, and
+  press Back. The sink is as it was left, but playing: 2.5 L more had run three seconds later. README.md
+  says that it "comes back paused", as it does after a reload.
+- **The letter keys need a Latin layout.** The K key didn't work when it was sent as a Russian layout's
+  "л". Caps Lock is no trouble.
