@@ -1,0 +1,137 @@
+// Phones that are held sideways. Points are in pixels from the screen's top left corner.
+import test_tabs { BoundingBox, BrowserTab, css, open_blank_tab, wait }
+import ./page_helpers { canvas, chosen, dish_count, is_paused, liters, open_page, pixels }
+
+with test_tabs
+
+data Phone { tab: BrowserTab, width: F64, height: F64 }
+
+fn Phone.new(width: Int, height: Int) -> Phone {
+  tab = open_blank_tab()
+  tab.add_touch_screen()
+  tab.resize(width, height)
+  tab.visit("/")
+  tab.set_frame_rate(12)
+  Phone { tab, width: F64(width), height: F64(height) }
+}
+
+fn Phone.scrolled(self) -> F64 { -@tab.bounding_box(css("main")).y }
+
+fn Phone.put_finger(self, x: F64, y: F64) { @tab.finger_down(css("main"), x, y + @scrolled()) }
+fn Phone.slide_finger(self, x: F64, y: F64) { @tab.finger_move(css("main"), x, y + @scrolled()) }
+
+// Swipes up the screen, or down it for a negative distance. Returns how far the page went.
+fn Phone.swipe(self, x: F64, distance: F64) -> ignorable F64 {
+  before = @scrolled()
+  @put_finger(x, (@height + distance) / 2.0)
+  @slide_finger(x, (@height - distance) / 2.0)
+  @tab.finger_up()
+  @scrolled() - before
+}
+
+// The box round the rack and the picture, where a finger drags dishes and doesn't scroll.
+fn Phone.play_area(self) -> BoundingBox {
+  (rack, picture) = (@tab.bounding_box(css(".rack")), @tab.bounding_box(canvas()))
+  x = min(rack.x, picture.x)
+  right = max(rack.x + rack.width, picture.x + picture.width)
+  BoundingBox { x, y: rack.y, width: right - x, height: picture.y + picture.height - rack.y }
+}
+
+fn Phone.shows(self, box: BoundingBox) -> Bool {
+  0.0 <= box.x <= @width - box.width and 0.0 <= box.y <= @height - box.height
+}
+
+// Swipes beside the picture until a box is in the middle of the screen, or the page has ended. The
+// page follows a finger once that has gone 15 pixels.
+fn Phone.swipe_to(self, box: BoundingBox) {
+  goal = @scrolled() + box.y + (box.height - @height) / 2.0
+  loop {
+    left = goal - @scrolled()
+    distance = (min(left.abs(), 200.0) + 15.0).copysign(left)
+    if left.abs() < 3.0 or @swipe(@width - 44.0, distance) == 0.0 { return }
+  }
+}
+
+fn Phone.reach_and_tap(self, control: Str) {
+  @swipe_to(@tab.bounding_box(control))
+  expect @shows(@tab.bounding_box(control))
+  @tab.tap(control)
+}
+
+fn sideways() -> Phone {
+  (width, height) = each((844, 390), (800, 360), (667, 375), (932, 430))
+  Phone(width, height)
+}
+
+test "a sideways phone shows the rack with the whole picture, and each control is in reach" {
+  set_time_limit(300s)
+  phone = sideways()
+  tab = phone.tab
+  phone.swipe_to(phone.play_area())
+  expect phone.shows(phone.play_area()) and tab.bounding_box(canvas()).width >= 370.0
+  expect not tab.overflows_horizontally(css("html"))
+
+  phone.reach_and_tap("Pause")
+  expect is_paused(tab)
+  before = liters(tab).tap
+  phone.reach_and_tap("Top up")
+  expect not is_paused(tab) and liters(tab).tap > before + 0.09
+  phone.reach_and_tap("Empty sink")
+  expect dish_count(tab) == 0
+}
+
+test "swipes on both edges of a 44 pixel strip take it to the end of the page, and back" {
+  set_time_limit(300s)
+  phone = sideways()
+  edges = [phone.width - 44.0, phone.width - 1.0]
+  while edges.all(x => phone.swipe(x, 60.0) > 0.0) {}
+  expect phone.scrolled().is_near(phone.tab.bounding_box(css("main")).height - phone.height, 1.0)
+  while edges.all(x => phone.swipe(x, -60.0) < 0.0) {}
+  expect phone.scrolled() == 0.0
+}
+
+// Where a point in the kitchen is on the screen.
+fn Phone.spot(self, x: F64, y: F64) -> (F64, F64) {
+  picture = @tab.bounding_box(canvas())
+  (across, down) = pixels(@tab, x, y)
+  (picture.x + across, picture.y + down)
+}
+
+fn Phone.slide_to(self, x: F64, y: F64) {
+  (across, down) = @spot(x, y)
+  @slide_finger(across, down)
+}
+
+test "dragging a dish doesn't scroll it" {
+  set_time_limit(300s)
+  phone = Phone(844, 390)
+  tab = phone.tab
+  phone.swipe_to(phone.play_area())
+  expect phone.shows(phone.play_area())
+  scrolled = phone.scrolled()
+
+  tab.finger_down("Cup", 20.0, 20.0)
+  phone.slide_to(19.0, 19.0)
+  tab.finger_up()
+  wait(3s)
+  (across, down) = phone.spot(-15.0, 13.0)
+  phone.put_finger(across, down)
+  phone.slide_to(-15.0, 23.0)
+  wait(1s)
+  expect dish_count(tab) == 5 and chosen(tab)[..2] == ["Pot", "In your hand"]
+  expect phone.scrolled() == scrolled
+}
+
+fn picture_size(tab: BrowserTab) -> (F64, F64) {
+  picture = tab.bounding_box(canvas())
+  (picture.width.round(), picture.height.round())
+}
+
+test "upright phones and desktop windows have as large a picture as their width allows" {
+  expect picture_size(Phone(390, 844).tab) == (371.0, 237.0)
+  expect picture_size(Phone(1280, 800).tab) == (825.0, 528.0)
+  desktop = open_page()
+  expect picture_size(desktop) == (825.0, 528.0)
+  desktop.resize(844, 390)
+  expect picture_size(desktop) == (825.0, 528.0)
+}
