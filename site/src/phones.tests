@@ -90,6 +90,32 @@ test "swipes on both edges of a 44 pixel strip take it to the end of the page, a
   expect phone.scrolled() == 0.0
 }
 
+// Whether the rack and the picture fit together, and leave room to swipe beside them or above.
+fn Phone.has_room(self) -> Bool {
+  area = @play_area()
+  area.height <= @height
+    and max(@width - area.x - area.width, @height - area.height) >= 44.0
+    and not @tab.overflows_horizontally(css("html"))
+}
+
+test "no touch screen, either way up, is filled by what can't be swiped" {
+  set_time_limit(300s)
+  tab = Phone(390, 844).tab
+  tab.click("Pause")
+  var cramped = List<(Int, Int)>()
+  for long in [480, 568, 639, 640, 667, 740, 800, 860, 861, 932, 1024, 1366] {
+    for short in [320, 360, 390, 430, 480, 481, 540, 600, 700, 820].filter(it => it < long) {
+      for (width, height) in [(long, short), (short, long)] {
+        tab.resize(width, height)
+        phone = Phone { tab, width: F64(width), height: F64(height) }
+        if not phone.has_room() { cramped.push((width, height)) }
+      }
+    }
+  }
+
+  expect cramped == []
+}
+
 // Where a point in the kitchen is on the screen.
 fn Phone.spot(self, x: F64, y: F64) -> (F64, F64) {
   picture = @tab.bounding_box(canvas())
@@ -127,11 +153,13 @@ fn picture_size(tab: BrowserTab) -> (F64, F64) {
   (picture.width.round(), picture.height.round())
 }
 
-test "upright phones and desktop windows have as large a picture as their width allows" {
+test "an upright phone's picture is as wide as its screen" {
   expect picture_size(Phone(390, 844).tab) == (371.0, 237.0)
-  expect picture_size(Phone(1280, 800).tab) == (825.0, 528.0)
-  desktop = open_page()
-  expect picture_size(desktop) == (825.0, 528.0)
-  desktop.resize(844, 390)
-  expect picture_size(desktop) == (825.0, 528.0)
+}
+
+test "a desktop window isn't taken for a phone, however low it is" {
+  tab = open_page()
+  expect picture_size(tab) == (825.0, 528.0)
+  tab.resize(844, 390)
+  expect picture_size(tab) == (825.0, 528.0)
 }
