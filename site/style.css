@@ -235,6 +235,7 @@ aside {
   color: var(--muted-foreground);
   font-size: 0.85rem;
   font-weight: 400;
+  white-space: nowrap;
 }
 
 .checklist ul {
@@ -348,7 +349,7 @@ dialog.help {
   column-gap: 2rem;
 }
 
-@media (max-width: 860px) {
+@media (max-width: 860px), (pointer: coarse) and (max-height: 480px) {
   main {
     grid-template-columns: minmax(0, 1fr);
     padding: 0.6rem;
@@ -404,5 +405,26 @@ dialog.help {
     grid-column: 1 / -1;
     justify-self: center;
     padding: 0.25rem;
+  }
+}
+
+/* A phone that's held sideways. A finger on the rack or the picture drags dishes, so those are sized
+   to fit the screen together, with room beside them in which to swipe. */
+@media (pointer: coarse) and (orientation: landscape) and (max-width: 860px) and (max-height: 700px),
+  (pointer: coarse) and (orientation: landscape) and (max-height: 480px) {
+  main {
+    --picture: calc((100svh - 7rem) * 100 / 64);
+    grid-template-columns: min(var(--picture), 100% - 5rem);
+    gap: 0.6rem;
+  }
+
+  @media (min-width: 640px) {
+    main {
+      grid-template-columns: min(var(--picture), 100% - 15.5rem) minmax(0, 19rem);
+    }
+  }
+
+  .rack svg {
+    width: min(100%, 3.2rem);
   }
 }
