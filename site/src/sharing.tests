@@ -3,7 +3,7 @@ import ./helpers { run }
 import ./packing { pack, unpack }
 import ./page_helpers {
   chosen, dish_count, has_three_glasses, is_paused, leave_three_glasses, liters, open_page, panels,
-  refusal, swamp_bowl, wait_long,
+  point_to, refusal, swamp_bowl, wait_long,
 }
 import ./pile_helpers { crowd }
 import ./scenes { Scene }
@@ -81,6 +81,38 @@ test "a link opens the same sink in another browser, which keeps it once it's pl
   expect tab.is_visible("0 of 8")
   sink_the_bowl(tab)
   expect tab.is_visible("1 of 8") and not tab.is_visible(no_feats)
+}
+
+test "a bowl that's been held just under water, with the tap in its glass, is linked and kept" {
+  set_time_limit(300s)
+  sender = open_page()
+  sender.click("Empty sink")
+  sender.click("Mixing bowl")
+  wait(3s)
+  sender.hover("Glass")
+  sender.pointer_down()
+  point_to(sender, 0.0, 30.0)
+  point_to(sender, 0.0, 8.0)
+  wait(1s)
+  sender.pointer_up()
+  wait(3s)
+  sender.type("Faucet", "0")
+  sender.type("Tap", "100")
+  wait_long(sender, 30s)
+  sender.click("Next dish")
+  sender.click("Pick up")
+  wait(2s)
+  for _ in 0..10 { sender.press("down") }
+  wait_long(sender, 25s)
+  sender.click("Pause")
+  (figures, dishes) = (liters(sender), panels(sender))
+  expect figures.tap.is_near(45.6, 0.1) and dishes.map(it => it[0]) == ["Mixing bowl", "Glass"]
+
+  tab = open_page(copy_path(sender), browser: "other")
+  expect not tab.is_visible(refusal) and is_paused(tab)
+  expect liters(tab) == figures and panels(tab) == dishes
+  sender.reload()
+  expect is_paused(sender) and liters(sender) == figures and panels(sender) == dishes
 }
 
 test "winding back into a linked sink wins nothing" {

@@ -1,4 +1,5 @@
 import random
+import ./dunking_helpers { held_under }
 import ./helpers { run }
 import ./instant { Instant }
 import ./move_helpers { any_move }
@@ -76,4 +77,12 @@ test "so does a pile whose dishes are topped up, however much of that has yet to
       }
     }
   }
+}
+
+test "so does a bowl that's held just under water for as long as the tap runs into its guest" {
+  set_time_limit(300s)
+  (seconds, liters) = each((25.0, 45.6), (120.0, 121.6))
+  sink = held_under(seconds)
+  expect (F64(sink.water.from_tap) / 1e6).is_near(liters, 0.01)
+  check_comes_back(sink)
 }
