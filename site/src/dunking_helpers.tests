@@ -1,10 +1,13 @@
 // Dishes are nested under the tap, and ducked so that their rims come and go at the surface.
+import math { pi }
+import random
 import ./hand { Grip }
-import ./helpers { run }
+import ./helpers { run, sink_with }
 import ./placing { bring_in, set_down }
 import ./scenes { Scene }
 import ./shapes { Kind }
 import ./sink { Sink }
+import ./topping_up { refusal }
 import ./vector { Vector, vec }
 import ./room
 
@@ -32,4 +35,40 @@ pub fn held_under(seconds: F64) -> Sink {
   sink.move_hand(lifted - vec(0.0, 20.0))
   run(edit sink, seconds)
   sink
+}
+
+fn between(edit rng: random.Rng, low: F64, high: F64) -> F64 { low + (high - low) * rng.float() }
+
+// Two or three dishes, dropped on each other with the largest first. Most are upright. The sink is
+// often full, since its level then stays put under the tap.
+pub fn nest(edit rng: random.Rng) -> Sink {
+  depth = if rng.chance(0.6) { room.overflow } else { between(edit rng, 8.0, 22.0) }
+  var sink = sink_with([], depth: depth)
+  kinds = List.filled_by(2 + rng.below(2), _ => Kind.all[rng.below(6)])
+  for kind in kinds.sorted_by(it => -it.shape().hull_area) {
+    angle = if rng.chance(0.8) { 0.0 } else { pi }
+    point = vec(between(edit rng, -2.0, 2.0), 0.0)
+    sink.add(bring_in(sink, kind, angle, point) else continue)
+    run(edit sink, 1.0)
+  }
+
+  sink
+}
+
+// Aims the tap at one dish, and tops it up or not. The hand then lets go, or holds a dish with its
+// rim about at the surface.
+pub fn dunk(edit sink: Sink, edit rng: random.Rng) {
+  aimed = rng.below(sink.dishes.size)
+  sink.plumbing.swing_to(sink.dishes[aimed].position.x)
+  sink.plumbing.tap = if rng.chance(0.7) { 100 } else { rng.below(100) }
+  if rng.chance(0.3) and refusal(sink, aimed) is none { sink.top_up(aimed) }
+  if rng.chance(0.2) { return sink.let_go() }
+
+  held = if rng.chance(0.7) { 0 } else { rng.below(sink.dishes.size) }
+  (left, right) = sink.dishes[held].lips()
+  depth = if rng.chance(0.7) { between(edit rng, -0.4, 0.6) } else { between(edit rng, -3.0, 4.0) }
+  rise = sink.survey.sink_level() - depth - max(left.y, right.y)
+  sink.grab(Grip { dish: held, hold: :body })
+  sink.move_hand(sink.dishes[held].position + vec(0.0, rise))
+  if rng.chance(0.2) { sink.turn_hand(between(edit rng, -0.5, 0.5)) }
 }

@@ -1,10 +1,11 @@
 import random
-import ./dunking_helpers { held_under }
+import ./dunking_helpers { dunk, held_under, nest }
 import ./helpers { run }
 import ./instant { Instant }
 import ./move_helpers { any_move }
 import ./packing { pack, unpack }
 import ./pile_helpers { crowd, flood, pile }
+import ./polygon { area }
 import ./scenes { Scene }
 import ./standing { Standing }
 import ./topping_up { refusal }
@@ -85,4 +86,23 @@ test "so does a bowl that's held just under water for as long as the tap runs in
   sink = held_under(seconds)
   expect (F64(sink.water.from_tap) / 1e6).is_near(liters, 0.01)
   check_comes_back(sink)
+}
+
+// A count of air that outgrows its dish would be refused too, were the hold any longer.
+fn opens_after_each_hold(seed: Int) -> Bool {
+  var rng = random.new(seed), sink = nest(edit rng)
+  for _ in 0..3 {
+    dunk(edit sink, edit rng)
+    run(edit sink, 10.0)
+    has_outgrown = sink.dishes.any(it => (it.air else 0.0) > area(it.outline.cavity) + 1.0)
+    if has_outgrown or Instant.restored(Snapshot(sink)) is none { return false }
+    check_comes_back(sink)
+  }
+
+  true
+}
+
+test "so does any nest of dishes that's held at the surface under the tap" {
+  set_time_limit(300s)
+  expect List.filled_by(150, seed => seed).filter(seed => not opens_after_each_hold(seed)) == []
 }
