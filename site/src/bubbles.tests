@@ -1,10 +1,13 @@
 // Bubbles are only ever air that a dish really had. Areas are in square centimeters, of which a
 // hundred hold a liter.
-import ./dunking_helpers { filled_nest, held_under }
+import random
+import ./dunking_helpers { dunk, filled_nest, held_under, nest }
 import ./hand { Grip }
 import ./helpers { carry, run, ticks_in }
+import ./partitions { Partition }
 import ./sink { Sink }
 import ./standing { Standing }
+import ./survey { Survey }
 import ./tally { Tally, in_liters, rounded }
 import ./vector { vec }
 
@@ -40,4 +43,94 @@ test "no bubbles rise when a cup is lifted out of the bowl that the tap sank it 
   expect carry(edit sink, target, each(0.01, 1.0)) + bubbles_in(edit sink, 2.0) < 2.0
   expect panel(sink, 0) == "Sunk in the sink, 0.69 L"
   expect in_liters(Tally(sink.water).in_dishes) == "1.05 L"
+}
+
+// For each dish, whether water keeps it from the open air, at its own mouth or at a host's.
+fn cut_off(sink: Sink) -> List<Bool> {
+  mouths = List.filled_by(sink.dishes.size, index => sink.mouth(index))
+  var is_cut_off = mouths.map(mouth => mouth.is_under_water())
+  for _ in mouths {
+    for mouth in mouths {
+      beside = sink.survey.pool_beside(mouth.dish, mouth.upper_lip)
+      is_wet = sink.survey.basin(beside).surface.depth_of(mouth.upper_lip) > 0.0
+      way_out = if is_wet { mouth.around } else { beside }
+      if way_out is :dish(host) and is_cut_off[host] { is_cut_off[mouth.dish] = true }
+    }
+  }
+
+  is_cut_off
+}
+
+// What's neither water nor guest in a dish, on both sides of any wall that it hangs on.
+fn space_in(sink: Sink, index: Int) -> F64 {
+  undivided = sink.dishes.map(_ => List<Partition>())
+  max(Survey(sink.dishes, sink.water, sink.survey.hosts, undivided).puddles[index].free_room(), 0.0)
+}
+
+// The air that dishes have taken under water, less what has come up again. It knows nothing of how
+// they pass that to each other.
+type Account { is_under: List<Bool>, air: F64 = 0.0, most_overdrawn: F64 = 0.0 }
+
+fn Account.new(sink: Sink) -> Account {
+  var account = Account { is_under: cut_off(sink) }
+  for index, dish in sink.dishes {
+    if account.is_under[index] { account.air += max(space_in(sink, index), dish.air else 0.0) }
+  }
+
+  account
+}
+
+fn Account.pay_out(edit self, sink: Sink, index: Int) {
+  space = space_in(sink, index)
+  @air -= min(space, sink.dishes[index].air else space)
+}
+
+fn Account.step(edit self, edit sink: Sink) {
+  is_under = cut_off(sink)
+  for index, is_now in is_under {
+    if is_now and not @is_under[index] { @air += space_in(sink, index) }
+    if @is_under[index] and not is_now { @pay_out(sink, index) }
+  }
+
+  @is_under = is_under
+  if not is_under.has(true) { @air = 0.0 }
+  pools = List.filled_by(sink.dishes.size, index => sink.mouth(index).around)
+  for burp in sink.step().burps {
+    is_caught = pools[burp.dish] is :dish(host) and is_under[host]
+    if not is_caught { @air -= burp.area }
+  }
+
+  // The air that a dish counts on is bubbles to come.
+  var owed = 0.0
+  for index, dish in sink.dishes {
+    if is_under[index] { owed += dish.air else 0.0 }
+  }
+
+  @most_overdrawn = max(@most_overdrawn, owed - @air)
+}
+
+fn Account.run(edit self, edit sink: Sink, seconds: F64) {
+  for _ in 0..ticks_in(seconds) { @step(edit sink) }
+}
+
+fn Account.put_away(edit self, edit sink: Sink, index: Int) {
+  @step(edit sink)
+  if @is_under.remove(index) { @pay_out(sink, index) }
+  sink.remove(index)
+}
+
+fn air_from_nowhere(seed: Int) -> F64 {
+  var rng = random.new(seed), sink = nest(edit rng), account = Account(sink)
+  for round in 0..6 {
+    if round == 4 { account.put_away(edit sink, sink.dishes.size - 1) }
+    dunk(edit sink, edit rng)
+    account.run(edit sink, 2.0)
+  }
+
+  account.most_overdrawn
+}
+
+test "however dishes are ducked under the tap, no more air comes up than went under" {
+  set_time_limit(300s)
+  expect List.filled_by(300, seed => seed).filter(seed => air_from_nowhere(seed) > 2.0) == []
 }
