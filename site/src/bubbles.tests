@@ -3,7 +3,7 @@
 import random
 import ./dunking_helpers { dunk, filled_nest, held_under, nest }
 import ./hand { Grip }
-import ./helpers { carry, run, ticks_in }
+import ./helpers { carry, run, run_deep, ticks_in }
 import ./partitions { Partition }
 import ./sink { Sink }
 import ./standing { Standing }
@@ -133,4 +133,33 @@ fn air_from_nowhere(seed: Int) -> F64 {
 test "however dishes are ducked under the tap, no more air comes up than went under" {
   set_time_limit(300s)
   expect List.filled_by(300, seed => seed).filter(seed => air_from_nowhere(seed) > 2.0) == []
+}
+
+// The bubbles that rise as a nest is taken apart, if it has sunk upright and shows no air.
+fn bubbles_from_wreck(seed: Int) -> F64? {
+  var rng = random.new(seed), sink = nest(edit rng)
+  dunk(edit sink, edit rng)
+  run(edit sink, 2.0)
+  sink.grab(Grip { dish: 0, hold: :body })
+  sink.move_hand(vec(0.0, 0.0))
+  sink.plumbing.tap = 0
+  run_deep(edit sink, 4.0)
+  for index, dish in sink.dishes {
+    if dish.facing().y <= 0.0 or not sink.is_drowned(index) { return none }
+  }
+
+  var risen = 0.0
+  for guest in reverse 1..sink.dishes.size {
+    sink.grab(Grip { dish: guest, hold: :body })
+    sink.move_hand(sink.dishes[guest].position + vec(0.0, 15.0))
+    risen += run_deep(edit sink, 1.0)
+  }
+
+  risen
+}
+
+test "an upright nest that has sunk, and shows no air, has none hidden away" {
+  set_time_limit(300s)
+  wrecks = List.filled_by(200, seed => bubbles_from_wreck(seed)).filter_map(it => it)
+  expect wrecks.size > 50 and wrecks.filter(risen => risen > 2.0) == []
 }
