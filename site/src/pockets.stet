@@ -3,9 +3,10 @@
 // so the dish draws in water for it.
 import ./dish { Dish }
 import ./mouth { Mouth }
-import ./news { Burp, Splash }
+import ./news { Burp }
+import ./partitions { Side }
 import ./room { amount_of, area_of }
-import ./survey { Survey }
+import ./survey { Survey, poses_of }
 import ./water { Microliters, Pool }
 
 // Water that wouldn't cover a mouth this deep, in centimeters, can't hold air in against a guest.
@@ -21,13 +22,14 @@ pub fn count_air(edit dishes: [Dish], passages: [Passage], survey: Survey) -> Li
   var let_out = List.filled(dishes.size, 0.0), burps = List<Burp>()
   for passage in passages {
     mouth = passage.mouth
-    is_open_to_air = not mouth.is_under_water() and not is_airless(mouth.around, dishes)
+    is_open_to_air = not mouth.is_under_water() and not is_starved(mouth, dishes)
     edit dish = dishes[mouth.dish]
     if is_open_to_air {
+      // As it opens, it takes in the air that it lacked.
       dish.air = none
-      let_out[mouth.dish] = passage.air_traded()
+      let_out[mouth.dish] = -area_of(mouth.rim.shortfall)
     } else if dish.air is none or not passage.holds_air_in(dish) {
-      free = max(survey.puddles[mouth.dish].free_room(), 0.0)
+      free = survey.air_room(mouth.dish)
       had = dish.air else free
       kept = min(had, max(free - area_of(max(passage.gained, 0)), 0.0))
       dish.air = kept
@@ -35,7 +37,7 @@ pub fn count_air(edit dishes: [Dish], passages: [Passage], survey: Survey) -> Li
     }
   }
 
-  // The air that a guest lets out goes to the dish that it opens on.
+  // The air that a guest lets out goes to the pocket that it opens on.
   for passage in passages {
     (mouth, area) = (passage.mouth, let_out[passage.mouth.dish])
     if mouth.is_under_water() and amount_of(area) > 0 {
@@ -47,37 +49,98 @@ pub fn count_air(edit dishes: [Dish], passages: [Passage], survey: Survey) -> Li
       })
     }
 
-    if mouth.around is :dish(host) { give_air(edit dishes[host], area) }
+    if area != 0.0 and pocket_of(vent(mouth, survey), dishes, survey) is some(host) {
+      give_air(edit dishes[host], area)
+    }
   }
 
   burps
 }
 
-// A drop that lands in an open guest puts air out of it, just as water that runs in does.
-pub fn count_splashes(edit dishes: [Dish], splashes: [Splash], survey: Survey) {
-  for splash in splashes {
-    :dish(guest) = splash.pool else continue
-    :dish(host) = survey.pool_beside(guest, splash.point) else continue
-    if dishes[guest].air is none { give_air(edit dishes[host], splash.area) }
+// A guest that's open in a host's pocket keeps no count, since its air is just the room in it.
+pub data Share { guest: Int, host: Int, air: F64, wet_sides: List<Side?> }
+
+pub fn find_shares(dishes: [Dish], survey: Survey) -> List<Share> {
+  var shares = List<Share>()
+  for guest, dish in dishes {
+    if dish.air is not none { continue }
+    host = pocket_of(:dish(guest), dishes, survey) else continue
+    air = survey.air_room(guest)
+    shares.push(Share { guest, host, air, wet_sides: wet_sides(guest, survey) })
+  }
+
+  shares
+}
+
+// Whatever room a guest has lost since its share was found, to water or to a guest of its own, is
+// air that it has put out into its host's pocket. Whatever it has gained came from there.
+pub fn settle_shares(edit dishes: [Dish], shares: [Share], survey: Survey) {
+  claim identical(poses_of(dishes), poses_of(old dishes))
+
+  for share in shares {
+    invariant identical(poses_of(dishes), poses_of(old dishes))
+
+    // A wall that comes or goes moves no air. It only changes how much of the room is counted.
+    if wet_sides(share.guest, survey) != share.wet_sides { continue }
+    together = share.air + (dishes[share.host].air else panic("a pocket's air is counted"))
+    space = survey.air_room(share.guest)
+    dishes[share.host].air = max(together - space, 0.0)
+
+    // Room that the pocket has no air for is a shortfall.
+    if space > together { dishes[share.guest].air = together }
   }
 }
 
-// A dish that's open to the air keeps no count.
+// What's left when a dish is put away, and the later ones get new numbers.
+pub fn shares_without(take shares: List<Share>, gone: Int) -> List<Share> {
+  shares.retain(share => share.guest != gone and share.host != gone)
+  for edit share in shares {
+    if share.guest > gone { share.guest -= 1 }
+    if share.host > gone { share.host -= 1 }
+  }
+
+  shares
+}
+
+fn wet_sides(dish: Int, survey: Survey) -> List<Side?> {
+  survey.partitions[dish].map(wall => wall.wet_side)
+}
+
 fn give_air(edit dish: Dish, area: F64) { dish.air = dish.air.map(air => max(air + area, 0.0)) }
 
-// A drowned dish's level dips while it makes up a shortfall, but it has no air to give its guests.
-fn is_airless(pool: Pool, dishes: [Dish]) -> Bool {
-  pool is :dish(host) and dishes[host].air is some(air) and air < 0.5
+// The dish that keeps count of the air over a pool, or none if that air is open to the sky.
+fn pocket_of(start: Pool, dishes: [Dish], survey: Survey) -> Int? {
+  var pool = start
+  for _ in 0..dishes.size {
+    :dish(index) = pool else break
+    if dishes[index].air is not none { return index }
+    if survey.hosts[index].is_empty() { break }
+    pool = vent(Mouth(index, dishes[index], survey), survey)
+  }
+
+  none
 }
 
-// Whether a guest would only squeeze a dish's air, and not push it out under the lip.
+// The pool that a dish's air goes to. It leaves by the upper lip, which may stand clear of the host
+// that the rest of the dish is in.
+fn vent(mouth: Mouth, survey: Survey) -> Pool {
+  beside = survey.pool_beside(mouth.dish, mouth.upper_lip)
+  is_wet = mouth.is_under_water() or survey.basin(beside).surface.depth_of(mouth.upper_lip) > 0.0
+  if is_wet { mouth.around } else { beside }
+}
+
+// A drowned host's level dips while it makes up a shortfall, but it has no air to give its guests.
+// Nor can one make up a guest's shortfall with more air than it has.
+fn is_starved(mouth: Mouth, dishes: [Dish]) -> Bool {
+  mouth.around is :dish(host)
+    and dishes[host].air is some(air)
+    and air < 0.5 + area_of(mouth.rim.shortfall)
+}
+
+// Whether a guest would only squeeze a dish's air, and not push it out under the lip. One that
+// faces up has nowhere to keep any.
 fn Passage.holds_air_in(self, dish: Dish) -> Bool {
-  @mouth.rim.inside >= @mouth.rim.upper_lip and area_of(@held) >= thinnest_seal * dish.mouth_width()
-}
-
-// Water trades places with air, unless it's an excess or makes up a shortfall.
-fn Passage.air_traded(self) -> F64 {
-  rim = @mouth.rim
-  if @gained < 0 { return -area_of(max(-@gained - rim.excess, 0)) }
-  area_of(max(@gained - rim.shortfall, 0))
+  dish.facing().y < 0.0
+    and @mouth.rim.inside >= @mouth.rim.upper_lip
+    and area_of(@held) >= thinnest_seal * dish.mouth_width()
 }

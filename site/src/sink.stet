@@ -5,11 +5,11 @@ import ./dish { Dish }
 import ./floating
 import ./hand { Grip, Hand }
 import ./mouth { Mouth }
-import ./news { Burp, News, Splash }
+import ./news { Burp, News }
 import ./partitions { Partition, find_partitions, without_dish }
 import ./plumbing { Plumbing, is_ticks_worth }
-import ./pockets { Passage, count_air, count_splashes }
-import ./room { amount_of, area_of, tick }
+import ./pockets { Passage, count_air, find_shares, settle_shares, shares_without }
+import ./room { amount_of, tick }
 import ./streams
 import ./survey { Survey, find_hosts, hosts_without, old_number }
 import ./vector { Vector }
@@ -82,6 +82,7 @@ pub fn Sink.remove(edit self, index: Int) {
     }
   }
 
+  shares = shares_without(find_shares(@dishes, @survey), index)
   @hand = none
   @seconds_alone = 0.0
   @contacts.remove_dish(index)
@@ -89,6 +90,7 @@ pub fn Sink.remove(edit self, index: Int) {
   @dishes.remove(index)
   hosts = hosts_without(@survey.hosts, index)
   @survey = Survey(@dishes, @water, hosts, without_dish(@survey.partitions, index))
+  settle_shares(edit @dishes, shares, @survey)
 }
 
 // Puts an area of tap water straight into a pool, to set a scene.
@@ -119,18 +121,13 @@ pub fn Sink.top_up(edit self, index: Int) {
   claim every other, amount in @water.in_dishes { amount >= old @water.in_dishes[other] }
 
   pool = @pool_over(index)
-  if pool is :dish(filled) {
-    // It puts air out of the dish as a drop does, but what overflows puts out none.
-    area = min(area_of(top_up_amount), @air_in(filled))
-    splash = Splash { pool, point: @mouth(filled).upper_lip, area, speed: 0.0 }
-    count_splashes(edit @dishes, [splash], @survey)
-  }
-
+  shares = find_shares(@dishes, @survey)
   @water.run_tap(top_up_amount, Flight { position: Vector {} })
   @water.land(@water.falling.size - 1, pool)
 
   // No time has passed, so a wall that's slipping out still has its tick to come.
   @survey = Survey(@dishes, @water, @survey.hosts, @survey.partitions)
+  settle_shares(edit @dishes, shares, @survey)
 }
 
 // The pool that water lands in when it's poured on a dish. That's the dish's own, unless its mouth
@@ -175,8 +172,7 @@ pub fn Sink.is_drowned(self, index: Int) -> Bool {
   @mouth(index).is_under_water() and @air_in(index) < 0.5
 }
 
-// The area inside a dish that neither its water nor a guest takes up. A guest's hollow is its own.
-pub fn Sink.air_in(self, index: Int) -> F64 { max(@survey.puddles[index].free_room(), 0.0) }
+pub fn Sink.air_in(self, index: Int) -> F64 { @survey.air_room(index) }
 
 // Advances by one tick.
 pub fn Sink.step(edit self) -> ignorable News {
@@ -206,14 +202,15 @@ pub fn Sink.step(edit self) -> ignorable News {
   }
 
   burps = cross_rims(edit @dishes, edit @water, @survey)
+  shares = find_shares(@dishes, @survey)
   @plumbing.step(edit @water, @survey.sink_level())
   splashes = streams.fall(edit @water, @dishes, @survey)
-  count_splashes(edit @dishes, splashes, @survey)
   @seconds_alone = if @hand is none { @seconds_alone + tick } else { 0.0 }
   if @seconds_alone > time_to_tumble { @contacts.steady(edit @dishes) }
   floating.apply_forces(edit @dishes, @survey, @water)
   move_dishes(edit @dishes, edit @contacts, edit @hand)
   @survey = resurvey(@dishes, @water, @survey)
+  settle_shares(edit @dishes, shares, @survey)
   News { splashes, burps, knock: @contacts.loudest_knock(@dishes) }
 }
 

@@ -8,6 +8,7 @@ import ./dish { Dish }
 import ./partitions { Partition, Side }
 import ./polygon { Polygon, clip_under, contains, cut_out, wet_part }
 import ./room { area_of }
+import ./shapes { Outline }
 import ./vector { Vector, vec }
 import ./water { Pool, Water }
 
@@ -37,6 +38,22 @@ pub fn Survey.new(
 ) -> Survey {
   claim identical(result.hosts, hosts) and identical(result.partitions, partitions)
 
+  measure(poses_of(dishes), water, hosts, partitions)
+}
+
+// All of a dish that the levels depend on. Its air isn't part of that, so it can be counted later.
+pub data Pose { outline: read Outline, slosh: F64 }
+
+pub fn poses_of(dishes: [Dish]) -> List<Pose> {
+  dishes.map(dish => Pose { outline: dish.outline, slosh: dish.slosh })
+}
+
+fn measure(
+  dishes: [Pose],
+  water: Water,
+  take hosts: List<List<Int>>,
+  take partitions: List<List<Partition>>,
+) -> Survey {
   var sink_guests = List<Guest>(), guests = List.filled(dishes.size, List<Guest>())
   for index, dish in dishes {
     var uncut: List<Polygon> = [dish.outline.hull]
@@ -140,6 +157,9 @@ pub fn Survey.basin(self, pool: Pool) -> read Basin {
 }
 
 pub fn Survey.sink_level(self) -> F64 { @sink.surface.pivot.y }
+
+// The area inside a dish that neither its water nor a guest takes up. A guest's hollow is its own.
+pub fn Survey.air_room(self, dish: Int) -> F64 { max(@puddles[dish].free_room(), 0.0) }
 
 // The pool whose basin a point is in, whether or not it's under water there.
 pub fn Survey.pool_at(self, point: Vector) -> Pool {
