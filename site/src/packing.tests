@@ -1,11 +1,13 @@
 import math { pi }
 import random
-import ./helpers { run, sink_with }
+import ./hand { Grip }
+import ./helpers { carry, run, sink_with }
 import ./pile_helpers { crowd, flood, is_still, pile }
 import ./placing { bring_in }
 import ./scenes { Scene }
 import ./sink { Sink }
 import ./standing { Standing }
+import ./vector { vec }
 
 fn low_tide() -> Snapshot {
   var sink = Scene.low_tide.sink()
@@ -133,4 +135,32 @@ test "a link that the first version wrote still opens" {
   expect sink.water.drained == 24_047 and sink.water.falling.size == 2
   expect sink.plumbing.tap == 25 and sink.plumbing.aim == -5.0 and not sink.plumbing.is_plugged
   expect sink.survey.partitions[1].size == 1 and Standing(sink, 2).trapped_air.is_near(57.1, 0.1)
+}
+
+// The first version counted air for these two bowls, though both are full of water. One has sunk
+// with a cup in it, and counts 0.17 L. The other is held just under with a glass, and counts 4.4 L.
+const sunken_bowl =
+  "cQTVPgEAAgI_JHOiXMZ3pUAEO_5W7t6svuIde_mE4b8Gy0u8isdtwwFAMKrhR64UvQAAAAAAAAAAvORhf25XEfY89l"
+    + "9Iaw007j0aZL3JpTFQPQRSF1bZsEM8m_Me_oxUAAA_MrMmqiYn_kAI30okBMcSvvuhir4HZWaHoNphi9tR8QE9GAAA"
+    + "AAAAAAAAAAAAAAAAPJww5iBRG28819CKEoR7LD0SBtF516jRPOtXV8uICBy8400h-FAqMAIAAQAABAAFAAABQEB0Fc"
+    + "__u-bAHiSdvV5JqwAGAAABQEFy1G9kihtAHiSdvV5E4wEEBQEAAUAl9VUomGZKwA67BPss40MBBQUBAAFALMKXpF3K"
+    + "oEAOu3fT7mH5AAKthA7nkRaw9bgLsK6kCOyw8AIAAI0w0PKVlFREAAAAAAAAAABARH______EwEA"
+
+const held_bowl =
+  "LW-lpwEAAgM_b_Fjy1fepEAxkD9U90OpvntkKcAcL-6yW0CUrEdFbgFAe4BaHKwH9QAAAAAAAAAAPpAHRxLqVIu-tP"
+    + "r8vhscI76fLY3TJ5g_PlDNPFry6cA-ONMJ82PGQAE_Z3TIMpNQg0A1PcL52TZyvoBmXJebloo-gWYujU1xgQA-tOFZ"
+    + "-kxsDz6TVDqMwpDGvsSKa9C8AkG_Iaum0vgKxD5iThh7AQuAPscg1NHk-IACAAEAAAIBAQYBAAFAWpMNL4aIPcA-T8"
+    + "BiXBW8AQIGAQABQFqTDlDjcX5APk_B7XiJcAa8AkAWsF43gBElQDhEKU5t_TRAOmZmPUjtcMA-AAnov2kiP6mZmZmZ"
+    + "mZkBQDi9w2ll5c21AkAVzxaItDFQQDiEKVEI6ChAOmZmPal-nsA5AAm1mWfWP6VVVVVVVVUBQDi9w1SvSTOuAkAU7c"
+    + "7Z7uruQDi5fqh92LZAOmZmPi5bVsA0AAmDw6RzP6EREREREREBQDi9w0Bi_SqoAkAUDIcrJKFzQDjkKVTWhvFAOmZm"
+    + "PpMwXMAuABKlhsgsP5mZmZmZmZoBQDi9wyx_OjKhAkATKz98XNoyQDkEKVYUsZ9AOmZmPw4p0sAkABJFwVqkP5ERER"
+    + "EREREBQDi9wxkBnyebAkASSffNlrDFQDkZfqw84G9AOmZmP6hj8MAUACPQn1ZbP4EREREREREBQDi9wwXnsJMCqctB"
+    + "lcQjhP3XDuXv5Afe740GAACLLPu_niAx0gAAAAAAAAAAAAAAAAAAAAABAA"
+
+test "a sink that the first version saved lets out no air that it never had" {
+  saved = unpack(each(sunken_bowl, held_bowl)) else panic("it can't be read")
+  var sink = saved.sink() else panic("it's refused")
+  expect sink.water.in_dishes == saved.in_dishes and sink.air_in(0) + sink.air_in(1) < 0.1
+  sink.grab(Grip { dish: 1, hold: :body })
+  expect carry(edit sink, sink.dishes[1].position + vec(0.0, 10.0), 2.0) < 2.0
 }
