@@ -11,6 +11,7 @@ import ./room { area_of }
 import ./scenes { Scene }
 import ./shapes { Kind }
 import ./sink { Sink }
+import ./snapshot { Snapshot }
 import ./standing { Standing }
 import ./vector { Vector, vec }
 
@@ -90,6 +91,16 @@ test "where water seals the mouth, the air that a guest squeezes comes back when
   sink.fill(:dish(1), 20.0)
   run(edit sink, 1.0)
   expect hold_lip_at(edit sink, 0.0) < 0.1 and has_air(sink, 1, 176.0 - 20.0 - 82.0)
+  expect hold_lip_at(edit sink, 10.0) < 0.1 and has_air(sink, 1, 176.0 - 20.0)
+}
+
+test "so it does in a sink that the first version saved" {
+  var sink = held_over(:bowl, :mixing_bowl, 0.0)
+  sink.fill(:dish(1), 20.0)
+  run(edit sink, 1.0)
+  hold_lip_at(edit sink, 0.0)
+  sink = Snapshot { ..Snapshot(sink), may_have_false_air: true }.sink() else panic("it's refused")
+  sink.grab(Grip { dish: 1, hold: :body })
   expect hold_lip_at(edit sink, 10.0) < 0.1 and has_air(sink, 1, 176.0 - 20.0)
 }
 

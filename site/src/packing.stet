@@ -13,7 +13,9 @@ import ./snapshot { Snapshot }
 import ./vector { Vector, vec }
 import ./water { Drop, Flight }
 
-const version = 1
+// The two versions are laid out alike, but the first one's counts of air can't be trusted.
+const first_version = 1
+const version = 2
 
 // Longer text isn't even looked at. A sink with all the drops that it may have takes about half of
 // this.
@@ -35,7 +37,7 @@ pub fn link_to(saved: Snapshot, address: Str) -> Text {
 // Letters, digits, - and _, which need no escapes in an address. A checksum comes first.
 pub fn pack(saved: Snapshot, detail: Detail) -> Text {
   var out = Writer { detail }
-  out.whole(version)
+  out.whole(if saved.may_have_false_air { first_version } else { version })
   out.whole(Int(detail))
   out.snapshot(saved)
   var checksum = List<u8>()
@@ -57,9 +59,10 @@ type Unreadable {}
 
 fn read_whole(bytes: [u8]) -> Snapshot? {
   var input = Reader { cursor: cursor.new(bytes) }
-  if input.whole() != version { return none }
+  written_by = input.whole()
+  if not first_version <= written_by <= version { return none }
   input.detail = input.one_of(Detail.all)
-  saved = input.snapshot()
+  saved = Snapshot { ..input.snapshot(), may_have_false_air: written_by == first_version }
   if input.cursor.is_at_end() { saved } else { none }
 }
 

@@ -119,7 +119,7 @@ test "a link is exact if that fits in a message, and rounded if not" {
 }
 
 // A cup hangs on a pot's rim, beside an overturned glass, and the tap has just been opened.
-const first_version =
+const hung_cup =
   "dQsg1wEBAwW_1fD5IHO3rUAazgYyKbPLv8xdILcotqQ_Q4nkjBQamQA_cr8aP4A-qD98yaK_lMWSPyjy57-IrqIAQC"
     + "koQCe9PUpAJtRiyE7xKkAMSuAdt-iIAAAAAAAAAAAAAAAAAL-ac6q_uUQeP8Armr9Uj5K_jQkMAcA6AAAAAAAAQB-q"
     + "0M6x8alACSH7VEQtGAAAAAAAAAAAAUBMkBBycGTqAAAAADzyHBsAAAAAv5XCmAAAAAC_iYnIAwABAAABAQAAAQEAAQ"
@@ -127,7 +127,7 @@ const first_version =
     + "AObszgPZoegC77sBGQHAE________MAUAAAAAAAAQBgREREREXUAAA"
 
 test "a link that the first version wrote still opens" {
-  saved = unpack(first_version) else panic("it can't be read")
+  saved = unpack(hung_cup) else panic("it can't be read")
   sink = saved.sink() else panic("it's refused")
   expect sink.dishes.map(dish => dish.kind) == [:pot, :cup, :glass] and saved.last_touched == 1
   expect words(sink) == ["Afloat in the sink", "Resting in the pot", "Afloat in the sink"]

@@ -5,6 +5,7 @@ import ./dish { Dish }
 import ./mouth { Mouth }
 import ./news { Burp }
 import ./partitions { Side }
+import ./polygon
 import ./room { amount_of, area_of }
 import ./survey { Survey, poses_of }
 import ./water { Microliters, Pool }
@@ -100,6 +101,16 @@ pub fn shares_without(take shares: List<Share>, gone: Int) -> List<Share> {
   }
 
   shares
+}
+
+// Cuts each count down to the most that its dish could have, without any bubbles. That's the room
+// in it, and if it faces down, what its guests have squeezed too.
+pub fn forget_false_air(edit dishes: [Dish], survey: Survey) {
+  for index, edit dish in dishes {
+    taken = survey.puddles[index].guests.sum(guest => polygon.area(guest.hull))
+    most = survey.air_room(index) + if dish.facing().y < 0.0 { taken } else { 0.0 }
+    dish.air = dish.air.map(air => min(air, most))
+  }
 }
 
 fn wet_sides(dish: Int, survey: Survey) -> List<Side?> {

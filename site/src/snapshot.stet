@@ -5,8 +5,9 @@ import ./dish { SavedDish }
 import ./inspection
 import ./partitions { SavedWall, restored_partitions, saved_walls }
 import ./plumbing { Opening, Plumbing }
+import ./pockets { forget_false_air }
 import ./sink { Sink }
-import ./survey { restored_hosts }
+import ./survey { Survey, restored_hosts }
 import ./water { Drop, Microliters, Water }
 
 pub data Snapshot {
@@ -26,6 +27,8 @@ pub data Snapshot {
   aim: F64,
   last_touched: Int = 0,
   is_linked: Bool = false,
+  // The first version of the page could count air that a dish never had.
+  may_have_false_air: Bool = false,
 }
 
 pub fn Snapshot.new(sink: Sink) -> Snapshot {
@@ -66,11 +69,15 @@ pub fn Snapshot.sink(self) -> Sink? {
   }
 
   if not inspection.is_in_range(self) { return none }
-  dishes = @dishes.map(dish => dish.restored())
+  var dishes = @dishes.map(dish => dish.restored())
   water = try Water.restored(@from_tap, @in_sink, @in_dishes, @falling, @drained)
   hosts = try restored_hosts(@hosts, dishes)
   partitions = try restored_partitions(@walls, dishes)
   contacts = try Contacts.restored(@contacts, dishes)
+  if @may_have_false_air {
+    forget_false_air(edit dishes, Survey(dishes, water, hosts, partitions))
+  }
+
   var plumbing = Plumbing(@spout_x)
   plumbing.swing_to(@aim)
   plumbing.tap = @tap
