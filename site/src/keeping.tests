@@ -1,7 +1,7 @@
-import test_tabs { css, open_blank_tab, role, wait }
+import test_tabs { BrowserTab, css, open_blank_tab, role, wait }
 import ./page_helpers {
   chosen, dish_count, has_three_glasses, is_paused, is_water_at, leave_three_glasses, liters,
-  open_page, point_to, press_at, refusal,
+  open_page, panels, point_to, press_at, refusal,
 }
 
 with test_tabs
@@ -88,6 +88,49 @@ test "of two tabs, the one last played in is kept, and neither disturbs the othe
   wait(1s)
   third.reload()
   expect dish_count(third) == 0
+}
+
+fn play_in_another_tab() {
+  second = open_page()
+  second.click("Last orders")
+  second.close()
+}
+
+// This tab has the pot in its hand, but another has been played in since.
+fn overtaken() -> BrowserTab {
+  tab = open_page()
+  tab.type("Tap", "0")
+  tab.click("Pick up")
+  wait(2s)
+  play_in_another_tab()
+  tab
+}
+
+fn dishes_after_reload(tab: BrowserTab) -> List<Text> {
+  tab.reload()
+  panels(tab).map(panel => panel[0]).sorted()
+}
+
+const first_scene: List<Text> = ["Bowl", "Cup", "Glass", "Pot"]
+const last_orders: List<Text> = ["Glass", "Glass", "Glass", "Glass"]
+
+test "pouring out a dish that was already in the hand makes its tab the one that's kept" {
+  set_time_limit(300s)
+  tab = overtaken()
+  for _ in 0..8 { tab.click("Turn right") }
+  tab.click("Let go")
+  wait(10s)
+  before = liters(tab)
+  expect dishes_after_reload(tab) == first_scene and liters(tab) == before
+}
+
+test "a tab that's only left running doesn't take over, even with a dish in the hand" {
+  set_time_limit(300s)
+  tab = overtaken()
+  point_to(tab, 0.0, 30.0)
+  wait(5s)
+  expect chosen(tab)[1] == "In your hand"
+  expect dishes_after_reload(tab) == last_orders and liters(tab).tap == 15.0
 }
 
 test "a browser that can't store anything plays as usual" {
