@@ -71,7 +71,11 @@ pub fn Instant.step(edit self) -> ignorable Outcome {
   Outcome { burst: @froth.step(@sink, news), feats, news }
 }
 
+// Whether a move is playing, which makes its tab the one whose sink is kept.
+pub fn Instant.is_play(self, move: Move) -> Bool { move.plays_on() }
+
 pub fn Instant.make(edit self, move: Move) {
+  claim old @is_play(move) or identical(@sink, old @sink)
   claim @is_linked == (old @is_linked and move is not :start(_))
 
   match move {

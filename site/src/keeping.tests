@@ -1,7 +1,7 @@
 import test_tabs { BrowserTab, css, open_blank_tab, role, wait }
 import ./page_helpers {
-  chosen, dish_count, has_three_glasses, is_paused, is_water_at, leave_three_glasses, liters,
-  open_page, panels, point_to, press_at, refusal,
+  canvas, chosen, dish_count, has_three_glasses, is_paused, is_water_at, leave_three_glasses,
+  liters, open_page, panels, pixels, point_to, press_at, refusal,
 }
 
 with test_tabs
@@ -122,6 +122,64 @@ test "pouring out a dish that was already in the hand makes its tab the one that
   wait(10s)
   before = liters(tab)
   expect dishes_after_reload(tab) == first_scene and liters(tab) == before
+}
+
+type Work = key(Text) | button(Text) | wheel | click_beside
+
+test "so does any other way of carrying, turning or letting go of it" {
+  set_time_limit(300s)
+  tab = overtaken()
+  keys = ["up", "down", "left", "right", "q", "e", "f", "g", "n"].map(it => Work.key(it))
+  buttons = ["Turn left", "Let go", "Next dish"].map(it => Work.button(it))
+  match each(keys + buttons + [Work.wheel, Work.click_beside]) {
+    :key(name) => tab.press(name)
+    :button(label) => tab.click(label)
+    :wheel => tab.scroll_by(canvas(), 0.0, 100.0)
+    :click_beside => press_at(tab, 45.0, 50.0)
+  }
+
+  expect dishes_after_reload(tab) == first_scene
+}
+
+// A finger has the bowl, but another tab has been played in since.
+fn overtaken_in_a_drag() -> BrowserTab {
+  tab = open_page()
+  (across, down) = pixels(tab, 5.5, 19.0)
+  tab.finger_down(canvas(), across, down)
+  play_in_another_tab()
+  expect chosen(tab)[..2] == ["Bowl", "In your hand"]
+  tab
+}
+
+test "so does dragging it on, or lifting the finger" {
+  set_time_limit(300s)
+  tab = overtaken_in_a_drag()
+  if each(false, true) { tab.finger_up() } else { tab.finger_move(canvas(), 400.0, 200.0) }
+  expect dishes_after_reload(tab) == first_scene
+}
+
+test "a touch that's interrupted doesn't, and nor does a rim's press that runs out" {
+  set_time_limit(300s)
+  var tab = overtaken_in_a_drag()
+  tab.cancel_touch()
+  expect chosen(tab)[1] != "In your hand" and dishes_after_reload(tab) == last_orders
+
+  tab.click("After lunch")
+  tab.press("z")
+  play_in_another_tab()
+  expect chosen(tab)[1] == "In your hand"
+  wait(1s)
+  expect chosen(tab)[1] != "In your hand" and dishes_after_reload(tab) == last_orders
+}
+
+test "a link that's pasted over a dish in the hand isn't kept until it's played in" {
+  set_time_limit(300s)
+  tab = overtaken()
+  tab.visit("/#{pack(Snapshot(Scene.empty.sink()), :exact)}")
+  wait(1s)
+  expect dish_count(tab) == 0 and tab.address() != "/"
+  tab.visit("/")
+  expect dishes_after_reload(tab) == last_orders
 }
 
 test "a tab that's only left running doesn't take over, even with a dish in the hand" {

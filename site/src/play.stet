@@ -26,6 +26,9 @@ pub live reach = @timeline.reach()
 var spare_seconds = 0.0
 
 pub fn advance(seconds: F64) {
+  // A tab that's only left running never takes over.
+  claim never uses keeping.take_over
+
   if @is_paused { return }
   @spare_seconds += seconds
   while @spare_seconds >= tick {
@@ -56,8 +59,11 @@ pub fn play_on() {
 }
 
 fn make(move: Move) {
+  claim keeping.take_over called or Instant.is_play(move: move) returned false
+
+  is_play = @timeline.shown.is_play(move)
   @timeline.make(move)
-  if move.plays_on() { keeping.take_over() }
+  if is_play { keeping.take_over() }
 }
 
 pub fn start(scene: Scene) { make(:start(scene)) }
