@@ -15,6 +15,7 @@ import ./sound { SoundButton }
 import ./stage { Hint, Stage }
 import ./taps { Taps }
 import ./time_bar { TimeBar }
+import ./timeline
 import ./water
 
 with Copier = BrowserCopier {}
@@ -30,6 +31,14 @@ claim never uses water.Water.restored except [snapshot.Snapshot.sink]
 // Only a tick that's played wins a feat or makes a sound, and not one that's gone over in winding.
 claim never uses checklist.award except [play.advance]
 claim never uses sound.hear except [play.advance]
+
+// A move is made only where it's asked whether that's playing, or where the answer is known.
+claim never uses timeline.Timeline.make except [
+  play.make,
+  play.lose_grip,
+  play.top_up_chosen,
+  play.wind_to,
+]
 
 fn start_over(scene: Scene) {
   pointer.release()

@@ -90,5 +90,5 @@ action press_rim(side: F64) {
 
   if play.sink.hand?.grip != grip { play.grab(grip) }
   await sleep(600ms)
-  if play.sink.hand?.grip == grip and not pointer.is_dragging { play.let_go() }
+  if play.sink.hand?.grip == grip and not pointer.is_dragging { play.lose_grip() }
 }

@@ -72,7 +72,9 @@ pub fn Instant.step(edit self) -> ignorable Outcome {
 }
 
 // Whether a move is playing, which makes its tab the one whose sink is kept.
-pub fn Instant.is_play(self, move: Move) -> Bool { move.plays_on() }
+pub fn Instant.is_play(self, move: Move) -> Bool {
+  move.plays_on() or (@sink.hand is not none and move is not :choose(_))
+}
 
 pub fn Instant.make(edit self, move: Move) {
   claim old @is_play(move) or identical(@sink, old @sink)

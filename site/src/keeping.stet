@@ -62,7 +62,7 @@ fn open_kept() {
 }
 
 fn show(instant: Instant, is_paused: Bool) {
-  pointer.release()
+  pointer.interrupt()
   play.open(instant, is_paused)
 }
 

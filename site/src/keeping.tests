@@ -135,7 +135,10 @@ test "so does any other way of carrying, turning or letting go of it" {
     :key(name) => tab.press(name)
     :button(label) => tab.click(label)
     :wheel => tab.scroll_by(canvas(), 0.0, 100.0)
-    :click_beside => press_at(tab, 45.0, 50.0)
+    :click_beside => {
+      press_at(tab, 45.0, 50.0)
+      tab.pointer_up()
+    }
   }
 
   expect dishes_after_reload(tab) == first_scene

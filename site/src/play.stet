@@ -81,6 +81,9 @@ pub fn move_hand(target: Vector) { make(:move_hand(target)) }
 pub fn turn_hand(angle: F64) { make(:turn_hand(angle)) }
 pub fn let_go() { make(:let_go) }
 
+// Empties the hand when that's none of the player's doing, so it isn't playing.
+pub fn lose_grip() { @timeline.make(:let_go) }
+
 pub fn choose_next() {
   if @chosen is some(index) { make(:choose((index + 1) % @sink.dishes.size)) }
 }

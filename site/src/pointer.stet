@@ -112,12 +112,13 @@ pub fn lift(event: PointerEvent) {
     play.toggle_tap()
   }
 
+  if @drag?.pointer == event.id { play.let_go() }
   cancel(event)
 }
 
 pub fn cancel(event: PointerEvent) {
   if @twist?.pointer == event.id { @twist = none }
-  if @drag?.pointer == event.id { release() }
+  if @drag?.pointer == event.id { interrupt() }
 }
 
 pub fn leave() { @hover_point = none }
@@ -129,15 +130,21 @@ pub fn scroll(event: PointerEvent) {
 }
 
 pub fn release() {
+  play.let_go()
+  interrupt()
+}
+
+// Ends a drag that the player hasn't let go of.
+pub fn interrupt() {
   @drag = none
   @twist = none
-  play.let_go()
+  play.lose_grip()
 }
 
 // A button that's let go in another window is never reported.
 task release_on_blur {
   loop {
     await Window.wait_for(["blur"])
-    if @drag is not none { release() }
+    if @drag is not none { interrupt() }
   }
 }

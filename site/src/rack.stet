@@ -58,9 +58,9 @@ fn drag(kind: Kind, event: PointerEvent) {
   pointer.carry(event.id, play.sink.dishes.size - 1, point)
 }
 
-fn end_drag(event: PointerEvent) {
+fn end_drag(event: PointerEvent, is_lifted: Bool) {
   if @press is :waiting(_) { @press = :idle }
-  pointer.cancel(event)
+  if is_lifted { pointer.lift(event) } else { pointer.cancel(event) }
 }
 
 // A drag ends with a click as well. One from the keyboard has a count of 0, and follows no drag.
@@ -75,8 +75,8 @@ pub view Rack() {
         class="plain"
         on.pointerdown={begin_drag(event)}
         on.pointermove={drag(kind, event)}
-        on.pointerup={end_drag(event)}
-        on.pointercancel={end_drag(event)}
+        on.pointerup={end_drag(event, is_lifted: true)}
+        on.pointercancel={end_drag(event, is_lifted: false)}
         on.click={click(kind, event)}
       >
         <Sketch kind={kind}/>
