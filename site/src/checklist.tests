@@ -1,5 +1,5 @@
-import test_tabs { css, wait }
-import ./page_helpers { open_page }
+import test_tabs { BrowserTab, css, wait }
+import ./page_helpers { chosen, open_page, point_to, wait_long }
 
 with test_tabs
 
@@ -26,4 +26,52 @@ test "saved names that aren't feats, or that come twice, aren't counted" {
   tab.reload()
   expect tab.is_visible("2 of 8")
   expect tab.texts(css(".checklist .done b")) == ["Pardon me (done)", "Russian dolls (done)"]
+}
+
+fn has_stowaway(tab: BrowserTab) -> Bool {
+  tab.texts(css(".checklist .done b")).has("Stowaway (done)")
+}
+
+test "Stowaway isn't won by a pan on the first scene, or by one glass that lands on another" {
+  set_time_limit(300s)
+  tab = open_page()
+  tab.type("Tap", "0")
+  tab.click("Upside down")
+  if each(true, false) {
+    tab.click("Pan")
+  } else {
+    tab.click("Last orders")
+    tab.click("Glass")
+    wait(3s)
+    tab.click("Glass")
+  }
+
+  wait_long(tab, 10s)
+  expect not has_stowaway(tab)
+}
+
+test "it's won by a pot that's held down over a floating cup, and stays won" {
+  set_time_limit(300s)
+  tab = open_page()
+  tab.click("Empty sink")
+  tab.type("Tap", "100")
+  wait_long(tab, 15s)
+  tab.type("Tap", "0")
+  tab.click("Cup")
+  wait(3s)
+  tab.click("Upside down")
+  tab.hover("Pot")
+  tab.pointer_down()
+  for step in 0..=20 {
+    point_to(tab, 0.0, 41.0 - F64(step))
+    wait(100ms)
+  }
+
+  wait(4s)
+  expect has_stowaway(tab)
+  tab.press("k")
+  tab.press("n")
+  expect chosen(tab)[..2] == ["Cup", "Afloat in the pot"]
+  tab.reload()
+  expect has_stowaway(tab)
 }
