@@ -60,10 +60,7 @@ fn Judge.sees(self, feat: Feat, sink: Sink, standings: [Standing]) -> Bool {
     :pond => sink.survey.sink_level() < 0.1 and standings.any(it => float_host(it) is not none)
     :armada => standings.count(it => it.footing == :afloat) >= 7
     :tower => indexes.any(i => is_tower(sink, i))
-    :stowaway => indexes.any(i => {
-      standings[i].footing == :afloat
-        and sink.survey.hosts[i].any(host => standings[host].trapped_air > 0.0)
-    })
+    :stowaway => indexes.any(i => standings[i].footing == :afloat and is_stowed(sink, i, standings))
     :dolls => standings.any(it => {
       middle = float_host(it) else return false
       float_host(standings[middle]) is some(outer) and standings[outer].footing == :afloat
@@ -75,6 +72,27 @@ fn Judge.sees(self, feat: Feat, sink: Sink, standings: [Standing]) -> Bool {
 fn float_host(standing: Standing) -> Int? {
   :dish(host) = standing.pool else return none
   if standing.footing == :afloat { host } else { none }
+}
+
+// Whether a dish stands at least 1 cm out of the water in another's trapped air, and none of it is
+// in the open air. Its walls are straight between their corners, so those are all that need a look.
+fn is_stowed(sink: Sink, index: Int, standings: [Standing]) -> Bool {
+  outline = sink.dishes[index].outline
+  var highest = 0.0
+  for i, corner in outline.hull {
+    // A corner can dig into another dish's wall, but the middle of its own wall can't.
+    pool = sink.survey.pool_at(outline.wall[i])
+    height = -sink.survey.basin(pool).surface.depth_of(corner)
+    if height <= 0.0 { continue }
+    :dish(host) = pool else return false
+    if standings[host].trapped_air > 0.0 {
+      highest = max(highest, height)
+    } else if not sink.mouth(host).is_under_water() {
+      return false
+    }
+  }
+
+  highest >= 1.0
 }
 
 fn is_on_the_bottom(sink: Sink, index: Int) -> Bool {

@@ -65,6 +65,22 @@ test "a pot that's lowered over a cup has a stowaway" {
   expect earned(edit sink, 4.0) == [:stowaway]
 }
 
+test "a stowaway has to stand a centimeter out of the water" {
+  (puddle, is_earned) = each((11.0, true), (13.0, false))
+  var sink =
+    sink_with([Dish(:glass, vec(0.0, 12.0), pi), Dish(:pot, vec(0.0, 35.0), pi)], depth: 16.0)
+  sink.fill(:dish(0), puddle)
+  carry(edit sink, 1, vec(0.0, 35.0))
+  run(edit sink, 3.0)
+  helpers.carry(edit sink, vec(0.0, 23.0), 6.0)
+  expect earned(edit sink, 4.0).has(:stowaway) == is_earned
+
+  top = sink.dishes[0].outline.hull.map(corner => corner.y).max() else panic("a glass has corners")
+  height = top - sink.survey.puddles[1].surface.pivot.y
+  expect Standing(sink, 0).describe(sink) == "Afloat in the pot"
+  expect if is_earned { 1.0 < height < 1.4 } else { 0.6 < height < 1.0 }
+}
+
 test "a dry cup that's covered on the floor of a shallow sink is no diving bell" {
   var sink = sink_with([Dish(:cup, vec(0.0, 2.45)), Dish(:pot, vec(0.0, 10.05), pi)], depth: 5.0)
   carry(edit sink, 1, vec(0.0, 0.0))
