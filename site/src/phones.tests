@@ -153,8 +153,9 @@ fn picture_size(tab: BrowserTab) -> (F64, F64) {
   (picture.width.round(), picture.height.round())
 }
 
-test "an upright phone's picture is as wide as its screen" {
+test "an upright phone and a large touch screen aren't laid out as a sideways phone" {
   expect picture_size(Phone(390, 844).tab) == (371.0, 237.0)
+  expect picture_size(Phone(1280, 800).tab) == (825.0, 528.0)
 }
 
 test "a desktop window isn't taken for a phone, however low it is" {
