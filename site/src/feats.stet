@@ -84,6 +84,8 @@ fn is_stowed(sink: Sink, index: Int, standings: [Standing]) -> Bool {
     pool = sink.survey.pool_at(outline.wall[i])
     height = -sink.survey.basin(pool).surface.depth_of(corner)
     if height <= 0.0 { continue }
+
+    // The air in a sunken dish that faces up isn't trapped, but it isn't open air either.
     :dish(host) = pool else return false
     if standings[host].trapped_air > 0.0 {
       highest = max(highest, height)
