@@ -4,7 +4,7 @@ import math { pi }
 import test_tabs { BrowserTab, wait }
 import ./dish { Dish }
 import ./hand { Grip }
-import ./helpers { carry, keel, run, sink_with, ticks_in }
+import ./helpers { carry, keel, run, sink_with, ticks_in, words_for }
 import ./page_helpers { blueness_at, chosen, open_page, point_to }
 import ./placing { bring_in, set_down }
 import ./room { area_of }
@@ -24,7 +24,7 @@ fn held_over(guest: Kind, bell: Kind, x: F64) -> Sink {
   while sink.water.from_tap < 17_000_000 { sink.step() }
   sink.plumbing.tap = 0
   run(edit sink, 3.0)
-  expect Standing(sink, 0).describe(sink) == "Sunk in the sink"
+  expect words_for(sink)[0] == "Sunk in the sink"
 
   sink.add(bring_in(sink, bell, pi, vec(x, 0.0)) else panic("there's room for two"))
   sink.grab(Grip { dish: 1, hold: :body })

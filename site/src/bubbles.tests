@@ -3,10 +3,9 @@
 import random
 import ./dunking_helpers { dunk, filled_nest, held_under, nest }
 import ./hand { Grip }
-import ./helpers { carry, run, run_deep, ticks_in }
+import ./helpers { carry, run, run_deep, ticks_in, words_for }
 import ./partitions { Partition }
 import ./sink { Sink }
-import ./standing { Standing }
 import ./survey { Survey }
 import ./tally { Tally, in_liters, rounded }
 import ./vector { vec }
@@ -17,8 +16,8 @@ fn bubbles_in(edit sink: Sink, seconds: F64) -> F64 {
   risen
 }
 
-fn panel(sink: Sink, dish: Int) -> Text {
-  "{Standing(sink, dish).describe(sink)}, {in_liters(rounded(sink.water.in_dishes[dish]))}"
+fn puddles(sink: Sink) -> List<Text> {
+  sink.water.in_dishes.map(amount => in_liters(rounded(amount)))
 }
 
 test "a bowl that was held under, with the tap in its glass, sinks without bubbles" {
@@ -27,21 +26,21 @@ test "a bowl that was held under, with the tap in its glass, sinks without bubbl
   sink.plumbing.tap = 0
   sink.let_go()
   expect bubbles_in(edit sink, 6.0) <= air + 2.0
-  expect panel(sink, 0) == "Sunk in the sink, 1.06 L"
-  expect panel(sink, 1) == "Sunk in the mixing bowl, 0.57 L"
+  expect words_for(sink) == ["Sunk in the sink", "Sunk in the mixing bowl"]
+  expect puddles(sink) == ["1.06 L", "0.57 L"]
 }
 
 test "no bubbles rise when a cup is lifted out of the bowl that the tap sank it in" {
   var sink = filled_nest(:bowl, :cup)
   sink.plumbing.tap = 0
   run(edit sink, 8.0)
-  expect panel(sink, 0) == "Sunk in the sink, 0.23 L"
-  expect panel(sink, 1) == "Sunk in the bowl, 0.36 L"
+  expect words_for(sink) == ["Sunk in the sink", "Sunk in the bowl"]
+  expect puddles(sink) == ["0.23 L", "0.36 L"]
 
   sink.grab(Grip { dish: 1, hold: :body })
   target = sink.dishes[1].position + vec(0.0, 10.0)
   expect carry(edit sink, target, each(0.01, 1.0)) + bubbles_in(edit sink, 2.0) < 2.0
-  expect panel(sink, 0) == "Sunk in the sink, 0.69 L"
+  expect words_for(sink)[0] == "Sunk in the sink" and puddles(sink)[0] == "0.69 L"
   expect in_liters(Tally(sink.water).in_dishes) == "1.05 L"
 }
 

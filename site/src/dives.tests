@@ -4,8 +4,7 @@ import math { pi }
 import random
 import ./dish { Dish }
 import ./hand { Grip }
-import ./helpers { keel, run_deep, sink_with }
-import ./polygon { area }
+import ./helpers { between, hollow_of, keel, run_deep, sink_with }
 import ./room { area_of }
 import ./shapes { Kind }
 import ./sink { Sink }
@@ -22,8 +21,6 @@ const pairs: List<(Kind, Kind)> = [
   (:pot, :glass),
   (:pot, :bowl),
 ]
-
-fn between(edit rng: random.Rng, low: F64, high: F64) -> F64 { low + (high - low) * rng.float() }
 
 fn on_the_floor(kind: Kind, angle: F64) -> Dish {
   Dish(kind, vec(0.0, -keel(Dish(kind, Vector {}, angle))), angle)
@@ -49,8 +46,6 @@ fn start_dive(edit rng: random.Rng) -> Sink {
   sink.grab(Grip { dish: 0, hold: :body })
   sink
 }
-
-fn hollow_of(kind: Kind) -> F64 { area(kind.shape().outline.cavity) }
 
 // Moves the bell down to the floor, or else up, and sometimes tilts it a little.
 fn move_bell(edit sink: Sink, edit rng: random.Rng, is_down: Bool) {

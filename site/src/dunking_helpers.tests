@@ -2,7 +2,7 @@
 import math { pi }
 import random
 import ./hand { Grip }
-import ./helpers { run, sink_with }
+import ./helpers { between, run, sink_with }
 import ./placing { bring_in, set_down }
 import ./scenes { Scene }
 import ./shapes { Kind }
@@ -36,8 +36,6 @@ pub fn held_under(seconds: F64) -> Sink {
   run(edit sink, seconds)
   sink
 }
-
-fn between(edit rng: random.Rng, low: F64, high: F64) -> F64 { low + (high - low) * rng.float() }
 
 // Two or three dishes, dropped on each other with the largest first. Most are upright. The sink is
 // often full, since its level then stays put under the tap.

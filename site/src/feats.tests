@@ -1,7 +1,7 @@
 import math { pi }
 import ./dish { Dish }
 import ./hand { Grip }
-import ./helpers { run, sink_with, ticks_in }
+import ./helpers { carry, run, sink_with, ticks_in, words_for }
 import ./scenes { Scene }
 import ./vector { Vector, vec }
 
@@ -15,7 +15,8 @@ fn earned(edit sink: Sink, seconds: F64) -> List<Feat> {
   feats
 }
 
-fn carry(edit sink: Sink, dish: Int, target: Vector) {
+// Takes a dish by its body, and sets the hand off toward a point. No time passes.
+fn pull_toward(edit sink: Sink, dish: Int, target: Vector) {
   sink.grab(Grip { dish, hold: :body })
   sink.move_hand(target)
 }
@@ -40,7 +41,7 @@ test "pulling the first scene's plug leaves its cup afloat" {
 
 test "one glass can be a diving bell, then burp, and then be a tower" {
   var sink = Scene.last_orders.sink()
-  carry(edit sink, 1, vec(-13.0, 0.0))
+  pull_toward(edit sink, 1, vec(-13.0, 0.0))
   expect earned(edit sink, 3.0) == [:diving_bell]
   sink.move_hand(vec(-3.0, 10.0))
   sink.turn_hand(pi)
@@ -61,7 +62,7 @@ test "six cups aren't an armada, and seven are" {
 
 test "a pot that's lowered over a cup has a stowaway" {
   var sink = sink_with([Dish(:cup, vec(0.0, 16.0)), Dish(:pot, vec(0.0, 35.0), pi)], depth: 16.0)
-  carry(edit sink, 1, vec(0.0, 20.0))
+  pull_toward(edit sink, 1, vec(0.0, 20.0))
   expect earned(edit sink, 4.0) == [:stowaway]
 }
 
@@ -70,20 +71,20 @@ test "a stowaway has to stand a centimeter out of the water" {
   var sink =
     sink_with([Dish(:glass, vec(0.0, 12.0), pi), Dish(:pot, vec(0.0, 35.0), pi)], depth: 16.0)
   sink.fill(:dish(0), puddle)
-  carry(edit sink, 1, vec(0.0, 35.0))
+  pull_toward(edit sink, 1, vec(0.0, 35.0))
   run(edit sink, 3.0)
-  helpers.carry(edit sink, vec(0.0, 23.0), 6.0)
+  carry(edit sink, vec(0.0, 23.0), 6.0)
   expect earned(edit sink, 4.0).has(:stowaway) == is_earned
 
   top = sink.dishes[0].outline.hull.map(corner => corner.y).max() else panic("a glass has corners")
   height = top - sink.survey.puddles[1].surface.pivot.y
-  expect Standing(sink, 0).describe(sink) == "Afloat in the pot"
+  expect words_for(sink)[0] == "Afloat in the pot"
   expect if is_earned { 1.0 < height < 1.4 } else { 0.6 < height < 1.0 }
 }
 
 test "a dry cup that's covered on the floor of a shallow sink is no diving bell" {
   var sink = sink_with([Dish(:cup, vec(0.0, 2.45)), Dish(:pot, vec(0.0, 10.05), pi)], depth: 5.0)
-  carry(edit sink, 1, vec(0.0, 0.0))
+  pull_toward(edit sink, 1, vec(0.0, 0.0))
   expect earned(edit sink, 3.0).is_empty()
   expect Standing(sink, 0).trapped_air > 20.0 and is_on_the_bottom(sink, 0)
 }

@@ -1,5 +1,5 @@
 import math { pi }
-import ./helpers { keel, run, sink_with }
+import ./helpers { hollow_of, keel, run, sink_with }
 import ./shapes { Kind }
 import ./sink { Sink }
 import ./water { Pool }
@@ -56,7 +56,7 @@ test "a puddle runs to the low side, and makes a dish lean further" {
 test "a dish that's full of water sinks" {
   kind = Kind.all[each(0..6)]
   var sink = sink_with([Dish(kind, vec(0.0, 12.0))], depth: 20.0)
-  sink.fill(:dish(0), polygon.area(kind.shape().outline.cavity))
+  sink.fill(:dish(0), hollow_of(kind))
   run(edit sink, 3.0)
   expect keel(sink.dishes[0]) < 0.1
 }

@@ -3,7 +3,7 @@ import math { pi }
 import test_tabs { BrowserTab, wait }
 import ./dish { Dish }
 import ./hand { Grip, grip_at }
-import ./helpers { run, sink_with, ticks_in }
+import ./helpers { run, sink_with, ticks_in, words_for }
 import ./page_helpers { chosen, is_water_at, liters, open_page, point_to, press_at }
 import ./placing { bring_in, set_down }
 import ./polygon { clip_under }
@@ -102,7 +102,7 @@ test "a cup that's pushed to the bottom of a pot fills, and the pot loses nothin
   var sink = filled(:pot, 11.0)
   sink.add(Dish(:cup, vec(0.0, 18.0)))
   lower(edit sink, 16.0)
-  expect Standing(sink, 1).describe(sink) == "Sunk in the pot"
+  expect words_for(sink)[1] == "Sunk in the pot"
   expect is_liters(sink.water.in_dishes[1], 0.36) and is_liters(sink.water.in_dishes.sum(), 2.64)
 }
 

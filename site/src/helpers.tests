@@ -1,8 +1,12 @@
+// What any test of the simulation may need. Areas are in square centimeters, of which a hundred
+// hold a liter.
+import random
 import ./dish { Dish }
 import ./polygon { area }
 import ./room { area_of, tick }
-import ./shapes { Edge, wall_radius }
+import ./shapes { Edge, Kind, wall_radius }
 import ./sink { Sink }
+import ./standing { Standing }
 import ./vector { Vector }
 
 pub fn run(edit sink: Sink, seconds: F64) {
@@ -10,6 +14,10 @@ pub fn run(edit sink: Sink, seconds: F64) {
 }
 
 pub fn ticks_in(seconds: F64) -> Int { (seconds / tick).round().to_int_clamped() }
+
+pub fn between(edit rng: random.Rng, low: F64, high: F64) -> F64 {
+  low + (high - low) * rng.float()
+}
 
 // Keeps the water far over the dishes, though the overflow takes it away. Returns the area of the
 // air that set off for that surface, and not for a host's.
@@ -68,6 +76,14 @@ fn straddles(a: Edge, b: Edge) -> Bool {
   along = b.to - b.from
   along.cross(a.from - b.from) * along.cross(a.to - b.from) < 0.0
 }
+
+// What the panel says of each dish, such as "Afloat in the pot".
+pub fn words_for(sink: Sink) -> List<Text> {
+  List.filled_by(sink.dishes.size, index => Standing(sink, index).describe(sink))
+}
+
+// The area that a kind of dish holds.
+pub fn hollow_of(kind: Kind) -> F64 { area(kind.shape().outline.cavity) }
 
 // How much of a dish's cavity its own water fills, from 0 to 1.
 pub fn fullness(sink: Sink, index: Int) -> F64 {

@@ -1,13 +1,12 @@
 // A dish that reaches into another's hollow is in that dish.
 import math { pi }
 import ./dish { Dish }
-import ./helpers { keel, run, sink_with }
+import ./helpers { keel, run, sink_with, words_for }
 import ./plumbing { Plumbing }
 import ./polygon { wet_part }
 import ./room { area_of }
 import ./shapes { Kind, wall_radius }
 import ./sink { Sink }
-import ./standing { Standing }
 import ./vector { Vector, vec }
 
 // Stands an empty glass upright in the middle of the first dish, and lets it settle.
@@ -18,8 +17,6 @@ fn stand_glass(edit sink: Sink) {
   run(edit sink, 8.0)
 }
 
-fn panel(sink: Sink, index: Int) -> Text { Standing(sink, index).describe(sink) }
-
 test "a floating dish carries the whole weight of a glass that stands in it" {
   (kind, name, weight, draft) =
     each((Kind.mixing_bowl, "mixing bowl", 100.0, 5.8), (Kind.pot, "pot", 132.0, 5.2))
@@ -28,7 +25,7 @@ test "a floating dish carries the whole weight of a glass that stands in it" {
   stand_glass(edit sink)
   expect wet_part(sink.dishes[0].outline.hull, sink.survey.sink.surface).area.is_near(weight, 0.2)
   expect (sink.survey.sink_level() - keel(sink.dishes[0])).is_near(draft, 0.1)
-  expect panel(sink, 0) == "Afloat in the sink" and panel(sink, 1) == "Resting in the {name}"
+  expect words_for(sink) == ["Afloat in the sink", "Resting in the {name}"]
 }
 
 test "the tap fills only the room that's left round a glass" {
@@ -43,7 +40,7 @@ test "the tap fills only the room that's left round a glass" {
   sink.plumbing.tap = 0
   run(edit sink, 8.0)
   expect area_of(sink.water.in_dishes[0]).is_near(room_left, 2.0) and sink.water.in_dishes[1] == 0
-  expect panel(sink, 1) == "Resting in the {name}"
+  expect words_for(sink)[1] == "Resting in the {name}"
 }
 
 fn puddle_depth(sink: Sink) -> F64 {
@@ -66,7 +63,7 @@ test "the panel names a sunken pan, though most of the glass in it is above its 
   sink.fill(:dish(0), 47.0)
   sink.fill(:dish(1), 57.0)
   run(edit sink, 3.0)
-  expect panel(sink, 0) == "Sunk in the sink" and panel(sink, 1) == "Sunk in the pan"
+  expect words_for(sink) == ["Sunk in the sink", "Sunk in the pan"]
 }
 
 test "of two dishes that hook together, the smaller is in the larger, or the newer in its twin" {

@@ -1,7 +1,7 @@
 import math { pi }
 import random
 import ./hand { Grip }
-import ./helpers { carry, run, sink_with }
+import ./helpers { carry, run, sink_with, words_for }
 import ./pile_helpers { crowd, flood, is_still, pile }
 import ./placing { bring_in }
 import ./scenes { Scene }
@@ -62,21 +62,17 @@ fn stacks(kind: Kind, angle: F64, count: Int) -> Sink {
   sink
 }
 
-fn words(sink: Sink) -> List<Text> {
-  List.filled_by(sink.dishes.size, index => Standing(sink, index).describe(sink))
-}
-
 // Rounded, it's well within a link's 4,000 characters. It's the same to look at, and stays as
 // still.
 fn check_rounded(take sink: Sink, most_characters: Int) {
   text = pack(Snapshot(sink), :rounded)
   expect text.size <= most_characters
   var back = unpack(text)?.sink() else panic("a sink that play gave was refused")
-  expect back.survey == sink.survey and words(back) == words(sink)
+  expect back.survey == sink.survey and words_for(back) == words_for(sink)
   if not is_still(sink) { return }
   run(edit sink, 3.0)
   run(edit back, 3.0)
-  expect words(back) == words(sink)
+  expect words_for(back) == words_for(sink)
   for index, dish in sink.dishes {
     expect (dish.position - back.dishes[index].position).length() < 0.001
   }
@@ -130,7 +126,7 @@ test "a link that the first version wrote still opens" {
   saved = unpack(hung_cup) else panic("it can't be read")
   sink = saved.sink() else panic("it's refused")
   expect sink.dishes.map(dish => dish.kind) == [:pot, :cup, :glass] and saved.last_touched == 1
-  expect words(sink) == ["Afloat in the sink", "Resting in the pot", "Afloat in the sink"]
+  expect words_for(sink) == ["Afloat in the sink", "Resting in the pot", "Afloat in the sink"]
   expect sink.water.in_dishes == [1_500_000, 153_400, 0] and sink.water.in_sink == 5_902_553
   expect sink.water.drained == 24_047 and sink.water.falling.size == 2
   expect sink.plumbing.tap == 25 and sink.plumbing.aim == -5.0 and not sink.plumbing.is_plugged

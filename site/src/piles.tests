@@ -4,7 +4,7 @@ import math { pi }
 import random
 import ./dish { Dish }
 import ./hand { Grip }
-import ./helpers { keel, run, sink_with }
+import ./helpers { keel, run, sink_with, words_for }
 import ./pile_helpers { crowd, flood, is_on_dry_side, pile, wall_points }
 import ./placing { bring_in }
 import ./polygon { contains, nearest_on_edge }
@@ -45,7 +45,7 @@ fn check_nesting(sink: Sink) {
       expect innermost.any(pool => displaced == [pool]) or (is_dry and displaced.is_empty())
     }
 
-    said = Standing(sink, guest).describe(sink)
+    said = words_for(sink)[guest]
     expect said == "In your hand"
       or innermost_of(sink, hosts[guest])
         .any(pool => said.ends_with(" in the {name_of(sink, pool)}"))

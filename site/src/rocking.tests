@@ -2,13 +2,12 @@
 // words.
 import math { pi }
 import random
-import ./helpers { run, sink_with, ticks_in }
+import ./helpers { run, sink_with, ticks_in, words_for }
 import ./pile_helpers { pile }
 import ./placing { bring_in, set_down }
 import ./room
 import ./shapes { Kind }
 import ./sink { Sink }
-import ./standing { Standing }
 import ./vector { vec }
 
 // An overturned lid is let go just above a dish, with its middle at `x`, and left for 30 seconds.
@@ -19,10 +18,6 @@ fn left_alone(liters: F64, kind: Kind, lid: Kind, x: F64) -> Sink {
   sink.add(bring_in(sink, lid, pi, vec(x, 0.0)) else panic("there's room for two"))
   run(edit sink, 30.0)
   sink
-}
-
-fn words_for(sink: Sink) -> List<Text> {
-  List.filled_by(sink.dishes.size, index => Standing(sink, index).describe(sink))
 }
 
 // Whether every word stays the same, no air burps, and no dish turns by a degree in all.

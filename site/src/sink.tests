@@ -1,14 +1,12 @@
 // Rough play: whatever a player does, and in whatever order, the brief's rules hold in every tick.
 import math { pi }
 import random
-import ./helpers { has_tangle, sink_with, ticks_in }
+import ./helpers { between, has_tangle, sink_with, ticks_in }
 import ./hand { Hold }
 import ./placing { bring_in, set_down }
 import ./shapes { Kind }
 import ./topping_up { refusal }
 import ./vector { vec }
-
-fn between(edit rng: random.Rng, low: F64, high: F64) -> F64 { low + (high - low) * rng.float() }
 
 // Adds a dish as a click on the rack does, or a drag from it.
 fn take_from_rack(edit sink: Sink, edit rng: random.Rng, point: Vector) {

@@ -1,6 +1,6 @@
 import random
 import ./dunking_helpers { dunk, held_under, nest }
-import ./helpers { run }
+import ./helpers { run, words_for }
 import ./instant { Instant }
 import ./move_helpers { any_move }
 import ./packing { pack, unpack }
@@ -15,11 +15,8 @@ fn reopened(sink: Sink) -> Sink {
     else panic("a sink that play gave was refused")
 }
 
-fn panels(sink: Sink) -> List<(Text, F64)> {
-  List.filled_by(sink.dishes.size, index => {
-    standing = Standing(sink, index)
-    (standing.describe(sink), standing.trapped_air)
-  })
+fn trapped_air(sink: Sink) -> List<F64> {
+  List.filled_by(sink.dishes.size, index => Standing(sink, index).trapped_air)
 }
 
 // One tick sets what isn't saved. From then on the two are the same in every part, and so for ever.
@@ -28,7 +25,7 @@ fn check_comes_back(take sink: Sink) {
   var back = reopened(sink)
   expect back.dishes.map(it => it.outline) == sink.dishes.map(it => it.outline)
   expect (back.water, back.plumbing, back.survey) == (sink.water, sink.plumbing, sink.survey)
-  expect panels(back) == panels(sink)
+  expect words_for(back) == words_for(sink) and trapped_air(back) == trapped_air(sink)
   expect back.step() == sink.step() and back == sink
 }
 

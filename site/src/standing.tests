@@ -1,19 +1,15 @@
 import math { pi }
 import ./dish { Dish }
-import ./helpers { keel, run, sink_with, ticks_in }
+import ./helpers { keel, run, sink_with, ticks_in, words_for }
 import ./scenes { Scene }
 import ./shapes { Kind }
 import ./vector { vec }
-
-fn described(sink: Sink) -> List<Text> {
-  List.filled_by(sink.dishes.size, index => Standing(sink, index).describe(sink))
-}
 
 test "in the first scene, the cup floats in the pot and only the glass has trapped air" {
   var sink = Scene.after_lunch.sink()
   run(edit sink, 3.0)
   afloat = "Afloat in the sink"
-  expect described(sink) == [afloat, "Afloat in the pot", afloat, afloat]
+  expect words_for(sink) == [afloat, "Afloat in the pot", afloat, afloat]
 
   // The glass is 10 cm tall, and about 5.9 cm across inside.
   expect Standing(sink, 3).trapped_air.is_near(57.0, 0.5)
@@ -23,23 +19,23 @@ test "in the first scene, the cup floats in the pot and only the glass has trapp
 test "a cup rests in a dry pot, which is still afloat" {
   var sink = sink_with([Dish(:pot, vec(0.0, 17.0)), Dish(:cup, vec(0.0, 16.5))], depth: 16.0)
   run(edit sink, 3.0)
-  expect described(sink) == ["Afloat in the sink", "Resting in the pot"]
+  expect words_for(sink) == ["Afloat in the sink", "Resting in the pot"]
 }
 
 test "a full bowl falls, goes down, and is sunk" {
   var sink = sink_with([Dish(:bowl, vec(0.0, 27.0))], depth: 23.0)
   sink.fill(:dish(0), 62.0)
-  expect described(sink) == ["Falling"]
+  expect words_for(sink) == ["Falling"]
   run(edit sink, 0.6)
-  expect described(sink) == ["Going down in the sink"]
+  expect words_for(sink) == ["Going down in the sink"]
   run(edit sink, 3.0)
-  expect described(sink) == ["Sunk in the sink"]
+  expect words_for(sink) == ["Sunk in the sink"]
 }
 
 test "a bowl that only the glass in it holds on the floor isn't afloat" {
   var sink = sink_with([Dish(:bowl, vec(0.0, 2.6)), Dish(:glass, vec(0.0, 7.9))], depth: 3.0)
   run(edit sink, 3.0)
-  expect described(sink) == ["Resting in the sink", "Resting in the bowl"]
+  expect words_for(sink) == ["Resting in the sink", "Resting in the bowl"]
 }
 
 // Adds an overturned dish, with so much air in it that it outweighs its lift by just `weight`.
@@ -52,7 +48,7 @@ test "a dish that's under water on the floor is sunk, however lightly it rests" 
   var sink = sink_with([], depth: 18.0)
   add_diver(edit sink, Kind.all[each(0..6)], 0.0, each(0.05, 0.5, 4.0))
   run(edit sink, 4.0)
-  expect described(sink) == ["Sunk in the sink"]
+  expect words_for(sink) == ["Sunk in the sink"]
 }
 
 test "a glass is going down in every tick until it lands, on the floor or in a pan" {
@@ -71,8 +67,8 @@ test "a glass is going down in every tick until it lands, on the floor or in a p
     sink.step()
   }
 
-  expect described(sink)[0] == "Sunk in the sink"
-  if glass == 1 { expect described(sink)[1] == "Sunk in the pan" }
+  expect words_for(sink)[0] == "Sunk in the sink"
+  if glass == 1 { expect words_for(sink)[1] == "Sunk in the pan" }
 }
 
 test "a glass in a bowl isn't sunk while they're going down together" {
@@ -80,9 +76,9 @@ test "a glass in a bowl isn't sunk while they're going down together" {
   sink.fill(:dish(0), 29.0)
   sink.fill(:dish(1), 57.0)
   run(edit sink, 0.25)
-  expect described(sink) == ["Going down in the sink", "Going down in the bowl"]
+  expect words_for(sink) == ["Going down in the sink", "Going down in the bowl"]
   run(edit sink, 3.0)
-  expect described(sink) == ["Sunk in the sink", "Sunk in the bowl"]
+  expect words_for(sink) == ["Sunk in the sink", "Sunk in the bowl"]
 }
 
 test "a pot is resting until the water has lifted it clear, of the floor or of a sunken pot" {
@@ -108,5 +104,5 @@ test "a glass that hangs in the water isn't going down, and is sunk if it's a ha
   var sink = sink_with([], depth: 21.0)
   add_diver(edit sink, :glass, height, each(-0.0001, 0.0001))
   run(edit sink, 0.5)
-  expect keel(sink.dishes[0]).is_near(height, 0.001) and described(sink) == [word]
+  expect keel(sink.dishes[0]).is_near(height, 0.001) and words_for(sink) == [word]
 }

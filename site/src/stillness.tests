@@ -1,7 +1,7 @@
 // Left alone, a pile comes to rest: its water stops running, and nothing about it flickers.
 import math { pi }
 import ./dish { Dish }
-import ./helpers { run, sink_with, ticks_in }
+import ./helpers { run, sink_with, ticks_in, words_for }
 import ./pile_helpers { crowd, flood, laid_out, pile }
 import ./placing { bring_in, set_down }
 import ./shapes { Kind }
@@ -42,10 +42,6 @@ fn check_stillness(take sink: Sink) {
       expect (dish.position - start.dishes[index].position).length() < 0.05
     }
   }
-}
-
-fn words_for(sink: Sink) -> List<Text> {
-  List.filled_by(sink.dishes.size, index => Standing(sink, index).describe(sink))
 }
 
 fn level_in(sink: Sink, index: Int) -> F64 { sink.survey.puddles[index].surface.pivot.y }

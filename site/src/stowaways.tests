@@ -4,7 +4,7 @@ import random
 import ./dish { Dish }
 import ./feats { Judge }
 import ./hand { Grip }
-import ./helpers { run, sink_with, ticks_in }
+import ./helpers { between, run, sink_with, ticks_in }
 import ./placing { bring_in }
 import ./polygon { contains, nearest_on_edge }
 import ./scenes { Scene }
@@ -119,8 +119,6 @@ fn best_stowaway(sink: Sink) -> F64 {
 
   best
 }
-
-fn between(edit rng: random.Rng, low: F64, high: F64) -> F64 { low + (high - low) * rng.float() }
 
 // An overturned dish is dropped on one that's there, or is pushed down over it by hand.
 fn cover_one(edit sink: Sink, edit rng: random.Rng) {

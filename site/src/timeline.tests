@@ -2,10 +2,9 @@ import math { pi }
 import random
 import ./feats { Feat }
 import ./hand { Grip }
-import ./helpers { ticks_in }
+import ./helpers { ticks_in, words_for }
 import ./move_helpers { any_move }
 import ./scenes { Scene }
-import ./standing { Standing }
 import ./vector { vec }
 
 fn playing(scene: Scene) -> Timeline { Timeline(Instant(scene.sink()), false) }
@@ -149,7 +148,7 @@ test "low tide comes in the same way twice, and only a minute of it is kept" {
   first_time = copy timeline.shown
   sink = first_time.sink
   expect sink.water.from_tap == 9_601_200
-  expect List.filled_by(4, i => Standing(sink, i).describe(sink))
+  expect words_for(sink)
     == ["Afloat in the sink", "Resting in the pan", "Afloat in the sink", "Afloat in the sink"]
 
   timeline.wind_to(200)

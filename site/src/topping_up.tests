@@ -1,12 +1,10 @@
 import ./hand { Grip }
-import ./helpers { has_tangle, run, sink_with }
+import ./helpers { has_tangle, hollow_of, run, sink_with }
 import ./pile_helpers { laid_out, pile }
 import ./placing { bring_in }
-import ./polygon { area, meets }
+import ./polygon { meets }
 import ./room { area_of }
 import ./shapes { Kind }
-
-fn hollow_of(kind: Kind) -> F64 { area(kind.shape().outline.cavity) }
 
 fn standing_dry(kind: Kind) -> Sink {
   var sink = sink_with([Dish(kind, vec(0.0, 7.0))])

@@ -5,17 +5,15 @@ import math { pi }
 import random
 import ./dish { Dish }
 import ./hand { Grip }
-import ./helpers { run, sink_with, ticks_in }
+import ./helpers { between, hollow_of, run, sink_with, ticks_in }
 import ./placing { bring_in, set_down }
-import ./polygon { area, clip_under }
+import ./polygon { clip_under }
 import ./shapes { Kind }
 import ./sink { Sink }
 import ./vector { Vector, vec }
 import ./water { Pool }
 
 data Trial { sink: Sink, dry: Pool, has_reached_a_lip: Bool = false }
-
-fn between(edit rng: random.Rng, low: F64, high: F64) -> F64 { low + (high - low) * rng.float() }
 
 fn Trial.new(edit rng: random.Rng) -> Trial {
   (kind, is_inside) = (Kind.all[rng.below(6)], rng.chance(0.5))
@@ -24,7 +22,7 @@ fn Trial.new(edit rng: random.Rng) -> Trial {
   var tried = Trial { sink, dry: if is_inside { :sink } else { :dish(0) } }
   tried.watch(1.0)
   if is_inside {
-    tried.sink.fill(:dish(0), between(edit rng, 0.4, 0.9) * area(kind.shape().outline.cavity))
+    tried.sink.fill(:dish(0), between(edit rng, 0.4, 0.9) * hollow_of(kind))
   }
 
   tried
