@@ -1,5 +1,5 @@
 import test_tabs { css, wait }
-import ./page_helpers { dish_count, is_water_at, liters, open_page }
+import ./page_helpers { dish_count, empty_sink, is_water_at, liters, open_page }
 
 with test_tabs
 
@@ -14,8 +14,7 @@ test "the first screen shows water in the sink and the pot, and air in the cup a
 }
 
 test "the ledger follows the water from the tap to the drain" {
-  tab = open_page()
-  tab.click("Empty sink")
+  tab = empty_sink()
   expect tab.texts(css(".ledger dt"))
     == ["In the sink", "In dishes", "Falling", "Down the drain", "From the tap"]
   expect tab.texts(css(".ledger dd")).all(figure => figure == "0.00 L")

@@ -5,7 +5,7 @@ import test_tabs { BrowserTab, wait }
 import ./dish { Dish }
 import ./hand { Grip }
 import ./helpers { carry, keel, run, sink_with, ticks_in, words_for }
-import ./page_helpers { blueness_at, chosen, open_page, point_to }
+import ./page_helpers { blueness_at, chosen, drag_from_rack, empty_sink, point_to }
 import ./placing { bring_in, set_down }
 import ./room { area_of }
 import ./scenes { Scene }
@@ -119,8 +119,7 @@ test "the air in a cup that's afloat under a bell counts for the cup, and not fo
 
 test "on the page, bubbles rise as the bell goes down, and its panel follows" with test_tabs {
   set_time_limit(300s)
-  tab = open_page()
-  tab.click("Empty sink")
+  tab = empty_sink()
   tab.click("Bowl")
   tab.type("Faucet", "0")
   tab.type("Tap", "100")
@@ -130,8 +129,7 @@ test "on the page, bubbles rise as the bell goes down, and its panel follows" wi
   expect chosen(tab)[..2] == ["Bowl", "Sunk in the sink"]
 
   tab.click("Upside down")
-  tab.hover("Mixing bowl")
-  tab.pointer_down()
+  drag_from_rack(tab, "Mixing bowl", 0.0, [32.0])
   slide(tab, 32.0, 17.0)
   expect chosen(tab)[2] == "0.00 L of water, 1.76 L of trapped air"
   expect slide(tab, 17.0, 9.0)

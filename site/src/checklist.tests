@@ -1,5 +1,5 @@
 import test_tabs { BrowserTab, css, wait }
-import ./page_helpers { chosen, open_page, point_to, wait_long }
+import ./page_helpers { chosen, drag_from_rack, empty_sink, open_page, wait_long }
 
 with test_tabs
 
@@ -52,21 +52,14 @@ test "Stowaway isn't won by a pan on the first scene, or by one glass that lands
 
 test "it's won by a pot that's held down over a floating cup, and stays won" {
   set_time_limit(300s)
-  tab = open_page()
-  tab.click("Empty sink")
+  tab = empty_sink()
   tab.type("Tap", "100")
   wait_long(tab, 15s)
   tab.type("Tap", "0")
   tab.click("Cup")
   wait(3s)
   tab.click("Upside down")
-  tab.hover("Pot")
-  tab.pointer_down()
-  for step in 0..=20 {
-    point_to(tab, 0.0, 41.0 - F64(step))
-    wait(100ms)
-  }
-
+  drag_from_rack(tab, "Pot", 0.0, List.filled_by(21, step => 41.0 - F64(step)), pause: 100ms)
   wait(4s)
   expect has_stowaway(tab)
   tab.press("k")

@@ -1,16 +1,10 @@
-import test_tabs { BrowserTab, wait }
+import test_tabs { wait }
 import ./page_helpers {
-  blueness_at, chosen, dish_count, is_water_at, liters, open_page, point_to, press_at,
+  blueness_at, chosen, dish_count, empty_sink, is_water_at, liters, open_page, point_to, press_at,
+  still_page,
 }
 
 with test_tabs
-
-fn still_page() -> BrowserTab {
-  tab = open_page()
-  tab.type("Tap", "0")
-  wait(2s)
-  tab
-}
 
 test "each dish in the first scene is described in turn" {
   tab = still_page()
@@ -86,8 +80,7 @@ test "a dish that's put away in the middle of a drag leaves no other in the hand
 }
 
 test "a glass that's stood in a mixing bowl raises its water, and none shows through the glass" {
-  tab = open_page()
-  tab.click("Empty sink")
+  tab = empty_sink()
   tab.click("Mixing bowl")
   tab.type("Faucet", "0")
   wait(1s)

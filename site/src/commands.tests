@@ -1,13 +1,13 @@
 import test_tabs { BrowserTab, css, wait }
 import ./page_helpers {
-  Liters, chosen, is_paused, is_water_at, liters, open_page, point_to, press_at, wait_long,
+  Liters, chosen, empty_sink, is_paused, is_water_at, liters, open_page, point_to, press_at,
+  wait_long,
 }
 
 with test_tabs
 
 fn empty_sink_with(dish: Str) -> BrowserTab {
-  tab = open_page()
-  tab.click("Empty sink")
+  tab = empty_sink()
   tab.click(dish)
   wait_long(tab, 3s)
   tab
@@ -147,8 +147,7 @@ test "a running tap goes on giving what it did" {
 
 test "with no dish, the page says so, and stays paused" {
   set_time_limit(300s)
-  tab = open_page()
-  tab.click("Empty sink")
+  tab = empty_sink()
   tab.click("Pause")
   tab.press("w")
   wait(1s)

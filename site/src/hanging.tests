@@ -1,10 +1,10 @@
 // One dish is hung on the rim of another, which is the first in the sink.
 import math { pi }
-import test_tabs { BrowserTab, wait }
+import test_tabs { wait }
 import ./dish { Dish }
 import ./hand { Grip, grip_at }
 import ./helpers { run, sink_with, ticks_in, words_for }
-import ./page_helpers { chosen, is_water_at, liters, open_page, point_to, press_at }
+import ./page_helpers { chosen, drag_from_rack, empty_sink, is_water_at, liters, press_at }
 import ./placing { bring_in, set_down }
 import ./polygon { clip_under }
 import ./shapes { Kind }
@@ -168,11 +168,12 @@ test "a cup that's dipped in a pot and lifted out carries off what it has scoope
 
 test "on the page, the pot keeps its water, and none is drawn outside its wall" with test_tabs {
   set_time_limit(120s)
-  tab = open_page()
-  tab.click("Empty sink")
+  tab = empty_sink()
   press_at(tab, 0.0, 0.0)
   tab.pointer_up()
-  drag_in(tab, "Pot", -14.0, [1.0])
+  drag_from_rack(tab, "Pot", -14.0, [1.0], pause: 300ms)
+  tab.pointer_up()
+  wait(1s)
   tab.type("Tap", "30")
   wait(11s)
   tab.type("Tap", "0")
@@ -181,23 +182,12 @@ test "on the page, the pot keeps its water, and none is drawn outside its wall" 
   expect before.dishes.is_near(2.64, 0.025)
 
   tab.click("Upside down")
-  drag_in(tab, "Cup", -1.6, [18.0, 17.0, 16.0, 15.0, 14.0, 13.0])
+  drag_from_rack(tab, "Cup", -1.6, [18.0, 17.0, 16.0, 15.0, 14.0, 13.0], pause: 300ms)
+  tab.pointer_up()
+  wait(1s)
   tab.hover("Tap")
   wait(3s)
   tab.screenshot("hung")
   expect liters(tab) == before and chosen(tab)[..2] == ["Cup", "Resting in the pot"]
   expect is_water_at(tab, -3.0, 10.7) and not is_water_at(tab, 0.0, 10.7)
-}
-
-// Drags a dish from the rack down through some heights, and lets go.
-fn drag_in(tab: BrowserTab, label: Str, x: F64, heights: [F64]) {
-  tab.hover(label)
-  tab.pointer_down()
-  for y in heights {
-    point_to(tab, x, y)
-    wait(300ms)
-  }
-
-  tab.pointer_up()
-  wait(1s)
 }

@@ -1,10 +1,37 @@
-import test_tabs { BrowserTab, css, open_tab, wait }
+// What any test of the page may need. Points are in centimeters from the middle of the sink's
+// floor.
+import test_tabs { BrowserTab, css, open_blank_tab, open_tab, wait }
 
 // Frames are slow to draw in a test, and the simulation runs the same at any rate.
 pub fn open_page(address: Str = "/", browser: Str = "tab") -> BrowserTab {
   tab = open_tab(address, browser: browser)
   tab.resize(1280, 800)
   tab.set_frame_rate(12)
+  tab
+}
+
+// The same, on a screen that takes fingers. Without a size, it's as large as the browser makes it.
+pub fn open_touch_screen(size: (Int, Int)? = none) -> BrowserTab {
+  tab = open_blank_tab()
+  tab.add_touch_screen()
+  if size is some((width, height)) { tab.resize(width, height) }
+  tab.visit("/")
+  tab.set_frame_rate(12)
+  tab
+}
+
+// The first scene, once it has settled with the tap shut. Its bowl holds 0.12 L, and has its middle
+// at (5.5, 18).
+pub fn still_page() -> BrowserTab {
+  tab = open_page()
+  tab.type("Tap", "0")
+  wait(2s)
+  tab
+}
+
+pub fn empty_sink() -> BrowserTab {
+  tab = open_page()
+  tab.click("Empty sink")
   tab
 }
 
@@ -36,6 +63,35 @@ pub fn point_to(tab: BrowserTab, x: F64, y: F64) {
 pub fn press_at(tab: BrowserTab, x: F64, y: F64) {
   point_to(tab, x, y)
   tab.pointer_down()
+}
+
+pub fn move_finger(tab: BrowserTab, x: F64, y: F64, finger: Int = 1) {
+  (across, down) = pixels(tab, x, y)
+  tab.finger_move(canvas(), across, down, finger: finger)
+}
+
+// Drags a dish in at `x`, through some heights with a pause at each. It's still held at the end.
+pub fn drag_from_rack(
+  tab: BrowserTab,
+  label: Str,
+  x: F64,
+  heights: [F64],
+  pause: Duration? = none,
+) {
+  tab.hover(label)
+  tab.pointer_down()
+  for y in heights {
+    point_to(tab, x, y)
+    if pause is some(time) { wait(time) }
+  }
+}
+
+// Drags a dish in and lets go at once, so that it falls from just above whatever is at `x`. It then
+// has four seconds to settle.
+pub fn drop_at(tab: BrowserTab, label: Str, x: F64) {
+  drag_from_rack(tab, label, x, [1.0])
+  tab.pointer_up()
+  wait(4s)
 }
 
 pub fn is_water_at(tab: BrowserTab, x: F64, y: F64) -> Bool {

@@ -1,18 +1,15 @@
 // Phones that are held sideways. Points are in pixels from the screen's top left corner.
-import test_tabs { BoundingBox, BrowserTab, css, open_blank_tab, wait }
-import ./page_helpers { canvas, chosen, dish_count, is_paused, liters, open_page, pixels }
+import test_tabs { BoundingBox, BrowserTab, css, wait }
+import ./page_helpers {
+  canvas, chosen, dish_count, is_paused, liters, open_page, open_touch_screen, pixels,
+}
 
 with test_tabs
 
 data Phone { tab: BrowserTab, width: F64, height: F64 }
 
 fn Phone.new(width: Int, height: Int) -> Phone {
-  tab = open_blank_tab()
-  tab.add_touch_screen()
-  tab.resize(width, height)
-  tab.visit("/")
-  tab.set_frame_rate(12)
-  Phone { tab, width: F64(width), height: F64(height) }
+  Phone { tab: open_touch_screen(size: (width, height)), width: F64(width), height: F64(height) }
 }
 
 fn Phone.scrolled(self) -> F64 { -@tab.bounding_box(css("main")).y }

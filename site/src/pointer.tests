@@ -1,20 +1,15 @@
-import test_tabs { BrowserTab, css, open_blank_tab, wait }
-import ./page_helpers { canvas, is_water_at, liters, open_page, pixels, point_to, press_at }
+import test_tabs { BrowserTab, css, wait }
+import ./page_helpers {
+  canvas, is_water_at, liters, move_finger, open_page, open_touch_screen, pixels, point_to,
+  press_at, still_page,
+}
 
 with test_tabs
 
 fn hint(tab: BrowserTab) -> Text { tab.texts(css(".hint")).join("") }
 
-// The bowl in the first scene holds 0.12 liters, and has its middle at (5.5, 18).
-fn settled_page() -> BrowserTab {
-  tab = open_page()
-  tab.type("Tap", "0")
-  wait(2s)
-  tab
-}
-
 test "holding the bowl's rim swamps it" {
-  tab = settled_page()
+  tab = still_page()
   point_to(tab, 12.7, 22.0)
   expect hint(tab).starts_with("Hold to press on this rim")
   tab.pointer_down()
@@ -25,7 +20,7 @@ test "holding the bowl's rim swamps it" {
 }
 
 test "a bowl is carried with its puddle, and poured out by the wheel" {
-  tab = settled_page()
+  tab = still_page()
   press_at(tab, 5.5, 19.0)
   point_to(tab, 18.0, 41.0)
   wait(3s)
@@ -47,7 +42,7 @@ test "the faucet follows a drag, and the stream follows the faucet" {
 }
 
 test "the lever opens as far as it's dragged, and a click shuts it" {
-  tab = settled_page()
+  tab = still_page()
   press_at(tab, 9.6, 30.7)
   point_to(tab, 4.0, 45.0)
   tab.pointer_up()
@@ -68,30 +63,22 @@ test "a click pulls the plug, and another puts it back" {
 }
 
 fn finger_on_bowl() -> BrowserTab {
-  tab = open_blank_tab()
-  tab.add_touch_screen()
-  tab.visit("/")
-  tab.set_frame_rate(12)
+  tab = open_touch_screen()
   wait(2s)
   (across, down) = pixels(tab, 5.5, 19.0)
   tab.finger_down(canvas(), across, down)
-  move_finger(tab, 1, 8.0, 41.0)
+  move_finger(tab, 8.0, 41.0)
   wait(3s)
   expect is_water_at(tab, 8.0, 38.8)
   tab
-}
-
-fn move_finger(tab: BrowserTab, finger: Int, x: F64, y: F64) {
-  (across, down) = pixels(tab, x, y)
-  tab.finger_move(canvas(), across, down, finger: finger)
 }
 
 test "a second finger turns the dish, and lifting it doesn't drop the dish" {
   tab = finger_on_bowl()
   (across, down) = pixels(tab, 8.0, 31.0)
   tab.finger_down(canvas(), across, down, finger: 2)
-  move_finger(tab, 2, 18.0, 41.0)
-  move_finger(tab, 2, 12.0, 50.0)
+  move_finger(tab, 18.0, 41.0, finger: 2)
+  move_finger(tab, 12.0, 50.0, finger: 2)
   tab.finger_up(finger: 2)
   wait(3s)
   expect liters(tab).dishes == 1.5 and hint(tab).starts_with("Drag to carry it")

@@ -1,13 +1,10 @@
-import test_tabs { BrowserTab, open_blank_tab, role, wait }
-import ./page_helpers { canvas, dish_count, is_water_at, liters, open_page, pixels, point_to }
+import test_tabs { BrowserTab, wait }
+import ./page_helpers {
+  canvas, dish_count, drag_from_rack, empty_sink, is_water_at, liters, move_finger, open_page,
+  open_touch_screen, point_to,
+}
 
 with test_tabs
-
-fn empty_sink() -> BrowserTab {
-  tab = open_page()
-  tab.click("Empty sink")
-  tab
-}
 
 // The faucet starts at -14, and the first dish goes in the middle.
 fn pour_on_the_middle(tab: BrowserTab) {
@@ -36,9 +33,7 @@ test "a dish that's upside down sheds the water" {
 
 test "a drag from the rack brings in one dish, and leaves it where it's let go" {
   tab = empty_sink()
-  tab.hover("Pot")
-  tab.pointer_down()
-  point_to(tab, 10.0, 45.0)
+  drag_from_rack(tab, "Pot", 10.0, [45.0])
   point_to(tab, -14.0, 10.0)
   wait(1s)
   tab.pointer_up()
@@ -52,26 +47,19 @@ test "a drag from the rack brings in one dish, and leaves it where it's let go" 
 
 test "a dish that's dragged from the rack follows its finger, wherever a second one touches" {
   set_time_limit(120s)
-  tab = open_blank_tab()
-  tab.add_touch_screen()
-  tab.visit("/")
-  tab.set_frame_rate(12)
+  tab = open_touch_screen()
   tab.click("Empty sink")
   tab.finger_down("Bowl", 10.0, 10.0)
-  slide_finger(tab, 10.0, 40.0)
+  move_finger(tab, 10.0, 40.0)
+  wait(1s)
   tab.finger_down(each("Cup", "Bowl", "Pot", canvas()), 10.0, 10.0, finger: 2)
   tab.finger_up(finger: 2)
-  slide_finger(tab, -14.0, 20.0)
+  move_finger(tab, -14.0, 20.0)
+  wait(1s)
   tab.finger_up()
   tab.type("Tap", "30")
   wait(1s)
   expect dish_count(tab) == 1 and liters(tab).dishes > 0.1 and liters(tab).sink == 0.0
-}
-
-fn slide_finger(tab: BrowserTab, x: F64, y: F64) {
-  (across, down) = pixels(tab, x, y)
-  tab.finger_move(canvas(), across, down)
-  wait(1s)
 }
 
 test "a thirteenth dish is refused, with a reason" {

@@ -3,7 +3,7 @@
 import math { pi }
 import test_tabs { BrowserTab, wait }
 import ./helpers { run, sink_with }
-import ./page_helpers { is_water_at, liters, open_page, point_to }
+import ./page_helpers { drop_at, empty_sink, is_water_at, liters }
 import ./placing { bring_in }
 import ./polygon { contains, nearest_on_edge }
 import ./shapes { Kind }
@@ -12,14 +12,10 @@ import ./vector { Vector, vec }
 
 with test_tabs
 
-// Drags a dish from the rack and lets go at once, so that it drops from just above the others.
+// Drops the same dish on the page and in its twin.
 fn drop_in(tab: BrowserTab, edit twin: Sink, kind: Kind, x: F64, is_overturned: Bool) {
   if tab.is_checked("Upside down") != is_overturned { tab.click("Upside down") }
-  tab.hover(kind.label)
-  tab.pointer_down()
-  point_to(tab, x, 1.0)
-  tab.pointer_up()
-  wait(4s)
+  drop_at(tab, kind.label, x)
 
   angle = if is_overturned { pi } else { 0.0 }
   twin.add(bring_in(twin, kind, angle, vec(x, 1.0)) else panic("there's room for three"))
@@ -52,8 +48,7 @@ fn is_wet(sink: Sink, point: Vector) -> Bool {
 
 test "in a ring of dishes, the picture shows each guest's own water and none of its host's" {
   set_time_limit(120s)
-  tab = open_page()
-  tab.click("Empty sink")
+  tab = empty_sink()
   tab.type("Tap", "100")
   wait(9s)
   tab.type("Tap", "0")

@@ -2,8 +2,8 @@ import test_tabs { BrowserTab, css, role, wait }
 import ./helpers { run }
 import ./packing { pack, unpack }
 import ./page_helpers {
-  chosen, dish_count, has_three_glasses, is_paused, leave_three_glasses, liters, open_page, panels,
-  point_to, refusal, swamp_bowl, wait_long,
+  chosen, dish_count, drag_from_rack, empty_sink, has_three_glasses, is_paused, leave_three_glasses,
+  liters, open_page, panels, refusal, swamp_bowl, wait_long,
 }
 import ./pile_helpers { crowd }
 import ./scenes { Scene }
@@ -85,14 +85,10 @@ test "a link opens the same sink in another browser, which keeps it once it's pl
 
 test "a bowl that's been held just under water, with the tap in its glass, is linked and kept" {
   set_time_limit(300s)
-  sender = open_page()
-  sender.click("Empty sink")
+  sender = empty_sink()
   sender.click("Mixing bowl")
   wait(3s)
-  sender.hover("Glass")
-  sender.pointer_down()
-  point_to(sender, 0.0, 30.0)
-  point_to(sender, 0.0, 8.0)
+  drag_from_rack(sender, "Glass", 0.0, [30.0, 8.0])
   wait(1s)
   sender.pointer_up()
   wait(3s)

@@ -1,15 +1,14 @@
 import test_tabs { BrowserTab, css, wait }
 import ./page_helpers {
-  canvas, chosen, is_paused, is_water_at, liters, open_page, panels, pixels, point_to, press_at,
-  dish_count, swamp_bowl, wait_long,
+  canvas, chosen, dish_count, empty_sink, is_paused, is_water_at, liters, open_page, panels, pixels,
+  point_to, press_at, still_page, swamp_bowl, wait_long,
 }
 
 with test_tabs
 
 // The ticket's case 1.
 fn paused_stream() -> BrowserTab {
-  tab = open_page()
-  tab.click("Empty sink")
+  tab = empty_sink()
   tab.type("Tap", "100")
   wait_long(tab, 10s)
   tab.click("Pause")
@@ -169,9 +168,7 @@ test "low tide is wound back and played again, and the slider reaches back a min
 
 test "a swamped bowl is wound back past a start over, and its feat stays won" {
   set_time_limit(300s)
-  tab = open_page()
-  tab.type("Tap", "0")
-  wait(2s)
+  tab = still_page()
   swamp_bowl(tab)
   expect chosen(tab) == ["Bowl", "Sunk in the sink", "0.69 L of water"] and tab.is_visible("1 of 8")
   tab.click("Empty sink")
@@ -197,8 +194,7 @@ test "a swamped bowl is wound back past a start over, and its feat stays won" {
 
 test "winding in the middle of a drag leaves the pointer with nothing" {
   set_time_limit(300s)
-  tab = open_page()
-  tab.click("Empty sink")
+  tab = empty_sink()
   wait(1500ms)
   tab.click("After lunch")
   press_at(tab, 5.5, 19.0)
