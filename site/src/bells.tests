@@ -94,7 +94,7 @@ test "where water seals the mouth, the air that a guest squeezes comes back when
   expect hold_lip_at(edit sink, 10.0) < 0.1 and has_air(sink, 1, 176.0 - 20.0)
 }
 
-test "so it does in a sink that the first version saved" {
+test "squeezed air comes back in a sink that the first version saved, when the guest leaves" {
   var sink = held_over(:bowl, :mixing_bowl, 0.0)
   sink.fill(:dish(1), 20.0)
   run(edit sink, 1.0)
@@ -117,7 +117,8 @@ test "the air in a cup that's afloat under a bell counts for the cup, and not fo
   expect has_air(sink, 1, 316.0 - (48.0 - 17.0) - area_of(sink.water.in_dishes[1]))
 }
 
-test "on the page, bubbles rise as the bell goes down, and its panel follows" with test_tabs {
+test "on the page, a bell bubbles as it goes down over a bowl, and its panel follows"
+    with test_tabs {
   set_time_limit(300s)
   tab = empty_sink()
   tab.click("Bowl")

@@ -50,7 +50,7 @@ test "Stowaway isn't won by a pan on the first scene, or by one glass that lands
   expect not has_stowaway(tab)
 }
 
-test "it's won by a pot that's held down over a floating cup, and stays won" {
+test "Stowaway is won by a pot that's held down over a floating cup, and stays won" {
   set_time_limit(300s)
   tab = empty_sink()
   tab.type("Tap", "100")

@@ -166,7 +166,8 @@ test "a cup that's dipped in a pot and lifted out carries off what it has scoope
   expect sink.survey.hosts[1] == [] and is_liters(sink.water.in_dishes[1], 0.36)
 }
 
-test "on the page, the pot keeps its water, and none is drawn outside its wall" with test_tabs {
+test "on the page, a pot with a cup on its rim keeps its water, and none shows outside"
+    with test_tabs {
   set_time_limit(120s)
   tab = empty_sink()
   press_at(tab, 0.0, 0.0)

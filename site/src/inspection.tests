@@ -40,7 +40,7 @@ test "water that doesn't add up is refused" {
   expect is_refused(saved, it => it.in_dishes.push(0))
 }
 
-test "so is more water or air than there could be" {
+test "more water or air than there could be is refused" {
   saved = after_lunch()
   expect not is_refused(saved, it => pour(edit it, 2, 1))
   expect is_refused(saved, it => pour(edit it, 2, 14))

@@ -126,7 +126,7 @@ test "pouring out a dish that was already in the hand makes its tab the one that
 
 type Work = key(Text) | button(Text) | wheel | click_beside
 
-test "so does any other way of carrying, turning or letting go of it" {
+test "carrying, turning or letting go of a held dish, in any way, makes its tab the kept one" {
   set_time_limit(300s)
   tab = overtaken()
   keys = ["up", "down", "left", "right", "q", "e", "f", "g", "n"].map(it => Work.key(it))
@@ -154,14 +154,14 @@ fn overtaken_in_a_drag() -> BrowserTab {
   tab
 }
 
-test "so does dragging it on, or lifting the finger" {
+test "going on with a drag, or lifting the finger, makes its tab the one that's kept" {
   set_time_limit(300s)
   tab = overtaken_in_a_drag()
   if each(false, true) { tab.finger_up() } else { tab.finger_move(canvas(), 400.0, 200.0) }
   expect dishes_after_reload(tab) == first_scene
 }
 
-test "a touch that's interrupted doesn't, and nor does a rim's press that runs out" {
+test "a tab doesn't take over when its touch is interrupted, or a rim's press runs out" {
   set_time_limit(300s)
   var tab = overtaken_in_a_drag()
   tab.cancel_touch()

@@ -83,7 +83,7 @@ test "stacks of one kind fit in a link, and stay still" {
   check_rounded(stacks(Kind.all[each(0..6)], each(0.0, pi), each(1, 3)), 2900)
 }
 
-test "so do full sinks, before and after a flood" {
+test "full sinks fit in a link and stay still, before and after a flood" {
   set_time_limit(300s)
   var sink = crowd(each(0..6))
   check_rounded(sink, 2900)
@@ -91,7 +91,7 @@ test "so do full sinks, before and after a flood" {
   check_rounded(sink, 2900)
 }
 
-test "so does one with a trickle still running through it, or a stream falling past it" {
+test "a full sink fits in a link with a trickle running through it, or a stream falling past it" {
   set_time_limit(120s)
   var sink = crowd(201)
   flood(edit sink)

@@ -142,7 +142,7 @@ pub fn swamp_bowl(tab: BrowserTab) {
   wait(3s)
 }
 
-// The ticket's case 6, up to the reload.
+// Leaves a sink that no scene starts as, so that it can be told when it comes back.
 pub fn leave_three_glasses(tab: BrowserTab) {
   tab.click("Last orders")
   tab.click("Put away")

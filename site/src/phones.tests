@@ -77,7 +77,7 @@ test "a sideways phone shows the rack with the whole picture, and each control i
   expect dish_count(tab) == 0
 }
 
-test "swipes on both edges of a 44 pixel strip take it to the end of the page, and back" {
+test "a sideways phone is swiped to the page's end and back, on both edges of a 44 pixel strip" {
   set_time_limit(300s)
   phone = sideways()
   edges = [phone.width - 44.0, phone.width - 1.0]
@@ -125,7 +125,7 @@ fn Phone.slide_to(self, x: F64, y: F64) {
   @slide_finger(across, down)
 }
 
-test "dragging a dish doesn't scroll it" {
+test "dragging a dish on a sideways phone doesn't scroll the page" {
   set_time_limit(300s)
   phone = Phone(844, 390)
   tab = phone.tab

@@ -38,7 +38,7 @@ test "a drowned pot that's lifted off a sunken dish has no air in it" {
   expect sink.survey.hosts[1] == [] and sink.is_drowned(0)
 }
 
-test "nor has it when that dish is put away" {
+test "a drowned pot has no air in it when the sunken dish under it is put away" {
   var sink = covered(each(Kind.cup, Kind.bowl))
   sink.remove(1)
   run(edit sink, 1.0)
@@ -87,7 +87,7 @@ test "a glass that has drowned holds air again once it has been lifted out and e
   expect first.is_near(57.0, 2.0) and second.is_near(57.0, 2.0)
 }
 
-test "so does every kind of dish" {
+test "every kind of dish holds air again once it has drowned, and been lifted out and emptied" {
   var sink = sink_with([Dish(Kind.all[each(0..6)], vec(0.0, 35.0), pi)], depth: 19.0)
   sink.grab(Grip { dish: 0, hold: :body })
   (first, second) = dive_twice(edit sink, 0)

@@ -70,7 +70,7 @@ test "a thirteenth dish is refused, with a reason" {
   expect dish_count(tab) == 12 and tab.is_visible("The sink holds 12 dishes. Put one away first.")
 }
 
-test "so is one that would be piled out of the picture" {
+test "a dish that would be piled out of the picture is refused, with a reason" {
   tab = open_page()
   for _ in 0..8 { tab.click("Pot") }
   expect dish_count(tab) < 12

@@ -80,7 +80,7 @@ test "any dish that's balanced on any other's rim comes to rest, with no water t
 }
 
 // These were found among 4,000 piles. Each has a top-heavy stack, or a cup that hangs in the air.
-test "so does a pile that has nothing to slow it" {
+test "a pile comes to rest though it has nothing to slow it" {
   var sink = pile(each(400, 1045, 1545, 3757))
   run(edit sink, 10.0)
   expect stays_at_rest(sink, 5.0)

@@ -145,7 +145,7 @@ test "a link that's pasted over a sink in play opens, and Back returns to that s
   expect is_paused(tab) and has_three_glasses(tab)
 }
 
-// The ticket's case 8.
+// A link that's cut short, or one whose water doesn't add up.
 fn bad_path() -> Text {
   var saved = sunken_bowl()
   whole = path_to(saved)
@@ -168,7 +168,7 @@ test "a link that's cut short or doesn't add up is refused, and the kept sink op
   expect tab.address() == "/" and not tab.is_visible(no_feats)
 }
 
-test "with no kept sink, or one that's refused too, the first scene plays" {
+test "the first scene plays if a link is refused, and the kept sink is missing or refused too" {
   set_time_limit(300s)
   tab = test_tabs.open_blank_tab()
   tab.store(:local, "sink", each(none, some("junk")))

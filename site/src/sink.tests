@@ -149,7 +149,7 @@ test "the rules hold through a minute of rough play" {
   expect play(each(0..16), 120) > 0
 }
 
-test "so they do if dishes are topped up all the while" {
+test "the rules hold through rough play in which dishes are topped up all the while" {
   set_time_limit(300s)
   expect play(each(16..20), 120, tops_up: true) > 0
 }

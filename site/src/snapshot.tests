@@ -57,12 +57,12 @@ fn check_rough_play(seed: Int) -> Int {
   slips
 }
 
-test "so does a sink at any tick of rough play, and just after any move" {
+test "a sink comes back as it was at any tick of rough play, and just after any move" {
   set_time_limit(300s)
   expect List.filled_by(12, seed => check_rough_play(seed)).sum() > 0
 }
 
-test "so does a pile whose dishes are topped up, however much of that has yet to overflow" {
+test "a pile that's been topped up comes back as it was, however much has yet to overflow" {
   set_time_limit(300s)
   var sink = pile(each(0..10))
   for index in 0..sink.dishes.size {
@@ -77,7 +77,7 @@ test "so does a pile whose dishes are topped up, however much of that has yet to
   }
 }
 
-test "so does a bowl that's held just under water for as long as the tap runs into its guest" {
+test "a bowl that's held just under water comes back as it was, however long the tap has run" {
   set_time_limit(300s)
   (seconds, liters) = each((25.0, 45.6), (120.0, 121.6))
   sink = held_under(seconds)
@@ -99,7 +99,7 @@ fn opens_after_each_hold(seed: Int) -> Bool {
   true
 }
 
-test "so does any nest of dishes that's held at the surface under the tap" {
+test "any nest of dishes that's held at the surface under the tap comes back as it was" {
   set_time_limit(300s)
   expect List.filled_by(150, seed => seed).filter(seed => not opens_after_each_hold(seed)) == []
 }

@@ -102,7 +102,7 @@ test "water doesn't circle through a sunken bowl and a guest whose mouth breaks 
   ]))
 }
 
-test "nor does it through a sunken pot, whatever the sink's level" {
+test "water doesn't circle through a sunken pot and its guests, whatever the sink's level" {
   check_rest(laid_out(760.0 + 6.0 * F64(each(0..8)), [
     (Dish(:pot, vec(-9.31, 4.13)), 119.08),
     (Dish(:pan, vec(-8.02, 5.66), 0.415), 51.79),
@@ -136,7 +136,7 @@ test "a pan that sinks with the mixing bowl that it was dropped on comes to rest
   check_rest(lidded(:mixing_bowl, :pan, 0.5 * F64(each(-8..=8))))
 }
 
-test "so does every other dish with a lid" {
+test "every kind of dish comes to rest with any other dropped on it as a lid" {
   set_time_limit(120s)
   check_rest(lidded(Kind.all[each(0..6)], Kind.all[each(0..6)], each(-3.0, 1.5)))
 }

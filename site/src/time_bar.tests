@@ -6,7 +6,7 @@ import ./page_helpers {
 
 with test_tabs
 
-// The ticket's case 1.
+// The tap has run wide open into the empty sink for ten seconds, which is 8 L.
 fn paused_stream() -> BrowserTab {
   tab = empty_sink()
   tab.type("Tap", "100")
@@ -33,7 +33,7 @@ test "a paused stream hangs in the air" {
   expect not is_paused(tab) and liters(tab).tap.is_near(8.8, 0.2)
 }
 
-test "the sign is in the picture, and under the floor of the sink" {
+test "the Paused sign is in the picture, and under the floor of the sink" {
   set_time_limit(300s)
   tab = open_page()
   tab.resize(each(1280, 360), 800)
@@ -223,7 +223,7 @@ test "the slider can be dragged while the sink plays, and goes back to Now when 
   expect tab.value("Time") == "0" and how_far(tab) == "Now"
 }
 
-test "the controls are under the picture on a phone, and are in the help" {
+test "the time controls are under the picture on a phone, and are in the help" {
   set_time_limit(300s)
   tab = open_page()
   tab.resize(each(320, 360), 740)

@@ -22,7 +22,7 @@ fn is_same(a: Instant, b: Instant) -> Bool {
     and (a.froth.spray, a.froth.ripples) == (b.froth.spray, b.froth.ripples)
 }
 
-// The ticket's rules, kept the slow way: with a copy of the moment after every tick.
+// Pausing and winding, done the slow way: with a copy of the moment after every tick.
 data Model {
   past: List<Instant>,
   latest: Instant,
@@ -119,7 +119,7 @@ test "whatever is played, paused and wound, the moment shown is the one that a c
   check_game(each(0..12), tops_up: false)
 }
 
-test "so it is if dishes are topped up too" {
+test "the moment shown is the one that a copy would give, in games with top-ups too" {
   set_time_limit(300s)
   check_game(each(12..16), tops_up: true)
 }

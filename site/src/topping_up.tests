@@ -12,14 +12,14 @@ fn standing_dry(kind: Kind) -> Sink {
   sink
 }
 
-test "every kind of dish keeps just what it's given, if that fits" {
+test "every kind of dish keeps just what it's topped up with, if that fits" {
   var sink = standing_dry(Kind.all[each(0..6)])
   for _ in 0..3 { sink.top_up(0) }
   run(edit sink, 1.0)
   expect sink.water.in_dishes == [300_000] and sink.water.from_tap == 300_000
 }
 
-test "presses add up however many come at once, and what doesn't fit overflows" {
+test "top-ups add up however many come at once, and what doesn't fit overflows" {
   kind = Kind.all[each(0..6)]
   var sink = standing_dry(kind)
   sink.plumbing.is_plugged = false
@@ -30,7 +30,7 @@ test "presses add up however many come at once, and what doesn't fit overflows" 
   expect area_of(sink.water.in_dishes[0]).is_near(hollow_of(kind), 2.0)
 }
 
-test "a sunken dish's water joins the pool above it" {
+test "a sunken dish's top-up joins the pool above it" {
   var sink = laid_out(0.0, [(Dish(:pot, vec(0.0, 4.15)), 200.0), (Dish(:cup, vec(0.0, 3.2)), 36.0)])
   run(edit sink, 2.0)
   before = copy sink.water
@@ -86,12 +86,12 @@ test "a dish that's alone can be topped up just if it faces up" {
   expect refusal(sink_with([Dish(kind, vec(0.0, 25.0), angle + pi)]), 0) == :overturned
 }
 
-test "a dish that's under a lid can't be" {
+test "a dish that's under a lid can't be topped up" {
   (kind, lid) = each((Kind.cup, Kind.pot), (:cup, :pan), (:glass, :bowl), (:bowl, :mixing_bowl))
   expect refusal(stacked([(kind, 0.0), (lid, pi)]), 0) == :covered
 }
 
-test "nor can one that a pot stands on, or one that's in a covered dish" {
+test "a dish can't be topped up if a pot stands on it, or if it's in a covered dish" {
   expect refusal(stacked([(:cup, 0.0), (:pot, 0.0)]), 0) == :covered
   nest = stacked([(:bowl, 0.0), (:cup, 0.0), (:pot, pi)])
   expect refusal(nest, 0) == :covered and refusal(nest, 1) == :covered

@@ -1,3 +1,4 @@
+// Top up on the page, by its button and by W. topping_up.tests has what it does to the sink.
 import test_tabs { BrowserTab, css, wait }
 import ./page_helpers {
   Liters, chosen, empty_sink, is_paused, is_water_at, liters, open_page, point_to, press_at,
@@ -36,8 +37,7 @@ fn has_bowl_with(tab: BrowserTab, amount: F64) -> Bool {
     and liters(tab) == in_dishes(amount)
 }
 
-// The ticket's cases 1 and 7.
-test "presses add up, a held W is one, and one ends a pause, is wound back and is kept" {
+test "top-ups add up, a held W is one, and one ends a pause, is wound back and is kept" {
   set_time_limit(300s)
   tab = empty_sink_with("Bowl")
   expect not is_water_at(tab, 0.0, 2.4)
@@ -71,7 +71,7 @@ test "presses add up, a held W is one, and one ends a pause, is wound back and i
   expect has_bowl_with(tab, 0.5)
 }
 
-test "what a cup has no room for overflows" {
+test "top-ups that a cup has no room for overflow" {
   set_time_limit(300s)
   tab = empty_sink_with("Cup")
   click_top_up(tab, 5, 2s)
@@ -96,7 +96,7 @@ test "a pot and the cup that's afloat in it are each topped up alone" {
   expect liters(tab).sink == before.sink and liters(tab).tap.is_near(before.tap + 0.6, 1e-9)
 }
 
-test "a bowl carries 0.52 L, and the next press sinks it and wins a feat" {
+test "a bowl carries 0.52 L, and the next top-up sinks it and wins a feat" {
   set_time_limit(300s)
   tab = after_lunch()
   for _ in 0..2 { tab.click("Next dish") }
@@ -111,7 +111,7 @@ test "a bowl carries 0.52 L, and the next press sinks it and wins a feat" {
   expect tab.texts(css(".checklist .done b")) == ["Abandon ship (done)"]
 }
 
-test "a bowl that's been picked up stays in the hand" {
+test "a bowl that's been picked up stays in the hand as it's topped up" {
   set_time_limit(300s)
   tab = empty_sink_with("Bowl")
   tab.click("Pick up")
@@ -122,7 +122,7 @@ test "a bowl that's been picked up stays in the hand" {
   expect liters(tab) == in_dishes(0.2)
 }
 
-test "so does one that's being dragged, which goes on following the pointer" {
+test "a bowl that's topped up in the middle of a drag goes on following the pointer" {
   set_time_limit(300s)
   tab = after_lunch()
   press_at(tab, 5.5, 19.0)
@@ -134,7 +134,7 @@ test "so does one that's being dragged, which goes on following the pointer" {
   expect chosen(tab) == ["Bowl", "In your hand", "0.22 L of water"] and is_water_at(tab, 8.0, 38.8)
 }
 
-test "a running tap goes on giving what it did" {
+test "a running tap gives as much with top-ups as without" {
   set_time_limit(300s)
   presses = each(0, 5)
   tab = empty_sink_with("Bowl")
@@ -145,7 +145,7 @@ test "a running tap goes on giving what it did" {
   expect liters(tab).tap == 8.0 + F64(presses) / 10.0 and tab.value("Tap") == "100"
 }
 
-test "with no dish, the page says so, and stays paused" {
+test "with no dish to top up, the page says so, and stays paused" {
   set_time_limit(300s)
   tab = empty_sink()
   tab.click("Pause")
@@ -155,7 +155,7 @@ test "with no dish, the page says so, and stays paused" {
   expect is_paused(tab) and liters(tab) == in_dishes(0.0)
 }
 
-test "a press on an overturned glass is refused, and doesn't forget the later moments" {
+test "topping up an overturned glass is refused, and doesn't forget the later moments" {
   set_time_limit(300s)
   tab = open_page()
   tab.click("Last orders")
@@ -168,7 +168,7 @@ test "a press on an overturned glass is refused, and doesn't forget the later mo
   expect is_paused(tab) and tab.is_visible("1 second back")
 }
 
-test "a run of presses gets one notice for each reason, and a later press gets another" {
+test "a run of refused top-ups gets one notice for each reason, and a later one gets another" {
   set_time_limit(300s)
   tab = open_page()
   for scene in ["Last orders", "Empty sink"] {
@@ -183,7 +183,7 @@ test "a run of presses gets one notice for each reason, and a later press gets a
   expect tab.is_visible("There's no dish to top up.")
 }
 
-test "a press on a cup that's under a pot is refused" {
+test "topping up a cup that's under a pot is refused" {
   set_time_limit(300s)
   tab = empty_sink_with("Cup")
   tab.press("u")
@@ -199,7 +199,7 @@ test "a press on a cup that's under a pot is refused" {
   expect tab.is_visible("Another dish is in the way.") and liters(tab) == in_dishes(0.0)
 }
 
-test "the button fits a laptop and a phone, and is in the help" {
+test "the Top up button fits a laptop and a phone, and is in the help" {
   set_time_limit(300s)
   tab = open_page()
   ledger = tab.bounding_box(css(".ledger"))
