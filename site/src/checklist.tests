@@ -28,6 +28,18 @@ test "saved names that aren't feats, or that come twice, aren't counted" {
   expect tab.texts(css(".checklist .done b")) == ["Pardon me (done)", "Russian dolls (done)"]
 }
 
+test "the list says that there's nothing left to do only once the last feat is won" {
+  all_done = "There's nothing left to do but the dishes."
+  tab = open_page()
+  seven = `["burp", "diving_bell", "pond", "armada", "tower", "stowaway", "dolls"]`
+  tab.store(:local, "progress", "\{\"feats\": {seven}}")
+  expect tab.is_visible("7 of 8") and not tab.is_visible(all_done)
+  tab.type("Faucet", "5")
+  tab.type("Tap", "60")
+  wait(5s)
+  expect tab.is_visible("Abandon ship! That's 8 of 8.") and tab.is_visible(all_done)
+}
+
 fn has_stowaway(tab: BrowserTab) -> Bool {
   tab.texts(css(".checklist .done b")).has("Stowaway (done)")
 }

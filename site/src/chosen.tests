@@ -1,4 +1,4 @@
-import test_tabs { wait }
+import test_tabs { BrowserTab, wait }
 import ./page_helpers {
   blueness_at, chosen, dish_count, empty_sink, is_water_at, liters, open_page, point_to, press_at,
   still_page,
@@ -48,6 +48,35 @@ test "the pot can be picked up, turned until it's empty, and let go" {
   expect chosen(tab) == ["Pot", "In your hand", "0.00 L of water"]
   tab.click("Let go")
   expect chosen(tab)[1] == "Falling"
+}
+
+fn holding_bowl() -> BrowserTab {
+  tab = empty_sink()
+  tab.click("Bowl")
+  wait(4s)
+  tab.click("Pick up")
+  wait(2s)
+  tab.click("Cup")
+  wait(4s)
+  tab
+}
+
+test "a dish that's in the hand stays chosen when another is dropped in" {
+  set_time_limit(120s)
+  tab = holding_bowl()
+  expect dish_count(tab) == 2 and chosen(tab) == ["Bowl", "In your hand", "0.00 L of water"]
+  tab.press("w")
+  expect chosen(tab) == ["Bowl", "In your hand", "0.10 L of water"]
+}
+
+test "the Tap and Faucet sliders keep their arrow keys while a dish is in the hand" {
+  set_time_limit(120s)
+  tab = holding_bowl()
+  expect tab.value("Tap") == "0" and tab.value("Faucet") == "-14"
+  tab.press_in("Tap", "right")
+  tab.press_in("Faucet", "left")
+  expect tab.value("Tap") == "5" and tab.value("Faucet") == "-15"
+  expect chosen(tab)[..2] == ["Bowl", "In your hand"]
 }
 
 test "dishes that are put away leave their water in the sink" {

@@ -44,6 +44,9 @@ pub fn wait_long(tab: BrowserTab, time: Duration) {
 
 pub fn canvas() -> Text { css("#sink") }
 
+// How far down the page has been scrolled, in pixels.
+pub fn scrolled(tab: BrowserTab) -> F64 { -tab.bounding_box(css("main")).y }
+
 pub fn dish_count(tab: BrowserTab) -> Int {
   words = tab.name_of(canvas()).split(' ').list()
   words.filter_map(word => word.to_int()).first() else panic("the picture's name has no count")

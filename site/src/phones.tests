@@ -1,7 +1,7 @@
 // Phones that are held sideways. Points are in pixels from the screen's top left corner.
 import test_tabs { BoundingBox, BrowserTab, css, wait }
 import ./page_helpers {
-  canvas, chosen, dish_count, is_paused, liters, open_page, open_touch_screen, pixels,
+  canvas, chosen, dish_count, is_paused, liters, open_page, open_touch_screen, pixels, scrolled,
 }
 
 with test_tabs
@@ -12,18 +12,16 @@ fn Phone.new(width: Int, height: Int) -> Phone {
   Phone { tab: open_touch_screen(size: (width, height)), width: F64(width), height: F64(height) }
 }
 
-fn Phone.scrolled(self) -> F64 { -@tab.bounding_box(css("main")).y }
-
-fn Phone.put_finger(self, x: F64, y: F64) { @tab.finger_down(css("main"), x, y + @scrolled()) }
-fn Phone.slide_finger(self, x: F64, y: F64) { @tab.finger_move(css("main"), x, y + @scrolled()) }
+fn Phone.put_finger(self, x: F64, y: F64) { @tab.finger_down(css("main"), x, y + scrolled(@tab)) }
+fn Phone.slide_finger(self, x: F64, y: F64) { @tab.finger_move(css("main"), x, y + scrolled(@tab)) }
 
 // Swipes up the screen, or down it for a negative distance. Returns how far the page went.
 fn Phone.swipe(self, x: F64, distance: F64) -> ignorable F64 {
-  before = @scrolled()
+  before = scrolled(@tab)
   @put_finger(x, (@height + distance) / 2.0)
   @slide_finger(x, (@height - distance) / 2.0)
   @tab.finger_up()
-  @scrolled() - before
+  scrolled(@tab) - before
 }
 
 // The box round the rack and the picture, where a finger drags dishes and doesn't scroll.
@@ -41,9 +39,9 @@ fn Phone.shows(self, box: BoundingBox) -> Bool {
 // Swipes beside the picture until a box is in the middle of the screen, or the page has ended. The
 // page follows a finger once that has gone 15 pixels.
 fn Phone.swipe_to(self, box: BoundingBox) {
-  goal = @scrolled() + box.y + (box.height - @height) / 2.0
+  goal = scrolled(@tab) + box.y + (box.height - @height) / 2.0
   loop {
-    left = goal - @scrolled()
+    left = goal - scrolled(@tab)
     distance = (min(left.abs(), 200.0) + 15.0).copysign(left)
     if left.abs() < 3.0 or @swipe(@width - 44.0, distance) == 0.0 { return }
   }
@@ -82,9 +80,9 @@ test "a sideways phone is swiped to the page's end and back, on both edges of a 
   phone = sideways()
   edges = [phone.width - 44.0, phone.width - 1.0]
   while edges.all(x => phone.swipe(x, 60.0) > 0.0) {}
-  expect phone.scrolled().is_near(phone.tab.bounding_box(css("main")).height - phone.height, 1.0)
+  expect scrolled(phone.tab).is_near(phone.tab.bounding_box(css("main")).height - phone.height, 1.0)
   while edges.all(x => phone.swipe(x, -60.0) < 0.0) {}
-  expect phone.scrolled() == 0.0
+  expect scrolled(phone.tab) == 0.0
 }
 
 // Whether the rack and the picture fit together, and leave room to swipe beside them or above.
@@ -131,7 +129,7 @@ test "dragging a dish on a sideways phone doesn't scroll the page" {
   tab = phone.tab
   phone.swipe_to(phone.play_area())
   expect phone.shows(phone.play_area())
-  scrolled = phone.scrolled()
+  before = scrolled(tab)
 
   tab.finger_down("Cup", 20.0, 20.0)
   phone.slide_to(19.0, 19.0)
@@ -142,7 +140,7 @@ test "dragging a dish on a sideways phone doesn't scroll the page" {
   phone.slide_to(-15.0, 23.0)
   wait(1s)
   expect dish_count(tab) == 5 and chosen(tab)[..2] == ["Pot", "In your hand"]
-  expect phone.scrolled() == scrolled
+  expect scrolled(tab) == before
 }
 
 fn picture_size(tab: BrowserTab) -> (F64, F64) {

@@ -1,7 +1,7 @@
 import test_tabs { BrowserTab, css, wait }
 import ./page_helpers {
-  canvas, is_water_at, liters, move_finger, open_page, open_touch_screen, pixels, point_to,
-  press_at, still_page,
+  canvas, empty_sink, is_water_at, liters, move_finger, open_page, open_touch_screen, pixels,
+  point_to, press_at, scrolled, still_page,
 }
 
 with test_tabs
@@ -50,6 +50,30 @@ test "the lever opens as far as it's dragged, and a click shuts it" {
   press_at(tab, 5.2, 36.5)
   tab.pointer_up()
   expect tab.value("Tap") == "0"
+}
+
+test "a click on the shut lever opens the tap halfway, and so does T" {
+  tab = empty_sink()
+  press_at(tab, 9.6, 30.7)
+  tab.pointer_up()
+  expect tab.value("Tap") == "50"
+  wait(5s)
+  tab.press("t")
+  expect tab.value("Tap") == "0"
+  wait(1s)
+  expect liters(tab).tap == 2.0
+  tab.press("t")
+  expect tab.value("Tap") == "50"
+}
+
+test "the wheel scrolls the page over the picture, unless a dish is in the hand" {
+  tab = open_page()
+  tab.resize(1280, 600)
+  tab.scroll_by(canvas(), 0.0, 100.0)
+  expect scrolled(tab) == 100.0
+  tab.press("g")
+  tab.scroll_by(canvas(), 0.0, -100.0)
+  expect scrolled(tab) == 100.0
 }
 
 test "a click pulls the plug, and another puts it back" {

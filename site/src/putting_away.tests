@@ -1,8 +1,10 @@
 // A dish that's put away leaves its water where it was, and the other dishes as they were.
 import math { pi }
+import test_tabs { wait }
 import ./dish { Dish }
 import ./hand { Grip }
 import ./helpers { keel, run, sink_with, ticks_in }
+import ./page_helpers { drop_at, empty_sink, panels, point_to, press_at }
 import ./pile_helpers { laid_out, pile }
 import ./polygon { clip_under, contains }
 import ./shapes { Kind }
@@ -111,4 +113,39 @@ test "whichever dish of a pile is put away, the others still stand on what they 
         == sink.contacts.bearers_of(number_before(index, gone)).filter(it => it != gone)
     }
   }
+}
+
+// The cup's room is filled from the pot's air, which includes 0.15 L that had been squeezed.
+test "the room that a put-away dish leaves in an air pocket is filled from that pocket"
+    with test_tabs {
+  set_time_limit(300s)
+  tab = empty_sink()
+  drop_at(tab, "Cup", -25.0)
+  drop_at(tab, "Bowl", 0.0)
+  press_at(tab, -25.0, 3.0)
+  for (x, y) in [(-25.0, 20.0), (0.0, 20.0), (0.0, 4.0)] {
+    point_to(tab, x, y)
+    wait(1s)
+  }
+
+  tab.pointer_up()
+  tab.type("Tap", "100")
+  wait(8s)
+  tab.type("Tap", "0")
+  wait(4s)
+  tab.click("Upside down")
+  drop_at(tab, "Pot", 0.0)
+  wait(6s)
+  [pot, cup, bowl] = panels(tab) else panic("there are three dishes")
+  expect pot[2] == "0.26 L of water, 2.15 L of trapped air"
+  expect bowl == ["Bowl", "Afloat in the pot", "0.00 L of water, 0.23 L of trapped air"]
+  expect cup == ["Cup", "Resting in the bowl", "0.00 L of water, 0.36 L of trapped air"]
+
+  tab.click("Next dish")
+  tab.click("Put away")
+  wait(6s)
+  expect panels(tab).map(panel => (panel[0], panel[2])) == [
+    ("Bowl", "0.00 L of water, 0.69 L of trapped air"),
+    ("Pot", "0.49 L of water, 1.83 L of trapped air"),
+  ]
 }

@@ -177,6 +177,24 @@ test "the first scene plays if a link is refused, and the kept sink is missing o
   expect not is_paused(tab) and chosen(tab) == ["Pot", "Afloat in the sink", "1.50 L of water"]
 }
 
+// The second version of the page wrote this.
+const topped_up_bowl =
+  "DSiRNgIAAQK9i3nWSU5wd0AEN7EuGAo5vPk-s1GHJV49sbq6T4k7NgA98f4c6eEU5b1flGXZbPxdPXFeeFjswye9EX"
+    + "______5L0b8mfJD56AvJeLXgR2HAABAAACAAUAAAFAYNbq9ZDM7cA7VURUXcNNAAYAAAFAYNbq9ZNXmkA7VURUXcR1"
+    + "AAHgpxLgpxIAAAAAwCwAAAAAAADALAAAAAAAAEAgAAAAAABpAQA"
+
+test "a link that the second version wrote still opens" {
+  tab = open_page("/#{topped_up_bowl}")
+  expect is_paused(tab) and not tab.is_visible(refusal) and liters(tab).tap == 0.3
+  expect panels(tab) == [["Bowl", "Resting in the sink", "0.30 L of water"]]
+}
+
+test "a link that's marked as a third version is refused, though its checksum is true" {
+  tab = open_page("/#qPP7fgMA{topped_up_bowl[8..]}")
+  expect tab.is_visible(refusal) and not is_paused(tab) and dish_count(tab) == 4
+  expect chosen(tab) == ["Pot", "Afloat in the sink", "1.50 L of water"]
+}
+
 test "the heaviest link that passes inspection opens, and plays" {
   set_time_limit(300s)
   var saved = Snapshot(crowd(16))

@@ -1,8 +1,8 @@
 // Top up on the page, by its button and by W. topping_up.tests has what it does to the sink.
 import test_tabs { BrowserTab, css, wait }
 import ./page_helpers {
-  Liters, chosen, empty_sink, is_paused, is_water_at, liters, open_page, point_to, press_at,
-  wait_long,
+  Liters, chosen, drop_at, empty_sink, is_paused, is_water_at, liters, open_page, point_to,
+  press_at, wait_long,
 }
 
 with test_tabs
@@ -197,6 +197,37 @@ test "topping up a cup that's under a pot is refused" {
   tab.press("w")
   wait(1s)
   expect tab.is_visible("Another dish is in the way.") and liters(tab) == in_dishes(0.0)
+}
+
+fn is_refused_as_covered(tab: BrowserTab) -> Bool {
+  tab.press("w")
+  wait(1s)
+  tab.is_visible("Another dish is in the way.") and liters(tab).tap == 0.0
+}
+
+// The first pan's corner is in the bowl, and the second pan covers the rest of its mouth.
+test "a bowl isn't topped up through the pan that's in it" {
+  set_time_limit(300s)
+  tab = empty_sink()
+  tab.click("Bowl")
+  wait(4s)
+  drop_at(tab, "Pan", 4.0)
+  tab.click("Upside down")
+  drop_at(tab, "Pan", -2.0)
+  tab.click("Next dish")
+  expect chosen(tab)[0] == "Bowl" and is_refused_as_covered(tab)
+}
+
+// The cup ends on its side, hooked over the rims of both bowls.
+test "a hung cup isn't topped up by its dry side" {
+  set_time_limit(300s)
+  tab = empty_sink()
+  tab.click("Bowl")
+  wait(4s)
+  drop_at(tab, "Bowl", 0.0)
+  tab.click("Upside down")
+  drop_at(tab, "Cup", 8.0)
+  expect chosen(tab)[..2] == ["Cup", "Resting in the bowl"] and is_refused_as_covered(tab)
 }
 
 test "the Top up button fits a laptop and a phone, and is in the help" {
