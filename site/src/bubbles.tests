@@ -1,14 +1,106 @@
-// Bubbles are only ever air that a dish really had. Areas are in square centimeters, of which a
-// hundred hold a liter.
+// The air that leaves a dish: all of it comes up as bubbles, and no more. pockets.tests has the air
+// that stays. Areas are in square centimeters, of which a hundred hold a liter.
+import math { pi }
 import random
+import test_tabs { BrowserTab, wait }
+import ./bell_helpers { air_under_water, has_air, held_over, hold_lip_at, move_bell, start_dive }
 import ./dunking_helpers { dunk, filled_nest, held_under, nest }
 import ./hand { Grip }
-import ./helpers { carry, run, run_deep, ticks_in, words_for }
+import ./helpers { between, carry, run, run_deep, ticks_in, words_for }
+import ./page_helpers { blueness_at, chosen, drag_from_rack, empty_sink, point_to }
 import ./partitions { Partition }
+import ./room { area_of }
+import ./shapes { Kind }
 import ./sink { Sink }
 import ./survey { Survey }
 import ./tally { Tally, in_liters, rounded }
 import ./vector { vec }
+
+test "the air that a guest pushes out burps as it goes, and none does as the bell is lifted off" {
+  (guest, bell, pushed_out, left) = each(
+    (Kind.bowl, Kind.mixing_bowl, 82.0, 94.0),
+    (Kind.cup, Kind.pot, 47.0, 270.0),
+    (Kind.glass, Kind.pot, 73.0, 243.0),
+  )
+  var sink = held_over(guest, bell, each(0.0, 1.0))
+  burped_by_halfway = hold_lip_at(edit sink, 3.0)
+  expect 0.4 * pushed_out < burped_by_halfway < 0.9 * pushed_out
+  expect (burped_by_halfway + hold_lip_at(edit sink, 0.0)).is_near(pushed_out, 2.0)
+  expect hold_lip_at(edit sink, 11.0) < 0.1
+  expect sink.survey.hosts[0] == [] and has_air(sink, 1, left)
+  expect area_of(sink.water.in_dishes[1]).is_near(pushed_out, 2.0)
+}
+
+test "on the page, a bell bubbles as it goes down over a bowl, and its panel follows"
+    with test_tabs {
+  set_time_limit(300s)
+  tab = empty_sink()
+  tab.click("Bowl")
+  tab.type("Faucet", "0")
+  tab.type("Tap", "100")
+  wait(21250ms)
+  tab.type("Tap", "0")
+  wait(2s)
+  expect chosen(tab)[..2] == ["Bowl", "Sunk in the sink"]
+
+  tab.click("Upside down")
+  drag_from_rack(tab, "Mixing bowl", 0.0, [32.0])
+  slide(tab, 32.0, 17.0)
+  expect chosen(tab)[2] == "0.00 L of water, 1.76 L of trapped air"
+  expect slide(tab, 17.0, 9.0)
+  tab.screenshot("bell")
+  slide(tab, 9.0, 6.0)
+  expect chosen(tab)[2] == "0.00 L of water, 0.94 L of trapped air"
+  wait(2s)
+  expect not slide(tab, 6.0, 17.0)
+  expect chosen(tab)[2] == "0.82 L of water, 0.94 L of trapped air"
+}
+
+// Drags slowly from one height to another, and returns whether any bubbles showed beside the bell.
+fn slide(tab: BrowserTab, from: F64, to: F64) -> ignorable Bool {
+  var has_bubbled = false
+  for step in 0..=40 {
+    point_to(tab, 0.0, from + (to - from) * F64(step) / 40.0)
+    wait(100ms)
+    plain = blueness_at(tab, 25.0, 18.0)
+    if [-11.0, 11.0].any(x => blueness_at(tab, x, 18.0) < plain - 20) { has_bubbled = true }
+  }
+
+  has_bubbled
+}
+
+// The air that's lost without a bubble, by the time that both dishes have been turned upright.
+fn unexplained_loss(seed: Int) -> F64 {
+  var rng = random.new(seed), sink = start_dive(edit rng)
+  var left = air_under_water(sink)
+  for is_down in [true, false, true, false] {
+    move_bell(edit sink, edit rng, is_down)
+    left -= run_deep(edit sink, between(edit rng, 0.2, 1.5))
+  }
+
+  sink.turn_hand(pi)
+  sink.move_hand(vec(0.0, 25.0))
+  left -= run_deep(edit sink, 1.5)
+  sink.grab(Grip { dish: 1, hold: :body })
+  sink.turn_hand(-sink.dishes[1].angle)
+  left -= run_deep(edit sink, 2.0)
+
+  // A guest that's put away takes its own air along, and any that it was squeezing comes back.
+  left -= sink.air_in(1)
+  sink.remove(1)
+  left -= run_deep(edit sink, 1.5)
+  left - air_under_water(sink)
+}
+
+test "all the air that goes under with a bell and its guest comes up as bubbles, and no more" {
+  set_time_limit(120s)
+  expect List.filled_by(300, seed => seed).filter(seed => unexplained_loss(seed).abs() > 2.0) == []
+}
+
+// These were found among 2,000 dives.
+test "no air is lost when a guest's spill falls back into it, inside the bell" {
+  expect unexplained_loss(each(1256, 1301, 1701)).abs() < 2.0
+}
 
 fn bubbles_in(edit sink: Sink, seconds: F64) -> F64 {
   var risen = 0.0

@@ -1,7 +1,8 @@
-// A dish that stays under water gets no air but what another lets out. One that has been out of the
-// water traps air afresh.
+// The air that stays in a dish: how much there is, and what the panel says of it. bubbles.tests has
+// the air that leaves. Areas are in square centimeters, of which a hundred hold a liter.
 import math { pi }
 import random
+import ./bell_helpers { air_under_water, has_air, held_over, hold_lip_at, move_bell, start_dive }
 import ./dish { Dish }
 import ./hand { Grip }
 import ./helpers { carry, keel, run, run_deep, sink_with, ticks_in }
@@ -10,8 +11,90 @@ import ./polygon { area }
 import ./scenes { Scene }
 import ./shapes { Kind }
 import ./sink { Sink }
+import ./snapshot { Snapshot }
 import ./standing { Standing }
 import ./vector { Vector, vec }
+
+test "a sunken dish that a bell is pushed over doesn't count as the bell's air" {
+  (guest, bell, before, after) = each(
+    (Kind.bowl, Kind.mixing_bowl, 176.0, 94.0),
+    (Kind.cup, Kind.pot, 316.0, 270.0),
+    (Kind.glass, Kind.pot, 316.0, 243.0),
+  )
+  var sink = held_over(guest, bell, 0.0)
+  expect has_air(sink, 1, before)
+  hold_lip_at(edit sink, 0.0)
+  expect has_air(sink, 1, after) and has_air(sink, 0, 0.0)
+}
+
+test "the room that a guest leaves is never called air, however fast the bell is lifted" {
+  var sink = held_over(:bowl, :mixing_bowl, 0.0)
+  hold_lip_at(edit sink, 0.0)
+  sink.move_hand(vec(0.0, 17.0))
+  for _ in 0..ticks_in(1.0) {
+    sink.step()
+    expect has_air(sink, 1, 94.0)
+  }
+}
+
+test "a bell that's pushed down to one side of a sunken dish keeps its air" {
+  var sink = held_over(:bowl, :mixing_bowl, 22.0)
+  for height in [7.0, 3.0, 0.0, 10.0] {
+    expect hold_lip_at(edit sink, height) < 0.1 and has_air(sink, 1, 176.0)
+  }
+}
+
+test "where water seals the mouth, the air that a guest squeezes comes back when it leaves" {
+  var sink = held_over(:bowl, :mixing_bowl, 0.0)
+  sink.fill(:dish(1), 20.0)
+  run(edit sink, 1.0)
+  expect hold_lip_at(edit sink, 0.0) < 0.1 and has_air(sink, 1, 176.0 - 20.0 - 82.0)
+  expect hold_lip_at(edit sink, 10.0) < 0.1 and has_air(sink, 1, 176.0 - 20.0)
+}
+
+test "squeezed air comes back in a sink that the first version saved, when the guest leaves" {
+  var sink = held_over(:bowl, :mixing_bowl, 0.0)
+  sink.fill(:dish(1), 20.0)
+  run(edit sink, 1.0)
+  hold_lip_at(edit sink, 0.0)
+  sink = Snapshot { ..Snapshot(sink), may_have_false_air: true }.sink() else panic("it's refused")
+  sink.grab(Grip { dish: 1, hold: :body })
+  expect hold_lip_at(edit sink, 10.0) < 0.1 and has_air(sink, 1, 176.0 - 20.0)
+}
+
+test "the air in a cup that's afloat under a bell counts for the cup, and not for the bell" {
+  var sink = sink_with([Dish(:cup, vec(0.0, 16.0)), Dish(:pot, vec(0.0, 35.0), pi)], depth: 16.0)
+  sink.grab(Grip { dish: 1, hold: :body })
+  run(edit sink, 2.0)
+  expect has_air(sink, 0, 0.0)
+
+  // The cup holds 0.36 L, and displaces 0.17 L below the pot's mouth. The rest of its 0.48 L is in
+  // the pot's 3.16 L.
+  hold_lip_at(edit sink, 15.5)
+  expect has_air(sink, 0, 36.0) and Standing(sink, 0).footing == :afloat
+  expect has_air(sink, 1, 316.0 - (48.0 - 17.0) - area_of(sink.water.in_dishes[1]))
+}
+
+fn air_on_panels(sink: Sink) -> F64 {
+  Standing(sink, 0).trapped_air + Standing(sink, 1).trapped_air
+}
+
+// The most that the two panels are out by, each time that the bell has stopped.
+fn miscount(seed: Int) -> F64 {
+  var rng = random.new(seed), sink = start_dive(edit rng), worst = 0.0
+  for is_down in [true, false, true, false] {
+    move_bell(edit sink, edit rng, is_down)
+    run_deep(edit sink, 3.0)
+    worst = max(worst, (air_on_panels(sink) - air_under_water(sink)).abs())
+  }
+
+  worst
+}
+
+test "the panels of a bell and its guest add up to the air that's there" {
+  set_time_limit(120s)
+  expect List.filled_by(300, seed => seed).filter(seed => miscount(seed) > 2.0) == []
+}
 
 // A drowned pot stands overturned over a sunken dish, on the floor of a full sink.
 fn covered(guest: Kind) -> Sink {
