@@ -4,6 +4,7 @@
 // starts from the impulse that it needed a tick ago, which lets a cup bear a full pot.
 import ./dish { Dish }
 import ./news { Knock }
+import ./numbering { new_number }
 import ./polygon { nearest_on_edge }
 import ./room { tick }
 import ./shapes { Edge, wall_radius }
@@ -78,11 +79,12 @@ pub fn Contacts.restored(saved: [SavedContact], dishes: [Dish]) -> Contacts? {
 
 // Forgets a dish that has been put away, and gives the later ones their new numbers.
 pub fn Contacts.remove_dish(edit self, gone: Int) {
-  @all.retain(it => it.touch.dish != gone and it.touch.other != gone)
-  for edit contact in @all {
-    if contact.touch.dish > gone { contact.touch.dish -= 1 }
-    if contact.touch.other is some(other) and other > gone { contact.touch.other = other - 1 }
-  }
+  @all = @all.filter_map(it => Contact { ..it, touch: try it.touch.renumbered(gone) })
+}
+
+fn Touch.renumbered(self, gone: Int) -> Touch? {
+  other: Int? = if @other is some(dish) { try new_number(dish, gone) } else { none }
+  Touch { ..self, dish: try new_number(@dish, gone), other }
 }
 
 // Finds the contacts for the next tick, and applies the impulses of those that have lasted.

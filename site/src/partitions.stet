@@ -1,6 +1,7 @@
 // A dish that hangs on another's rim has that one's wall standing up in its hollow. It has only one
 // puddle, so it keeps that on one side of the wall, and its mouth is open only there.
 import ./dish { Dish }
+import ./numbering { new_number }
 import ./polygon {
   Polygon, Surface, clip_under, contains, crossing, left_of, nearest_on_edge, wet_part,
 }
@@ -220,16 +221,14 @@ pub fn wet_hollow(take polygon: Polygon, partitions: [Partition]) -> Polygon {
 }
 
 // What's left when a dish is put away, and the later ones get new numbers.
-pub fn without_dish(take partitions: List<List<Partition>>, gone: Int) -> List<List<Partition>> {
+pub fn partitions_without(
+  take partitions: List<List<Partition>>,
+  gone: Int,
+) -> List<List<Partition>> {
   partitions.remove(gone)
-  for edit walls in partitions {
-    walls.retain(wall => wall.owner != gone)
-    for edit wall in walls {
-      if wall.owner > gone { wall.owner -= 1 }
-    }
-  }
-
-  partitions
+  partitions.map(group => {
+    group.filter_map(it => Partition { ..it, owner: try new_number(it.owner, gone) })
+  })
 }
 
 // A wall's ends can be found again, unless it has just slipped out of the mouth of `dish`.

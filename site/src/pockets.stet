@@ -4,6 +4,7 @@
 import ./dish { Dish }
 import ./mouth { Mouth }
 import ./news { Burp }
+import ./numbering { new_number }
 import ./partitions { Side }
 import ./polygon
 import ./room { amount_of, area_of }
@@ -93,14 +94,10 @@ pub fn settle_shares(edit dishes: [Dish], shares: [Share], survey: Survey) {
 }
 
 // What's left when a dish is put away, and the later ones get new numbers.
-pub fn shares_without(take shares: List<Share>, gone: Int) -> List<Share> {
-  shares.retain(share => share.guest != gone and share.host != gone)
-  for edit share in shares {
-    if share.guest > gone { share.guest -= 1 }
-    if share.host > gone { share.host -= 1 }
-  }
-
-  shares
+pub fn shares_without(shares: [Share], gone: Int) -> List<Share> {
+  shares.filter_map(it => {
+    Share { ..it, guest: try new_number(it.guest, gone), host: try new_number(it.host, gone) }
+  })
 }
 
 // Cuts each count down to the most that its dish could have, without any bubbles. That's the room

@@ -6,7 +6,7 @@ import ./floating
 import ./hand { Grip, Hand }
 import ./mouth { Mouth }
 import ./news { Burp, News }
-import ./partitions { Partition, find_partitions, without_dish }
+import ./partitions { Partition, find_partitions, partitions_without }
 import ./plumbing { Plumbing, is_ticks_worth }
 import ./pockets { Passage, count_air, find_shares, settle_shares, shares_without }
 import ./room { amount_of, tick }
@@ -89,7 +89,7 @@ pub fn Sink.remove(edit self, index: Int) {
   @water.remove_dish(index, Flight { position: @survey.point_in_water(index) })
   @dishes.remove(index)
   hosts = hosts_without(@survey.hosts, index)
-  @survey = Survey(@dishes, @water, hosts, without_dish(@survey.partitions, index))
+  @survey = Survey(@dishes, @water, hosts, partitions_without(@survey.partitions, index))
   settle_shares(edit @dishes, shares, @survey)
 }
 

@@ -5,6 +5,7 @@
 // sink's, and nothing jumps when it's halfway out.
 import ./basin { Basin, Guest }
 import ./dish { Dish }
+import ./numbering { new_number }
 import ./partitions { Partition, Side }
 import ./polygon { Polygon, clip_under, contains, cut_out, wet_part }
 import ./room { area_of }
@@ -125,12 +126,7 @@ pub fn hosts_without(take hosts: List<List<Int>>, gone: Int) -> List<List<Int>> 
 fn renumbered(group: [Int], gone: Int) -> List<Int> {
   claim every dish: Int { result.has(dish) == group.has(old_number(dish, gone)) }
 
-  var left = List<Int>()
-  for other in group {
-    if other < gone { left.push(other) } else if other > gone { left.push(other - 1) }
-  }
-
-  left
+  group.filter_map(dish => new_number(dish, gone))
 }
 
 // The number that a dish had before another was put away.
