@@ -23,7 +23,8 @@ pub type Dish {
   // These count the water that has to move when the dish does.
   pub mass: F64,
   pub inertia: F64,
-  // The area of air that it has, for as long as its mouth is under water.
+  // The area of air that it has, while it can get no more. That's while its mouth is under water,
+  // or is in a host that has no air to spare. pockets.stet keeps this count.
   pub air: F64? = none,
   // The slope of its puddle, and how fast that's changing.
   pub readonly slosh: F64 = 0.0,

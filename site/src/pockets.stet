@@ -1,6 +1,11 @@
-// Each dish whose mouth is under water remembers how much air it has, and burps whatever it loses,
-// whether water or a guest pushed that out. No air can get to the room that a guest leaves behind,
-// so the dish draws in water for it.
+// Trapped air. A dish that's cut off from the air outside has a pocket, and counts the air in it in
+// `Dish.air`, which is the only record of air that there is. It burps whatever it loses, whether
+// water or a guest pushed that out. No air can get to the room that a guest leaves behind, so the
+// dish draws in water for it.
+//
+// A guest that's open in a host's pocket, like a cup that's afloat under a pot, keeps no count. Its
+// air is just the room in it, and what it gains or loses is taken from the host's count or added to
+// that.
 import ./dish { Dish }
 import ./mouth { Mouth }
 import ./news { Burp }
@@ -59,45 +64,49 @@ pub fn count_air(edit dishes: [Dish], passages: [Passage], survey: Survey) -> Li
   burps
 }
 
-// A guest that's open in a host's pocket keeps no count, since its air is just the room in it.
-pub data Share { guest: Int, host: Int, air: F64, wet_sides: List<Side?> }
-
-pub fn find_shares(dishes: [Dish], survey: Survey) -> List<Share> {
-  var shares = List<Share>()
-  for guest, dish in dishes {
-    if dish.air is not none { continue }
-    host = pocket_of(:dish(guest), dishes, survey) else continue
-    air = survey.air_room(guest)
-    shares.push(Share { guest, host, air, wet_sides: wet_sides(guest, survey) })
-  }
-
-  shares
+// Makes a change that moves the levels, and has each pocket's count of air follow it. `change` is
+// given the survey so far, and returns the new one. `gone` is the dish that it puts away, if any.
+pub fn keep_air_through(
+  edit dishes: List<Dish>,
+  edit survey: Survey,
+  change: fn(edit List<Dish>, Survey) -> Survey,
+  gone: Int? = none,
+) {
+  pockets = pockets_opened_on(dishes, survey)
+  later = change(edit dishes, survey)
+  share_air(edit dishes, pockets, survey, later, gone)
+  survey = later
 }
 
-// Whatever room a guest has lost since its share was found, to water or to a guest of its own, is
-// air that it has put out into its host's pocket. Whatever it has gained came from there.
-pub fn settle_shares(edit dishes: [Dish], shares: [Share], survey: Survey) {
+// For each dish that has no count of its own, the dish whose pocket its air is part of, if any.
+fn pockets_opened_on(dishes: [Dish], survey: Survey) -> List<Int?> {
+  List.filled_by(dishes.size, index => {
+    if dishes[index].air is none { pocket_of(:dish(index), dishes, survey) } else { none }
+  })
+}
+
+// Whatever room an open guest has lost, to water or to a guest of its own, is air that it has put
+// out into its host's pocket. Whatever it has gained came from there. `pockets` and `earlier` have
+// the dishes' numbers from before any was put away.
+fn share_air(edit dishes: [Dish], pockets: [Int?], earlier: Survey, later: Survey, gone: Int?) {
   claim identical(poses_of(dishes), poses_of(old dishes))
 
-  for share in shares {
+  for earlier_guest, pocket in pockets {
     invariant identical(poses_of(dishes), poses_of(old dishes))
 
+    host = new_number(pocket else continue, gone) else continue
+    guest = new_number(earlier_guest, gone) else continue
+
     // A wall that comes or goes moves no air. It only changes how much of the room is counted.
-    if wet_sides(share.guest, survey) != share.wet_sides { continue }
-    together = share.air + (dishes[share.host].air else panic("a pocket's air is counted"))
-    space = survey.air_room(share.guest)
-    dishes[share.host].air = max(together - space, 0.0)
+    if wet_sides(guest, later) != wet_sides(earlier_guest, earlier) { continue }
+    hosts_air = dishes[host].air else panic("a pocket's air is counted")
+    together = earlier.air_room(earlier_guest) + hosts_air
+    space = later.air_room(guest)
+    dishes[host].air = max(together - space, 0.0)
 
     // Room that the pocket has no air for is a shortfall.
-    if space > together { dishes[share.guest].air = together }
+    if space > together { dishes[guest].air = together }
   }
-}
-
-// What's left when a dish is put away, and the later ones get new numbers.
-pub fn shares_without(shares: [Share], gone: Int) -> List<Share> {
-  shares.filter_map(it => {
-    Share { ..it, guest: try new_number(it.guest, gone), host: try new_number(it.host, gone) }
-  })
 }
 
 // Cuts each count down to the most that its dish could have, without any bubbles. That's the room

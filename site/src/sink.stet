@@ -8,7 +8,7 @@ import ./mouth { Mouth }
 import ./news { Burp, News }
 import ./partitions { Partition, find_partitions, partitions_without }
 import ./plumbing { Plumbing, is_ticks_worth }
-import ./pockets { Passage, count_air, find_shares, settle_shares, shares_without }
+import ./pockets { Passage, count_air, keep_air_through }
 import ./room { amount_of, tick }
 import ./streams
 import ./survey { Survey, find_hosts, hosts_without, old_number }
@@ -65,6 +65,8 @@ pub fn Sink.add(edit self, take dish: Dish) {
   @seconds_alone = 0.0
   @dishes.push(dish)
   @water.add_dish()
+
+  // It comes in clear of the others, so it moves none of their air.
   @survey = Survey(@dishes, @water, find_hosts(@dishes, @survey.hosts), @survey.partitions + [[]])
 }
 
@@ -82,15 +84,15 @@ pub fn Sink.remove(edit self, index: Int) {
     }
   }
 
-  shares = shares_without(find_shares(@dishes, @survey), index)
   @hand = none
   @seconds_alone = 0.0
   @contacts.remove_dish(index)
   @water.remove_dish(index, Flight { position: @survey.point_in_water(index) })
-  @dishes.remove(index)
-  hosts = hosts_without(@survey.hosts, index)
-  @survey = Survey(@dishes, @water, hosts, partitions_without(@survey.partitions, index))
-  settle_shares(edit @dishes, shares, @survey)
+  keep_air_through(edit @dishes, edit @survey, gone: index, (edit dishes, earlier) => {
+    dishes.remove(index)
+    hosts = hosts_without(earlier.hosts, index)
+    Survey(dishes, @water, hosts, partitions_without(earlier.partitions, index))
+  })
 }
 
 // Puts an area of tap water straight into a pool, to set a scene.
@@ -121,13 +123,13 @@ pub fn Sink.top_up(edit self, index: Int) {
   claim every other, amount in @water.in_dishes { amount >= old @water.in_dishes[other] }
 
   pool = @pool_over(index)
-  shares = find_shares(@dishes, @survey)
   @water.run_tap(top_up_amount, Flight { position: Vector {} })
   @water.land(@water.falling.size - 1, pool)
 
   // No time has passed, so a wall that's slipping out still has its tick to come.
-  @survey = Survey(@dishes, @water, @survey.hosts, @survey.partitions)
-  settle_shares(edit @dishes, shares, @survey)
+  keep_air_through(edit @dishes, edit @survey, (edit dishes, earlier) => {
+    Survey(dishes, @water, earlier.hosts, earlier.partitions)
+  })
 }
 
 // The pool that water lands in when it's poured on a dish. That's the dish's own, unless its mouth
@@ -202,15 +204,16 @@ pub fn Sink.step(edit self) -> ignorable News {
   }
 
   burps = cross_rims(edit @dishes, edit @water, @survey)
-  shares = find_shares(@dishes, @survey)
   @plumbing.step(edit @water, @survey.sink_level())
   splashes = streams.fall(edit @water, @dishes, @survey)
   @seconds_alone = if @hand is none { @seconds_alone + tick } else { 0.0 }
   if @seconds_alone > time_to_tumble { @contacts.steady(edit @dishes) }
   floating.apply_forces(edit @dishes, @survey, @water)
-  move_dishes(edit @dishes, edit @contacts, edit @hand)
-  @survey = resurvey(@dishes, @water, @survey)
-  settle_shares(edit @dishes, shares, @survey)
+  keep_air_through(edit @dishes, edit @survey, (edit dishes, earlier) => {
+    move_dishes(edit dishes, edit @contacts, edit @hand)
+    resurvey(dishes, @water, earlier)
+  })
+
   News { splashes, burps, knock: @contacts.loudest_knock(@dishes) }
 }
 

@@ -42,7 +42,9 @@ pub fn Survey.new(
   measure(poses_of(dishes), water, hosts, partitions)
 }
 
-// All of a dish that the levels depend on. Its air isn't part of that, so it can be counted later.
+// All of a dish that the levels depend on. A Sink claims that its survey is that of its dishes as
+// they are now, yet their air is counted from that survey, and so changes after it's made. Since
+// `measure` is given only poses, which have no air, the prover can see that the claim still holds.
 pub data Pose { outline: read Outline, slosh: F64 }
 
 pub fn poses_of(dishes: [Dish]) -> List<Pose> {
