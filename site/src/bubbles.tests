@@ -86,7 +86,7 @@ fn unexplained_loss(seed: Int) -> F64 {
   left -= run_deep(edit sink, 2.0)
 
   // A guest that's put away takes its own air along, and any that it was squeezing comes back.
-  left -= sink.air_in(1)
+  left -= sink.survey.room_left(1)
   sink.remove(1)
   left -= run_deep(edit sink, 1.5)
   left - air_under_water(sink)
@@ -114,7 +114,7 @@ fn puddles(sink: Sink) -> List<Text> {
 
 test "a bowl that was held under, with the tap in its glass, sinks without bubbles" {
   var sink = held_under(25.0)
-  air = sink.air_in(0) + sink.air_in(1)
+  air = sink.survey.room_left(0) + sink.survey.room_left(1)
   sink.plumbing.tap = 0
   sink.let_go()
   expect bubbles_in(edit sink, 6.0) <= air + 2.0

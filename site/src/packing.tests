@@ -156,7 +156,8 @@ const held_bowl =
 test "a sink that the first version saved lets out no air that it never had" {
   saved = unpack(each(sunken_bowl, held_bowl)) else panic("it can't be read")
   var sink = saved.sink() else panic("it's refused")
-  expect sink.water.in_dishes == saved.in_dishes and sink.air_in(0) + sink.air_in(1) < 0.1
+  expect sink.water.in_dishes == saved.in_dishes
+    and sink.survey.room_left(0) + sink.survey.room_left(1) < 0.1
   sink.grab(Grip { dish: 1, hold: :body })
   expect carry(edit sink, sink.dishes[1].position + vec(0.0, 10.0), 2.0) < 2.0
 }

@@ -11,7 +11,6 @@ import ./mouth { Mouth }
 import ./news { Burp }
 import ./numbering { new_number }
 import ./partitions { Side }
-import ./polygon
 import ./room { amount_of, area_of }
 import ./survey { Survey, poses_of }
 import ./water { Microliters, Pool }
@@ -20,48 +19,62 @@ import ./water { Microliters, Pool }
 // A dish ships a film like that just by being pushed under.
 const thinnest_seal = 0.4
 
+// A smaller area than this, which holds 5 mL, counts as no air at all.
+pub const least_air = 0.5
+
 // What a dish held as a tick began, and what then came in, which is negative for what went out.
 pub data Passage { mouth: Mouth, held: Microliters, gained: Int }
+
+// An area of air that has passed through a dish's mouth.
+type Breath = let_out(F64) | drew_in(F64)
 
 // Brings each dish's air up to date after the tick's crossings, and returns what has left under
 // water.
 pub fn count_air(edit dishes: [Dish], passages: [Passage], survey: Survey) -> List<Burp> {
-  var let_out = List.filled(dishes.size, 0.0), burps = List<Burp>()
-  for passage in passages {
-    mouth = passage.mouth
-    is_open_to_air = not mouth.is_under_water() and not is_starved(mouth, dishes)
-    edit dish = dishes[mouth.dish]
-    if is_open_to_air {
-      // As it opens, it takes in the air that it lacked.
-      dish.air = none
-      let_out[mouth.dish] = -area_of(mouth.rim.shortfall)
-    } else if dish.air is none or not passage.holds_air_in(dish) {
-      free = survey.air_room(mouth.dish)
-      had = dish.air else free
-      kept = min(had, max(free - area_of(max(passage.gained, 0)), 0.0))
-      dish.air = kept
-      let_out[mouth.dish] = had - kept
-    }
-  }
-
-  // The air that a guest lets out goes to the pocket that it opens on.
-  for passage in passages {
-    (mouth, area) = (passage.mouth, let_out[passage.mouth.dish])
-    if mouth.is_under_water() and amount_of(area) > 0 {
-      burps.push(Burp {
-        dish: mouth.dish,
-        point: mouth.upper_lip,
-        area,
-        surface: mouth.rim.outside,
-      })
-    }
-
-    if area != 0.0 and pocket_of(vent(mouth, survey), dishes, survey) is some(host) {
-      give_air(edit dishes[host], area)
-    }
+  // Which dishes have pockets is settled first, since that decides where any air goes.
+  breaths = passages.map(passage => passage.recount(edit dishes, survey))
+  var burps = List<Burp>()
+  for i, passage in passages {
+    breath = breaths[i] else continue
+    trade_with_pocket(edit dishes, passage.mouth, breath, survey)
+    if burp_of(passage.mouth, breath) is some(burp) { burps.push(burp) }
   }
 
   burps
+}
+
+// Starts, updates or ends the count of this passage's dish, and returns any air that has passed.
+fn Passage.recount(self, edit dishes: [Dish], survey: Survey) -> Breath? {
+  is_open_to_air = not @mouth.is_under_water() and not is_starved(@mouth, dishes)
+  edit dish = dishes[@mouth.dish]
+  if is_open_to_air {
+    // As it opens, it takes in the air that it lacked.
+    dish.air = none
+    return if @mouth.rim.shortfall > 0 { :drew_in(area_of(@mouth.rim.shortfall)) } else { none }
+  }
+
+  if dish.air is not none and @holds_air_in(dish) { return none }
+  free = survey.room_left(@mouth.dish)
+  had = dish.air else free
+  kept = min(had, max(free - area_of(max(@gained, 0)), 0.0))
+  dish.air = kept
+  if kept < had { :let_out(had - kept) } else { none }
+}
+
+// A guest lets air out into the pocket that it opens on, and draws it in from there.
+fn trade_with_pocket(edit dishes: [Dish], mouth: Mouth, breath: Breath, survey: Survey) {
+  host = pocket_of(vent(mouth, survey), dishes, survey) else return
+  air = air_in_pocket(dishes[host])
+  dishes[host].air = match breath {
+    :let_out(area) => air + area
+    :drew_in(area) => max(air - area, 0.0)
+  }
+}
+
+fn burp_of(mouth: Mouth, breath: Breath) -> Burp? {
+  :let_out(area) = breath else return none
+  if not mouth.is_under_water() or amount_of(area) == 0 { return none }
+  Burp { dish: mouth.dish, point: mouth.upper_lip, area, surface: mouth.rim.outside }
 }
 
 // Makes a change that moves the levels, and has each pocket's count of air follow it. `change` is
@@ -99,9 +112,8 @@ fn share_air(edit dishes: [Dish], pockets: [Int?], earlier: Survey, later: Surve
 
     // A wall that comes or goes moves no air. It only changes how much of the room is counted.
     if wet_sides(guest, later) != wet_sides(earlier_guest, earlier) { continue }
-    hosts_air = dishes[host].air else panic("a pocket's air is counted")
-    together = earlier.air_room(earlier_guest) + hosts_air
-    space = later.air_room(guest)
+    together = earlier.room_left(earlier_guest) + air_in_pocket(dishes[host])
+    space = later.room_left(guest)
     dishes[host].air = max(together - space, 0.0)
 
     // Room that the pocket has no air for is a shortfall.
@@ -109,21 +121,11 @@ fn share_air(edit dishes: [Dish], pockets: [Int?], earlier: Survey, later: Surve
   }
 }
 
-// Cuts each count down to the most that its dish could have, without any bubbles. That's the room
-// in it, and if it faces down, what its guests have squeezed too.
-pub fn forget_false_air(edit dishes: [Dish], survey: Survey) {
-  for index, edit dish in dishes {
-    taken = survey.puddles[index].guests.sum(guest => polygon.area(guest.hull))
-    most = survey.air_room(index) + if dish.facing().y < 0.0 { taken } else { 0.0 }
-    dish.air = dish.air.map(air => min(air, most))
-  }
-}
-
 fn wet_sides(dish: Int, survey: Survey) -> List<Side?> {
   survey.partitions[dish].map(wall => wall.wet_side)
 }
 
-fn give_air(edit dish: Dish, area: F64) { dish.air = dish.air.map(air => max(air + area, 0.0)) }
+fn air_in_pocket(host: Dish) -> F64 { host.air else panic("a pocket's air is counted") }
 
 // The dish that keeps count of the air over a pool, or none if that air is open to the sky.
 fn pocket_of(start: Pool, dishes: [Dish], survey: Survey) -> Int? {
@@ -151,7 +153,7 @@ fn vent(mouth: Mouth, survey: Survey) -> Pool {
 fn is_starved(mouth: Mouth, dishes: [Dish]) -> Bool {
   mouth.around is :dish(host)
     and dishes[host].air is some(air)
-    and air < 0.5 + area_of(mouth.rim.shortfall)
+    and air < least_air + area_of(mouth.rim.shortfall)
 }
 
 // Whether a guest would only squeeze a dish's air, and not push it out under the lip. One that

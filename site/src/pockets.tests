@@ -133,13 +133,13 @@ test "a pot keeps the air that a glass lets out in it, and no more, once it's li
     sink_with([Dish(:pot, vec(0.0, 10.1), pi), Dish(:glass, vec(0.0, 6.0), pi)], depth: 18.0)
   sink.fill(:dish(0), 260.0)
   run(edit sink, 3.0)
-  air = sink.air_in(0) + sink.air_in(1)
+  air = sink.survey.room_left(0) + sink.survey.room_left(1)
   sink.grab(Grip { dish: 1, hold: :body })
   sink.turn_hand(0.5 * pi)
   run(edit sink, 4.0)
   expect sink.is_drowned(1)
   raise_pot(edit sink)
-  expect sink.survey.hosts[1] == [] and sink.air_in(0).is_near(air, 1.0)
+  expect sink.survey.hosts[1] == [] and sink.survey.room_left(0).is_near(air, 1.0)
 }
 
 // Pushes the overturned dish that's in the hand under, drowns it, empties it, and pushes it under
@@ -198,7 +198,7 @@ fn air_after_stirring(seed: Int) -> F64 {
 
   sink.let_go()
   run_deep(edit sink, 3.0)
-  List.filled_by(sink.dishes.size, index => sink.air_in(index)).max() else 0.0
+  List.filled_by(sink.dishes.size, index => sink.survey.room_left(index)).max() else 0.0
 }
 
 test "dishes that have no air get none, however they're moved in and out of each other" {

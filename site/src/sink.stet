@@ -8,7 +8,7 @@ import ./mouth { Mouth }
 import ./news { Burp, News }
 import ./partitions { Partition, find_partitions, partitions_without }
 import ./plumbing { Plumbing, is_ticks_worth }
-import ./pockets { Passage, count_air, keep_air_through }
+import ./pockets { Passage, count_air, keep_air_through, least_air }
 import ./room { amount_of, tick }
 import ./streams
 import ./survey { Survey, find_hosts, hosts_without, old_number }
@@ -171,10 +171,8 @@ pub fn Sink.mouth(self, index: Int) -> Mouth { Mouth(index, @dishes[index], @sur
 
 // Whether a dish is under water, with no air to speak of left in it.
 pub fn Sink.is_drowned(self, index: Int) -> Bool {
-  @mouth(index).is_under_water() and @air_in(index) < 0.5
+  @mouth(index).is_under_water() and @survey.room_left(index) < least_air
 }
-
-pub fn Sink.air_in(self, index: Int) -> F64 { @survey.air_room(index) }
 
 // Advances by one tick.
 pub fn Sink.step(edit self) -> ignorable News {

@@ -1,11 +1,11 @@
 // A sink as it's kept in the browser or sent in a link. It has all that the next tick depends on,
 // so the sink that comes back goes on exactly as the one that was saved.
 import ./contacts { Contacts, SavedContact }
-import ./dish { SavedDish }
+import ./dish { Dish, SavedDish }
 import ./inspection
 import ./partitions { SavedWall, restored_partitions, saved_walls }
 import ./plumbing { Opening, Plumbing }
-import ./pockets { forget_false_air }
+import ./polygon
 import ./sink { Sink }
 import ./survey { Survey, restored_hosts }
 import ./water { Drop, Microliters, Water }
@@ -84,4 +84,15 @@ pub fn Snapshot.sink(self) -> Sink? {
   plumbing.is_plugged = @is_plugged
   sink = Sink.restored(dishes, water, hosts, partitions, plumbing, contacts, @seconds_alone)
   if inspection.fits_kitchen(sink) { sink } else { none }
+}
+
+// Mends a sink that the first version saved. It cuts each count of air down to the most that its
+// dish could have, without any bubbles. That's the room in it, and if it faces down, what its
+// guests have squeezed too.
+fn forget_false_air(edit dishes: [Dish], survey: Survey) {
+  for index, edit dish in dishes {
+    taken = survey.puddles[index].guests.sum(guest => polygon.area(guest.hull))
+    most = survey.room_left(index) + if dish.facing().y < 0.0 { taken } else { 0.0 }
+    dish.air = dish.air.map(air => min(air, most))
+  }
 }

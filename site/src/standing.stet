@@ -63,7 +63,7 @@ fn trapped_air(sink: Sink, index: Int) -> F64 {
   if not is_trapped { return 0.0 }
 
   // The room that a guest has just left isn't air, though water has yet to fill it.
-  space = sink.air_in(index)
+  space = sink.survey.room_left(index)
   min(space, sink.dishes[index].air else space)
 }
 

@@ -157,7 +157,8 @@ pub fn Survey.basin(self, pool: Pool) -> read Basin {
 pub fn Survey.sink_level(self) -> F64 { @sink.surface.pivot.y }
 
 // The area inside a dish that neither its water nor a guest takes up. A guest's hollow is its own.
-pub fn Survey.air_room(self, dish: Int) -> F64 { max(@puddles[dish].free_room(), 0.0) }
+// It isn't always air, since water takes time to fill the room that a guest has left.
+pub fn Survey.room_left(self, dish: Int) -> F64 { max(@puddles[dish].free_room(), 0.0) }
 
 // The pool whose basin a point is in, whether or not it's under water there.
 pub fn Survey.pool_at(self, point: Vector) -> Pool {

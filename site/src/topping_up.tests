@@ -53,7 +53,7 @@ fn unexplained_loss(topped: Int, delay: Int) -> F64 {
   var sink = sink_with([Dish(:pot, vec(0.0, 4.15)), Dish(:cup, vec(0.0, 3.2))], depth: 16.0)
   sink.fill(:dish(1), 15.0)
   sink.grab(Grip { dish: 0, hold: :body })
-  var air = sink.air_in(0) + sink.air_in(1)
+  var air = sink.survey.room_left(0) + sink.survey.room_left(1)
   for tick in 0..600 {
     if tick == delay { sink.top_up(topped) }
     air -= sink.step().burps.filter(it => it.surface > 15.0).sum(it => it.area)
