@@ -18,7 +18,7 @@ pub data Basin {
 }
 
 // Finds the surface at which `water`, an area, just fits round the guests. `can_choke` says whether
-// they might span the basin. If walls divide it, all but their wet side is left out.
+// they might span the basin. If partitions divide it, all but their wet side is left out.
 pub fn Basin.new(
   take outline: Polygon,
   take guests: List<Guest>,

@@ -3,7 +3,7 @@ import random
 import ./helpers { has_tangle, run, sink_with, ticks_in }
 import ./instant { Instant }
 import ./pile_helpers { pile }
-import ./partitions { SavedWall, Side }
+import ./partitions { SavedPartition, Side }
 import ./scenes { Scene }
 import ./standing { Standing }
 import ./vector { vec }
@@ -87,9 +87,20 @@ test "a dish isn't taken to be in, hung on or resting on one that it's nowhere n
     and is_refused(saved, it => it.hosts[1] = [])
   expect is_refused(saved, it => it.hosts.truncate(3))
     and is_refused(saved, it => it.hosts[1] = [0, 0])
-  wall = SavedWall { dish: 3, owner: other, is_left: true, wet_side: :inner, slipped_at: none }
-  expect is_refused(saved, it => it.walls.push(wall))
-  expect is_refused(saved, it => it.walls.push(SavedWall { ..wall, slipped_at: vec(0.0, 0.0) }))
+  partition = SavedPartition {
+    dish: 3,
+    owner: other,
+    is_left: true,
+    wet_side: :inner,
+    slipped_at: none,
+  }
+
+  expect is_refused(saved, it => it.partitions.push(partition))
+  expect is_refused(saved, it => it.partitions.push(SavedPartition {
+    ..partition,
+    slipped_at: vec(0.0, 0.0),
+  }))
+
   contact = SavedContact { dish: 3, corner: 0, other, edge: 0, impulses: none }
   expect is_refused(saved, it => it.contacts.push(contact))
 }
@@ -151,8 +162,8 @@ fn tamper(edit saved: Snapshot, edit rng: random.Rng) {
     0 => pour(edit saved, if rng.chance(0.7) { dish } else { none }, rng.below(15))
     1 => saved.dishes[dish].kind = Kind.all[rng.below(6)]
     2 => saved.dishes[dish].air = none
-    3 if rng.chance(0.5) => saved.walls.clear()
-    3 => for edit wall in saved.walls { wall.wet_side = Side.all.get(rng.below(3)) }
+    3 if rng.chance(0.5) => saved.partitions.clear()
+    3 => for edit partition in saved.partitions { partition.wet_side = Side.all.get(rng.below(3)) }
     4 => saved.hosts[dish].reverse()
     5 => for edit contact in saved.contacts {
       contact.impulses = (most_pressure * (1.0 - rng.float()), 0.0)
@@ -208,13 +219,19 @@ test "contacts that would drive one dish through another are refused" {
   expect caught > 0
 }
 
-test "two walls can't leave a dish's water with nowhere to be" {
+test "two partitions can't leave a dish's water with nowhere to be" {
   // A glass stands up in an overturned pot, with both of its walls.
   var saved = Snapshot(sink_with([Dish(:pot, vec(0.0, 16.0), pi), Dish(:glass, vec(0.0, 7.0))]))
   pour(edit saved, 0, 1)
   for is_left in [true, false] {
     expect saved.sink() is not none
-    saved.walls.push(SavedWall { dish: 0, owner: 1, is_left, wet_side: :outer, slipped_at: none })
+    saved.partitions.push(SavedPartition {
+      dish: 0,
+      owner: 1,
+      is_left,
+      wet_side: :outer,
+      slipped_at: none,
+    })
   }
 
   expect saved.sink() is none

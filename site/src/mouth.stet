@@ -22,7 +22,7 @@ pub data Mouth {
 pub fn Mouth.new(index: Int, dish: Dish, survey: Survey) -> Mouth {
   claim result.dish == index and is_true_rim(result.rim, survey, index, dish, result.around)
 
-  // Water that's kept outside a wall has no way into that wall's dish.
+  // Water that's kept outside a partition has no way into that partition's owner.
   claim if result.around is :dish(other) { survey.wet_side(index, other) != :outer }
 
   puddle = survey.puddles[index]
@@ -54,8 +54,8 @@ pub fn Mouth.new(index: Int, dish: Dish, survey: Survey) -> Mouth {
   mouth
 }
 
-// Air passes the upper lip. It also comes over any wall that divides the hollow, right up to the
-// top of the basin.
+// Air passes the upper lip. It also comes over any partition that divides the hollow, right up to
+// the top of the basin.
 fn vent_height(upper_lip: F64, index: Int, survey: Survey) -> F64 {
   if survey.partitions[index].is_empty() { return upper_lip }
   var height = upper_lip
@@ -89,7 +89,8 @@ pub fn Mouth.pass_water(self, dish: Dish, survey: Survey, edit water: Water) {
 
   evening = @evening_area(dish, survey, water)
 
-  // A wall that's slipping out has only this tick in which to press the water out on its own side.
+  // A partition that's slipping out has only this tick in which to press the water out on its own
+  // side.
   is_last_chance = survey.partitions[@dish].any(it => it.is_slipping)
   wanted = if is_last_chance { evening } else { min(@flow_rate(dish) * tick, 0.5 * evening) }
   water.cross_rim(@dish, @around, @rim, amount_of(wanted), @spout(dish))
@@ -114,7 +115,7 @@ fn Mouth.pushing_level(self, dish: Dish) -> F64 {
 
 // The area that would bring either side to the other's level. Half of it can't make them swap over.
 fn Mouth.evening_area(self, dish: Dish, survey: Survey, water: Water) -> F64 {
-  if @is_uphill_at_the_wall(survey) { return 0.0 }
+  if @is_uphill_at_partition(survey) { return 0.0 }
   (own, inside) = (Pool.dish(@dish), @pushing_level(dish))
   match @rim.flow() {
     :still => 0.0
@@ -136,10 +137,10 @@ fn Mouth.room_inside(self, survey: Survey, water: Water) -> F64 {
   max(room, min(area_of(@rim.shortfall), @room_up_to(@rim.outside, own, survey, water)))
 }
 
-// An opening that starts at a wall is far from the lower lip, so a slosh can reverse the levels
-// there.
-fn Mouth.is_uphill_at_the_wall(self, survey: Survey) -> Bool {
-  if @opening.down_the_wall is none or @rim.is_squeezed() { return false }
+// An opening that starts at a partition is far from the lower lip, so a slosh can reverse the
+// levels there.
+fn Mouth.is_uphill_at_partition(self, survey: Survey) -> Bool {
+  if @opening.down_the_partition is none or @rim.is_squeezed() { return false }
   inside = survey.puddles[@dish].surface.depth_of(@opening.bottom)
   outside = survey.basin(@around).surface.depth_of(@opening.bottom)
   if @rim.flow() == :inward { outside <= max(inside, 0.0) } else { inside <= outside }
@@ -163,7 +164,7 @@ fn Mouth.room_up_to(self, level: F64, pool: Pool, survey: Survey, water: Water) 
 // Spilled water starts just clear of the wall, so that it doesn't fall back in.
 pub fn Mouth.spout(self, dish: Dish) -> Flight {
   over_the_wall = (@lower_lip - @upper_lip).unit() * max(dish.facing().y, 0.0)
-  away = @opening.down_the_wall else (dish.facing() * 0.4 + over_the_wall * 1.1)
+  away = @opening.down_the_partition else (dish.facing() * 0.4 + over_the_wall * 1.1)
   Flight {
     position: @opening.bottom + away,
     velocity: dish.velocity_at(@opening.bottom) + vec(away.x, min(away.y, 0.0)) * 24.0,

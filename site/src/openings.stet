@@ -9,18 +9,19 @@ import ./water { Pool }
 // by less.
 const tallest_bubble = 1.0
 
-// An opening stops this far short of the middle of a wall, so that it's all on one side.
+// An opening stops this far short of a partition, so that it's all on one side.
 const clearance = 0.01
 
 pub data Opening {
   bottom: Vector,
   top: Vector,
-  // If it starts at a wall and not at a lip, the step from there to where a spill is clear of both.
-  down_the_wall: Vector? = none,
+  // If it starts at a partition and not at a lip, the step from there to where a spill is clear of
+  // both.
+  down_the_partition: Vector? = none,
 }
 
-// It's the whole mouth, unless walls divide that. Then it's the stretch that the dish's water is
-// at, and if there are several, the lowest that it can run out of.
+// It's the whole mouth, unless partitions divide that. Then it's the stretch that the dish's water
+// is at, and if there are several, the lowest that it can run out of.
 pub fn Opening.new(dish: Int, lower_lip: Vector, upper_lip: Vector, survey: Survey) -> Opening {
   whole = Opening { bottom: lower_lip, top: upper_lip }
   if survey.partitions[dish].is_empty() { return whole }
@@ -28,20 +29,21 @@ pub fn Opening.new(dish: Int, lower_lip: Vector, upper_lip: Vector, survey: Surv
   stretches.first_where(it => it.can_drain(dish, survey)) else stretches[0]
 }
 
-// The stretches between some walls that are on the dry side of none, from the bottom up.
-fn Opening.wet_stretches(self, walls: [Partition]) -> List<Opening> {
+// The stretches between some partitions that are on the dry side of none, from the bottom up.
+fn Opening.wet_stretches(self, partitions: [Partition]) -> List<Opening> {
   along = (@top - @bottom).unit()
   var stretches = List<Opening>(), rest = self
-  for wall in walls.sorted_by(it => it.foot.dot(along)) {
-    stretches.push(Opening { ..rest, top: wall.foot - along * clearance })
-    above = wall.side_of(wall.foot + along)
-    if wall.wet_side is some(side) {
+  for partition in partitions.sorted_by(it => it.foot.dot(along)) {
+    stretches.push(Opening { ..rest, top: partition.foot - along * clearance })
+    above = partition.side_of(partition.foot + along)
+    if partition.wet_side is some(side) {
       if side != above { return stretches }
       stretches.clear()
     }
 
-    rest.bottom = wall.foot + along * clearance
-    rest.down_the_wall = wall.toward(above) * 0.85 + (wall.foot - wall.top).unit() * 0.4
+    rest.bottom = partition.foot + along * clearance
+    rest.down_the_partition =
+      partition.toward(above) * 0.85 + (partition.foot - partition.top).unit() * 0.4
   }
 
   stretches + [rest]
@@ -65,8 +67,8 @@ pub fn Opening.pool_around(self, dish: Int, survey: Survey) -> Pool {
   var cuts: List<F64> = [0.0, 1.0]
   for host in survey.hosts[dish] {
     cuts.append(cuts_along(survey.puddles[host].outline, @bottom, @top))
-    for wall in survey.partitions[host] {
-      cuts.append(cuts_along(survey.puddles[wall.owner].outline, @bottom, @top))
+    for partition in survey.partitions[host] {
+      cuts.append(cuts_along(survey.puddles[partition.owner].outline, @bottom, @top))
     }
   }
 
@@ -87,23 +89,23 @@ pub fn Opening.pool_around(self, dish: Int, survey: Survey) -> Pool {
   around
 }
 
-// On the inner side of a wall there's only that wall's dish, and those whose water is in it.
+// On the inner side of a partition there's only its owner, and those whose water is in it.
 fn pool_beyond(dish: Int, point: Vector, survey: Survey) -> Pool {
   claim survey.may_open_on(dish, result)
 
-  // As a wall slips out, a mouth that's outside it can be a hair inside its dish's hollow.
+  // As a partition slips out, a mouth that's outside it can be a hair inside its owner's hollow.
   host = survey.hosts[dish].first_where(
     it => survey.is_beside(it, dish, point) and survey.wet_side(dish, it) != :outer
   )
   var pool = if host is some(index) { Pool.dish(index) } else { Pool.sink }
-  for wall in survey.partitions[dish] {
+  for partition in survey.partitions[dish] {
     invariant survey.may_open_on(dish, pool)
 
-    if survey.wet_side(dish, wall.owner) == :outer { continue }
+    if survey.wet_side(dish, partition.owner) == :outer { continue }
     is_in_owner = pool is :dish(other)
-      and survey.hosts[other].has(wall.owner)
-      and survey.wet_side(other, wall.owner) != :outer
-    if wall.side_of(point) == :inner and not is_in_owner { pool = :dish(wall.owner) }
+      and survey.hosts[other].has(partition.owner)
+      and survey.wet_side(other, partition.owner) != :outer
+    if partition.side_of(point) == :inner and not is_in_owner { pool = :dish(partition.owner) }
   }
 
   pool

@@ -6,7 +6,7 @@ import cursor { Cursor }
 import leb128
 import ./contacts { SavedContact }
 import ./dish { SavedDish }
-import ./partitions { SavedWall, Side }
+import ./partitions { SavedPartition, Side }
 import ./plumbing { Opening }
 import ./shapes { Kind }
 import ./snapshot { Snapshot }
@@ -72,7 +72,7 @@ data Reader { cursor: Cursor, detail: Detail = :exact }
 fn Writer.snapshot(edit self, saved: Snapshot) {
   @list(saved.dishes, (edit out, dish) => out.dish(dish))
   @list(saved.hosts, (edit out, hosts) => out.wholes(hosts))
-  @list(saved.walls, (edit out, wall) => out.wall(wall))
+  @list(saved.partitions, (edit out, partition) => out.partition(partition))
   @list(saved.contacts, (edit out, contact) => out.contact(contact))
   @list(saved.falling, (edit out, drop) => out.drop(drop))
   @wholes(saved.in_dishes)
@@ -88,7 +88,7 @@ fn Reader.snapshot(edit self) -> Snapshot {
   Snapshot {
     dishes: @list((edit input) => input.dish()),
     hosts: @list((edit input) => input.list((edit inner) => Int(inner.whole()))),
-    walls: @list((edit input) => input.wall()),
+    partitions: @list((edit input) => input.partition()),
     contacts: @list((edit input) => input.contact()),
     falling: @list((edit input) => input.drop()),
     in_dishes: @list((edit input) => input.whole()),
@@ -127,17 +127,17 @@ fn Reader.dish(edit self) -> SavedDish {
   }
 }
 
-fn Writer.wall(edit self, wall: SavedWall) {
-  for index in [wall.dish, wall.owner] { @whole(index) }
-  @flag(wall.is_left)
-  if @present(wall.wet_side) is some(side) { @whole(Int(side)) }
-  if @present(wall.slipped_at) is some(point) {
+fn Writer.partition(edit self, partition: SavedPartition) {
+  for index in [partition.dish, partition.owner] { @whole(index) }
+  @flag(partition.is_left)
+  if @present(partition.wet_side) is some(side) { @whole(Int(side)) }
+  if @present(partition.slipped_at) is some(point) {
     for number in [point.x, point.y] { @exact(number) }
   }
 }
 
-fn Reader.wall(edit self) -> SavedWall {
-  SavedWall {
+fn Reader.partition(edit self) -> SavedPartition {
+  SavedPartition {
     dish: @whole(),
     owner: @whole(),
     is_left: @flag(),

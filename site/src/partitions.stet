@@ -1,5 +1,6 @@
-// A dish that hangs on another's rim has that one's wall standing up in its hollow. It has only one
-// puddle, so it keeps that on one side of the wall, and its mouth is open only there.
+// A dish that hangs on another's rim has the end of that one's wall standing up in its hollow,
+// which is called a partition. The dish has only one puddle, so it keeps that on one side of the
+// partition, and its mouth is open only there.
 import ./dish { Dish }
 import ./numbering { new_number }
 import ./polygon {
@@ -11,7 +12,7 @@ import ./survey { Survey }
 import ./vector { Vector }
 import ./water { Water }
 
-// The inner side of a wall is the one that faces its own dish's hollow.
+// The inner side of a partition is the one that faces its owner's hollow.
 pub type Side = inner | outer
 
 // The inner face of a wall, which rises through a dish's mouth at `foot` and ends at `top`.
@@ -26,7 +27,7 @@ pub data Partition {
   is_slipping: Bool = false,
 }
 
-// For each dish, the walls that divide it. `earlier` is the last survey of the same dishes.
+// For each dish, the partitions that divide it. `earlier` is the last survey of the same dishes.
 pub fn find_partitions(
   dishes: [Dish],
   water: Water,
@@ -34,44 +35,45 @@ pub fn find_partitions(
   earlier: Survey,
 ) -> List<List<Partition>> {
   List.filled_by(dishes.size, index => {
-    // Water stays on its side of a wall for as long as there's any of it.
+    // Water stays on its side of a partition for as long as there's any of it.
     kept = earlier.partitions[index].filter(_ => water.in_dishes[index] > 0)
-    walls = walls_in(index, dishes, hosts, kept)
-    if walls.is_empty() {
-      return if kept is [wall] and wall.slipping_from(dishes[index]) is some(last) {
+    partitions = partitions_in(index, dishes, hosts, kept)
+    if partitions.is_empty() {
+      return if kept is [partition] and partition.slipping_from(dishes[index]) is some(last) {
         [last]
       } else {
         []
       }
     }
 
-    standing = walls.filter(
-      wall => not wall.is_drowned(index, earlier) and not wall.is_in_pocket(index, dishes, earlier)
+    standing = partitions.filter(
+      partition => not partition.is_overtopped(index, earlier)
+        and not partition.is_in_pocket(index, dishes, earlier)
     )
     choose_sides(standing, index, dishes[index], area_of(water.in_dishes[index]), earlier)
   })
 }
 
 // A guest that only stands in a dish doesn't divide it, since the water passes in front.
-fn walls_in(
+fn partitions_in(
   index: Int,
   dishes: [Dish],
   hosts: [List<Int>],
   earlier: [Partition],
 ) -> List<Partition> {
   dish = dishes[index]
-  var walls = List<Partition>()
+  var partitions = List<Partition>()
   for owner, other in dishes {
     is_hooked = hosts[index].has(owner) or (hosts[owner].has(index) and dish.has_lip_in(other))
     for is_left in [true, false] {
       wet_side = earlier.first_where(it => it.owner == owner and it.is_left == is_left)?.wet_side
       if not is_hooked and wet_side is none { continue }
       (foot, top) = rising_wall(dish, other, is_left) else continue
-      walls.push(Partition { owner, is_left, foot, top, wet_side })
+      partitions.push(Partition { owner, is_left, foot, top, wet_side })
     }
   }
 
-  walls
+  partitions
 }
 
 // Follows one end of another dish's wall back from a dish's hollow to its mouth.
@@ -90,8 +92,8 @@ fn rising_wall(dish: Dish, other: Dish, is_left: Bool) -> (Vector, Vector)? {
   none
 }
 
-// A wall can leave the mouth while it still holds water up. It then stays for one more tick, flat
-// against the mouth, which presses that water out on its own side.
+// A partition can leave the mouth while it still holds water up. It then stays for one more tick,
+// flat against the mouth, which presses that water out on its own side.
 fn Partition.slipping_from(self, dish: Dish) -> Partition? {
   @slipping_at(within_mouth(dish, @top), dish)
 }
@@ -111,14 +113,14 @@ fn within_mouth(dish: Dish, point: Vector) -> Vector {
   nearest_on_edge(left + inset, right - inset, point)
 }
 
-// A wall holds nothing back once the water outside is over it. One that has a wet side has to go a
-// little deeper, or it would come and go at the surface.
-fn Partition.is_drowned(self, index: Int, survey: Survey) -> Bool {
+// A partition holds nothing back once the water outside is over it. One that has a wet side has to
+// go a little deeper, or it would come and go at the surface.
+fn Partition.is_overtopped(self, index: Int, survey: Survey) -> Bool {
   depth = @surface_outside(@top, index, survey).depth_of(@top)
   depth > if @wet_side is none { 0.0 } else { wall_radius }
 }
 
-// A wall that surfaces in a pocket of trapped air holds nothing back either, while the water
+// A partition that surfaces in a pocket of trapped air holds nothing back either, while the water
 // outside is at a lip of its dish. Were it to divide the pocket, the jolt would duck it again, and
 // the two dishes would rock for ever. But it does let down any water that the pocket holds up.
 fn Partition.is_in_pocket(self, index: Int, dishes: [Dish], survey: Survey) -> Bool {
@@ -129,35 +131,35 @@ fn Partition.is_in_pocket(self, index: Int, dishes: [Dish], survey: Survey) -> B
     and reach.depth_of(@top) > survey.puddles[index].surface.depth_of(@top)
 }
 
-// The surface of the pool that's round both dishes, at a point on the wall.
+// The surface of the pool that's round both dishes, at a point on the partition.
 fn Partition.surface_outside(self, point: Vector, index: Int, survey: Survey) -> Surface {
   beside = point + @toward(:outer) * wall_radius
   host = survey.hosts[index].first_where(it => it != @owner and survey.can_reach(it, beside))
   survey.puddles[host else return survey.sink.surface].surface
 }
 
-// Gives a wet side to each wall that has none, if it can.
+// Gives a wet side to each partition that has none, if it can.
 fn choose_sides(
-  walls: [Partition],
+  partitions: [Partition],
   index: Int,
   dish: Dish,
   water: F64,
   earlier: Survey,
 ) -> List<Partition> {
   var chosen = List<Partition>()
-  for wall in walls.sorted_by(it => it.wet_side is none) {
-    // A wall that stands in the dry side of another has no water to divide.
-    if not is_on_wet_side(chosen, wall.foot) { continue }
-    wet_side = wall.wet_side
-      else wall.side_for(water, wet_hollow(copy dish.outline.cavity, chosen), index, earlier)
-    chosen.push(Partition { ..wall, wet_side })
+  for partition in partitions.sorted_by(it => it.wet_side is none) {
+    // A partition that stands in the dry side of another has no water to divide.
+    if not is_on_wet_side(chosen, partition.foot) { continue }
+    wet_side = partition.wet_side
+      else partition.side_for(water, wet_hollow(copy dish.outline.cavity, chosen), index, earlier)
+    chosen.push(Partition { ..partition, wet_side })
   }
 
   chosen
 }
 
 // The side that a dish's water lay on, or else the one that's dipped. There's none until the water
-// fits there, under the top of the wall. A dry dish that isn't dipped uses its lower side.
+// fits there, under the top of the partition. A dry dish that isn't dipped uses its lower side.
 fn Partition.side_for(self, water: F64, hollow: [Vector], index: Int, earlier: Survey) -> Side? {
   if water == 0.0 {
     return @dipped_side(hollow, index, earlier) else @side_of(try hollow.min_by(corner => corner.y))
@@ -188,7 +190,7 @@ fn Partition.dipped_side(self, hollow: [Vector], index: Int, survey: Survey) -> 
   if is_inner_wet and inner.depth_of(@top) > outer.depth_of(@top) { :inner } else { :outer }
 }
 
-// The direction that leads straight from the wall into one side.
+// The direction that leads straight from the partition into one side.
 pub fn Partition.toward(self, side: Side) -> Vector {
   left = (@top - @foot).unit().left()
   if @is_left == (side == :outer) { left } else { -left }
@@ -198,7 +200,7 @@ pub fn Partition.side_of(self, point: Vector) -> Side {
   if (point - @foot).dot(@toward(:inner)) > 0.0 { :inner } else { :outer }
 }
 
-// The wall counts as straight, and as going on to the far end of the hollow.
+// A partition counts as straight, and as going on to the far end of the hollow.
 fn Partition.part_on(self, side: Side, polygon: [Vector]) -> Polygon {
   left_of(polygon, @foot, @foot - @toward(side).left())
 }
@@ -231,35 +233,41 @@ pub fn partitions_without(
   })
 }
 
-// A wall's ends can be found again, unless it has just slipped out of the mouth of `dish`.
-pub data SavedWall { dish: Int, owner: Int, is_left: Bool, wet_side: Side?, slipped_at: Vector? }
+// A partition's ends can be found again, unless it has just slipped out of the mouth of `dish`.
+pub data SavedPartition {
+  dish: Int,
+  owner: Int,
+  is_left: Bool,
+  wet_side: Side?,
+  slipped_at: Vector?,
+}
 
-pub fn saved_walls(partitions: [List<Partition>]) -> List<SavedWall> {
-  var saved = List<SavedWall>()
-  for dish, walls in partitions {
-    for Partition { owner, is_left, foot, wet_side, is_slipping, .. } in walls {
+pub fn saved_partitions(partitions: [List<Partition>]) -> List<SavedPartition> {
+  var saved = List<SavedPartition>()
+  for dish, group in partitions {
+    for Partition { owner, is_left, foot, wet_side, is_slipping, .. } in group {
       slipped_at: Vector? = if is_slipping { foot } else { none }
-      saved.push(SavedWall { dish, owner, is_left, wet_side, slipped_at })
+      saved.push(SavedPartition { dish, owner, is_left, wet_side, slipped_at })
     }
   }
 
   saved
 }
 
-// There are none if a wall that was saved isn't there, was saved twice, or is on another's dry
+// There are none if a partition that was saved isn't there, was saved twice, or is on another's dry
 // side.
-pub fn restored_partitions(saved: [SavedWall], dishes: [Dish]) -> List<List<Partition>>? {
+pub fn restored_partitions(saved: [SavedPartition], dishes: [Dish]) -> List<List<Partition>>? {
   var partitions = List.filled(dishes.size, List<Partition>())
-  for wall in saved {
-    partition = try wall.restored(try dishes.get(wall.dish), try dishes.get(wall.owner))
-    edit others = partitions[wall.dish]
+  for entry in saved {
+    partition = try entry.restored(try dishes.get(entry.dish), try dishes.get(entry.owner))
+    edit others = partitions[entry.dish]
     clashes = others.any(it => {
       it.is_slipping
         or partition.is_slipping
-        or (it.owner, it.is_left) == (wall.owner, wall.is_left)
+        or (it.owner, it.is_left) == (entry.owner, entry.is_left)
     })
 
-    if clashes or wall.owner == wall.dish or not is_on_wet_side(others, partition.foot) {
+    if clashes or entry.owner == entry.dish or not is_on_wet_side(others, partition.foot) {
       return none
     }
 
@@ -269,15 +277,15 @@ pub fn restored_partitions(saved: [SavedWall], dishes: [Dish]) -> List<List<Part
   partitions
 }
 
-fn SavedWall.restored(self, dish: Dish, other: Dish) -> Partition? {
+fn SavedPartition.restored(self, dish: Dish, other: Dish) -> Partition? {
   (foot, top) = if @slipped_at is some(at) {
     (at, at)
   } else {
     try rising_wall(dish, other, @is_left)
   }
 
-  wall = Partition { owner: @owner, is_left: @is_left, foot, top, wet_side: @wet_side }
-  if @slipped_at is none { return wall }
+  partition = Partition { owner: @owner, is_left: @is_left, foot, top, wet_side: @wet_side }
+  if @slipped_at is none { return partition }
   is_in_mouth = (within_mouth(dish, foot) - foot).length() < 1e-6 and dish.is_near(other, 5.0)
-  if is_in_mouth { wall.slipping_at(foot, dish) } else { none }
+  if is_in_mouth { partition.slipping_at(foot, dish) } else { none }
 }

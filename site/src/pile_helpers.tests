@@ -59,7 +59,7 @@ pub fn wall_points(dish: Dish) -> List<Vector> {
   })
 }
 
-// Whether a point in a pool's hollow is one that a wall keeps its water from.
+// Whether a point in a pool's hollow is one that a partition keeps its water from.
 pub fn is_on_dry_side(sink: Sink, pool: Pool, point: Vector) -> Bool {
   :dish(index) = pool else return false
   not sink.survey.partitions[index].is_empty()

@@ -110,7 +110,7 @@ fn share_air(edit dishes: [Dish], pockets: [Int?], earlier: Survey, later: Surve
     host = new_number(pocket else continue, gone) else continue
     guest = new_number(earlier_guest, gone) else continue
 
-    // A wall that comes or goes moves no air. It only changes how much of the room is counted.
+    // A partition that comes or goes moves no air. It only changes how much of the room is counted.
     if wet_sides(guest, later) != wet_sides(earlier_guest, earlier) { continue }
     together = earlier.room_left(earlier_guest) + air_in_pocket(dishes[host])
     space = later.room_left(guest)
@@ -122,7 +122,7 @@ fn share_air(edit dishes: [Dish], pockets: [Int?], earlier: Survey, later: Surve
 }
 
 fn wet_sides(dish: Int, survey: Survey) -> List<Side?> {
-  survey.partitions[dish].map(wall => wall.wet_side)
+  survey.partitions[dish].map(partition => partition.wet_side)
 }
 
 fn air_in_pocket(host: Dish) -> F64 { host.air else panic("a pocket's air is counted") }

@@ -6,7 +6,7 @@ import ./water { Microliters }
 // The heights of a dish's two lips, and of the water on each side of them.
 pub data Rim {
   lower_lip: F64,
-  // It's higher than the lip itself if air can also come over another dish's wall.
+  // It's higher than the lip itself if air can also come over a partition.
   upper_lip: F64,
   inside: F64,
   outside: F64,
@@ -16,7 +16,7 @@ pub data Rim {
   shortfall: Microliters = 0,
   // Whether another dish lies across the lower lip, so that a spill has no room to fall.
   is_blocked: Bool = false,
-  // Whether whatever came in would spread to both sides of another dish's wall.
+  // Whether whatever came in would spread to both sides of a partition.
   is_astride: Bool = false,
 }
 

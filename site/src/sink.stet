@@ -126,7 +126,7 @@ pub fn Sink.top_up(edit self, index: Int) {
   @water.run_tap(top_up_amount, Flight { position: Vector {} })
   @water.land(@water.falling.size - 1, pool)
 
-  // No time has passed, so a wall that's slipping out still has its tick to come.
+  // No time has passed, so a partition that's slipping out still has its tick to come.
   keep_air_through(edit @dishes, edit @survey, (edit dishes, earlier) => {
     Survey(dishes, @water, earlier.hosts, earlier.partitions)
   })

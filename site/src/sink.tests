@@ -70,7 +70,7 @@ fn check_crossing(sink: Sink, index: Int, before: Water, after: Water) {
   gained = after.held_by(own) - before.held_by(own)
   if gained == 0 { return }
 
-  hung_on = sink.survey.partitions[index].map(wall => wall.owner)
+  hung_on = sink.survey.partitions[index].map(it => it.owner)
   outer_pools = (sink.survey.hosts[index] + hung_on).map(it => Pool.dish(it)) + [Pool.sink]
   other = outer_pools.first_where(pool => after.held_by(pool) == before.held_by(pool) - gained)
   if gained > 0 {

@@ -3,7 +3,7 @@
 import ./contacts { Contacts, SavedContact }
 import ./dish { Dish, SavedDish }
 import ./inspection
-import ./partitions { SavedWall, restored_partitions, saved_walls }
+import ./partitions { SavedPartition, restored_partitions, saved_partitions }
 import ./plumbing { Opening, Plumbing }
 import ./polygon
 import ./sink { Sink }
@@ -13,7 +13,7 @@ import ./water { Drop, Microliters, Water }
 pub data Snapshot {
   dishes: List<SavedDish>,
   hosts: List<List<Int>>,
-  walls: List<SavedWall>,
+  partitions: List<SavedPartition>,
   contacts: List<SavedContact>,
   seconds_alone: F64,
   from_tap: Microliters,
@@ -36,7 +36,7 @@ pub fn Snapshot.new(sink: Sink) -> Snapshot {
   Snapshot {
     dishes: sink.dishes.map(dish => dish.saved()),
     hosts: sink.survey.hosts,
-    walls: saved_walls(sink.survey.partitions),
+    partitions: saved_partitions(sink.survey.partitions),
     contacts: sink.contacts.saved(),
     seconds_alone: sink.seconds_alone,
     from_tap: water.from_tap,
@@ -72,7 +72,7 @@ pub fn Snapshot.sink(self) -> Sink? {
   var dishes = @dishes.map(dish => dish.restored())
   water = try Water.restored(@from_tap, @in_sink, @in_dishes, @falling, @drained)
   hosts = try restored_hosts(@hosts, dishes)
-  partitions = try restored_partitions(@walls, dishes)
+  partitions = try restored_partitions(@partitions, dishes)
   contacts = try Contacts.restored(@contacts, dishes)
   if @may_have_false_air {
     forget_false_air(edit dishes, Survey(dishes, water, hosts, partitions))

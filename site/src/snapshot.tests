@@ -39,7 +39,8 @@ test "a pile comes back as it was, and goes on as it would have" {
   check_comes_back(sink)
 }
 
-// Returns how many ticks had a wall slipping out of a mouth, which is the rarest thing to be saved.
+// Returns how many ticks had a partition slipping out of a mouth, which is the rarest thing to be
+// saved.
 fn check_rough_play(seed: Int) -> Int {
   var rng = random.new(seed), instant = Instant(Scene.all[seed % 4].sink()), slips = 0
   for _ in 0..150 {
@@ -48,7 +49,7 @@ fn check_rough_play(seed: Int) -> Int {
     check_comes_back(instant.sink)
     for _ in 0..rng.below(60) {
       instant.step()
-      is_slip = instant.sink.survey.partitions.any(walls => walls.any(it => it.is_slipping))
+      is_slip = instant.sink.survey.partitions.any(group => group.any(it => it.is_slipping))
       if is_slip { slips += 1 }
       if is_slip or rng.chance(0.02) { check_comes_back(instant.sink) }
     }

@@ -26,7 +26,7 @@ pub data Survey {
   puddles: List<Basin>,
   // For each dish, the dishes that it's in, with the innermost first.
   hosts: List<List<Int>>,
-  // For each dish, the walls that divide its hollow.
+  // For each dish, the partitions that divide its hollow.
   partitions: List<List<Partition>>,
 }
 
@@ -209,7 +209,7 @@ pub fn Survey.is_beside(self, host: Int, guest: Int, point: Vector) -> Bool {
   @can_reach(host, point) and @wet_side(host, guest) is none
 }
 
-// The side of another's wall that a dish's water is kept to, if any.
+// The side of a partition that a dish's water is kept to, if any.
 pub fn Survey.wet_side(self, dish: Int, owner: Int) -> Side? {
   @partitions[dish].first_where(it => it.owner == owner)?.wet_side
 }

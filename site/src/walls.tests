@@ -32,7 +32,8 @@ fn is_any_water_over(sink: Sink, height: F64) -> Bool {
   for index, puddle in sink.survey.puddles {
     if sink.water.in_dishes[index] == 0 { continue }
 
-    // A wall that's slipping out heaps the water up only to press it back, so that doesn't count.
+    // A partition that's slipping out heaps the water up only to press it back, so that doesn't
+    // count.
     if sink.survey.partitions[index].any(it => it.is_slipping) { continue }
     if clip_under(puddle.outline, puddle.surface).any(it => it.y >= height) { return true }
   }
