@@ -3,7 +3,8 @@ import random
 import ./helpers { has_tangle, run, sink_with, ticks_in }
 import ./instant { Instant }
 import ./pile_helpers { pile }
-import ./partitions { SavedPartition, Side }
+import ./partitions { Side }
+import ./saved_partitions { SavedPartition }
 import ./scenes { Scene }
 import ./standing { Standing }
 import ./vector { vec }

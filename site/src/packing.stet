@@ -6,8 +6,9 @@ import cursor { Cursor }
 import leb128
 import ./contacts { SavedContact }
 import ./dish { SavedDish }
-import ./partitions { SavedPartition, Side }
+import ./partitions { Side }
 import ./plumbing { Opening }
+import ./saved_partitions { SavedPartition }
 import ./shapes { Kind }
 import ./snapshot { Snapshot }
 import ./vector { Vector, vec }

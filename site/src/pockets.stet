@@ -111,7 +111,7 @@ fn share_air(edit dishes: [Dish], pockets: [Int?], earlier: Survey, later: Surve
     guest = new_number(earlier_guest, gone) else continue
 
     // A partition that comes or goes moves no air. It only changes how much of the room is counted.
-    if wet_sides(guest, later) != wet_sides(earlier_guest, earlier) { continue }
+    if wet_sides_of(guest, later) != wet_sides_of(earlier_guest, earlier) { continue }
     together = earlier.room_left(earlier_guest) + air_in_pocket(dishes[host])
     space = later.room_left(guest)
     dishes[host].air = max(together - space, 0.0)
@@ -121,7 +121,7 @@ fn share_air(edit dishes: [Dish], pockets: [Int?], earlier: Survey, later: Surve
   }
 }
 
-fn wet_sides(dish: Int, survey: Survey) -> List<Side?> {
+fn wet_sides_of(dish: Int, survey: Survey) -> List<Side?> {
   survey.partitions[dish].map(partition => partition.wet_side)
 }
 

@@ -2,11 +2,12 @@
 import ./contacts { Contacts }
 import ./crossing { flows_fairly, is_true_rim, may_give, may_take }
 import ./dish { Dish }
+import ./dividing { find_partitions }
 import ./floating
 import ./hand { Grip, Hand }
 import ./mouth { Mouth }
 import ./news { Burp, News }
-import ./partitions { Partition, find_partitions, partitions_without }
+import ./partitions { Partition, partitions_without }
 import ./plumbing { Plumbing, is_ticks_worth }
 import ./pockets { Passage, count_air, keep_air_through, least_air }
 import ./room { amount_of, tick }

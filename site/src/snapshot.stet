@@ -3,9 +3,9 @@
 import ./contacts { Contacts, SavedContact }
 import ./dish { Dish, SavedDish }
 import ./inspection
-import ./partitions { SavedPartition, restored_partitions, saved_partitions }
 import ./plumbing { Opening, Plumbing }
 import ./polygon
+import ./saved_partitions { SavedPartition, restored_partitions, save_partitions }
 import ./sink { Sink }
 import ./survey { Survey, restored_hosts }
 import ./water { Drop, Microliters, Water }
@@ -36,7 +36,7 @@ pub fn Snapshot.new(sink: Sink) -> Snapshot {
   Snapshot {
     dishes: sink.dishes.map(dish => dish.saved()),
     hosts: sink.survey.hosts,
-    partitions: saved_partitions(sink.survey.partitions),
+    partitions: save_partitions(sink.survey.partitions),
     contacts: sink.contacts.saved(),
     seconds_alone: sink.seconds_alone,
     from_tap: water.from_tap,
