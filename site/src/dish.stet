@@ -1,5 +1,5 @@
 // A dish as a rigid body.
-import ./polygon { contains, meets }
+import ./polygon { contains, cuts_along, meets }
 import ./room { gravity, tick }
 import ./shapes { Kind, Outline }
 import ./vector { Vector, vec }
@@ -10,6 +10,9 @@ const top_speed = 130.0
 const top_spin = 8.0
 
 pub const steepest_slosh = 0.45
+
+// A point that's less than this far behind a mouth is on it, but for rounding.
+const mouth_error = 1e-6
 
 pub type Dish {
   pub readonly kind: Kind,
@@ -91,6 +94,14 @@ pub fn Dish.mouth_width(self) -> F64 {
 
 // How far a point is in front of its mouth. It's negative for a point that's behind.
 pub fn Dish.beyond_mouth(self, point: Vector) -> F64 { (point - @lips().0).dot(@facing()) }
+
+// Where a straight path first crosses the middle of its wall, if it does. The wall's outline is
+// closed across the mouth, but a cut there is no crossing.
+pub fn Dish.wall_crossing(self, from: Vector, to: Vector) -> Vector? {
+  var cuts = cuts_along(@outline.wall, from, to)
+  cuts.retain(cut => @beyond_mouth(from + (to - from) * cut) < -mouth_error)
+  from + (to - from) * try cuts.min()
+}
 
 pub fn Dish.has_lip_in(self, other: Dish) -> Bool {
   wall = @outline.wall[..]

@@ -2,7 +2,7 @@
 import ./dish { Dish }
 import ./news { Splash }
 import ./partitions { is_on_wet_side }
-import ./polygon { contains, cuts_along, entry_edge }
+import ./polygon { contains, entry_edge }
 import ./room { area_of, gravity, tick }
 import ./survey { Survey }
 import ./vector { Vector, vec }
@@ -102,9 +102,7 @@ fn wedged_in(point: Vector, dish: Int, survey: Survey) -> Pool {
 // Where a drop's path first crosses the middle of a dish's wall, or else its end.
 fn cut_short(end: Vector, start: Vector, lag: F64, dish: Dish) -> Vector {
   if is_far(end, dish) { return end }
-  from = origin(start, lag, dish)
-  points = cuts_along(dish.outline.wall, from, end).sorted().map(cut => from + (end - from) * cut)
-  points.first_where(point => dish.beyond_mouth(point) < -1e-6) else end
+  dish.wall_crossing(origin(start, lag, dish), end) else end
 }
 
 fn is_far(point: Vector, dish: Dish) -> Bool {

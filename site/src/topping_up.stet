@@ -1,7 +1,6 @@
 // Whether a dish can be topped up. The water is poured in at its mouth, and can't pass a wall.
 import math { pi }
-import ./dish { Dish }
-import ./polygon { contains, cuts_along }
+import ./polygon { contains }
 import ./sink { Sink }
 import ./vector { Vector, vec }
 
@@ -39,11 +38,6 @@ fn can_pour_at(spot: Vector, sink: Sink, index: Int) -> Bool {
     if sink.survey.hosts[other].has(index) and contains(dish.outline.wall, spot) { return false }
   }
 
-  slants.any(slant => not sink.dishes.any(dish => crosses_wall(spot, slant, dish)))
-}
-
-// It's the middle of the wall that counts, so there's a chink even between two that touch.
-fn crosses_wall(start: Vector, path: Vector, dish: Dish) -> Bool {
-  cuts = cuts_along(dish.outline.wall, start, start + path)
-  cuts.any(cut => dish.beyond_mouth(start + path * cut) < -1e-6)
+  // It's the middle of a wall that counts, so there's a chink even between two that touch.
+  slants.any(slant => sink.dishes.all(dish => dish.wall_crossing(spot, spot + slant) is none))
 }

@@ -1,3 +1,4 @@
+import ./dish { Dish }
 import ./hand { Grip }
 import ./helpers { has_tangle, hollow_of, run, sink_with }
 import ./pile_helpers { laid_out, pile }
