@@ -6,7 +6,7 @@ import ./froth { Froth }
 import ./hand { Grip }
 import ./inspection { holds_together }
 import ./news { News }
-import ./plumbing { Opening }
+import ./plumbing { TapSetting }
 import ./scenes { Scene }
 import ./sink { Sink }
 import ./snapshot { Snapshot }
@@ -14,7 +14,7 @@ import ./vector { Vector }
 
 pub type Move =
   | start(Scene)
-  | set_tap(Opening)
+  | set_tap(TapSetting)
   | swing_faucet(F64)
   | toggle_plug
   | top_up(Int)
@@ -82,7 +82,7 @@ pub fn Instant.make(edit self, move: Move) {
 
   match move {
     :start(scene) => self = Instant(scene.sink())
-    :set_tap(opening) => @sink.plumbing.tap = opening
+    :set_tap(setting) => @sink.plumbing.tap = setting
     :swing_faucet(x) => @sink.plumbing.swing_to(x)
     :toggle_plug => @sink.plumbing.is_plugged = not @sink.plumbing.is_plugged
     :top_up(index) => @sink.top_up(index)

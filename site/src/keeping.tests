@@ -1,7 +1,7 @@
 import test_tabs { BrowserTab, css, open_blank_tab, role, wait }
 import ./page_helpers {
   canvas, chosen, dish_count, has_three_glasses, is_paused, is_water_at, leave_three_glasses,
-  liters, open_page, panels, pixels, point_to, press_at, refusal,
+  liters, not_opened, open_page, panels, pixels, point_to, press_at,
 }
 
 with test_tabs
@@ -9,7 +9,7 @@ with test_tabs
 test "a reload gives the sink as it was left, paused, with nothing to wind back to" {
   set_time_limit(300s)
   tab = open_page()
-  expect not is_paused(tab) and dish_count(tab) == 4 and not tab.is_visible(refusal)
+  expect not is_paused(tab) and dish_count(tab) == 4 and not tab.is_visible(not_opened)
   leave_three_glasses(tab)
   tab.reload()
   wait(1s)
@@ -220,7 +220,7 @@ test "a kept sink that can't be read is refused once, and the page opens as for 
   kept = first.stored(:local, "sink") else panic("it has been kept")
   first.store(:local, "sink", each(kept[..kept.size / 2], "", "\{}"))
   first.reload()
-  expect first.is_visible(refusal) and not is_paused(first) and chosen(first)[0] == "Pot"
+  expect first.is_visible(not_opened) and not is_paused(first) and chosen(first)[0] == "Pot"
   first.reload()
-  expect not first.is_visible(refusal) and is_paused(first)
+  expect not first.is_visible(not_opened) and is_paused(first)
 }

@@ -102,8 +102,8 @@ fn Mouth.flow_rate(self, dish: Dish) -> F64 {
   (high, low) = (max(inside, @rim.outside), min(inside, @rim.outside))
   head = max(high - max(low, @rim.lower_lip), 0.0)
   depth = (high - @rim.lower_lip).clamp(0.0, dish.mouth_width())
-  opening = 0.3 + depth + 0.3 * dish.mouth_width() * max(-dish.facing().y, 0.0)
-  0.5 * opening * (2.0 * gravity * head).sqrt()
+  gap = 0.3 + depth + 0.3 * dish.mouth_width() * max(-dish.facing().y, 0.0)
+  0.5 * gap * (2.0 * gravity * head).sqrt()
 }
 
 // The level that drives water out of a dish. It's the dish's own, unless its excess is heaped on

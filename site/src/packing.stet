@@ -7,7 +7,7 @@ import leb128
 import ./contacts { SavedContact }
 import ./dish { SavedDish }
 import ./partitions { Side }
-import ./plumbing { Opening }
+import ./plumbing { TapSetting }
 import ./saved_partitions { SavedPartition }
 import ./shapes { Kind }
 import ./snapshot { Snapshot }
@@ -96,7 +96,7 @@ fn Reader.snapshot(edit self) -> Snapshot {
     from_tap: @whole(),
     in_sink: @whole(),
     drained: @whole(),
-    tap: Opening.of(@whole()) else fail Unreadable {},
+    tap: TapSetting.of(@whole()) else fail Unreadable {},
     last_touched: @whole(),
     spout_x: @exact(),
     aim: @exact(),

@@ -158,4 +158,5 @@ pub fn has_three_glasses(tab: BrowserTab) -> Bool {
     and liters(tab) == Liters { sink: 15.0, dishes: 0.0, falling: 0.0, drain: 0.0, tap: 15.0 }
 }
 
-pub const refusal = "That sink couldn't be opened"
+// What the page says of a link or a kept sink that it refuses.
+pub const not_opened = "That sink couldn't be opened"

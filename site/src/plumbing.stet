@@ -4,7 +4,7 @@ import ./vector { Vector, vec }
 import ./water { Flight, Water }
 
 // How far the tap is open, in percent.
-pub type Opening = Int where 0 <= it <= 100
+pub type TapSetting = Int where 0 <= it <= 100
 
 // What a wide open tap gives in a tick is a third of this, which makes 0.8 liters a second.
 const microliters_in_three_ticks = 20_000
@@ -15,7 +15,7 @@ pub const lever_pivot = vec(3.6, room.counter + 2.7)
 const lever_travel = 1.3
 
 pub type Plumbing {
-  pub tap: Opening = 0,
+  pub tap: TapSetting = 0,
   pub is_plugged: Bool = true,
   // Where the spout is, and where it's swinging to.
   pub readonly spout_x: F64,
@@ -32,8 +32,8 @@ pub fn Plumbing.lever_tip(self) -> Vector {
   lever_pivot + vec(angle.cos(), angle.sin()) * 6.0
 }
 
-// The opening, in steps of 5, at which the lever points most nearly at `point`.
-pub fn opening_toward(point: Vector) -> Opening {
+// The setting, in steps of 5, at which the lever points most nearly at `point`.
+pub fn setting_toward(point: Vector) -> TapSetting {
   angle = (point.y - lever_pivot.y).atan2(point.x - lever_pivot.x)
   5 * (20.0 * angle / lever_travel).round().to_int_clamped(0, 20)
 }

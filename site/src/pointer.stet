@@ -2,7 +2,7 @@
 import ./hand { Grip }
 import ./paint/picture
 import ./play
-import ./plumbing { opening_toward }
+import ./plumbing { setting_toward }
 import ./targets { Target, target_at }
 import ./vector { Vector }
 
@@ -99,7 +99,7 @@ pub fn follow(pointer: Int, point: Vector) {
   match held.target {
     :dish(_) => play.move_hand(point + held.offset)
     :faucet => play.swing_faucet(point.x + held.offset.x)
-    :lever => play.set_tap(opening_toward(point))
+    :lever => play.set_tap(setting_toward(point))
     :plug => return
   }
 }

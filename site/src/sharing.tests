@@ -3,7 +3,7 @@ import ./helpers { run }
 import ./packing { pack, unpack }
 import ./page_helpers {
   chosen, dish_count, drag_from_rack, empty_sink, has_three_glasses, is_paused, leave_three_glasses,
-  liters, open_page, panels, refusal, swamp_bowl, wait_long,
+  liters, not_opened, open_page, panels, swamp_bowl, wait_long,
 }
 import ./pile_helpers { crowd }
 import ./scenes { Scene }
@@ -105,7 +105,7 @@ test "a bowl that's been held just under water, with the tap in its glass, is li
   expect figures.tap.is_near(45.6, 0.1) and dishes.map(it => it[0]) == ["Mixing bowl", "Glass"]
 
   tab = open_page(copy_path(sender), browser: "other")
-  expect not tab.is_visible(refusal) and is_paused(tab)
+  expect not tab.is_visible(not_opened) and is_paused(tab)
   expect liters(tab) == figures and panels(tab) == dishes
   sender.reload()
   expect is_paused(sender) and liters(sender) == figures and panels(sender) == dishes
@@ -164,7 +164,7 @@ test "a link that's cut short or doesn't add up is refused, and the kept sink op
     tab.visit(bad_path())
   }
 
-  expect tab.is_visible(refusal) and is_paused(tab) and has_three_glasses(tab)
+  expect tab.is_visible(not_opened) and is_paused(tab) and has_three_glasses(tab)
   expect tab.address() == "/" and not tab.is_visible(no_feats)
 }
 
@@ -173,7 +173,7 @@ test "the first scene plays if a link is refused, and the kept sink is missing o
   tab = test_tabs.open_blank_tab()
   tab.store(:local, "sink", each(none, some("junk")))
   tab.visit(bad_path())
-  expect tab.is_visible(refusal) and tab.count(css(".toast")) == 1
+  expect tab.is_visible(not_opened) and tab.count(css(".toast")) == 1
   expect not is_paused(tab) and chosen(tab) == ["Pot", "Afloat in the sink", "1.50 L of water"]
 }
 
@@ -185,13 +185,13 @@ const topped_up_bowl =
 
 test "a link that the second version wrote still opens" {
   tab = open_page("/#{topped_up_bowl}")
-  expect is_paused(tab) and not tab.is_visible(refusal) and liters(tab).tap == 0.3
+  expect is_paused(tab) and not tab.is_visible(not_opened) and liters(tab).tap == 0.3
   expect panels(tab) == [["Bowl", "Resting in the sink", "0.30 L of water"]]
 }
 
 test "a link that's marked as a third version is refused, though its checksum is true" {
   tab = open_page("/#qPP7fgMA{topped_up_bowl[8..]}")
-  expect tab.is_visible(refusal) and not is_paused(tab) and dish_count(tab) == 4
+  expect tab.is_visible(not_opened) and not is_paused(tab) and dish_count(tab) == 4
   expect chosen(tab) == ["Pot", "Afloat in the sink", "1.50 L of water"]
 }
 

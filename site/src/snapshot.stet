@@ -3,7 +3,7 @@
 import ./contacts { Contacts, SavedContact }
 import ./dish { Dish, SavedDish }
 import ./inspection
-import ./plumbing { Opening, Plumbing }
+import ./plumbing { Plumbing, TapSetting }
 import ./polygon
 import ./saved_partitions { SavedPartition, restored_partitions, save_partitions }
 import ./sink { Sink }
@@ -21,7 +21,7 @@ pub data Snapshot {
   in_dishes: List<Microliters>,
   falling: List<Drop>,
   drained: Microliters,
-  tap: Opening,
+  tap: TapSetting,
   is_plugged: Bool,
   spout_x: F64,
   aim: F64,

@@ -39,7 +39,7 @@ pub fn Standing.new(sink: Sink, index: Int) -> Standing {
 
   footing: Footing = if sink.hand?.grip.dish == index {
     :held
-  } else if is_under_water(sink, index) {
+  } else if is_submerged(sink, index) {
     footing_under_water(sink, index, weight - lift > least_weight)
   } else if is_borne or is_aground(sink, index) {
     :resting
@@ -81,9 +81,9 @@ fn is_shut_in(sink: Sink, guest: Int, host: Int) -> Bool {
     and (sink.survey.is_beside(host, guest, lip) or lip.y < sink.mouth(host).rim.outside)
 }
 
-// A corner can dig into its host's wall, so it's also wet if the water beside its own wall is over
-// it.
-fn is_under_water(sink: Sink, index: Int) -> Bool {
+// Whether the whole dish is under water, and not just its mouth. A corner can dig into its host's
+// wall, so it's also wet if the water beside its own wall is over it.
+fn is_submerged(sink: Sink, index: Int) -> Bool {
   outline = sink.dishes[index].outline
   for i, corner in outline.hull {
     pools = [corner, outline.wall[i]].map(point => sink.survey.pool_beside(index, point))
@@ -98,7 +98,7 @@ fn footing_under_water(sink: Sink, index: Int, is_heavy: Bool) -> Footing {
   if sink.contacts.bearers_of(index).has(none) { return :sunk }
 
   // Its water travels with the innermost dish that isn't itself under water.
-  carrier = sink.survey.hosts[index].first_where(host => not is_under_water(sink, host))
+  carrier = sink.survey.hosts[index].first_where(host => not is_submerged(sink, host))
   rise =
     sink.dishes[index].velocity.y - (carrier.map(host => sink.dishes[host].velocity.y) else 0.0)
   if rise < -stillness { return :sinking }

@@ -2,12 +2,12 @@ import math { pi }
 import ./hand { Grip }
 import ./helpers { run, sink_with }
 import ./placing { bring_in }
-import ./plumbing { Opening }
+import ./plumbing { TapSetting }
 import ./shapes { Kind }
 import ./sink { Sink }
 
 // Runs the tap, and waits for it all to land. At a quarter, it gives 1,667 microliters a tick.
-fn pour(edit sink: Sink, x: F64, tap: Opening = 25, seconds: F64 = 1.0) {
+fn pour(edit sink: Sink, x: F64, tap: TapSetting = 25, seconds: F64 = 1.0) {
   sink.plumbing.swing_to(x)
   run(edit sink, 1.0)
   sink.plumbing.tap = tap
