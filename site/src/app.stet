@@ -32,16 +32,17 @@ claim never uses water.Water.restored except [snapshot.Snapshot.sink]
 claim never uses checklist.award except [play.advance]
 claim never uses sound.hear except [play.advance]
 
-// A move is made only where it's asked whether that's playing, or where the answer is known.
+// A move is made only where it's asked whether that takes over the kept sink, or where the answer
+// is known.
 claim never uses timeline.Timeline.make except [
   play.make,
-  play.lose_grip,
+  play.empty_hand,
   play.top_up_chosen,
   play.wind_to,
 ]
 
 fn start_over(scene: Scene) {
-  pointer.release()
+  pointer.let_go(:player)
   play.start(scene)
 }
 

@@ -29,13 +29,13 @@ const carrying_step = 2.0
 pub fn run(command: Command) {
   match command {
     :next_dish => {
-      pointer.release()
+      pointer.let_go(:player)
       play.choose_next()
     }
     :top_up => top_up()
     :press_left => press_rim(-1.0)
     :press_right => press_rim(1.0)
-    :pick_up => if play.sink.hand is none { play.lift_chosen() } else { pointer.release() }
+    :pick_up => if play.sink.hand is none { play.lift_chosen() } else { pointer.let_go(:player) }
     :turn_left => turn(turning_step)
     :turn_right => turn(-turning_step)
     :turn_over => turn(pi)
@@ -44,7 +44,7 @@ pub fn run(command: Command) {
     :carry_up => carry(vec(0.0, carrying_step))
     :carry_down => carry(vec(0.0, -carrying_step))
     :put_away => {
-      pointer.release()
+      pointer.let_go(:player)
       play.remove_chosen()
     }
   }
@@ -90,5 +90,5 @@ action press_rim(side: F64) {
 
   if play.sink.hand?.grip != grip { play.grab(grip) }
   await sleep(600ms)
-  if play.sink.hand?.grip == grip and not pointer.is_dragging { play.lose_grip() }
+  if play.sink.hand?.grip == grip and not pointer.is_dragging { pointer.let_go(:interruption) }
 }

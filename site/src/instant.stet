@@ -28,7 +28,7 @@ pub type Move =
 
 // Whether a move ends a pause. The others only choose a dish, or work a hand that's already holding
 // one.
-pub fn Move.plays_on(self) -> Bool {
+pub fn Move.ends_pause(self) -> Bool {
   self is not :move_hand(_) | :turn_hand(_) | :let_go | :choose(_)
 }
 
@@ -71,13 +71,14 @@ pub fn Instant.step(edit self) -> ignorable Outcome {
   Outcome { burst: @froth.step(@sink, news), feats, news }
 }
 
-// Whether a move is playing, which makes its tab the one whose sink is kept.
-pub fn Instant.is_play(self, move: Move) -> Bool {
-  move.plays_on() or (@sink.hand is not none and move is not :choose(_))
+// Whether a move makes its tab the one whose sink is kept. Working the hand does, if it holds a
+// dish.
+pub fn Instant.takes_over(self, move: Move) -> Bool {
+  move.ends_pause() or (@sink.hand is not none and move is not :choose(_))
 }
 
 pub fn Instant.make(edit self, move: Move) {
-  claim old @is_play(move) or identical(@sink, old @sink)
+  claim old @takes_over(move) or identical(@sink, old @sink)
   claim @is_linked == (old @is_linked and move is not :start(_))
 
   match move {

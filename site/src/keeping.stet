@@ -11,7 +11,6 @@ import ./play
 import ./pointer
 import ./scenes { Scene }
 import ./snapshot { Snapshot }
-import ./time_bar
 
 const sink_key = "sink"
 const keeper_key = "keeper"
@@ -41,7 +40,10 @@ task follow_address {
   if not text.is_empty() {
     say_refused()
     forget_link()
-    if @source == :own_sink { time_bar.wind_to(play.tenths_back) }
+    if @source == :own_sink {
+      pointer.let_go(:interruption)
+      play.pause()
+    }
   }
 
   if @source != :own_sink { open_kept() }
@@ -62,7 +64,7 @@ fn open_kept() {
 }
 
 fn show(instant: Instant, is_paused: Bool) {
-  pointer.interrupt()
+  pointer.let_go(:interruption)
   play.open(instant, is_paused)
 }
 

@@ -59,11 +59,11 @@ pub fn play_on() {
 }
 
 fn make(move: Move) {
-  claim keeping.take_over called or Instant.is_play(move: move) returned false
+  claim keeping.take_over called or Instant.takes_over(move: move) returned false
 
-  is_play = @timeline.shown.is_play(move)
+  takes_over = @timeline.shown.takes_over(move)
   @timeline.make(move)
-  if is_play { keeping.take_over() }
+  if takes_over { keeping.take_over() }
 }
 
 pub fn start(scene: Scene) { make(:start(scene)) }
@@ -79,10 +79,16 @@ pub fn add(dish: Dish) { make(:add(dish)) }
 pub fn grab(grip: Grip) { make(:grab(grip)) }
 pub fn move_hand(target: Vector) { make(:move_hand(target)) }
 pub fn turn_hand(angle: F64) { make(:turn_hand(angle)) }
-pub fn let_go() { make(:let_go) }
 
-// Empties the hand when that's none of the player's doing, so it isn't playing.
-pub fn lose_grip() { @timeline.make(:let_go) }
+// Why a dish is let go. An interruption, such as a phone call, is none of the player's doing.
+pub type Cause = player | interruption
+
+// Only pointer.let_go calls this, since any drag has to end too.
+pub fn empty_hand(cause: Cause) {
+  claim if cause == :player { make called } else { keeping.take_over never called }
+
+  if cause == :player { make(:let_go) } else { @timeline.make(:let_go) }
+}
 
 pub fn choose_next() {
   if @chosen is some(index) { make(:choose((index + 1) % @sink.dishes.size)) }

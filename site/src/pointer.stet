@@ -1,7 +1,7 @@
 // Turns the presses and moves of a mouse or of fingers into things done to the sink.
 import ./hand { Grip }
 import ./paint/picture
-import ./play
+import ./play { Cause }
 import ./plumbing { setting_toward }
 import ./targets { Target, target_at }
 import ./vector { Vector }
@@ -53,7 +53,7 @@ pub fn press(event: PointerEvent) {
   }
 
   if event.button != 0 { return }
-  play.let_go()
+  let_go(:player)
   pressed =
     target_at(play.sink, point, if event.touch { finger_radius } else { mouse_radius }) else return
   begin_drag(event.id, pressed, point)
@@ -104,21 +104,13 @@ pub fn follow(pointer: Int, point: Vector) {
   }
 }
 
-pub fn lift(event: PointerEvent) {
-  if @drag is some(drag)
-      and drag.pointer == event.id
-      and drag.target == :lever
-      and not drag.has_moved {
-    play.toggle_tap()
-  }
-
-  if @drag?.pointer == event.id { play.let_go() }
-  cancel(event)
-}
-
-pub fn cancel(event: PointerEvent) {
+// A button or a finger has come up, or the browser has cut its press short.
+pub fn end_press(event: PointerEvent, cause: Cause) {
   if @twist?.pointer == event.id { @twist = none }
-  if @drag?.pointer == event.id { interrupt() }
+  held = @drag else return
+  if held.pointer != event.id { return }
+  if cause == :player and held.target == :lever and not held.has_moved { play.toggle_tap() }
+  let_go(cause)
 }
 
 pub fn leave() { @hover_point = none }
@@ -129,22 +121,17 @@ pub fn scroll(event: PointerEvent) {
   play.turn_hand((-0.003 * event.dy).clamp(-0.3, 0.3))
 }
 
-pub fn release() {
-  play.let_go()
-  interrupt()
-}
-
-// Ends a drag that the player hasn't let go of.
-pub fn interrupt() {
+// The one way to let go. It ends any drag, and empties the hand, however that came by its dish.
+pub fn let_go(cause: Cause) {
   @drag = none
   @twist = none
-  play.lose_grip()
+  play.empty_hand(cause)
 }
 
 // A button that's let go in another window is never reported.
-task release_on_blur {
+task let_go_on_blur {
   loop {
     await Window.wait_for(["blur"])
-    if @drag is not none { interrupt() }
+    if @drag is not none { let_go(:interruption) }
   }
 }

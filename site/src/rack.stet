@@ -5,7 +5,7 @@ import widgets/toasts
 import ./paint/dishes { glaze }
 import ./paint/picture
 import ./placing { most_dishes }
-import ./play
+import ./play { Cause }
 import ./pointer
 import ./shapes { Kind }
 import ./vector { Vector }
@@ -58,9 +58,9 @@ fn drag(kind: Kind, event: PointerEvent) {
   pointer.carry(event.id, play.sink.dishes.size - 1, point)
 }
 
-fn end_drag(event: PointerEvent, is_lifted: Bool) {
+fn end_drag(event: PointerEvent, cause: Cause) {
   if @press is :waiting(_) { @press = :idle }
-  if is_lifted { pointer.lift(event) } else { pointer.cancel(event) }
+  pointer.end_press(event, cause)
 }
 
 // A drag ends with a click as well. One from the keyboard has a count of 0, and follows no drag.
@@ -75,8 +75,8 @@ pub view Rack() {
         class="plain"
         on.pointerdown={begin_drag(event)}
         on.pointermove={drag(kind, event)}
-        on.pointerup={end_drag(event, is_lifted: true)}
-        on.pointercancel={end_drag(event, is_lifted: false)}
+        on.pointerup={end_drag(event, :player)}
+        on.pointercancel={end_drag(event, :interruption)}
         on.click={click(kind, event)}
       >
         <Sketch kind={kind}/>

@@ -55,8 +55,8 @@ pub view Stage() {
       on.mount={await animate(element)}
       on.pointerdown={pointer.press(event)}
       on.pointermove={pointer.move(event)}
-      on.pointerup={pointer.lift(event)}
-      on.pointercancel={pointer.cancel(event)}
+      on.pointerup={pointer.end_press(event, :player)}
+      on.pointercancel={pointer.end_press(event, :interruption)}
       on.pointerleave={pointer.leave()}
       on.wheel={pointer.scroll(event)}
     ></canvas>

@@ -5,12 +5,12 @@ import ./pointer
 import ./sharing { CopyLink }
 
 pub fn toggle_pause() {
-  pointer.release()
+  pointer.let_go(:player)
   if play.is_paused { play.play_on() } else { play.pause() }
 }
 
 pub fn wind_to(tenths_back: Int) {
-  pointer.release()
+  pointer.let_go(:player)
   play.wind_to(tenths_back)
 }
 

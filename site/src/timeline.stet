@@ -52,7 +52,7 @@ pub fn Timeline.make(edit self, move: Move) {
   // A sink can't be changed and stay paused.
   claim if @is_paused { identical(@shown.sink, old @shown.sink) }
 
-  if move.plays_on() { @play_on() }
+  if move.ends_pause() { @play_on() }
   @shown.make(move)
   if @tenths_back == 0 { @recent.push(move) }
 }
@@ -100,7 +100,7 @@ pub fn Timeline.play_on(edit self) {
 // How many tenths of a second it can be wound back. The very first moment is in reach even if less
 // than a tenth has passed since, so that the first move can be taken back too.
 pub fn Timeline.reach(self) -> Int {
-  least = if @recent.any(move => move.plays_on()) { 1 } else { 0 }
+  least = if @recent.any(move => move.ends_pause()) { 1 } else { 0 }
   @length().ceil_div(ticks_in_tenth).clamp(least, most_tenths)
 }
 
