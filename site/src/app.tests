@@ -1,5 +1,7 @@
 import test_tabs { css, wait }
-import ./page_helpers { dish_count, empty_sink, is_water_at, liters, open_page }
+import ./page_helpers {
+  Liters, chosen, click_top_up, dish_count, empty_sink, is_water_at, liters, open_page,
+}
 
 with test_tabs
 
@@ -11,6 +13,27 @@ test "the first screen shows water in the sink and the pot, and air in the cup a
   expect not is_water_at(tab, -24.0, 16.0)
   expect is_water_at(tab, 24.0, 14.0) and not is_water_at(tab, 30.0, 14.0)
   expect liters(tab).dishes == 1.62
+}
+
+test "README.md's example gives its figures, at whatever pace it's clicked through" {
+  set_time_limit(300s)
+  pace = each(100ms, 2s)
+  tab = open_page()
+  tab.click("Last orders")
+  wait(pace)
+  tab.click("Bowl")
+  wait(2s)
+  expect chosen(tab) == ["Bowl", "Afloat in the sink", "0.00 L of water"]
+  click_top_up(tab, 3, pace)
+  wait(2s)
+  expect chosen(tab) == ["Bowl", "Afloat in the sink", "0.30 L of water"]
+  expect liters(tab) == Liters { sink: 15.0, dishes: 0.3, falling: 0.0, drain: 0.0, tap: 15.3 }
+  click_top_up(tab, 3, pace)
+  wait(5s)
+  tab.screenshot("example")
+  expect chosen(tab) == ["Bowl", "Sunk in the sink", "0.69 L of water"]
+  expect liters(tab) == Liters { sink: 14.91, dishes: 0.69, falling: 0.0, drain: 0.0, tap: 15.6 }
+  expect tab.texts(css(".checklist .done b")) == ["Abandon ship (done)"]
 }
 
 test "the ledger follows the water from the tap to the drain" {

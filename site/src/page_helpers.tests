@@ -131,6 +131,13 @@ pub fn panels(tab: BrowserTab) -> List<List<Text>> {
   })
 }
 
+pub fn click_top_up(tab: BrowserTab, times: Int, apart: Duration) {
+  for _ in 0..times {
+    tab.click("Top up")
+    wait_long(tab, apart)
+  }
+}
+
 pub fn is_paused(tab: BrowserTab) -> Bool {
   expect tab.is_visible("Paused") == tab.is_visible("Play")
   expect tab.is_visible("Pause") != tab.is_visible("Play")

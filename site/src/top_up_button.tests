@@ -1,8 +1,8 @@
 // Top up on the page, by its button and by W. topping_up.tests has what it does to the sink.
 import test_tabs { BrowserTab, css, wait }
 import ./page_helpers {
-  Liters, chosen, drop_at, empty_sink, is_paused, is_water_at, liters, open_page, point_to,
-  press_at, wait_long,
+  Liters, chosen, click_top_up, drop_at, empty_sink, is_paused, is_water_at, liters, open_page,
+  point_to, press_at, wait_long,
 }
 
 with test_tabs
@@ -18,13 +18,6 @@ fn after_lunch() -> BrowserTab {
   tab = open_page()
   tab.type("Tap", "0")
   tab
-}
-
-fn click_top_up(tab: BrowserTab, times: Int, apart: Duration) {
-  for _ in 0..times {
-    tab.click("Top up")
-    wait_long(tab, apart)
-  }
 }
 
 // The figures for when all the water is in dishes.
